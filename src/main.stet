@@ -3,15 +3,33 @@ import cli
 import io
 import system
 import unicode
+import ./planning { SmallSize }
 import ./stores
 
 // Rolls a release out to store folders in waves.
 data Options { command: Command }
 
 type Command =
-  | status(fleet: cli.File)  // list the stores
+  | plan(fleet: cli.File, Plan)  // show the waves that a release takes if every check passes
+  | status(fleet: cli.File)      // list the stores
+
+const default_small = 3
+
+data Plan {
+  small: SmallSize = default_small,  // the most stores in a wave that tries new equipment
+}
 
 Options is cli.Cli { command as "COMMAND" }
+Plan is cli.Cli
+
+fn plan(top: Path, options: Plan) -> u8 {
+  listed = stores.parse(io.read_text("{top}/stores.csv"))
+  for at, wave in planning.all_waves(listed, options.small) {
+    Console.print("wave {at + 1}: {wave.map(store => store.name).join(", ")}")
+  }
+
+  0
+}
 
 fn status(top: Path) -> u8 {
   listed = stores.parse(io.read_text("{top}/stores.csv"))
@@ -22,6 +40,7 @@ fn status(top: Path) -> u8 {
 
 fn run(command: Command) -> u8 {
   match command {
+    :plan(top, options) => plan(top.path(), options)
     :status(top) => status(top.path())
   }
 }

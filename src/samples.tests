@@ -1,0 +1,21 @@
+// Generated chains, with so few models that stores often share them.
+import ./stores { Store }
+
+pub type Model = Int where 0 <= it <= 3
+pub type Position = Int where 0 <= it <= 15
+pub data Sketch { till: Model, scale: Model, printer: Model?, covers: Position? }
+
+pub fn chain_of(sketches: [Sketch]) -> List<Store> {
+  var chain = List<Store>()
+  for at, sketch in sketches {
+    var store = Store { name: "s{at}", equipment: ["till={sketch.till}", "scale={sketch.scale}"] }
+    if sketch.printer is some(model) { store.equipment.push("printer={model}") }
+    if sketch.covers is some(other) and other != at and other < sketches.size {
+      store.covers.push("s{other}")
+    }
+
+    chain.push(store)
+  }
+
+  chain
+}
