@@ -1,0 +1,198 @@
+// Reads, copies and removes folder trees. No link in a tree is ever followed.
+import file_details
+import io
+import system { FileKind }
+import tasks
+import unix { FileControl, FileInfo, Metadata }
+import ./merging { Listing, Recipe }
+
+// An open folder, and what was in it when it was scanned.
+pub type Tree { pub readonly folder: io.Folder, entries: Map<Text, Metadata> }
+
+// Fails with :cross_device at a mount, which couldn't be copied and would move with its tree.
+pub fn scan(take folder: io.Folder) -> Tree {
+  entries = entries_of(folder)
+  Tree { folder, entries }
+}
+
+fn entries_of(folder: io.Folder) -> Map<Text, Metadata> {
+  device = file_details.metadata_of(folder).device
+  var entries = Map<Text, Metadata>()
+  for entry in folder.walk("", _ => true) {
+    metadata =
+      file_details.metadata_in(folder, entry.name) else fail folder.error(entry.name, :changed)
+    if metadata.kind is :folder and metadata.device != device {
+      fail folder.error(entry.name, :cross_device)
+    }
+
+    entries[entry.name] = metadata
+  }
+
+  entries
+}
+
+pub fn Tree.listing(self) -> Listing {
+  Map.of_pairs(@entries.map((path, entry) => (path, entry.kind)))
+}
+
+pub fn Tree.mode_of(self, path: Str) -> Int { @entries[path].mode }
+
+// Fails with :changed if anything was added, removed or altered since the scan.
+pub fn Tree.check_unchanged(self) {
+  now = entries_of(@folder)
+  for path, entry in now {
+    if not (@entries.get(path) is some(before) and is_unchanged(before, entry)) {
+      fail @folder.error(path, :changed)
+    }
+  }
+
+  for path, _ in @entries {
+    if not now.has(path) { fail @folder.error(path, :changed) }
+  }
+}
+
+fn is_unchanged(before: Metadata, now: Metadata) -> Bool {
+  before.is_same_file(now)
+    and (is_special(now.kind)
+      or (before.changed, before.modified, before.size) == (now.changed, now.modified, now.size))
+}
+
+pub fn is_special(kind: FileKind) -> Bool { kind is not :file | :folder | :link }
+
+// Fills the empty folder `to`, and syncs it. No file is shared with either source, so that nothing
+// that's done to the new tree can reach the old one.
+pub fn build(to: io.Folder, recipe: Recipe, store: Tree, release: Tree) {
+  // A folder sorts before what's in it.
+  paths = recipe.from_store.union(recipe.from_release).keys().sorted()
+
+  var first_names = Map<(Int, Int), Text>()
+  for path in paths {
+    if recipe.from_release.has(path) {
+      copy_entry(release, path, to)
+      continue
+    }
+
+    // Local files that are hard links to each other stay so.
+    entry = store.entries[path]
+    first = first_names.get_or_insert((entry.device, entry.inode), path)
+    if first == path {
+      copy_entry(store, path, to)
+    } else {
+      file_details.make_hard_link_in(to, first, path)
+    }
+  }
+
+  // Folders come after their contents, which would change their times or be denied by their modes.
+  for path in reverse paths {
+    if recipe.from_store.has(path) {
+      keep_metadata(store.folder, path, store.entries[path], to)
+    } else {
+      entry = release.entries[path]
+      mode = if entry.kind is :link { none } else { some(entry.mode & 0o777) }
+      file_details.set_metadata(to, path, mode: mode, modified: entry.modified)
+    }
+  }
+
+  keep_metadata(store.folder, "", file_details.metadata_of(store.folder), to)
+  to.sync_tree()
+}
+
+fn copy_entry(from: Tree, path: Str, to: io.Folder) {
+  match from.entries[path].kind {
+    :folder => to.make_folders(path, mode: 0o700, durable: false)
+    :file => {
+      file = to.create_new(path, replacing: none, mode: 0o600)
+      copy_contents(from.folder.open(path), file)
+      file.close()
+    }
+    :link => {
+      target = file_details.link_target_in(from.folder, path)
+      to.with_parent(path, (parent, name) => {
+        made = FileControl.any_link_in(target, parent.handle, system.raw_name_bytes(name))
+        if made is :failed(reason) { fail reason }
+      })
+    }
+    // These have no contents to copy, and whoever has one open needs the same one afterward.
+    :pipe | :socket | :char_device | :block_device | :unknown => link_across(from.folder, path, to)
+  }
+}
+
+fn link_across(from: io.Folder, path: Str, to: io.Folder) {
+  from.with_parent(path, (old_parent, _) => to.with_parent(path, (new_parent, name) => {
+    raw = system.raw_name_bytes(name)
+    made = FileControl.link_in(old_parent.handle, raw, new_parent.handle, raw)
+    if made is :failed(reason) { fail reason }
+  }))
+}
+
+fn copy_contents(from: io.File, to: io.File) {
+  // The kernel copies what it can, and shares the blocks on a disk that has reflinks.
+  var copied: Size = 0
+  loop {
+    match Disk.copy_range(from.handle, copied, to.handle, copied, 1 << 20) {
+      :ok(0) | :failed(:cross_device | :invalid) => break
+      :ok(count) => copied += count
+      :failed(reason) => fail to.error(reason)
+      :canceled => fail to.error(:canceled)
+      :timed_out | :malformed => fail to.error(:busy)
+    }
+  }
+
+  from.read_with(at: copied, chunk => {
+    if not tasks.yield_now() { fail to.error(:canceled) }
+    to.write_at(copied, chunk)
+    copied += chunk.size
+  })
+}
+
+fn keep_metadata(from: io.Folder, path: Str, entry: Metadata, to: io.Folder) {
+  if is_special(entry.kind) { return }
+
+  // A change of owner clears a file's capabilities and set-ID bits, so it comes first.
+  file_details.set_metadata(to, path, user: entry.user, group: entry.group)
+  {
+    if path.is_empty() {
+      copy_attributes(from.handle, to.handle)
+    } else if entry.kind is :folder {
+      copy_attributes(from.subfolder(path).handle, to.subfolder(path).handle)
+    } else if entry.kind is :file {
+      copy_attributes(from.open(path).handle, to.open(path).handle)
+    }
+  } catch system.FsError(reason) {
+    fail from.error(path, reason)
+  }
+
+  mode = if entry.kind is :link { none } else { some(entry.mode) }
+  file_details.set_metadata(to, path, mode: mode, modified: entry.modified)
+}
+
+// Extended attributes include ACLs and security labels.
+fn copy_attributes(from: system.OpenFile, to: system.OpenFile) {
+  names = match FileInfo.read_attributes(from) {
+    :ok(names) => names
+    :failed(:unsupported) => return
+    :failed(reason) => fail reason
+  }
+
+  for raw_name in names {
+    name = raw_name.utf8() else fail system.FsError.not_utf8
+    match FileInfo.get_attribute(from, name) {
+      :ok(value) => if FileControl.set_attribute(to, name, value) is :failed(reason) { fail reason }
+      :failed(reason) => fail reason
+    }
+  }
+}
+
+// Removes a tree if it's there, even one that has read-only folders.
+pub fn remove(path: Path) {
+  io.remove_tree(path) catch io.Error { reason: :denied, .. } {
+    file_details.chmod(path, 0o700)
+    top = io.Folder.open_to_edit(path)
+    _ = top.walk("", below => {
+      file_details.set_metadata(top, below, mode: 0o700)
+      true
+    })
+
+    io.remove_tree(path)
+  }
+}

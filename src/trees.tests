@@ -1,0 +1,94 @@
+import system { FakeDisk }
+
+fn disk() -> FakeDisk {
+  var fake = FakeDisk.new()
+  for path in ["store/app", "store/data/sales", "release/app", "release/lib/x"] {
+    fake.files[path] = path.bytes
+  }
+
+  fake
+}
+
+with Fs, Disk, FileInfo, FileControl = disk()
+
+fn tree(path: Path) -> Tree { scan(io.Folder.open_to_edit(path)) }
+
+fn metadata(path: Path) -> Metadata {
+  file_details.metadata(path, false) else panic("the test expects it to exist")
+}
+
+// Builds "next" from all of the store but its app, and all of the release.
+fn build_next() {
+  (store, release) = (tree("store"), tree("release"))
+  recipe = Recipe {
+    from_store: Set.of(store.listing().keys().filter(path => path != "app")),
+    from_release: Set.of(release.listing().keys()),
+  }
+
+  build(io.Folder.open_or_create("next"), recipe, store, release)
+  store.check_unchanged()
+}
+
+test "each file is a separate copy from the side that the recipe names" {
+  build_next()
+  expect tree("next").listing().keys().sorted() == ["app", "data", "data/sales", "lib", "lib/x"]
+  expect io.read_text("next/app") == "release/app"
+  expect io.read_text("next/data/sales") == "store/data/sales"
+  expect not io.is_same_file("next/data/sales", "store/data/sales")
+}
+
+test "a local file keeps its owner, mode, time and attributes" {
+  store = io.Folder.open_to_edit("store")
+  expect FileControl.set_attribute(store.open("data/sales").handle, "user.till", "7") is :done
+  file_details.set_metadata(store, "data/sales", 0o2750, system.FileTime.from_seconds(9), user: 5)
+  file_details.set_metadata(store, "data", mode: 0o500, group: 6)
+  file_details.chmod("store", 0o710)
+  build_next()
+
+  sales = metadata("next/data/sales")
+  expect (sales.mode, sales.user, sales.modified.seconds) == (0o2750, 5, 9)
+  expect (metadata("next/data").mode, metadata("next/data").group) == (0o500, 6)
+  expect metadata("next").mode == 0o710
+  expect FileInfo.get_attribute(io.open("next/data/sales").handle, "user.till") == :ok("7".bytes)
+
+  remove("next")
+  expect not io.exists("next")
+}
+
+test "a release's file keeps its permissions, without set-ID bits" {
+  file_details.chmod("release/app", 0o4755)
+  build_next()
+  expect metadata("next/app").mode == 0o755
+}
+
+test "links and pipes are carried over" {
+  file_details.make_symlink("/nowhere", "store/link")
+  file_details.make_hard_link("store/data/sales", "store/twin")
+  file_details.make_pipe("store/pipe", 0o600)
+  build_next()
+  expect file_details.link_target("next/link") == "/nowhere".bytes
+  expect io.is_same_file("next/twin", "next/data/sales")
+  expect metadata("next/pipe").is_same_file(metadata("store/pipe"))
+}
+
+test "files are copied by hand where the kernel can't" {
+  Disk.copy_range.answer_next(each(:failed(:cross_device), :ok(0)))
+  build_next()
+  expect io.read_text("next/app") == "release/app"
+}
+
+test "a change since the scan is noticed" {
+  store = tree("store")
+  match each(0..3) {
+    0 => io.save("store/new", "")
+    1 => io.remove("store/app")
+    else => io.append_lines("store/data/sales", "more\n")
+  }
+
+  expect store.check_unchanged() fails io.Error { reason: :changed, .. }
+}
+
+test "a tree with a mount in it is refused" {
+  Fs.mount("store/data")
+  expect tree("store") fails io.Error { reason: :cross_device, .. }
+}
