@@ -3,8 +3,8 @@ import cli
 import io
 import system
 import unicode
+import ./fleet { Fleet }
 import ./planning { SmallSize }
-import ./stores
 
 // Rolls a release out to store folders in waves.
 data Options { command: Command }
@@ -23,7 +23,7 @@ Options is cli.Cli { command as "COMMAND" }
 Plan is cli.Cli
 
 fn plan(top: Path, options: Plan) -> u8 {
-  listed = stores.parse(io.read_text("{top}/stores.csv"))
+  listed = Fleet { top }.stores()
   for at, wave in planning.all_waves(listed, options.small) {
     Console.print("wave {at + 1}: {wave.map(store => store.name).join(", ")}")
   }
@@ -32,7 +32,7 @@ fn plan(top: Path, options: Plan) -> u8 {
 }
 
 fn status(top: Path) -> u8 {
-  listed = stores.parse(io.read_text("{top}/stores.csv"))
+  listed = Fleet { top }.stores()
   rows: List<List<Text>> = listed.map(store => [store.name, store.equipment.join(", ")])
   io.write_stdout(unicode.format_table(rows, []))
   0

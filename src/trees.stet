@@ -57,7 +57,7 @@ fn is_unchanged(before: Metadata, now: Metadata) -> Bool {
       or (before.changed, before.modified, before.size) == (now.changed, now.modified, now.size))
 }
 
-pub fn is_special(kind: FileKind) -> Bool { kind is not :file | :folder | :link }
+fn is_special(kind: FileKind) -> Bool { kind is not :file | :folder | :link }
 
 // Fills the empty folder `to`, and syncs it. No file is shared with either source, so that nothing
 // that's done to the new tree can reach the old one.

@@ -1,0 +1,72 @@
+// The fleet's folder, and what's recorded there about each store.
+//
+//     stores.csv, local.txt, stores/NAME/    the operator's
+//     .waves/releases/VERSION.json           what each release had in it
+//     .waves/stores/NAME/record.json         the store's Record
+//     .waves/stores/NAME/spare/              whichever of its last two trees isn't in place
+//     .waves/stores/NAME/check.log           what its last check printed
+import io
+import json { Json }
+import ./merging
+import ./problems { Problem }
+import ./stores { Store, Trait }
+
+pub data Fleet { top: Path }
+
+// One store's places on the disk.
+pub data Slot { live: Path, home: Path }
+
+// The equipment is saved with each result, since stores.csv may say something else later.
+pub data Installed { version: Text, equipment: List<Trait> }
+pub data Failure { equipment: List<Trait>, reason: Text }
+
+// A release that may be in place, and hasn't passed. The inodes say which tree is where.
+pub data Trial { version: Text, old_inode: Int, new_inode: Int }
+
+pub data Record {
+  installed: Installed? = none,
+  failures: Map<Text, Failure> = Map(),  // by version
+  trial: Trial? = none,
+}
+
+pub Record is Json { is_saved = true }
+
+pub fn Fleet.stores(self) -> List<Store> { stores.parse(io.read_text("{@top}/stores.csv")) }
+
+pub fn Fleet.local_paths(self) -> List<Text> {
+  text = io.read_text("{@top}/local.txt") catch io.Error { reason: :missing, .. } { "" }
+  merging.parse_local_paths(text)
+}
+
+pub fn Fleet.store_folders(self) -> Path { "{@top}/stores" }
+pub fn Fleet.home(self) -> Path { "{@top}/.waves" }
+
+pub fn Fleet.slot(self, name: Str) -> Slot {
+  Slot { live: "{@top}/stores/{name}", home: "{@top}/.waves/stores/{name}" }
+}
+
+// Keeps other runs from changing the fleet. The system releases the lock however this run ends.
+pub fn Fleet.lock(self) -> io.Lock {
+  lock = io.lock("{@top}/stores/", 0s) catch io.Error { reason: :busy, .. } {
+    fail Problem { message: "another run is changing this fleet" }
+  }
+
+  // The spare trees hold copies of the stores' local files.
+  io.make_private_folders("{@top}/.waves/stores")
+  io.make_private_folders("{@top}/.waves/releases")
+  lock
+}
+
+pub fn Slot.spare(self) -> Path { "{@home}/spare" }
+pub fn Slot.log(self) -> Path { "{@home}/check.log" }
+
+pub fn Slot.load(self) -> Record { read_saved<Record>("{@home}/record.json") else Record {} }
+pub fn Slot.save(self, record: Record) { io.save("{@home}/record.json", json.encode(record)) }
+
+// Returns none only if the file is missing.
+pub fn read_saved<T: Json + Owned>(path: Path) -> T? {
+  saved = io.read(path) catch io.Error { reason: :missing, .. } { return none }
+  json.decode_saved<T>(saved) catch e {
+    fail Problem { message: "{path.display()} is damaged: {e}" }
+  }
+}
