@@ -1,0 +1,51 @@
+// A simulated fleet in the folder "f", with a check that the test controls.
+import io
+import server/scenarios { CommandResult, main_host, read_file, run_command, write_file }
+
+// Each row is a store's name, till, scale and partners. Each store starts with an app and its
+// sales.
+pub fn set_up(rows: Str) {
+  write_file("f/stores.csv", "store,till,scale,covers\n{rows.replace(" ", "\n")}\n")
+  for row in rows.words() {
+    (name, _) = row.cut(',')
+    write_file("f/stores/{name}/app", "old")
+    write_file("f/stores/{name}/data/sales", "sales of {name}")
+  }
+
+  write_file("v1/app", "one")
+  write_file("v1/lib/helper", "helper")
+  write_file("v2/app", "two")
+}
+
+// Makes the check fail for each of these stores.
+pub fn break_stores(names: Str) {
+  for name in names.words() { write_file("broken/{name}", "") }
+}
+
+// Stands in for the operator's check. When it fails, it first damages the store.
+pub fn check(_program: Str) -> u8 {
+  name = Env.get("WAVES_STORE") else return 9
+  {
+    if not io.exists("broken/{name}") { return 0 }
+    io.append_lines("f/stores/{name}/data/sales", "damage\n")
+    io.save("f/stores/{name}/junk", "")
+  } catch _ {
+    return 2
+  }
+
+  1
+}
+
+pub fn roll(version: Str, options: Str = "") -> CommandResult {
+  run_command("roll f {version} --check check {options}")
+}
+
+// Each of the store's files, with its contents.
+pub fn tree_of(name: Str) -> Text {
+  prefix = "f/stores/{name}/"
+  paths = main_host().edit_disk(disk => disk.files.keys()).filter(path => path.starts_with(prefix))
+  paths.sorted().map(path => "{path.trim_prefix(prefix)}={read_file(path) else "?"}").join("; ")
+}
+
+pub fn old_tree(name: Str) -> Text { "app=old; data/sales=sales of {name}" }
+pub fn v1_tree(name: Str) -> Text { "app=one; data/sales=sales of {name}; lib/helper=helper" }

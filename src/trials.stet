@@ -1,0 +1,138 @@
+// Gives one store a release, and takes it back unless the check passes.
+//
+// The next tree is built beside the store's and exchanged with it in one rename. The old tree is
+// never written to, so putting it back is the same exchange again.
+import file_details
+import io
+import tasks
+import ./checks { Check }
+import ./fleet { Failure, Fleet, Installed, Record, Slot, Trial }
+import ./merging { Clash }
+import ./problems { Problem }
+import ./releases { Release }
+import ./stores { Store }
+import ./trees { Tree }
+
+pub data Delivery { fleet: Fleet, release: Release, local_paths: List<Text>, check: Check }
+
+// A store is blocked if it couldn't be given the release, which says nothing about its equipment.
+pub type Outcome = passed | failed(reason: Text) | blocked(reason: Text)
+
+pub fn Delivery.give_to(self, store: Store) -> Outcome {
+  slot = @fleet.slot(store.name)
+  outcome = @try_out(slot, store) catch e {
+    put_back(slot)
+    fail e
+  }
+
+  // The tree goes back before the failure is saved, since a full disk could prevent the save.
+  put_back(slot)
+  if outcome is :failed(reason) {
+    var record = slot.load()
+    record.failures[@release.version] = Failure { equipment: store.equipment, reason }
+    slot.save(record)
+  }
+
+  outcome
+}
+
+fn Delivery.try_out(self, slot: Slot, store: Store) -> Outcome {
+  record = slot.load()
+  obstacle = @swap_in(slot, record)
+
+  // Checked once the copy is made, so that every store is given the same files.
+  @release.tree.check_unchanged()
+  if obstacle is some(reason) { return :blocked(reason) }
+
+  if @check.run(slot, store.name, @release.version) is :failed(reason) { return :failed(reason) }
+  keep(slot, record, Installed { version: @release.version, equipment: store.equipment })
+  :passed
+}
+
+// Returns what was in the way, if anything.
+fn Delivery.swap_in(self, slot: Slot, record: Record) -> Text? {
+  {
+    old_tree = @build_spare(slot, record)
+    trial = Trial {
+      version: @release.version,
+      old_inode: file_details.metadata_of(old_tree.folder).inode,
+      new_inode: inode_of(slot.spare()) else fail io.error(slot.spare(), :missing),
+    }
+
+    // Saved first, so that a later run can find the old tree if this one is killed.
+    slot.save(Record { ..record, trial })
+    exchange(slot)
+
+    // Anything that was written to the store during the copy would be left behind.
+    old_tree.check_unchanged()
+  } catch e {
+    return match e {
+      Clash(clash) => "its local {clash.path} is in the release's way"
+      io.Error(error) => error.unquoted()
+      Problem(problem) => problem.message
+    }
+  }
+
+  none
+}
+
+// Returns the store's tree as it was before the copy.
+fn Delivery.build_spare(self, slot: Slot, record: Record) -> Tree {
+  if io.stat_no_follow(slot.live)?.kind == :link { fail io.error(slot.live, :link) }
+  old_tree = trees.scan(io.Folder.open_to_edit(slot.live))
+
+  // A store with no history is taken to have an earlier version of the same files.
+  installed = if record.installed is some(earlier) {
+    releases.listing_of(@fleet, earlier.version)
+  } else {
+    @release.tree.listing()
+  }
+
+  recipe = merging.merge(old_tree.listing(), installed, @release.tree.listing(), @local_paths)
+  trees.remove(slot.spare())
+  io.make_private_folders(slot.spare())
+  trees.build(io.Folder.open_to_edit(slot.spare()), recipe, old_tree, @release.tree)
+  old_tree
+}
+
+// Ends the trial with the new tree in place.
+fn keep(slot: Slot, record: Record, installed: Installed) {
+  slot.save(Record { ..record, installed, trial: none })
+}
+
+// Ends the store's trial, if it has one, with the old tree in place. This is safe to repeat from
+// any point, and a signal doesn't stop it.
+pub fn put_back(slot: Slot) {
+  tasks.uncanceled(forever, () => {
+    record = slot.load()
+    trial = record.trial else return
+    if inode_of(slot.spare()) == trial.old_inode {
+      restore_spare(slot)
+    } else if inode_of(slot.live) == trial.old_inode {
+      // An earlier run may have been stopped between its exchange and its sync.
+      io.sync_parent(slot.live)
+      io.sync(slot.home)
+    } else {
+      fail Problem {
+        message: "can't tell whether {slot.live.display()} or {slot.spare().display()} is the old tree",
+      }
+    }
+
+    slot.save(Record { ..record, trial: none })
+  })
+}
+
+// The check may have removed the store's folder, or made it read-only, which would stop it moving.
+fn restore_spare(slot: Slot) {
+  live = file_details.metadata(slot.live, false) else return io.rename_new(slot.spare(), slot.live)
+  if live.kind is :folder and (live.mode & 0o700) != 0o700 { file_details.chmod(slot.live, 0o700) }
+  exchange(slot)
+}
+
+fn exchange(slot: Slot) {
+  if not io.swap(slot.spare(), slot.live) {
+    fail Problem { message: "this disk can't exchange two folders in one step" }
+  }
+}
+
+fn inode_of(path: Path) -> Int? { io.stat_no_follow(path)?.inode }
