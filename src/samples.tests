@@ -19,3 +19,9 @@ pub fn chain_of(sketches: [Sketch]) -> List<Store> {
 
   chain
 }
+
+// Reads stores such as "T1,S1 T2,S1". Each is named for its equipment.
+pub fn stores_with(equipment: Str) -> List<Store> {
+  equipment.words()
+    .map(word => Store { name: word, equipment: word.split(',').map(item => Text(item)) })
+}
