@@ -7,7 +7,7 @@ import ./checks { Check }
 import ./fleet { Fleet }
 import ./planning { SmallSize }
 import ./releases
-import ./rollout { Pace }
+import ./rollout { Jobs, Pace }
 import ./trials { Delivery }
 
 // Rolls a release out to store folders in waves.
@@ -32,7 +32,6 @@ data Roll {
 }
 
 type Timeout = Duration where it > 0s
-type Jobs = Int where it >= 1
 
 Options is cli.Cli { command as "COMMAND" }
 Plan is cli.Cli

@@ -73,3 +73,45 @@ test "a disk that can't exchange folders changes no store" with scenarios {
     expect tree_of("a") == old_tree("a")
   })
 }
+
+test "stores like a failed one are held back, in this run and the next" with scenarios {
+  with_fleet("a,T1,S1, b,T2,S2, c,T1,S2, d,T2,S1,", () => {
+    break_stores("a d")
+    expect roll("v1").stdout.starts_with("""
+      wave 1: a, b
+        a failed, and has its old tree back: exit code 1
+      wave 2, to narrow down a cause: c
+      """)
+    expect roll("v1").exit_code == 1 and Exec.calls.count(call => call[0] == "check") == 3
+    for name in ["a", "d"] { expect tree_of(name) == old_tree(name) }
+    for name in ["b", "c"] { expect tree_of(name) == v1_tree(name) }
+  })
+}
+
+test "a failure calls off the rest of a large wave" with scenarios {
+  with_fleet("a,T,S, b,T,S, c,T,S, d,T,S, e,T,S, f,T,S, g,T,S, h,T,S,", () => {
+    break_stores("e")
+    expect roll("v1", "--jobs 2").stdout.contains("wave 3: e, f, g, h\n")
+    expect tree_of("f") == v1_tree("f") and tree_of("g") == old_tree("g")
+  })
+}
+
+test "equipment that was fitted after a store passed hasn't passed" with scenarios {
+  with_fleet("a,T,S1,", () => {
+    expect roll("v1").exit_code == 0
+    stage.set_up("a,T,S2, b,T,S2, c,T,S2,")
+    expect roll("v1", "--small 1").stdout.starts_with("wave 1: b\nwave 2: c\n")
+  })
+}
+
+test "a blocked store doesn't count for or against its equipment" with scenarios {
+  with_fleet("b,T,S, c,T,S,", () => {
+    write_file("f/stores.csv", "store,till,covers\na,T,\nb,T,\nc,T,\n")
+    expect roll("v1", "--small 1").stdout.starts_with("""
+      wave 1: a
+        a was left as it was: f/stores/a: no such file or folder
+      wave 2: b
+      wave 3: c
+      """)
+  })
+}

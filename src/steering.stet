@@ -1,0 +1,79 @@
+// Uses the results so far to decide which stores go next, which are held back, and when to halt.
+import ./causes { Cause, Diagnosis, has_suspect }
+import ./planning { SmallSize, has_only_passed_equipment, keeps_partners_apart }
+import ./stores { Store }
+
+// Where one release stands. A store that has been checked has the equipment that it had then.
+pub data Progress { waiting: List<Store> = [], passed: List<Store> = [], failed: List<Store> = [] }
+
+pub type Halt =
+  | bad_release  // there are more separate causes than stores that have passed
+  | unexplained  // a failure's equipment has all passed, so nothing says which stores are safe
+
+// A probe is one store that has only some of a cause's suspects, so its result narrows them down.
+// There are no stores when the rollout is over.
+pub data Wave { stores: List<Store>, is_probe: Bool = false }
+
+pub fn Progress.diagnosis(self) -> Diagnosis { causes.diagnose(@failed, @passed) }
+
+pub fn Progress.halt(self, diagnosis: Diagnosis) -> Halt? {
+  if not diagnosis.unexplained.is_empty() {
+    :unexplained
+  } else if diagnosis.causes.size > @passed.size {
+    :bad_release
+  } else {
+    none
+  }
+}
+
+// A store is held back if it would fail whichever of the cause's suspects is to blame.
+pub fn holds_back(cause: Cause, store: Store) -> Bool {
+  cause.suspects.all(suspect => has_suspect(store, suspect))
+}
+
+spec fn differs_from_all(store: Store, failed: [Store]) -> Bool {
+  every casualty in failed {
+    any item in casualty.equipment { not store.equipment.has(item) }
+  }
+}
+
+proof fn held_unless_different(store: Store, failed: [Store], found: [Cause]) {
+  require every casualty in failed {
+    any cause in found { holds_back(cause, casualty) }
+  }
+
+  require every cause in found { not holds_back(cause, store) }
+  claim differs_from_all(store, failed)
+}
+
+pub fn Progress.next_wave(self, small: SmallSize) -> Wave {
+  claim keeps_partners_apart(result.stores)
+  claim result.stores.size <= small or has_only_passed_equipment(result.stores, @passed)
+
+  // No store is tried that has all the equipment of one that failed.
+  claim every store in result.stores { differs_from_all(store, @failed) }
+
+  // While nothing has failed, the rollout goes on until no store is waiting.
+  claim if @failed.is_empty() { result.stores.is_empty() == @waiting.is_empty() }
+
+  diagnosis = @diagnosis()
+  if @halt(diagnosis) is not none { return Wave { stores: [] } }
+
+  allowed = @waiting.filter(store => not diagnosis.causes.any(cause => holds_back(cause, store)))
+  prove every store in allowed { differs_from_all(store, @failed) } by {
+    held_unless_different(store, @failed, diagnosis.causes)
+  }
+
+  unsuspected = allowed.filter(store => suspect_count(store, diagnosis.causes) == 0)
+  if not unsuspected.is_empty() {
+    return Wave { stores: planning.next_wave(unsuspected, @passed, small) }
+  }
+
+  probe = allowed.min_by(store => suspect_count(store, diagnosis.causes))
+    else return Wave { stores: [] }
+  Wave { stores: [probe], is_probe: true }
+}
+
+fn suspect_count(store: Store, found: [Cause]) -> Int {
+  found.sum(cause => cause.suspects.count(suspect => has_suspect(store, suspect)))
+}
