@@ -1,6 +1,7 @@
 // The fleet's folder, and what's recorded there about each store.
 //
 //     stores.csv, local.txt, stores/NAME/    the operator's
+//     .waves/rollout.json                    the latest Rollout
 //     .waves/releases/VERSION.json           what each release had in it
 //     .waves/stores/NAME/record.json         the store's Record
 //     .waves/stores/NAME/spare/              whichever of its last two trees isn't in place
@@ -31,6 +32,13 @@ pub data Record {
 
 pub Record is Json { is_saved = true }
 
+pub data Rollout {
+  version: Text,
+  blocked: Map<Text, Text> = Map(),  // by store, why the last run couldn't give it the release
+}
+
+pub Rollout is Json { is_saved = true }
+
 pub fn Fleet.stores(self) -> List<Store> { stores.parse(io.read_text("{@top}/stores.csv")) }
 
 pub fn Fleet.local_paths(self) -> List<Text> {
@@ -40,6 +48,12 @@ pub fn Fleet.local_paths(self) -> List<Text> {
 
 pub fn Fleet.store_folders(self) -> Path { "{@top}/stores" }
 pub fn Fleet.home(self) -> Path { "{@top}/.waves" }
+
+pub fn Fleet.latest_rollout(self) -> Rollout? { read_saved<Rollout>("{@top}/.waves/rollout.json") }
+
+pub fn Fleet.save_rollout(self, rollout: Rollout) {
+  io.save("{@top}/.waves/rollout.json", json.encode(rollout))
+}
 
 pub fn Fleet.slot(self, name: Str) -> Slot {
   Slot { live: "{@top}/stores/{name}", home: "{@top}/.waves/stores/{name}" }

@@ -1,13 +1,13 @@
 // waves: rolls a release out to a chain's store folders, a wave at a time.
 import cli
 import io
-import system
-import unicode
 import ./checks { Check }
 import ./fleet { Fleet }
 import ./planning { SmallSize }
 import ./releases
+import ./report
 import ./rollout { Jobs, Pace }
+import ./stores
 import ./trials { Delivery }
 
 // Rolls a release out to store folders in waves.
@@ -16,7 +16,7 @@ data Options { command: Command }
 type Command =
   | plan(fleet: cli.File, Plan)  // show the waves that a release takes if every check passes
   | roll(fleet: cli.File, release: cli.File, Roll)  // roll a release out, or carry on with it
-  | status(fleet: cli.File)  // list the stores
+  | status(fleet: cli.File)  // show each store's version, and any suspected cause
 
 const default_small = 3
 
@@ -37,10 +37,9 @@ Options is cli.Cli { command as "COMMAND" }
 Plan is cli.Cli
 Roll is cli.Cli { check as "--check PROGRAM", timeout as "--timeout DURATION" }
 
-fn plan(top: Path, options: Plan) -> u8 {
-  listed = Fleet { top }.stores()
-  for at, wave in planning.all_waves(listed, options.small) {
-    Console.print("wave {at + 1}: {wave.map(store => store.name).join(", ")}")
+fn plan(fleet: Fleet, options: Plan) -> u8 {
+  for at, wave in planning.all_waves(fleet.stores(), options.small) {
+    Console.print("wave {at + 1}: {stores.names_of(wave)}")
   }
 
   0
@@ -57,25 +56,21 @@ fn roll_out(fleet: Fleet, release: Path, options: Roll) -> u8 {
     check: Check { program: options.check, time_limit: options.timeout },
   }
 
-  if rollout.run(delivery, chain, Pace { small: options.small, jobs: options.jobs }) {
-    0
-  } else {
-    1
-  }
+  is_complete = rollout.run(delivery, chain, Pace { small: options.small, jobs: options.jobs })
+  io.write_stdout("\n" + report.text_of(fleet, chain))
+  if is_complete { 0 } else { 1 }
 }
 
-fn status(top: Path) -> u8 {
-  listed = Fleet { top }.stores()
-  rows: List<List<Text>> = listed.map(store => [store.name, store.equipment.join(", ")])
-  io.write_stdout(unicode.format_table(rows, []))
+fn status(fleet: Fleet) -> u8 {
+  io.write_stdout(report.text_of(fleet, fleet.stores()))
   0
 }
 
 fn run(command: Command) -> u8 {
   match command {
-    :plan(top, options) => plan(top.path(), options)
+    :plan(top, options) => plan(Fleet { top: top.path() }, options)
     :roll(top, release, options) => roll_out(Fleet { top: top.path() }, release.path(), options)
-    :status(top) => status(top.path())
+    :status(top) => status(Fleet { top: top.path() })
   }
 }
 

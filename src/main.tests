@@ -14,7 +14,7 @@ fn with_fleet(rows: Str, scene: fn()) {
 
 test "the stores are listed, and a missing list is reported" with scenarios {
   with_fleet("a,T,,", () => {
-    expect run_command("status f") == CommandResult { stdout: "a  till=T\n" }
+    expect run_command("status f") == CommandResult { stdout: "a  unknown\n\nno release yet\n" }
     expect run_command("status x")
       == CommandResult { exit_code: 2, stderr: "waves: \"x/stores.csv\": no such file or folder\n" }
   })
@@ -112,6 +112,50 @@ test "a blocked store doesn't count for or against its equipment" with scenarios
         a was left as it was: f/stores/a: no such file or folder
       wave 2: b
       wave 3: c
+      """)
+  })
+}
+
+test "the report has each store's version and state, and the suspected cause" with scenarios {
+  with_fleet("a,T1,S1, b,T2,S2, c,T1,S2, d,T2,S1, e,T2,S2, f,T1,S1,", () => {
+    expect roll("v2").exit_code == 0
+    break_stores("a d f")
+    write_file("f/stores/e/lib/helper", "mine")
+    expected = """
+      a  v2  failed: exit code 1
+      b  v1  passed
+      c  v1  passed
+      d  v2  held back: scale=S1
+      e  v2  blocked: its local lib/helper is in the release's way
+      f  v2  held back: scale=S1
+
+      v1: 2 passed, 1 failed, 2 held back, 1 blocked
+      suspected cause: scale=S1 (failed in a)
+
+      """
+    expect roll("v1").stdout.ends_with(expected)
+    expect run_command("status f") == CommandResult { stdout: expected }
+  })
+}
+
+test "the report says why a rollout halted" with scenarios {
+  with_fleet("a,T,S, b,T,S, c,T,S,", () => {
+    break_stores("a")
+    expect roll("v1").stdout.ends_with("""
+      v1: 1 failed, 2 held back
+      suspected cause: the release itself
+      suspected cause: till=T or scale=S (failed in a)
+      halted: no more stores will be given this release
+
+      """)
+
+    remove_file("broken/a")
+    break_stores("b")
+    expect roll("v2", "--small 1").stdout.ends_with("""
+      v2: 2 passed, 1 failed
+      no equipment explains the failure in b
+      halted: no more stores will be given this release
+
       """)
   })
 }

@@ -1,7 +1,7 @@
 // Takes a release through its waves.
 import printf
 import tasks
-import ./fleet { Fleet }
+import ./fleet { Fleet, Rollout }
 import ./planning { SmallSize }
 import ./steering { Progress, Wave }
 import ./stores { Store }
@@ -27,47 +27,57 @@ pub fn progress_of(fleet: Fleet, chain: [Store], version: Str) -> Progress {
   progress
 }
 
+type Run { delivery: read Delivery, pace: Pace, progress: Progress, rollout: Rollout }
+
 // Returns whether every store has the release.
 pub fn run(delivery: Delivery, chain: [Store], pace: Pace) -> Bool {
-  var progress = progress_of(delivery.fleet, chain, delivery.release.version), number = 0
+  rollout = Rollout { version: delivery.release.version }
+  delivery.fleet.save_rollout(rollout)
+  progress = progress_of(delivery.fleet, chain, rollout.version)
+
+  var this = Run { delivery, pace, progress, rollout }, number = 0
   loop {
-    wave = progress.next_wave(pace.small)
-    if wave.stores.is_empty() { return progress.passed.size == chain.size }
+    wave = this.progress.next_wave(pace.small)
+    if wave.stores.is_empty() { return this.progress.passed.size == chain.size }
 
     number += 1
     purpose = if wave.is_probe { ", to narrow down a cause" } else { "" }
-    Console.print("wave {number}{purpose}: {wave.stores.map(store => store.name).join(", ")}")
-    run_wave(delivery, wave, pace, edit progress)
+    Console.print("wave {number}{purpose}: {stores.names_of(wave.stores)}")
+    this.send(wave)
   }
 }
 
 // A small wave always finishes, since its results are the evidence. A large one stops at a failure.
-fn run_wave(delivery: Delivery, wave: Wave, pace: Pace, edit progress: Progress) {
-  failed_before = progress.failed.size
+fn Run.send(edit self, wave: Wave) {
+  (failed_before, blocked_before) = (@progress.failed.size, @rollout.blocked.size)
   var tried = Set<Text>()
-  for batch in wave.stores.chunks(pace.jobs) {
-    outcomes = tasks.map(batch, store => delivery.give_to(store))
+  for batch in wave.stores.chunks(@pace.jobs) {
+    outcomes = tasks.map(batch, store => @delivery.give_to(store))
     for at, store in batch {
       tried.add(store.name)
-      note(store, outcomes[at], edit progress)
+      @note(store, outcomes[at])
     }
 
-    if wave.stores.size > pace.small and progress.failed.size > failed_before { break }
+    if wave.stores.size > @pace.small and @progress.failed.size > failed_before { break }
   }
 
-  progress.waiting.retain(store => not tried.has(store.name))
+  @progress.waiting.retain(store => not tried.has(store.name))
+  if @rollout.blocked.size > blocked_before { @delivery.fleet.save_rollout(@rollout) }
 }
 
-fn note(store: Store, outcome: Outcome, edit progress: Progress) {
+fn Run.note(edit self, store: Store, outcome: Outcome) {
   match outcome {
-    :passed => progress.passed.push(store)
+    :passed => @progress.passed.push(store)
     :failed(reason) => {
-      Console.print("  {store.name} failed, and has its old tree back: {shown(reason)}")
-      progress.failed.push(store)
+      tell("{store.name} failed, and has its old tree back: {reason}")
+      @progress.failed.push(store)
     }
-    :blocked(reason) => Console.print("  {store.name} was left as it was: {shown(reason)}")
+    :blocked(reason) => {
+      tell("{store.name} was left as it was: {reason}")
+      @rollout.blocked[store.name] = reason
+    }
   }
 }
 
-// A reason may quote a check's output or a file's name.
-fn shown(reason: Str) -> Text { printf.replace_control_chars(reason) }
+// The line may quote a check's output or a file's name.
+fn tell(line: Str) { Console.print("  {printf.replace_control_chars(line)}") }

@@ -10,6 +10,8 @@ pub data Store { name: Text, equipment: List<Trait>, covers: List<Text> = [] }
 // It's enough for either of the two to name the other.
 pub fn are_partners(a: Store, b: Store) -> Bool { a.covers.has(b.name) or b.covers.has(a.name) }
 
+pub fn names_of(stores: [Store]) -> Text { stores.map(store => store.name).join(", ") }
+
 // Reads the columns "store" and "covers", and takes every other for a kind of equipment.
 pub fn parse(text: Str) -> List<Store> {
   stores = read_rows(text) catch csv.ParseError(e) { fail invalid("{e}") }

@@ -122,6 +122,15 @@ pub fn put_back(slot: Slot) {
   })
 }
 
+// During a trial, the record alone doesn't say which tree is in place.
+pub fn version_in_place(slot: Slot, record: Record) -> Text? {
+  if record.trial is some(trial) and inode_of(slot.live) != trial.old_inode {
+    return if inode_of(slot.live) == trial.new_inode { trial.version } else { none }
+  }
+
+  record.installed?.version
+}
+
 // The check may have removed the store's folder, or made it read-only, which would stop it moving.
 fn restore_spare(slot: Slot) {
   live = file_details.metadata(slot.live, false) else return io.rename_new(slot.spare(), slot.live)
