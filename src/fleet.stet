@@ -59,6 +59,9 @@ pub fn Fleet.slot(self, name: Str) -> Slot {
   Slot { live: "{@top}/stores/{name}", home: "{@top}/.waves/stores/{name}" }
 }
 
+// Every store that has ever been worked on, whether or not stores.csv still lists it.
+pub fn Fleet.known_names(self) -> List<Text> { io.list_names("{@top}/.waves/stores") }
+
 // Keeps other runs from changing the fleet. The system releases the lock however this run ends.
 pub fn Fleet.lock(self) -> io.Lock {
   lock = io.lock("{@top}/stores/", 0s) catch io.Error { reason: :busy, .. } {

@@ -1,6 +1,7 @@
 // waves: rolls a release out to a chain's store folders, a wave at a time.
 import cli
 import io
+import sockets
 import ./checks { Check }
 import ./fleet { Fleet }
 import ./planning { SmallSize }
@@ -16,6 +17,7 @@ data Options { command: Command }
 type Command =
   | plan(fleet: cli.File, Plan)  // show the waves that a release takes if every check passes
   | roll(fleet: cli.File, release: cli.File, Roll)  // roll a release out, or carry on with it
+  | recover(fleet: cli.File)  // put back the stores that a killed run left unchecked
   | status(fleet: cli.File)  // show each store's version, and any suspected cause
 
 const default_small = 3
@@ -48,7 +50,7 @@ fn plan(fleet: Fleet, options: Plan) -> u8 {
 fn roll_out(fleet: Fleet, release: Path, options: Roll) -> u8 {
   chain = fleet.stores()
   _lock = fleet.lock()
-  for store in chain { trials.put_back(fleet.slot(store.name)) }
+  trials.recover(fleet)
   delivery = Delivery {
     fleet,
     local_paths: fleet.local_paths(),
@@ -61,6 +63,12 @@ fn roll_out(fleet: Fleet, release: Path, options: Roll) -> u8 {
   if is_complete { 0 } else { 1 }
 }
 
+fn recover(fleet: Fleet) -> u8 {
+  _lock = fleet.lock()
+  trials.recover(fleet)
+  0
+}
+
 fn status(fleet: Fleet) -> u8 {
   io.write_stdout(report.text_of(fleet, fleet.stores()))
   0
@@ -70,11 +78,19 @@ fn run(command: Command) -> u8 {
   match command {
     :plan(top, options) => plan(Fleet { top: top.path() }, options)
     :roll(top, release, options) => roll_out(Fleet { top: top.path() }, release.path(), options)
+    :recover(top) => recover(Fleet { top: top.path() })
     :status(top) => status(Fleet { top: top.path() })
   }
 }
 
 fn main() -> u8 {
   options = cli.read<Options>("waves") catch e { return cli.report(e) }
-  run(options.command) catch e { io.report(2, "waves: {e}") }
+
+  // A signal stops the checks that are running, and their stores are put back.
+  (exit_code, received) = sockets.until_signal([:int, :term, :hup], 1m, () => {
+    run(options.command) catch e { io.report(2, "waves: {e}") }
+  })
+
+  if received is some(signal) { Signals.exit_with_signal(signal) }
+  exit_code
 }

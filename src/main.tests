@@ -1,7 +1,9 @@
 // These tests run the real main on a simulated machine.
 import exec { Script }
+import tasks
 import server/scenarios {
-  CommandResult, main_host, read_file, remove_file, run_command, write_file,
+  CommandResult, main_host, read_file, remove_file, run_command, start_command, write_file,
+  power_loss, wait, HostProcess,
 }
 import ./stage { break_stores, old_tree, roll, tree_of, v1_tree }
 
@@ -157,5 +159,113 @@ test "the report says why a rollout halted" with scenarios {
       halted: no more stores will be given this release
 
       """)
+  })
+}
+
+// Starts a rollout of v1, and returns while its first wave's checks are running.
+fn start_slow_rollout() -> HostProcess {
+  process = start_command("roll f v1 --check slow")
+  wait(10s)
+  expect tree_of("a") == v1_tree("a")
+  process
+}
+
+test "a signal puts back the stores that are being checked, and blames none" with scenarios {
+  with_fleet("a,T1,S, b,T2,S,", () => {
+    process = start_slow_rollout()
+    process.signal(each(:int, :term, :hup))
+    expect process.wait_for_exit(10s) is some(code) and code > 128
+    expect tree_of("a") == old_tree("a") and tree_of("b") == old_tree("b")
+    expect run_command("status f").stdout.ends_with("v1: 2 waiting\n")
+  })
+}
+
+test "after a kill, a store is reported as unchecked until it's put back" with scenarios {
+  with_fleet("a,T,S,", () => {
+    process = start_slow_rollout()
+    process.signal(:kill)
+    _ = process.wait_for_exit(1s)
+    expect run_command("status f").stdout == "a  v1  unchecked\n\nv1: 1 unchecked\n"
+
+    remove_file("f/stores.csv")
+    expect run_command("recover f")
+      == CommandResult { stdout: "a has its old tree back: its trial of v1 didn't finish\n" }
+    expect tree_of("a") == old_tree("a")
+  })
+}
+
+test "a second run is refused while one is under way" with scenarios {
+  with_fleet("a,T,S,", () => {
+    process = start_slow_rollout()
+    refused = CommandResult { exit_code: 2, stderr: "waves: another run is changing this fleet\n" }
+    expect roll("v2") == refused and run_command("recover f") == refused
+    expect process.wait_for_exit(2m) == 0 and tree_of("a") == v1_tree("a")
+  })
+}
+
+test "two runs that start together leave every store on one release" with scenarios {
+  with_fleet("a,T1,S, b,T2,S,", () => {
+    results = simulate(only: [], () => tasks.map(["v1", "v2"], version => roll(version)))
+    expect results.any(result => result.exit_code == 0)
+    expect read_file("f/stores/a/app") == read_file("f/stores/b/app")
+    expect read_file("f/stores/a/app") != "old"
+  })
+}
+
+test "a release that's edited on the way goes no further" with scenarios {
+  with_fleet("a,T,S, b,T,S,", () => {
+    process = start_slow_rollout()
+    write_file("v1/app", "edited")
+    expect process.wait_for_exit(5m) == 2
+    expect tree_of("a") == v1_tree("a") and tree_of("b") == old_tree("b")
+  })
+}
+
+test "a check that can't be run blames no store" with scenarios {
+  with_fleet("a,T,S,", () => {
+    Exec.register("check", Script { runnable: false })
+    expect roll("v1").stderr == "waves: can't run the check check: it isn't a program\n"
+    expect tree_of("a") == old_tree("a")
+    expect run_command("status f").stdout.ends_with("v1: 1 waiting\n")
+  })
+}
+
+// Whether the store has a whole tree, and is reported with that tree's version.
+fn is_whole_and_reported(name: Str) -> Bool {
+  tree = tree_of(name)  // This is read first, since a simulation may cut the power after a command.
+  line = run_command("status f").stdout.lines().first_where(each => each.starts_with("{name} "))
+  match line?.words().get(1) else "" {
+    "unknown" => tree == old_tree(name)
+    "v1" => tree == v1_tree(name)
+    else => false
+  }
+}
+
+test "whatever fails, a store that passes has one whole tree" with scenarios {
+  with_fleet("a,T,S,", () => {
+    result = simulate(() => roll("v1"))
+    if result.exit_code == 0 {
+      power_loss()
+      expect run_command("recover f") == CommandResult {} and tree_of("a") == v1_tree("a")
+    }
+
+    expect is_whole_and_reported("a")
+    expect roll("v2").exit_code == 0
+    power_loss()
+    expect tree_of("a") == "app=two; data/sales=sales of a"
+  })
+}
+
+test "whatever fails, a store that doesn't pass gets its old tree back" with scenarios {
+  with_fleet("a,T,S,", () => {
+    break_stores("a")
+    simulate(() => {
+      expect roll("v1").exit_code != 0
+      _ = run_command("recover f")
+    })
+
+    expect run_command("recover f").exit_code == 0
+    power_loss()
+    expect tree_of("a") == old_tree("a") and is_whole_and_reported("a")
   })
 }

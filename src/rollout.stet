@@ -3,6 +3,7 @@ import printf
 import tasks
 import ./fleet { Fleet, Rollout }
 import ./planning { SmallSize }
+import ./problems { Problem }
 import ./steering { Progress, Wave }
 import ./stores { Store }
 import ./trials { Delivery, Outcome }
@@ -52,17 +53,32 @@ fn Run.send(edit self, wave: Wave) {
   (failed_before, blocked_before) = (@progress.failed.size, @rollout.blocked.size)
   var tried = Set<Text>()
   for batch in wave.stores.chunks(@pace.jobs) {
-    outcomes = tasks.map(batch, store => @delivery.give_to(store))
-    for at, store in batch {
-      tried.add(store.name)
-      @note(store, outcomes[at])
-    }
-
+    @send_together(batch)
+    for store in batch { tried.add(store.name) }
     if wave.stores.size > @pace.small and @progress.failed.size > failed_before { break }
   }
 
   @progress.waiting.retain(store => not tried.has(store.name))
   if @rollout.blocked.size > blocked_before { @delivery.fleet.save_rollout(@rollout) }
+}
+
+type Ending = finished(Outcome) | broke_off(message: Text)
+
+// An error in one store lets the others finish, so that no error can hide another.
+fn Run.send_together(edit self, batch: [Store]) {
+  endings = tasks.map(batch, store => {
+    Ending.finished(@delivery.give_to(store)) catch e { Ending.broke_off("{e}") }
+  })
+
+  var messages = List<Text>()
+  for at, ending in endings {
+    match ending {
+      :finished(outcome) => @note(batch[at], outcome)
+      :broke_off(message) => messages.push_unique(message)
+    }
+  }
+
+  if not messages.is_empty() { fail Problem { message: messages.join("; ") } }
 }
 
 fn Run.note(edit self, store: Store, outcome: Outcome) {

@@ -1,5 +1,6 @@
 // A simulated fleet in the folder "f", with a check that the test controls.
 import io
+import tasks
 import server/scenarios { CommandResult, main_host, read_file, run_command, write_file }
 
 // Each row is a store's name, till, scale and partners. Each store starts with an app and its
@@ -23,7 +24,8 @@ pub fn break_stores(names: Str) {
 }
 
 // Stands in for the operator's check. When it fails, it first damages the store.
-pub fn check(_program: Str) -> u8 {
+pub fn check(program: Str) -> u8 {
+  if program == "slow" { _ = tasks.sleep(1m) }
   name = Env.get("WAVES_STORE") else return 9
   {
     if not io.exists("broken/{name}") { return 0 }

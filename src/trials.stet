@@ -19,6 +19,10 @@ pub data Delivery { fleet: Fleet, release: Release, local_paths: List<Text>, che
 pub type Outcome = passed | failed(reason: Text) | blocked(reason: Text)
 
 pub fn Delivery.give_to(self, store: Store) -> Outcome {
+  // However the trial ends, its old tree is put back unless it has been kept.
+  claim after Delivery.try_out(_, tried, _) returned _ { put_back(tried) called }
+  claim after Delivery.try_out(_, tried, _) failed _ { put_back(tried) called }
+
   slot = @fleet.slot(store.name)
   outcome = @try_out(slot, store) catch e {
     put_back(slot)
@@ -30,19 +34,24 @@ pub fn Delivery.give_to(self, store: Store) -> Outcome {
   if outcome is :failed(reason) {
     var record = slot.load()
     record.failures[@release.version] = Failure { equipment: store.equipment, reason }
-    slot.save(record)
+    as_cleanup(() => slot.save(record))
   }
 
   outcome
 }
 
 fn Delivery.try_out(self, slot: Slot, store: Store) -> Outcome {
-  record = slot.load()
-  obstacle = @swap_in(slot, record)
+  // A store only keeps a release whose check has passed there.
+  claim before keep(kept, _, _) { Check.run(_, kept, _, _) returned :passed }
+  claim if succeeds { (result is :passed) == keep returned _ }
 
-  // Checked once the copy is made, so that every store is given the same files.
-  @release.tree.check_unchanged()
-  if obstacle is some(reason) { return :blocked(reason) }
+  record = slot.load()
+  if @swap_in(slot, record) is some(obstacle) {
+    // These two aren't this store's trouble, and end the rollout.
+    if tasks.is_canceled() { fail Problem { message: "interrupted" } }
+    @release.tree.check_unchanged()
+    return :blocked(obstacle)
+  }
 
   if @check.run(slot, store.name, @release.version) is :failed(reason) { return :failed(reason) }
   keep(slot, record, Installed { version: @release.version, equipment: store.equipment })
@@ -53,6 +62,7 @@ fn Delivery.try_out(self, slot: Slot, store: Store) -> Outcome {
 fn Delivery.swap_in(self, slot: Slot, record: Record) -> Text? {
   {
     old_tree = @build_spare(slot, record)
+    @release.tree.check_unchanged()  // Every store has to be given the same files.
     trial = Trial {
       version: @release.version,
       old_inode: file_details.metadata_of(old_tree.folder).inode,
@@ -100,6 +110,29 @@ fn keep(slot: Slot, record: Record, installed: Installed) {
   slot.save(Record { ..record, installed, trial: none })
 }
 
+// Ends every trial that an earlier run left open, and tries them all even if one fails.
+pub fn recover(chain: Fleet) {
+  names = chain.known_names()
+
+  // An earlier run may have been stopped before it had synced a record that this one relies on.
+  io.sync_all(names.map(name => chain.slot(name).home))
+
+  var messages = List<Text>()
+  for name in names {
+    slot = chain.slot(name)
+    {
+      if slot.load().trial is some(trial) {
+        put_back(slot)
+        Console.print("{name} has its old tree back: its trial of {trial.version} didn't finish")
+      }
+    } catch e {
+      messages.push("{e}")
+    }
+  }
+
+  if not messages.is_empty() { fail Problem { message: messages.join("; ") } }
+}
+
 // Ends the store's trial, if it has one, with the old tree in place. This is safe to repeat from
 // any point, and a signal doesn't stop it.
 pub fn put_back(slot: Slot) {
@@ -114,12 +147,14 @@ pub fn put_back(slot: Slot) {
       io.sync(slot.home)
     } else {
       fail Problem {
-        message: "can't tell whether {slot.live.display()} or {slot.spare().display()} is the old tree",
+        message: "neither it nor {slot.spare().display()} is the folder that was there",
       }
     }
 
     slot.save(Record { ..record, trial: none })
-  })
+  }) catch e {
+    fail Problem { message: "can't finish putting back {slot.live.display()}: {e}" }
+  }
 }
 
 // During a trial, the record alone doesn't say which tree is in place.
