@@ -34,6 +34,7 @@ pub Record is Json { is_saved = true }
 
 pub data Rollout {
   version: Text,
+  skipped: List<Text> = [],
   blocked: Map<Text, Text> = Map(),  // by store, why the last run couldn't give it the release
 }
 

@@ -3,8 +3,9 @@ import cli
 import io
 import sockets
 import ./checks { Check }
-import ./fleet { Fleet }
+import ./fleet { Fleet, Rollout }
 import ./planning { SmallSize }
+import ./problems { Problem }
 import ./releases
 import ./report
 import ./rollout { Jobs, Pace }
@@ -31,13 +32,18 @@ data Roll {
   timeout: Timeout = 10m,  // a check that takes longer has failed
   small: SmallSize = default_small,  // the most stores in a wave that tries new equipment
   jobs: Jobs = 8,  // how many of a wave's stores to work on at once
+  retry: Bool,  // forget this release's failures, and try those stores again
+  skip: List<Text>,  // leave this store out, and ignore its result
 }
 
 type Timeout = Duration where it > 0s
 
 Options is cli.Cli { command as "COMMAND" }
 Plan is cli.Cli
-Roll is cli.Cli { check as "--check PROGRAM", timeout as "--timeout DURATION" }
+
+Roll is cli.Cli {
+  check as "--check PROGRAM", timeout as "--timeout DURATION", skip as "--skip STORE"
+}
 
 fn plan(fleet: Fleet, options: Plan) -> u8 {
   for at, wave in planning.all_waves(fleet.stores(), options.small) {
@@ -49,6 +55,10 @@ fn plan(fleet: Fleet, options: Plan) -> u8 {
 
 fn roll_out(fleet: Fleet, release: Path, options: Roll) -> u8 {
   chain = fleet.stores()
+  if options.skip.first_where(name => not chain.any(store => store.name == name)) is some(name) {
+    fail Problem { message: "--skip: there's no store named {name}" }
+  }
+
   _lock = fleet.lock()
   trials.recover(fleet)
   delivery = Delivery {
@@ -58,7 +68,10 @@ fn roll_out(fleet: Fleet, release: Path, options: Roll) -> u8 {
     check: Check { program: options.check, time_limit: options.timeout },
   }
 
-  is_complete = rollout.run(delivery, chain, Pace { small: options.small, jobs: options.jobs })
+  latest = Rollout { version: delivery.release.version, skipped: options.skip }
+  if options.retry { rollout.forget_failures(fleet, chain, latest) }
+  pace = Pace { small: options.small, jobs: options.jobs }
+  is_complete = rollout.run(delivery, chain, latest, pace)
   io.write_stdout("\n" + report.text_of(fleet, chain))
   if is_complete { 0 } else { 1 }
 }

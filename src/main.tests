@@ -269,3 +269,25 @@ test "whatever fails, a store that doesn't pass gets its old tree back" with sce
     expect tree_of("a") == old_tree("a") and is_whole_and_reported("a")
   })
 }
+
+test "a halt stands until the operator retries" with scenarios {
+  with_fleet("a,T,S, b,T,S,", () => {
+    break_stores("a")
+    expect roll("v1").exit_code == 1
+    remove_file("broken/a")
+    expect roll("v1").exit_code == 1 and tree_of("b") == old_tree("b")
+    expect roll("v1", "--retry").exit_code == 0
+    expect tree_of("a") == v1_tree("a") and tree_of("b") == v1_tree("b")
+  })
+}
+
+test "a skipped store is left alone, and its failure holds nobody back" with scenarios {
+  with_fleet("a,T,S, b,T,S,", () => {
+    break_stores("a")
+    expect roll("v1").exit_code == 1
+    expect roll("v1", "--skip x").stderr == "waves: --skip: there's no store named x\n"
+    expect roll("v1", "--skip a --retry").exit_code == 0 and tree_of("a") == old_tree("a")
+    expect run_command("status f").stdout
+      == "a  unknown  skipped\nb  v1       passed\n\nv1: 1 passed, 1 skipped\n"
+  })
+}

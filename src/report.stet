@@ -14,6 +14,7 @@ table State | label: Str {
   held_back | "held back"
   blocked   | "blocked"
   unchecked | "unchecked"
+  skipped   | "skipped"
   waiting   | "waiting"
 }
 
@@ -23,7 +24,7 @@ pub fn text_of(fleet: Fleet, chain: [Store]) -> Text {
   latest = fleet.latest_rollout()
     else return table_of(chain.map(store => [store.name, unknown_version])) + "\nno release yet\n"
 
-  progress = rollout.progress_of(fleet, chain, latest.version)
+  progress = rollout.progress_of(fleet, chain, latest)
   diagnosis = progress.diagnosis()
   var rows = List<List<Text>>(), states = List<State>()
   for store in chain {
@@ -44,6 +45,7 @@ const unknown_version = "unknown"
 
 fn standing_of(store: Store, record: Record, latest: Rollout, diagnosis: Diagnosis) -> Standing {
   if record.trial is not none { return Standing { state: :unchecked } }
+  if latest.skipped.has(store.name) { return Standing { state: :skipped } }
   if record.installed?.version == latest.version { return Standing { state: :passed } }
   if record.failures.get(latest.version) is some(failure) {
     return Standing { state: :failed, detail: failure.reason }

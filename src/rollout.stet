@@ -12,13 +12,14 @@ pub data Pace { small: SmallSize, jobs: Jobs }
 pub type Jobs = Int where it >= 1
 
 // Reads the results that earlier runs saved.
-pub fn progress_of(fleet: Fleet, chain: [Store], version: Str) -> Progress {
+pub fn progress_of(fleet: Fleet, chain: [Store], rollout: Rollout) -> Progress {
   var progress = Progress {}
   for store in chain {
+    if rollout.skipped.has(store.name) { continue }
     record = fleet.slot(store.name).load()
-    if record.installed is some(installed) and installed.version == version {
+    if record.installed is some(installed) and installed.version == rollout.version {
       progress.passed.push(Store { ..store, equipment: installed.equipment })
-    } else if record.failures.get(version) is some(failure) {
+    } else if record.failures.get(rollout.version) is some(failure) {
       progress.failed.push(Store { ..store, equipment: failure.equipment })
     } else {
       progress.waiting.push(store)
@@ -28,24 +29,37 @@ pub fn progress_of(fleet: Fleet, chain: [Store], version: Str) -> Progress {
   progress
 }
 
+// Makes the stores that failed with this version wait for it again.
+pub fn forget_failures(fleet: Fleet, chain: [Store], rollout: Rollout) {
+  for store in progress_of(fleet, chain, rollout).failed {
+    slot = fleet.slot(store.name)
+    var record = slot.load()
+    record.failures.swap_remove(rollout.version)
+    slot.save(record)
+  }
+}
+
 type Run { delivery: read Delivery, pace: Pace, progress: Progress, rollout: Rollout }
 
-// Returns whether every store has the release.
-pub fn run(delivery: Delivery, chain: [Store], pace: Pace) -> Bool {
-  rollout = Rollout { version: delivery.release.version }
+// Returns whether every store that isn't skipped has the release.
+pub fn run(delivery: Delivery, chain: [Store], rollout: Rollout, pace: Pace) -> Bool {
   delivery.fleet.save_rollout(rollout)
-  progress = progress_of(delivery.fleet, chain, rollout.version)
+  progress = progress_of(delivery.fleet, chain, rollout)
 
   var this = Run { delivery, pace, progress, rollout }, number = 0
   loop {
     wave = this.progress.next_wave(pace.small)
-    if wave.stores.is_empty() { return this.progress.passed.size == chain.size }
+    if wave.stores.is_empty() { return this.is_complete() }
 
     number += 1
     purpose = if wave.is_probe { ", to narrow down a cause" } else { "" }
     Console.print("wave {number}{purpose}: {stores.names_of(wave.stores)}")
     this.send(wave)
   }
+}
+
+fn Run.is_complete(self) -> Bool {
+  @progress.waiting.is_empty() and @progress.failed.is_empty() and @rollout.blocked.is_empty()
 }
 
 // A small wave always finishes, since its results are the evidence. A large one stops at a failure.
