@@ -291,3 +291,29 @@ test "a skipped store is left alone, and its failure holds nobody back" with sce
       == "a  unknown  skipped\nb  v1       passed\n\nv1: 1 passed, 1 skipped\n"
   })
 }
+
+test "a sale that's saved at any moment of a rollout isn't lost" with scenarios {
+  with_fleet("a,T,S,", () => {
+    process = start_command("roll f v1 --check check")
+    wait(5ms * each(0..60))
+    write_file("f/stores/a/data/sales", "one more sale")
+    code = process.wait_for_exit(1m)
+    expect read_file("f/stores/a/data/sales") == "one more sale"
+    expect code == 0 or process.stdout().contains("a was left as it was: f/stores/a/data")
+  })
+}
+
+test "recovery moves nothing if it can't find the old tree" with scenarios {
+  with_fleet("a,T,S,", () => {
+    process = start_slow_rollout()
+    process.signal(:kill)
+    _ = process.wait_for_exit(1s)
+    main_host().run_function(() => {
+      io.rename("f/.waves/stores/a/spare", "moved") catch e { panic("the rename failed: {e}") }
+    })
+
+    result = run_command("recover f")
+    expect result.exit_code == 2 and result.stderr.contains("can't finish putting back f/stores/a")
+    expect tree_of("a") == v1_tree("a") and roll("v2").exit_code == 2
+  })
+}
