@@ -20,3 +20,36 @@
    keeps the new one if its check passed, and the report names the version that it really has.
 6. Once a store has failed, no store with the same equipment is given that release, until the
    operator says so.
+
+## Other rules
+Waves
+- Waves stay small until all the equipment of the unsuspected stores has passed. After that, a wave
+  has at most twice as many stores as have passed, or `--small` if that's more.
+- Only passes of this version count, with the equipment that the store had at the time.
+- A failure in a large wave calls off its stores that haven't started. A small wave always finishes.
+- Models are compared exactly as they're written, apart from the spaces around them.
+
+Causes and halts
+- A suspect is one piece of equipment that hasn't passed, or a pair that has never passed together.
+  The one that explains the most failures is taken first.
+- The rollout halts if a failure has no suspect, or if there are more separate causes than stores
+  that have passed. It stays halted until `--retry`, or `--skip` for the stores that failed.
+- A check that times out or is killed by a signal has failed. One that can't be started ends the run
+  with an error, and counts against no store. Whatever a check leaves running is killed.
+- A store that's taken out of stores.csv is treated as skipped, and isn't in the report.
+- If a run is killed before it has saved a store's result, that store is put back and tried again.
+
+Files
+- A store is blocked, and left as it was, if a local file is at a path that the release needs, if it
+  changes during the copy, if it's a link or has a mount in it, or if it can't be copied. That says
+  nothing about its equipment, and the next run tries it again.
+- An edit to one of the release's files is lost at the next release, unless local.txt lists it.
+- A store that lacks a listed file gets the release's.
+- Local files keep their owner, mode, modification time, extended attributes and hard links to each
+  other, but not their holes. A folder that the store already has keeps its own owner and mode.
+- The release's files belong to whoever runs the program. They keep their permissions, without
+  set-ID and sticky bits, and their modification times. A release can't have pipes or devices.
+- A version can't be rolled out again with other contents, and editing a release during its rollout
+  ends the run with an error.
+- A store's version is the one that this program last installed. Changes by hand aren't noticed.
+- One run at a time may change a fleet. A second is refused, and doesn't wait.
