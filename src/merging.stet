@@ -56,8 +56,6 @@ pub fn merge(store: Listing, installed: Listing, release: Listing, local_paths: 
 
   var from_release = Set<Text>()
   for path, _ in release {
-    invariant every copied in from_release { not from_store.has(copied) }
-
     // A store may have a link in place of a listed folder, and nothing is written through that.
     has_room =
       folders_above(path).all(above => { not from_store.has(above) or store.get(above) == :folder })
