@@ -27,7 +27,9 @@ pub fn diagnose(failed: [Store], passed: [Store]) -> Diagnosis {
   // Nothing is blamed while nothing has failed, nor anything that has passed somewhere.
   claim if failed.is_empty() { result.causes.is_empty() and result.unexplained.is_empty() }
   claim every cause in result.causes {
-    every suspect in cause.suspects { not has_passed(suspect, passed) }
+    every suspect in cause.suspects {
+      every store in passed { not has_suspect(store, suspect) }
+    }
   }
 
   candidates = candidates_in(failed, passed).filter(suspect => not has_passed(suspect, passed))

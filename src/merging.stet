@@ -58,7 +58,7 @@ pub fn merge(store: Listing, installed: Listing, release: Listing, local_paths: 
   for path, _ in release {
     // A store may have a link in place of a listed folder, and nothing is written through that.
     has_room =
-      folders_above(path).all(above => { not from_store.has(above) or store.get(above) == :folder })
+      folders_above(path).all(above => not from_store.has(above) or store.get(above) == :folder)
     if has_room and not from_store.has(path) { from_release.add(path) }
   }
 
