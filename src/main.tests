@@ -317,3 +317,19 @@ test "recovery moves nothing if it can't find the old tree" with scenarios {
     expect tree_of("a") == v1_tree("a") and roll("v2").exit_code == 2
   })
 }
+
+test "sales that are saved during a trial outlast the retry" with scenarios {
+  with_fleet("a,T,S,", () => {
+    process = start_slow_rollout()
+    write_file("f/stores/a/data/sales", "one more sale")
+    write_file("f/stores/a/receipt", "for that sale")
+    if each(false, true) { process.signal(:kill) } else { break_stores("a") }
+    expect process.wait_for_exit(2m) != 0
+
+    remove_file("broken/a")
+    expect roll("v1", "--retry").exit_code == 0 and tree_of("a") == v1_tree("a")
+    expect read_file("f/.waves/stores/a/rescued/1/receipt") == "for that sale"
+    expect read_file("f/.waves/stores/a/rescued/1/data/sales") is some(sales)
+      and sales.starts_with("one more sale")
+  })
+}
