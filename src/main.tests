@@ -1,11 +1,12 @@
 // These tests run the real main on a simulated machine.
 import exec { Script }
+import file_details
 import tasks
 import server/scenarios {
   CommandResult, main_host, read_file, remove_file, run_command, start_command, write_file,
   power_loss, wait, HostProcess,
 }
-import ./stage { break_stores, old_tree, roll, tree_of, v1_tree }
+import ./stage { break_stores, by_hand, files_under, old_tree, roll, tree_of, v1_tree }
 
 fn with_fleet(rows: Str, scene: fn()) {
   scenarios.run(main, autostart: false, other_programs: name => stage.check(name), () => {
@@ -308,9 +309,7 @@ test "recovery moves nothing if it can't find the old tree" with scenarios {
     process = start_slow_rollout()
     process.signal(:kill)
     _ = process.wait_for_exit(1s)
-    main_host().run_function(() => {
-      io.rename("f/.waves/stores/a/spare", "moved") catch e { panic("the rename failed: {e}") }
-    })
+    by_hand(() => io.rename("f/.waves/stores/a/spare", "moved"))
 
     result = run_command("recover f")
     expect result.exit_code == 2 and result.stderr.contains("can't finish putting back f/stores/a")
@@ -331,5 +330,109 @@ test "sales that are saved during a trial outlast the retry" with scenarios {
     expect read_file("f/.waves/stores/a/rescued/1/receipt") == "for that sale"
     expect read_file("f/.waves/stores/a/rescued/1/data/sales") is some(sales)
       and sales.starts_with("one more sale")
+  })
+}
+
+// The files that a store might touch during a trial of v1, in which local.txt lists conf.
+table Target     | path: Str    | is_local: Bool {
+  own            | "data/sales" | true
+  listed_default | "conf"       | true
+  new            | "receipt"    | true
+  new_in_release | "lib/note"   | true
+  released       | "app"        | false
+}
+
+type Action = look | delete | append | replace | overwrite_keeping_time | move_to(Target)
+
+// Returns what the local files that were written, and are still there, now have in them.
+fn trade(steps: [(Target, Action)]) -> Map<Text, Text> {
+  store = io.Folder.open_to_edit("f/stores/a")
+  var written = Set<Target>()
+  for at, (target, action) in steps {
+    before = file_details.metadata_in(store, target.path)
+    match (action, before) {
+      (:append, _) => store.append_lines(target.path, "sale {at}\n")
+      (:replace, _) => store.save(target.path, "sale {at}")
+      (_, none) => continue
+      (:look, _) => {
+        _ = store.read(target.path)
+        continue
+      }
+      (:delete, _) => store.remove(target.path)
+      (:overwrite_keeping_time, some(entry)) => {
+        store.open_to_write(target.path).write_at(0, "#")
+        file_details.set_metadata(store, target.path, modified: entry.modified)
+        store.sync(target.path)
+      }
+      (:move_to(other), _) => {
+        if other == target { continue }
+        store.rename(target.path, other.path)
+        written.add(other)
+      }
+    }
+
+    written.add(target)
+  }
+
+  kept = written.keys().filter(target => target.is_local and store.exists(target.path))
+  Map.of(kept, target => (Text(target.path), store.read_text(target.path)))
+}
+
+type Ending = check_fails | check_hangs | signal | kill | power_cut
+
+fn start_trial(ending: Ending) -> HostProcess {
+  write_file("f/local.txt", "conf\n")
+  write_file("v1/conf", "default")
+  timeout = if ending is :check_hangs { 30s } else { 10m }
+  process = start_command("roll f v1 --check slow-to-fail --timeout {timeout}")
+  wait(10s)
+  process
+}
+
+fn end_trial(process: HostProcess, ending: Ending) {
+  match ending {
+    :check_fails | :check_hangs => {}
+    :signal => process.signal(:term)
+    :kill => process.signal(:kill)
+    :power_cut => power_loss()
+  }
+
+  expect process.wait_for_exit(2m) != 0
+}
+
+test "however a trial ends, just the ones that wrote local files leave a folder, which has them" (
+  steps: List<(Target, Action)>,
+  ending: Ending,
+) with scenarios {
+  with_fleet("a,T,S,", () => {
+    process = start_trial(ending)
+    var written = Map<Text, Text>()
+    by_hand(() => written = trade(steps))
+    end_trial(process, ending)
+    expect run_command("recover f").exit_code == 0 and tree_of("a") == old_tree("a")
+
+    expect roll("v1", "--retry").exit_code == 0 and roll("v2").exit_code == 0
+    for path, contents in written {
+      expect read_file("f/.waves/stores/a/rescued/1/{path}") == contents
+    }
+
+    expect files_under("f/.waves/stores/a/rescued/").is_empty() == written.is_empty()
+  })
+}
+
+test "whatever interrupts putting a store back, what it wrote survives" with scenarios {
+  with_fleet("a,T,S,", () => {
+    process = start_trial(:kill)
+    var written = Map<Text, Text>()
+    by_hand(() => written = trade([(:own, :append), (:new, :replace)]))
+    end_trial(process, :kill)
+    simulate(() => { _ = run_command("recover f") })
+
+    expect run_command("recover f").exit_code == 0
+    power_loss()
+    expect tree_of("a") == old_tree("a") and roll("v2").exit_code == 0
+    for path, contents in written {
+      expect read_file("f/.waves/stores/a/rescued/1/{path}") == contents
+    }
   })
 }

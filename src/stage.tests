@@ -25,7 +25,8 @@ pub fn break_stores(names: Str) {
 
 // Stands in for the operator's check. When it fails, it first damages the store.
 pub fn check(program: Str) -> u8 {
-  if program == "slow" { _ = tasks.sleep(1m) }
+  if program is "slow" | "slow-to-fail" { _ = tasks.sleep(1m) }
+  if program == "slow-to-fail" { return 1 }  // This one touches nothing.
   name = Env.get("WAVES_STORE") else return 9
   {
     if not io.exists("broken/{name}") { return 0 }
@@ -43,11 +44,17 @@ pub fn roll(version: Str, options: Str = "") -> CommandResult {
 }
 
 // Each of the store's files, with its contents.
-pub fn tree_of(name: Str) -> Text {
-  prefix = "f/stores/{name}/"
+pub fn tree_of(name: Str) -> Text { files_under("f/stores/{name}/") }
+
+pub fn files_under(prefix: Str) -> Text {
   paths = main_host().edit_disk(disk => disk.files.keys()).filter(path => path.starts_with(prefix))
   paths.sorted().map(path => "{path.trim_prefix(prefix)}={read_file(path) else "?"}").join("; ")
 }
 
 pub fn old_tree(name: Str) -> Text { "app=old; data/sales=sales of {name}" }
 pub fn v1_tree(name: Str) -> Text { "app=one; data/sales=sales of {name}; lib/helper=helper" }
+
+// Does something to the files as another program would.
+pub fn by_hand(work: fn() fails io.Error) {
+  main_host().run_function(() => work() catch e { panic("the test's own file call failed: {e}") })
+}
