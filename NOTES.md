@@ -20,6 +20,9 @@
    keeps the new one if its check passed, and the report names the version that it really has.
 6. Once a store has failed, no store with the same equipment is given that release, until the
    operator says so.
+7. Putting a store back never destroys a local file that was written during its trial, even if a
+   kill, a power cut or a full disk interrupts it.
+8. The program never changes or deletes a rescued folder.
 
 ## Other rules
 Waves

@@ -5,12 +5,14 @@
 //     .waves/releases/VERSION.json           what each release had in it
 //     .waves/stores/NAME/record.json         the store's Record
 //     .waves/stores/NAME/spare/              whichever of its last two trees isn't in place
+//     .waves/stores/NAME/rescued/N/          a rejected tree in which local files were written
 //     .waves/stores/NAME/check.log           what its last check printed
 import io
 import json { Json }
 import ./merging
 import ./problems { Problem }
 import ./stores { Store, Trait }
+import ./trees { Stamp }
 
 pub data Fleet { top: Path }
 
@@ -22,7 +24,13 @@ pub data Installed { version: Text, equipment: List<Trait> }
 pub data Failure { equipment: List<Trait>, reason: Text }
 
 // A release that may be in place, and hasn't passed. The inodes say which tree is where.
-pub data Trial { version: Text, old_inode: Int, new_inode: Int }
+pub data Trial {
+  version: Text,
+  old_inode: Int,
+  new_inode: Int,
+  local_paths: List<Text> = [],      // what local.txt listed
+  stamps: Map<Text, Stamp>? = none,  // the new tree as it went in, which older records lack
+}
 
 pub data Record {
   installed: Installed? = none,
@@ -76,6 +84,8 @@ pub fn Fleet.lock(self) -> io.Lock {
 }
 
 pub fn Slot.spare(self) -> Path { "{@home}/spare" }
+pub fn Slot.rescued(self) -> Path { "{@home}/rescued" }
+pub fn Slot.rescued_tree(self, number: Int) -> Path { "{@home}/rescued/{number}" }
 pub fn Slot.log(self) -> Path { "{@home}/check.log" }
 
 pub fn Slot.load(self) -> Record { read_saved<Record>("{@home}/record.json") else Record {} }

@@ -6,6 +6,7 @@ import server/scenarios {
   CommandResult, main_host, read_file, remove_file, run_command, start_command, write_file,
   power_loss, wait, HostProcess,
 }
+import ./trees
 import ./stage { break_stores, by_hand, files_under, old_tree, roll, tree_of, v1_tree }
 
 fn with_fleet(rows: Str, scene: fn()) {
@@ -48,7 +49,7 @@ test "a store that fails gets its old tree back, whatever the check did" with sc
     break_stores("a")
     expect roll("v1").exit_code == 1
     expect tree_of("a") == old_tree("a")
-    expect read_file("f/.waves/stores/a/spare/junk") == ""
+    expect read_file("f/.waves/stores/a/rescued/1/junk") == ""
   })
 }
 
@@ -434,5 +435,110 @@ test "whatever interrupts putting a store back, what it wrote survives" with sce
     for path, contents in written {
       expect read_file("f/.waves/stores/a/rescued/1/{path}") == contents
     }
+  })
+}
+
+test "a full disk delays the rescue, and no rollout goes ahead of it" with scenarios {
+  with_fleet("a,T,S,", () => {
+    process = start_trial(:check_fails)
+    write_file("f/stores/a/receipt", "sale")
+    scenarios.set_disk_fault(:full)
+    expect process.wait_for_exit(2m) == 2 and roll("v2").exit_code == 2
+
+    scenarios.set_disk_fault(:ok)
+    expect run_command("recover f").exit_code == 0 and tree_of("a") == old_tree("a")
+    expect roll("v2").exit_code == 0 and read_file("f/.waves/stores/a/rescued/1/receipt") == "sale"
+  })
+}
+
+// Kills a trial, does the work, and recovers. Returns whether the rejected tree was rescued.
+fn is_rescued_after(work: fn() fails io.Error | Problem) -> Bool {
+  end_trial(start_trial(:kill), :kill)
+  by_hand(work)
+  expect run_command("recover f").exit_code == 0
+  not files_under("f/.waves/stores/a/rescued/").is_empty()
+}
+
+test "a new folder, link or mode is a write, and so may be what can't be read" with scenarios {
+  with_fleet("a,T,S,", () => {
+    choice = each(0..4)
+    expect is_rescued_after(() => match choice {
+      0 => io.make_folders("f/stores/a/new")
+      1 => file_details.make_hard_link("f/stores/a/data/sales", "f/stores/a/twin")
+      2 => file_details.chmod("f/stores/a/data/sales", 0o400)
+      else => file_details.chmod("f/stores/a/data", 0)
+    })
+  })
+}
+
+test "deleting one of a file's names doesn't write to the other" with scenarios {
+  with_fleet("a,T,S,", () => {
+    by_hand(() => file_details.make_hard_link("f/stores/a/data/sales", "f/stores/a/twin"))
+    is_written = each(false, true)
+    expect is_written == is_rescued_after(() => {
+      io.remove("f/stores/a/twin")
+      if is_written { _ = trade([(:own, :overwrite_keeping_time)]) }
+    })
+  })
+}
+
+test "what's written to the old tree goes back with it, and needs no rescue" with scenarios {
+  with_fleet("a,T,S,", () => {
+    expect not is_rescued_after(() => io.save("f/.waves/stores/a/spare/data/sales", "more"))
+    expect tree_of("a") == "app=old; data/sales=more"
+  })
+}
+
+test "a write that left no mark on the file's times is rescued" with scenarios {
+  with_fleet("a,T,S,", () => {
+    target: Target = each(:own, :listed_default)
+    expect is_rescued_after(() => {
+      _ = trade([(target, :overwrite_keeping_time)])
+      slot = Fleet { top: "f" }.slot("a")
+      var record = slot.load()
+      edit trial = record.trial else panic("the trial is open")
+      trial.stamps = trees.scan(io.Folder.open_to_read(slot.live)).stamps()
+      slot.save(record)
+    })
+  })
+}
+
+test "a file is local if local.txt listed it when the trial began, or does now" with scenarios {
+  with_fleet("a,T,S,", () => {
+    (listed, target) = each(("", Target.listed_default), ("app", :released), ("*", :released))
+    is_written = each(false, true)
+    expect is_written == is_rescued_after(() => {
+      io.save("f/local.txt", listed)
+      if is_written { _ = trade([(target, :append)]) }
+    })
+  })
+}
+
+test "a trial that was recorded without stamps is rescued just the same" with scenarios {
+  with_fleet("a,T,S,", () => {
+    (target, action): (Target, Action) = (each(Target.all), each(:look, :append))
+    expect (target.is_local and action is :append) == is_rescued_after(() => {
+      _ = trade([(target, action)])
+      slot = Fleet { top: "f" }.slot("a")
+      trial = slot.load().trial else panic("the trial is open")
+      inodes = "\"old_inode\":{trial.old_inode},\"new_inode\":{trial.new_inode}"
+      io.save("{slot.home}/record.json", `{"trial":{"version":"v1",` + inodes + "}}")
+    })
+  })
+}
+
+test "a rescued folder's number follows the highest that's still there" with scenarios {
+  with_fleet("a,T,S,", () => {
+    left = ["10/x", "11", "9/x", "099/x", "notes/x"]
+    for path in left { write_file("f/.waves/stores/a/rescued/{path}", "mine") }
+    break_stores("a")
+    expect roll("v1").exit_code == 1 and read_file("f/.waves/stores/a/rescued/12/junk") == ""
+    for path in left {
+      expect read_file("f/.waves/stores/a/rescued/{path}") == "mine"
+    }
+
+    by_hand(() => io.remove_tree("f/.waves/stores/a/rescued"))
+    expect roll("v1", "--retry").exit_code == 1
+    expect read_file("f/.waves/stores/a/rescued/1/junk") == ""
   })
 }

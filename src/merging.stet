@@ -36,6 +36,11 @@ fn is_listed(path: Str, local_paths: [Text]) -> Bool {
   })
 }
 
+// Whether this entry is the store's own, in a tree that has the release `installed`.
+pub fn is_local(path: Str, kind: FileKind, installed: Listing, local_paths: [Text]) -> Bool {
+  is_listed(path, local_paths) or installed.get(path) != kind
+}
+
 // `installed` is the release that the store has now.
 pub fn merge(store: Listing, installed: Listing, release: Listing, local_paths: [Text]) -> Recipe {
   // Whatever is listed, or didn't come from the installed release, is kept and isn't overwritten.
@@ -77,10 +82,9 @@ fn paths_to_keep(
 
   var kept = Set<Text>()
   for path, kind in store {
-    is_local = is_listed(path, local_paths) or installed.get(path) != kind
-
     // A folder that both have keeps the store's owner and permissions.
-    if is_local or (kind is :folder and release.get(path) == :folder) {
+    is_shared_folder = kind is :folder and release.get(path) == :folder
+    if is_local(path, kind, installed, local_paths) or is_shared_folder {
       for above in folders_above(path) { kept.add(above) }
       kept.add(path)
     }

@@ -12,7 +12,7 @@ import ./trees { Tree }
 pub type Release { pub readonly version: Text, pub readonly tree: Tree }
 
 type Entry = folder(mode: Int) | file(mode: Int, sha256: Text) | link(target: List<u8>)
-data Manifest { entries: Map<Text, Entry> }
+pub type Manifest { entries: Map<Text, Entry> }
 Manifest is Json { is_saved = true }
 
 // Records what the release has in it. A version's passes and failures are about those contents, so
@@ -42,11 +42,25 @@ pub fn register(chain: Fleet, path: Path) -> Release {
 }
 
 // What a release that was registered earlier had in it.
-pub fn listing_of(chain: Fleet, version: Str) -> Listing {
+pub fn manifest_for(chain: Fleet, version: Str) -> Manifest {
   place = manifest_path(chain, version)
-  manifest = fleet.read_saved<Manifest>(place) else fail io.error(place, :missing)
+  fleet.read_saved<Manifest>(place) else fail io.error(place, :missing)
+}
+
+pub fn Manifest.has(self, path: Str) -> Bool { @entries.has(path) }
+
+// Whether the tree has the release's contents at this path. Permissions aren't compared.
+pub fn Manifest.matches(self, tree: Tree, path: Str) -> Bool {
+  match (@entries[path], entry_of(tree, path)) {
+    (:folder(_), :folder(_)) => true
+    (:file(_, released), :file(_, found)) => released == found
+    (released, found) => released == found
+  }
+}
+
+pub fn Manifest.listing(self) -> Listing {
   var listing: Listing = Map()
-  for path, entry in manifest.entries {
+  for path, entry in @entries {
     listing[path] = match entry {
       :folder(_) => :folder
       :file(_, _) => :file
@@ -60,18 +74,17 @@ pub fn listing_of(chain: Fleet, version: Str) -> Listing {
 fn manifest_path(chain: Fleet, version: Str) -> Path { "{chain.home()}/releases/{version}.json" }
 
 fn manifest_of(tree: Tree) -> Manifest {
-  var entries = Map<Text, Entry>()
-  for path, kind in tree.listing() {
-    entries[path] = match kind {
-      :folder => :folder(tree.mode_of(path))
-      :file => :file(tree.mode_of(path), digest_of(tree.folder.open(path)))
-      :link => :link(file_details.link_target_in(tree.folder, path))
-      :pipe | :socket | :char_device | :block_device | :unknown =>
-        fail tree.folder.error(path, :not_file)
-    }
-  }
+  Manifest { entries: Map.of(tree.listing().keys(), path => (path, entry_of(tree, path))) }
+}
 
-  Manifest { entries }
+fn entry_of(tree: Tree, path: Str) -> Entry {
+  match tree.kind_of(path) {
+    :folder => :folder(tree.mode_of(path))
+    :file => :file(tree.mode_of(path), digest_of(tree.folder.open(path)))
+    :link => :link(file_details.link_target_in(tree.folder, path))
+    :pipe | :socket | :char_device | :block_device | :unknown =>
+      fail tree.folder.error(path, :not_file)
+  }
 }
 
 fn digest_of(file: io.File) -> Text {

@@ -17,7 +17,7 @@ test "a release is named for its real folder, and its listing outlasts it" {
   expect release.version == "2.0" and register(chain(), "2.0/").version == "2.0"
 
   io.remove_tree("2.0")
-  expect listing_of(chain(), "2.0") == release.tree.listing()
+  expect manifest_for(chain(), "2.0").listing() == release.tree.listing()
 }
 
 test "a version can't come again with other contents" {

@@ -2,6 +2,7 @@
 import io
 import tasks
 import server/scenarios { CommandResult, main_host, read_file, run_command, write_file }
+import ./problems { Problem }
 
 // Each row is a store's name, till, scale and partners. Each store starts with an app and its
 // sales.
@@ -55,6 +56,6 @@ pub fn old_tree(name: Str) -> Text { "app=old; data/sales=sales of {name}" }
 pub fn v1_tree(name: Str) -> Text { "app=one; data/sales=sales of {name}; lib/helper=helper" }
 
 // Does something to the files as another program would.
-pub fn by_hand(work: fn() fails io.Error) {
+pub fn by_hand(work: fn() fails io.Error | Problem) {
   main_host().run_function(() => work() catch e { panic("the test's own file call failed: {e}") })
 }

@@ -35,6 +35,7 @@ pub fn Tree.listing(self) -> Listing {
   Map.of_pairs(@entries.map((path, entry) => (path, entry.kind)))
 }
 
+pub fn Tree.kind_of(self, path: Str) -> FileKind { @entries[path].kind }
 pub fn Tree.mode_of(self, path: Str) -> Int { @entries[path].mode }
 
 // Fails with :changed if anything was added, removed or altered since the scan.
@@ -58,6 +59,54 @@ fn is_unchanged(before: Metadata, now: Metadata) -> Bool {
 }
 
 fn is_special(kind: FileKind) -> Bool { kind is not :file | :folder | :link }
+
+// Enough of an entry's metadata for a later run to tell whether it has been written to.
+pub data Stamp { look: Text, links: Int, changed: Text }
+
+pub fn Tree.stamps(self) -> Map<Text, Stamp> {
+  Map.of_pairs(@entries.map((path, entry) => {
+    (path, Stamp { look: look_of(entry), links: entry.links, changed: entry.changed.text() })
+  }))
+}
+
+pub fn Tree.has_stamp(self, path: Str, expected: read Stamp?) -> Bool {
+  stamp = expected else return false
+  entry = @entries[path]
+
+  // The time of change also moves when a folder's names change, or a file loses a hard link.
+  is_time_telling = entry.kind is :file | :link and entry.links == stamp.links
+  look_of(entry) == stamp.look and (entry.changed.text() == stamp.changed or not is_time_telling)
+}
+
+pub fn Tree.looks_like(self, path: Str, other: Metadata) -> Bool {
+  look_of(@entries[path]) == look_of(other)
+}
+
+// What a local entry has in common with its copy, until one of them is written to.
+fn look_of(entry: Metadata) -> Text {
+  if entry.kind is :folder { return "folder" }
+  if is_special(entry.kind) { return "{entry.kind} {entry.inode}" }
+  "{entry.kind} {entry.size} {entry.modified} {entry.mode} {entry.user} {entry.group}"
+}
+
+// Compares the entry with one at the same path in `other`, which looks like it.
+pub fn Tree.has_contents_of(self, path: Str, other: io.Folder) -> Bool {
+  match @kind_of(path) {
+    :file => {
+      original = other.open(path)
+      var at = 0, is_same = true
+      @folder.open(path).read_with(chunk => {
+        _ = tasks.yield_now()  // Other stores may be waiting to be put back.
+        is_same = is_same and original.read_exact(at, chunk.size) is some(bytes) and bytes == chunk
+        at += chunk.size
+      })
+
+      is_same
+    }
+    :link => file_details.link_target_in(@folder, path) == file_details.link_target_in(other, path)
+    :folder | :pipe | :socket | :char_device | :block_device | :unknown => true
+  }
+}
 
 // Fills the empty folder `to`, and syncs it. No file is shared with either source, so that nothing
 // that's done to the new tree can reach the old one.

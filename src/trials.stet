@@ -1,7 +1,8 @@
 // Gives one store a release, and takes it back unless the check passes.
 //
 // The next tree is built beside the store's and exchanged with it in one rename. The old tree is
-// never written to, so putting it back is the same exchange again.
+// never written to, so putting it back is the same exchange again. What the store wrote to the new
+// tree meanwhile is rescued before the trial ends.
 import file_details
 import io
 import tasks
@@ -10,6 +11,7 @@ import ./fleet { Failure, Fleet, Installed, Record, Slot, Trial }
 import ./merging { Clash }
 import ./problems { Problem }
 import ./releases { Release }
+import ./rescues
 import ./stores { Store }
 import ./trees { Tree }
 
@@ -20,17 +22,17 @@ pub type Outcome = passed | failed(reason: Text) | blocked(reason: Text)
 
 pub fn Delivery.give_to(self, store: Store) -> Outcome {
   // However the trial ends, its old tree is put back unless it has been kept.
-  claim after Delivery.try_out(_, tried, _) returned _ { put_back(tried) called }
-  claim after Delivery.try_out(_, tried, _) failed _ { put_back(tried) called }
+  claim after Delivery.try_out(_, tried, _) returned _ { put_back(_, tried) called }
+  claim after Delivery.try_out(_, tried, _) failed _ { put_back(_, tried) called }
 
   slot = @fleet.slot(store.name)
   outcome = @try_out(slot, store) catch e {
-    put_back(slot)
+    put_back(@fleet, slot)
     fail e
   }
 
   // The tree goes back before the failure is saved, since a full disk could prevent the save.
-  put_back(slot)
+  put_back(@fleet, slot)
   if outcome is :failed(reason) {
     var record = slot.load()
     record.failures[@release.version] = Failure { equipment: store.equipment, reason }
@@ -67,6 +69,8 @@ fn Delivery.swap_in(self, slot: Slot, record: Record) -> Text? {
       version: @release.version,
       old_inode: file_details.metadata_of(old_tree.folder).inode,
       new_inode: inode_of(slot.spare()) else fail io.error(slot.spare(), :missing),
+      local_paths: @local_paths,
+      stamps: trees.scan(io.Folder.open_to_read(slot.spare())).stamps(),
     }
 
     // Saved first, so that a later run can find the old tree if this one is killed.
@@ -88,12 +92,15 @@ fn Delivery.swap_in(self, slot: Slot, record: Record) -> Text? {
 
 // Returns the store's tree as it was before the copy.
 fn Delivery.build_spare(self, slot: Slot, record: Record) -> Tree {
+  // Until a trial has ended, the spare may be the only place that has some of the store's files.
+  require record.trial is none
+
   if io.stat_no_follow(slot.live)?.kind == :link { fail io.error(slot.live, :link) }
   old_tree = trees.scan(io.Folder.open_to_edit(slot.live))
 
   // A store with no history is taken to have an earlier version of the same files.
   installed = if record.installed is some(earlier) {
-    releases.listing_of(@fleet, earlier.version)
+    releases.manifest_for(@fleet, earlier.version).listing()
   } else {
     @release.tree.listing()
   }
@@ -122,7 +129,7 @@ pub fn recover(chain: Fleet) {
     slot = chain.slot(name)
     {
       if slot.load().trial is some(trial) {
-        put_back(slot)
+        put_back(chain, slot)
         Console.print("{name} has its old tree back: its trial of {trial.version} didn't finish")
       }
     } catch e {
@@ -135,7 +142,11 @@ pub fn recover(chain: Fleet) {
 
 // Ends the store's trial, if it has one, with the old tree in place. This is safe to repeat from
 // any point, and a signal doesn't stop it.
-pub fn put_back(slot: Slot) {
+pub fn put_back(chain: Fleet, slot: Slot) {
+  // The trial stays open, which keeps the rejected tree from being deleted, until it's been
+  // rescued.
+  claim before Slot.save(ended, _) { rescues.rescue(_, ended, _) returned _ }
+
   tasks.uncanceled(forever, () => {
     record = slot.load()
     trial = record.trial else return
@@ -151,6 +162,7 @@ pub fn put_back(slot: Slot) {
       }
     }
 
+    rescues.rescue(chain, slot, trial)
     slot.save(Record { ..record, trial: none })
   }) catch e {
     fail Problem { message: "can't finish putting back {slot.live.display()}: {e}" }

@@ -1,0 +1,84 @@
+// Keeps a rejected tree if the store wrote local files in it. The whole tree is moved in one
+// rename, so there's no copy that a kill or a full disk could cut short.
+import file_details
+import io
+import ./fleet { Fleet, Slot, Trial }
+import ./merging
+import ./releases { Manifest }
+import ./trees { Tree }
+
+// Call it once the old tree is back. When it returns, the spare may be deleted. It's safe to repeat
+// from any point.
+pub fn rescue(chain: Fleet, slot: Slot, trial: Trial) {
+  if io.stat_no_follow(slot.spare())?.kind != :folder {
+    // An earlier run may have been stopped between its rename and its sync.
+    if io.exists(slot.rescued()) { io.sync(slot.rescued()) }
+    return
+  }
+
+  // A tree that can't be examined might have anything in it.
+  needs_keeping = has_local_writes(chain, slot, trial) catch _ { true }
+  if not needs_keeping { return }
+
+  io.sync_tree(slot.spare())
+  io.make_folders(slot.rescued())
+  io.rename_new(slot.spare(), slot.rescued_tree(next_number(slot)))
+}
+
+// The numbers of the store's rescued folders, in order.
+fn numbers_of(slot: Slot) -> List<Int> {
+  entries = io.list(slot.rescued()) catch io.Error { reason: :missing | :not_folder, .. } { [] }
+  folders = entries.filter(entry => entry.stat.kind is :folder)
+  folders.filter_map(folder => number_named(folder.name)).sorted()
+}
+
+fn number_named(name: Str) -> Int? {
+  number = try name.to_int()
+  if 1 <= number < Int.max_value() and name == "{number}" { number } else { none }
+}
+
+fn next_number(slot: Slot) -> Int {
+  var number = (numbers_of(slot).last() else 0) + 1
+
+  // The operator may have left a file or a link under that name.
+  while io.stat_no_follow(slot.rescued_tree(number)) is not none { number += 1 }
+  number
+}
+
+type Evidence { rejected: Tree, old_tree: io.Folder, release: Manifest, trial: read Trial }
+
+fn has_local_writes(chain: Fleet, slot: Slot, trial: Trial) -> Bool {
+  evidence = Evidence {
+    rejected: trees.scan(io.Folder.open_to_read(slot.spare())),
+    old_tree: io.Folder.open_to_read(slot.live),
+    release: releases.manifest_for(chain, trial.version),
+    trial,
+  }
+
+  (rejected, released) = (evidence.rejected.listing(), evidence.release.listing())
+
+  // local.txt may have been edited since the trial began. If it's broken, it could mean any file.
+  listed = trial.local_paths + (chain.local_paths() catch _ { released.keys() })
+  rejected.any((path, kind) => {
+    merging.is_local(path, kind, released, listed) and evidence.was_written(path)
+  })
+}
+
+fn Evidence.was_written(self, path: Str) -> Bool {
+  if @trial.stamps is some(stamps) and not @rejected.has_stamp(path, stamps.get(path)) {
+    return true
+  }
+
+  // A write can leave no mark, as when a power cut keeps its bytes and loses its time. So the file
+  // is also compared with the one that it was copied from.
+  if file_details.metadata_in(@old_tree, path) is some(original) {
+    if @rejected.looks_like(path, original) {
+      return not @rejected.has_contents_of(path, @old_tree)
+    }
+  } else if @release.has(path) {
+    return not @release.matches(@rejected, path)
+  }
+
+  // Any original has changed since the copy, so there's only the stamp to go by.
+  @trial.stamps is none
+}
