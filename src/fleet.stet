@@ -14,7 +14,8 @@ import ./problems { Problem }
 import ./stores { Store, Trait }
 import ./trees { Stamp }
 
-pub data Fleet { top: Path }
+// A Path isn't always displayed as the operator typed it.
+pub data Fleet { top: Path, as_typed: Text }
 
 // One store's places on the disk.
 pub data Slot { live: Path, home: Path }
@@ -69,7 +70,9 @@ pub fn Fleet.slot(self, name: Str) -> Slot {
 }
 
 // Every store that has ever been worked on, whether or not stores.csv still lists it.
-pub fn Fleet.known_names(self) -> List<Text> { io.list_names("{@top}/.waves/stores") }
+pub fn Fleet.known_names(self) -> List<Text> {
+  io.list_names("{@top}/.waves/stores") catch io.Error { reason: :missing, .. } { [] }
+}
 
 // Keeps other runs from changing the fleet. The system releases the lock however this run ends.
 pub fn Fleet.lock(self) -> io.Lock {

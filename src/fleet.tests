@@ -3,7 +3,7 @@ import unix { FileControl, FileInfo }
 
 with Fs, Disk, FileInfo, FileControl = FakeDisk.new()
 
-fn slot() -> Slot { Fleet { top: "f" }.slot("a") }
+fn slot() -> Slot { Fleet { top: "f", as_typed: "f" }.slot("a") }
 
 test "a store starts with an empty record, and a saved one reads back" (record: Record) {
   expect slot().load() == Record {}
@@ -19,6 +19,6 @@ test "a damaged record isn't taken for an empty one" {
 
 test "only one run has the lock" {
   io.make_folders("f/stores")
-  _lock = Fleet { top: "f" }.lock()
-  expect Fleet { top: "f" }.lock() fails Problem { .. }
+  _lock = Fleet { top: "f", as_typed: "f" }.lock()
+  expect Fleet { top: "f", as_typed: "f" }.lock() fails Problem { .. }
 }

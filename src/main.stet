@@ -78,7 +78,13 @@ fn roll_out(fleet: Fleet, release: Path, options: Roll) -> u8 {
 
 fn recover(fleet: Fleet) -> u8 {
   _lock = fleet.lock()
-  trials.recover(fleet)
+  trials.recover(fleet) catch e {
+    // One store's trouble mustn't hide what was rescued from the others, or be hidden itself.
+    io.write_stdout(report.rescued_text(fleet)) catch _ {}
+    fail e
+  }
+
+  io.write_stdout(report.rescued_text(fleet))
   0
 }
 
@@ -87,12 +93,14 @@ fn status(fleet: Fleet) -> u8 {
   0
 }
 
+fn fleet_at(top: cli.File) -> Fleet { Fleet { top: top.path(), as_typed: top.text() } }
+
 fn run(command: Command) -> u8 {
   match command {
-    :plan(top, options) => plan(Fleet { top: top.path() }, options)
-    :roll(top, release, options) => roll_out(Fleet { top: top.path() }, release.path(), options)
-    :recover(top) => recover(Fleet { top: top.path() })
-    :status(top) => status(Fleet { top: top.path() })
+    :plan(top, options) => plan(fleet_at(top), options)
+    :roll(top, release, options) => roll_out(fleet_at(top), release.path(), options)
+    :recover(top) => recover(fleet_at(top))
+    :status(top) => status(fleet_at(top))
   }
 }
 

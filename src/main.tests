@@ -135,6 +135,7 @@ test "the report has each store's version and state, and the suspected cause" wi
 
       v1: 2 passed, 1 failed, 2 held back, 1 blocked
       suspected cause: scale=S1 (failed in a)
+      a: files written during a trial are in f/.waves/stores/a/rescued/1
 
       """
     expect roll("v1").stdout.ends_with(expected)
@@ -150,6 +151,7 @@ test "the report says why a rollout halted" with scenarios {
       suspected cause: the release itself
       suspected cause: till=T or scale=S (failed in a)
       halted: no more stores will be given this release
+      a: files written during a trial are in f/.waves/stores/a/rescued/1
 
       """)
 
@@ -159,6 +161,8 @@ test "the report says why a rollout halted" with scenarios {
       v2: 2 passed, 1 failed
       no equipment explains the failure in b
       halted: no more stores will be given this release
+      a: files written during a trial are in f/.waves/stores/a/rescued/1
+      b: files written during a trial are in f/.waves/stores/b/rescued/1
 
       """)
   })
@@ -291,6 +295,7 @@ test "a skipped store is left alone, and its failure holds nobody back" with sce
     expect roll("v1", "--skip a --retry").exit_code == 0 and tree_of("a") == old_tree("a")
     expect run_command("status f").stdout
       == "a  unknown  skipped\nb  v1       passed\n\nv1: 1 passed, 1 skipped\n"
+        + "a: files written during a trial are in f/.waves/stores/a/rescued/1\n"
   })
 }
 
@@ -494,7 +499,7 @@ test "a write that left no mark on the file's times is rescued" with scenarios {
     target: Target = each(:own, :listed_default)
     expect is_rescued_after(() => {
       _ = trade([(target, :overwrite_keeping_time)])
-      slot = Fleet { top: "f" }.slot("a")
+      slot = Fleet { top: "f", as_typed: "f" }.slot("a")
       var record = slot.load()
       edit trial = record.trial else panic("the trial is open")
       trial.stamps = trees.scan(io.Folder.open_to_read(slot.live)).stamps()
@@ -519,7 +524,7 @@ test "a trial that was recorded without stamps is rescued just the same" with sc
     (target, action): (Target, Action) = (each(Target.all), each(:look, :append))
     expect (target.is_local and action is :append) == is_rescued_after(() => {
       _ = trade([(target, action)])
-      slot = Fleet { top: "f" }.slot("a")
+      slot = Fleet { top: "f", as_typed: "f" }.slot("a")
       trial = slot.load().trial else panic("the trial is open")
       inodes = "\"old_inode\":{trial.old_inode},\"new_inode\":{trial.new_inode}"
       io.save("{slot.home}/record.json", `{"trial":{"version":"v1",` + inodes + "}}")
@@ -540,5 +545,42 @@ test "a rescued folder's number follows the highest that's still there" with sce
     by_hand(() => io.remove_tree("f/.waves/stores/a/rescued"))
     expect roll("v1", "--retry").exit_code == 1
     expect read_file("f/.waves/stores/a/rescued/1/junk") == ""
+  })
+}
+
+test "each rescued folder that's still there has a line, by store and then number" with scenarios {
+  with_fleet("b,T,S,", () => {
+    for path in ["b/rescued/10/x", "b/rescued/9/x", "b/rescued/3", "a/rescued/1/x", "stray"] {
+      write_file("f/.waves/stores/{path}", "")
+    }
+
+    top = each("f", "./f", "/here/./f")
+    lines = """
+      a: files written during a trial are in {top}/.waves/stores/a/rescued/1
+      b: files written during a trial are in {top}/.waves/stores/b/rescued/9
+      b: files written during a trial are in {top}/.waves/stores/b/rescued/10
+
+      """
+    expect run_command("status {top}").stdout == "b  unknown\n\nno release yet\n" + lines
+
+    remove_file("f/.waves/stores/stray")
+    expect run_command("recover {top}").stdout == lines
+    expect run_command("roll {top} v1 --check check").stdout.ends_with("v1: 1 passed\n" + lines)
+  })
+}
+
+test "a recovery that fails for one store still says what it rescued from another" with scenarios {
+  with_fleet("a,T1,S, b,T2,S,", () => {
+    end_trial(start_trial(:kill), :kill)
+    write_file("f/stores/b/receipt", "sale")
+    by_hand(() => io.rename("f/.waves/stores/a/spare", "moved"))
+
+    result = run_command("recover f")
+    expect result.exit_code == 2
+    expect result.stdout == """
+      b has its old tree back: its trial of v1 didn't finish
+      b: files written during a trial are in f/.waves/stores/b/rescued/1
+
+      """
   })
 }

@@ -9,7 +9,7 @@ fn disk() -> FakeDisk {
 
 with Fs, Disk, FileInfo, FileControl = disk()
 
-fn chain() -> Fleet { Fleet { top: "f" } }
+fn chain() -> Fleet { Fleet { top: "f", as_typed: "f" } }
 
 test "a release is named for its real folder, and its listing outlasts it" {
   file_details.make_symlink("2.0", "latest")

@@ -1,8 +1,10 @@
-// Says which version each store has, where the latest rollout stands, and what's suspected.
+// Says which version each store has, where the latest rollout stands, what's suspected, and
+// where rescued files are.
 import printf
 import unicode
 import ./causes { Diagnosis }
 import ./fleet { Fleet, Record, Rollout }
+import ./rescues
 import ./rollout
 import ./steering { Halt }
 import ./stores { Store }
@@ -21,6 +23,23 @@ table State | label: Str {
 data Standing { state: State, detail: Text? = none }
 
 pub fn text_of(fleet: Fleet, chain: [Store]) -> Text {
+  rollout_text(fleet, chain) + rescued_text(fleet)
+}
+
+// A line for each rescued folder, even of a store that stores.csv no longer lists.
+pub fn rescued_text(fleet: Fleet) -> Text {
+  var text = ""
+  for name in fleet.known_names() {
+    for number in rescues.numbers_of(fleet.slot(name)) {
+      place = "{fleet.as_typed}/.waves/stores/{name}/rescued/{number}"
+      text.add("{name}: files written during a trial are in {place}\n")
+    }
+  }
+
+  text
+}
+
+fn rollout_text(fleet: Fleet, chain: [Store]) -> Text {
   latest = fleet.latest_rollout()
     else return table_of(chain.map(store => [store.name, unknown_version])) + "\nno release yet\n"
 

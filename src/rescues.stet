@@ -26,7 +26,7 @@ pub fn rescue(chain: Fleet, slot: Slot, trial: Trial) {
 }
 
 // The numbers of the store's rescued folders, in order.
-fn numbers_of(slot: Slot) -> List<Int> {
+pub fn numbers_of(slot: Slot) -> List<Int> {
   entries = io.list(slot.rescued()) catch io.Error { reason: :missing | :not_folder, .. } { [] }
   folders = entries.filter(entry => entry.stat.kind is :folder)
   folders.filter_map(folder => number_named(folder.name)).sorted()
