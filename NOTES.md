@@ -10,6 +10,9 @@
 - **Does a halt undo the stores that passed?** Taken as no, since their local files have moved on.
   To take them back, roll out the older release.
 - **What is a large wave?** Taken as one of more than three stores, or of more than `--small`.
+- **What counts as a write during a trial?** Taken broadly: a new file, link or folder, even an
+  empty one, and a file that's renamed or whose contents, times, mode, owner or attributes are set.
+  A change to an existing folder's own mode or owner doesn't count.
 
 ## Rules that must always hold
 1. A store whose check fails gets its exact previous tree back.
@@ -56,3 +59,14 @@ Files
   ends the run with an error.
 - A store's version is the one that this program last installed. Changes by hand aren't noticed.
 - One run at a time may change a fleet. A second is refused, and doesn't wait.
+
+Rescues
+- A file counts as listed if local.txt had it when the run began, or has it when the store is put
+  back. If local.txt can't be read or is invalid by then, every file counts.
+- A rejected tree that can't be examined is rescued, whether or not anything was written in it.
+- If a rescue fails, as on a full disk, the store has its old tree but stays `unchecked`, and the
+  run ends with an error. No rollout goes ahead until `recover` or `roll` has finished the rescue.
+- Only folders named 1, 2, 3 and so on count in rescued/. A number that a file or a link has taken
+  is passed over.
+- Rescued folders are listed even for a store that's no longer in stores.csv, and by a `recover`
+  that fails for some store. A `roll` that ends with an error or a signal has no report to list them.
