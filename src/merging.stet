@@ -29,8 +29,60 @@ pub fn parse_local_paths(text: Str) -> List<Text> {
   paths
 }
 
+spec fn is_inside(path: Str, folder: Str) -> Bool {
+  path.starts_with(folder) and path.get(folder.size) == '/'
+}
+
+spec fn is_protected(path: Str, local_paths: [Text]) -> Bool {
+  any local in local_paths { path == local or is_inside(path, local) }
+}
+
+// Whether each entry's folders are in the listing too, as they are after any scan.
+spec fn is_whole(tree: Listing) -> Bool {
+  every path, _ in tree {
+    every folder: Text {
+      if is_inside(path, folder) { tree.get(folder) == :folder }
+    }
+  }
+}
+
+// Whether this entry of the store's is its own, or is a folder that the release has too.
+spec fn stays(
+  path: Str,
+  kind: FileKind,
+  installed: Listing,
+  release: Listing,
+  local_paths: [Text],
+) -> Bool {
+  is_protected(path, local_paths)
+    or installed.get(path) != kind
+    or (kind is :folder and release.get(path) == :folder)
+}
+
+// Whether the store has something that stays at this place, or below it.
+spec fn is_occupied(
+  place: Str,
+  store: Listing,
+  installed: Listing,
+  release: Listing,
+  local_paths: [Text],
+) -> Bool {
+  any path, kind in store {
+    (path == place or is_inside(path, place)) and stays(path, kind, installed, release, local_paths)
+  }
+}
+
+// Whether the release has to have this path to itself.
+spec fn is_needed(path: Str, store: Listing, release: Listing, local_paths: [Text]) -> Bool {
+  release.has(path)
+    and not is_protected(path, local_paths)
+    and not (release.get(path) == :folder and store.get(path) == :folder)
+}
+
 // Whether local.txt names this path, or a folder above it.
 fn is_listed(path: Str, local_paths: [Text]) -> Bool {
+  claim result == is_protected(path, local_paths)
+
   local_paths.any(local => {
     path.starts_with(local) and (path.size == local.size or path.get(local.size) == '/')
   })
@@ -46,14 +98,51 @@ pub fn merge(store: Listing, installed: Listing, release: Listing, local_paths: 
   // Whatever is listed, or didn't come from the installed release, is kept and isn't overwritten.
   claim if succeeds {
     every path, kind in store {
-      if is_listed(path, local_paths) or installed.get(path) != kind {
+      if is_protected(path, local_paths) or installed.get(path) != kind {
         result.from_store.has(path) and not result.from_release.has(path)
       }
     }
   }
 
+  // All of the release that isn't listed is copied, apart from folders that the store has too.
+  claim if succeeds and is_whole(release) {
+    every path, _ in release {
+      result.from_release.has(path)
+        or is_protected(path, local_paths)
+        or (result.from_store.has(path) and not is_needed(path, store, release, local_paths))
+    }
+  }
+
+  // A store that lacks a listed file gets the release's, unless a file or a link is above it.
+  claim if succeeds and is_whole(store) {
+    every path, _ in release {
+      store.has(path)
+        or result.from_release.has(path)
+        or any above, kind in store { is_inside(path, above) and kind is not :folder }
+    }
+  }
+
+  // Nothing else is in the next tree, so the old release's files don't linger.
+  claim if succeeds {
+    every path in result.from_release { release.has(path) and not result.from_store.has(path) }
+  }
+
+  claim if succeeds {
+    every path in result.from_store { is_occupied(path, store, installed, release, local_paths) }
+  }
+
+  // It's a clash just when the store has something to keep at a path that the release needs.
+  claim fails == any path, _ in release {
+    is_needed(path, store, release, local_paths)
+      and is_occupied(path, store, installed, release, local_paths)
+  }
+
   from_store = paths_to_keep(store, installed, release, local_paths)
   for path in from_store {
+    invariant every done in from_store {
+      _rest.has(done) or not is_needed(done, store, release, local_paths)
+    }
+
     if release.get(path) is some(kind) and not is_listed(path, local_paths) {
       if kind is not :folder or store.get(path) != :folder { fail Clash { path } }
     }
@@ -61,6 +150,13 @@ pub fn merge(store: Listing, installed: Listing, release: Listing, local_paths: 
 
   var from_release = Set<Text>()
   for path, _ in release {
+    invariant every done, _ in release {
+      _rest.has(done)
+        or from_release.has(done)
+        or from_store.has(done)
+        or any above in from_store { is_inside(done, above) and store.get(above) != :folder }
+    }
+
     // A store may have a link in place of a listed folder, and nothing is written through that.
     has_room =
       folders_above(path).all(above => not from_store.has(above) or store.get(above) == :folder)
@@ -76,16 +172,24 @@ fn paths_to_keep(
   release: Listing,
   local_paths: [Text],
 ) -> Set<Text> {
-  claim every path, kind in store {
-    if is_listed(path, local_paths) or installed.get(path) != kind { result.has(path) }
+  claim every path: Text {
+    result.has(path) == is_occupied(path, store, installed, release, local_paths)
   }
 
   var kept = Set<Text>()
   for path, kind in store {
+    invariant every done, done_kind in store {
+      if not _rest.has(done) and stays(done, done_kind, installed, release, local_paths) {
+        every place: Text {
+          if done == place or is_inside(done, place) { kept.has(place) }
+        }
+      }
+    }
+
     // A folder that both have keeps the store's owner and permissions.
     is_shared_folder = kind is :folder and release.get(path) == :folder
     if is_local(path, kind, installed, local_paths) or is_shared_folder {
-      for above in folders_above(path) { kept.add(above) }
+      kept.extend(folders_above(path))
       kept.add(path)
     }
   }
@@ -94,6 +198,8 @@ fn paths_to_keep(
 }
 
 fn folders_above(path: Str) -> List<Text> {
+  claim every folder: Text { result.has(folder) == is_inside(path, folder) }
+
   var folders = List<Text>()
   for at, byte in path.bytes {
     if byte == '/' { folders.push(path[..at]) }
