@@ -140,12 +140,47 @@ pub fn recover(chain: Fleet) {
   if not messages.is_empty() { fail Problem { message: messages.join("; ") } }
 }
 
+// Whether the trial's old tree was found in the spare and moved into place, or was found in place,
+// synced and left there. A second exchange would undo the first.
+spec fn is_old_tree_back(slot: Slot, trial: Trial) -> Bool {
+  was_moved_back = inode_of(slot.spare()) returned some(trial.old_inode)
+    and (io.swap(slot.spare(), slot.live) returned true
+      or io.rename_new(slot.spare(), slot.live) returned _)
+  was_in_place = inode_of(slot.live) returned some(trial.old_inode)
+    and io.sync_parent(slot.live) returned _
+    and io.sync(slot.home) returned _
+  (was_moved_back and io.swap.calls.size <= 1) or (was_in_place and io.swap never called)
+}
+
 // Ends the store's trial, if it has one, with the old tree in place. This is safe to repeat from
 // any point, and a signal doesn't stop it.
 pub fn put_back(chain: Fleet, slot: Slot) {
   // The trial stays open, which keeps the rejected tree from being deleted, until it's been
   // rescued.
   claim before Slot.save(ended, _) { rescues.rescue(_, ended, _) returned _ }
+
+  // A trial only ends with its old tree back, and the rescue can't carry that tree off.
+  claim before Slot.save(ended, _) {
+    last Slot.load(ended) returned record
+      and record.trial is some(trial)
+      and is_old_tree_back(ended, trial)
+  }
+
+  claim before rescues.rescue(_, rescued, trial) {
+    last Slot.load(rescued) returned record
+      and record.trial == trial
+      and is_old_tree_back(rescued, trial)
+  }
+
+  // Nothing else in the record changes, so it still names the old tree's version.
+  claim before Slot.save(_, saved) {
+    last Slot.load(slot) returned record and identical(saved, Record { ..record, trial: none })
+  }
+
+  // It never reports success with the trial still open.
+  claim if succeeds {
+    Slot.save(slot, _) returned _ or (last Slot.load(slot) returned record and record.trial is none)
+  }
 
   tasks.uncanceled(forever, () => {
     record = slot.load()
