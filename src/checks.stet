@@ -9,8 +9,17 @@ pub data Check { program: cli.Setting, time_limit: Duration }
 
 pub type Verdict = passed | failed(reason: Text)
 
+// A run that fails has a status too.
+spec fn has_exited_with_zero() -> Bool {
+  any exec.run returned run { run.status is :exited(0) }
+    or any exec.run failed e { e.result.status is :exited(0) }
+}
+
 // Fails if the check couldn't give a verdict, which is no fault of the store's.
 pub fn Check.run(self, slot: Slot, store: Str, version: Str) -> Verdict {
+  // Exit code 0 is a pass, and nothing else is.
+  claim if succeeds { (result is :passed) == has_exited_with_zero() }
+
   options = exec.Start {
     output: :file(slot.log(), :truncate),
     error: :same_as_output,

@@ -11,6 +11,7 @@ import ./report
 import ./rollout { Jobs, Pace }
 import ./stores
 import ./trials { Delivery }
+import ./trees
 
 // Rolls a release out to store folders in waves.
 data Options { command: Command }
@@ -44,6 +45,16 @@ Plan is cli.Cli
 Roll is cli.Cli {
   check as "--check PROGRAM", timeout as "--timeout DURATION", skip as "--skip STORE"
 }
+
+// These have the claims about a store's tree and its record, so nothing may go around them.
+claim never uses io.swap except [Delivery.swap_in, trials.put_back]
+claim never uses io.remove_tree except [trees.remove]
+claim never uses trees.remove except [Delivery.build_spare]
+claim never uses fleet.Slot.save except [Delivery.give_to, trials.put_back, rollout.forget_failures]
+
+// Stores are only changed under the lock, and only after the trials that were left open have ended.
+claim before trials.recover(_) { Fleet.lock returned _ }
+claim before rollout.run(_, _, _, _) { trials.recover returned _ }
 
 fn plan(fleet: Fleet, options: Plan) -> u8 {
   for at, wave in planning.all_waves(fleet.stores(), options.small) {

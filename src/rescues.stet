@@ -10,6 +10,19 @@ import ./trees { Tree }
 // Call it once the old tree is back. When it returns, the spare may be deleted. It's safe to repeat
 // from any point.
 pub fn rescue(chain: Fleet, slot: Slot, trial: Trial) {
+  // A rejected tree is only left in the spare if it was examined, and nothing was written in it.
+  claim if succeeds {
+    io.rename_new(slot.spare(), _) returned _
+      or has_local_writes(_, slot, _) returned false
+      or any io.stat_no_follow(path) returned found {
+        identical(path, slot.spare()) and found?.kind != :folder
+      }
+  }
+
+  // It's on the disk before it's moved, and the move can't replace an earlier rescue.
+  claim before io.rename_new(moved, _, _) { io.sync_tree(moved) returned _ }
+  claim never uses files except [files.read, io.sync, io.sync_tree, io.make_folders, io.rename_new]
+
   if io.stat_no_follow(slot.spare())?.kind != :folder {
     // An earlier run may have been stopped between its rename and its sync.
     if io.exists(slot.rescued()) { io.sync(slot.rescued()) }

@@ -24,6 +24,31 @@ pub fn Delivery.give_to(self, store: Store) -> Outcome {
   // However the trial ends, its old tree is put back unless it has been kept.
   claim after Delivery.try_out(_, tried, _) returned _ { put_back(_, tried) called }
   claim after Delivery.try_out(_, tried, _) failed _ { put_back(_, tried) called }
+  claim if succeeds { put_back never failed }
+
+  // The outcome is what the check said, and it's saved, with the store's equipment.
+  claim if succeeds {
+    match result {
+      :passed => Check.run(_, @fleet.slot(store.name), _, _) returned :passed
+      :failed(reason) => Check.run(_, @fleet.slot(store.name), _, _) returned :failed(reason)
+      :blocked(_) => Check.run never called
+    }
+  }
+
+  claim if succeeds {
+    match result {
+      :passed => any Slot.save(place, saved) returned _ {
+        identical(place, @fleet.slot(store.name))
+          and saved.trial is none
+          and saved.installed == Installed { version: @release.version, equipment: store.equipment }
+      }
+      :failed(reason) => any Slot.save(place, saved) returned _ {
+        identical(place, @fleet.slot(store.name))
+          and saved.failures.get(@release.version) == Failure { equipment: store.equipment, reason }
+      }
+      :blocked(_) => keep never called
+    }
+  }
 
   slot = @fleet.slot(store.name)
   outcome = @try_out(slot, store) catch e {
@@ -47,6 +72,9 @@ fn Delivery.try_out(self, slot: Slot, store: Store) -> Outcome {
   claim before keep(kept, _, _) { Check.run(_, kept, _, _) returned :passed }
   claim if succeeds { (result is :passed) == keep returned _ }
 
+  // What's checked is the new tree.
+  claim before Check.run(_, checked, _, _) { Delivery.swap_in(_, checked, _) returned none }
+
   record = slot.load()
   if @swap_in(slot, record) is some(obstacle) {
     // These two aren't this store's trouble, and end the rollout.
@@ -62,6 +90,23 @@ fn Delivery.try_out(self, slot: Slot, store: Store) -> Outcome {
 
 // Returns what was in the way, if anything.
 fn Delivery.swap_in(self, slot: Slot, record: Record) -> Text? {
+  // Only a whole tree goes in, and only once a later run could find the old one.
+  claim before io.swap(_, _) {
+    trees.build returned _
+      and any Slot.save(place, saved) returned _ {
+        identical(place, slot) and saved.trial is not none
+      }
+  }
+
+  claim io.swap.calls.size <= 1
+  claim if succeeds and result is none { io.swap(slot.spare(), slot.live) returned true }
+
+  // The last look for changes comes after the exchange, so that no write can slip between them.
+  claim if succeeds and result is none {
+    Tree.check_unchanged never failed
+      and after io.swap(_, _) returned _ { Tree.check_unchanged called }
+  }
+
   {
     old_tree = @build_spare(slot, record)
     @release.tree.check_unchanged()  // Every store has to be given the same files.
@@ -94,6 +139,14 @@ fn Delivery.swap_in(self, slot: Slot, record: Record) -> Text? {
 fn Delivery.build_spare(self, slot: Slot, record: Record) -> Tree {
   // Until a trial has ended, the spare may be the only place that has some of the store's files.
   require record.trial is none
+
+  // Nothing but the spare is deleted, and what's built is what `merge` planned.
+  claim before trees.remove(removed) { identical(removed, slot.spare()) }
+  claim before trees.build(_, recipe, _, _) {
+    last merging.merge(_, _, _, listed) returned planned
+      and identical(recipe, planned)
+      and listed == @local_paths
+  }
 
   if io.stat_no_follow(slot.live)?.kind == :link { fail io.error(slot.live, :link) }
   old_tree = trees.scan(io.Folder.open_to_edit(slot.live))
