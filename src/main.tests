@@ -1,7 +1,9 @@
 // These tests run the real main on a simulated machine.
 import exec { Script }
 import file_details
+import sim
 import tasks
+import unix
 import server/scenarios {
   CommandResult, main_host, read_file, remove_file, run_command, start_command, write_file,
   power_loss, wait, HostProcess,
@@ -308,6 +310,51 @@ test "a sale that's saved at any moment of a rollout isn't lost" with scenarios 
     expect read_file("f/stores/a/data/sales") == "one more sale"
     expect code == 0 or process.stdout().contains("a was left as it was: f/stores/a/data")
   })
+}
+
+// More than a rollout to one store makes.
+const most_file_operations = 400
+
+// Saves a sale just before one of the rollout's file operations, and then sends any signal.
+fn sell_during_rollout(check: Str, signal: unix.SignalKind?) {
+  with_fleet("a,T,S,", () => {
+    operation = each(1..=most_file_operations)
+    process = start_command("roll f v1 --check {check}")
+    (_, sold_in) = sim.pause_at_file_operation(
+      operation,
+      1m,
+      () => process.wait_for_exit(2m),
+      _ => {
+        write_file("f/stores/a/data/sales", "one more sale")
+        if signal is some(sent) { process.signal(sent) }
+        read_file("f/stores/a/app") else panic("a store always has a tree")
+      },
+    )
+
+    if operation == most_file_operations { expect sold_in is none }
+    app_at_sale = sold_in else return
+    expect run_command("recover f").exit_code == 0
+    is_put_back = read_file("f/stores/a/app") == "old"
+    expect is_put_back or check == "check"
+
+    // These delete both of the trees that the store had.
+    expect roll("v1", "--retry").exit_code == 0 and roll("v2").exit_code == 0
+    rescued = files_under("f/.waves/stores/a/rescued/")
+    if is_put_back and app_at_sale == "one" {
+      expect rescued == "1/app=one; 1/data/sales=one more sale; 1/lib/helper=helper"
+      expect tree_of("a") == "app=two; data/sales=sales of a"
+    } else {
+      expect rescued == "" and tree_of("a") == "app=two; data/sales=one more sale"
+    }
+  })
+}
+
+test "a sale at any file operation isn't lost, whether the check passes or fails" with scenarios {
+  sell_during_rollout(each("check", "refuse"), none)
+}
+
+test "a sale at any file operation isn't lost if the run is stopped just then" with scenarios {
+  sell_during_rollout(each("check", "refuse"), each(:term, :kill))
 }
 
 test "recovery moves nothing if it can't find the old tree" with scenarios {

@@ -86,7 +86,11 @@ fn Evidence.was_written(self, path: Str) -> Bool {
   // is also compared with the one that it was copied from.
   if file_details.metadata_in(@old_tree, path) is some(original) {
     if @rejected.looks_like(path, original) {
-      return not @rejected.has_contents_of(path, @old_tree)
+      if @rejected.has_contents_of(path, @old_tree) { return false }
+
+      // The old tree is in use again, so it may be the original that changed as it was read.
+      afterward = file_details.metadata_in(@old_tree, path)
+      if afterward is some(entry) and @rejected.looks_like(path, entry) { return true }
     }
   } else if @release.has(path) {
     return not @release.matches(@rejected, path)

@@ -27,7 +27,7 @@ pub fn break_stores(names: Str) {
 // Stands in for the operator's check. When it fails, it first damages the store.
 pub fn check(program: Str) -> u8 {
   if program is "slow" | "slow-to-fail" { _ = tasks.sleep(1m) }
-  if program == "slow-to-fail" { return 1 }  // This one touches nothing.
+  if program is "refuse" | "slow-to-fail" { return 1 }  // These touch nothing.
   name = Env.get("WAVES_STORE") else return 9
   {
     if not io.exists("broken/{name}") { return 0 }
