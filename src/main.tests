@@ -357,6 +357,23 @@ test "a sale at any file operation isn't lost if the run is stopped just then" w
   sell_during_rollout(each("check", "refuse"), each(:term, :kill))
 }
 
+test "a signal while a failed store is being put back doesn't lose its failure" with scenarios {
+  with_fleet("a,T,S, b,T,S,", () => {
+    process = start_trial(:check_fails)
+    operation = each(1..=most_file_operations / 2)
+    (_, paused) = sim.pause_at_file_operation(
+      operation,
+      1m,
+      () => process.wait_for_exit(2m),
+      _ => process.signal(:term),
+    )
+
+    if operation == most_file_operations / 2 { expect paused is none }
+    expect roll("v1").stdout.contains("v1: 1 failed, 1 held back\n")
+    expect tree_of("a") == old_tree("a") and tree_of("b") == old_tree("b")
+  })
+}
+
 test "recovery moves nothing if it can't find the old tree" with scenarios {
   with_fleet("a,T,S,", () => {
     process = start_slow_rollout()

@@ -59,9 +59,12 @@ pub fn Delivery.give_to(self, store: Store) -> Outcome {
   // The tree goes back before the failure is saved, since a full disk could prevent the save.
   put_back(@fleet, slot)
   if outcome is :failed(reason) {
-    var record = slot.load()
-    record.failures[@release.version] = Failure { equipment: store.equipment, reason }
-    as_cleanup(() => slot.save(record))
+    // If a signal could stop this, the next run would give the release to stores like this one.
+    tasks.uncanceled(forever, () => {
+      var record = slot.load()
+      record.failures[@release.version] = Failure { equipment: store.equipment, reason }
+      slot.save(record)
+    })
   }
 
   outcome
