@@ -1,5 +1,5 @@
 // Chooses the stores of each wave.
-import ./stores { Store, Trait, are_partners }
+import ./stores { Store, Trait, are_partners, has_each_store_once }
 
 // The most stores that a small wave may have.
 pub type SmallSize = Int where it >= 1
@@ -23,6 +23,8 @@ pub spec fn has_only_passed_equipment(wave: [Store], passed: [Store]) -> Bool {
 // Waves are small until all of the waiting stores' equipment has passed somewhere.
 pub fn next_wave(waiting: [Store], passed: [Store], small: SmallSize) -> List<Store> {
   claim keeps_partners_apart(result)
+  claim has_each_store_once(result)
+  claim result.size <= max(small, 2 * passed.size)
   claim result.size <= small or has_only_passed_equipment(result, passed)
   claim every store in result { waiting.has(store) }
   claim result.is_empty() == waiting.is_empty()
@@ -67,6 +69,8 @@ fn can_join(store: Store, wave: [Store]) -> Bool {
 }
 
 fn bulk_wave(waiting: [Store], limit: Int) -> List<Store> {
+  claim keeps_partners_apart(result) and has_each_store_once(result)
+
   var wave = List<Store>()
   for store in waiting {
     if wave.size < limit and can_join(store, wave) { wave.push(store) }
@@ -77,6 +81,8 @@ fn bulk_wave(waiting: [Store], limit: Int) -> List<Store> {
 
 // Each place goes to the store whose untried equipment the most stores are waiting for.
 fn covering_wave(waiting: [Store], proven: Set<Trait>, limit: Int) -> List<Store> {
+  claim keeps_partners_apart(result) and has_each_store_once(result)
+
   var demand = untried_demand(waiting, proven), wave = List<Store>()
   while wave.size < limit {
     best = best_addition(waiting, wave, demand) else break
@@ -101,6 +107,8 @@ fn untried_demand(waiting: [Store], proven: Set<Trait>) -> Map<Trait, Int> {
 }
 
 fn best_addition(waiting: [Store], wave: [Store], demand: Map<Trait, Int>) -> Store? {
+  claim if result is some(store) { can_join(store, wave) }
+
   var best: Store? = none, best_gain = 0
   for store in waiting {
     store_gain = gain(store, demand)

@@ -1,7 +1,7 @@
 // Uses the results so far to decide which stores go next, which are held back, and when to halt.
 import ./causes { Cause, Diagnosis, has_suspect }
 import ./planning { SmallSize, has_only_passed_equipment, keeps_partners_apart }
-import ./stores { Store }
+import ./stores { Store, has_each_store_once }
 
 // Where one release stands. A store that has been checked has the equipment that it had then.
 pub data Progress { waiting: List<Store> = [], passed: List<Store> = [], failed: List<Store> = [] }
@@ -48,6 +48,9 @@ proof fn held_unless_different(store: Store, failed: [Store], found: [Cause]) {
 
 pub fn Progress.next_wave(self, small: SmallSize) -> Wave {
   claim keeps_partners_apart(result.stores)
+  claim has_each_store_once(result.stores)
+  claim every store in result.stores { @waiting.has(store) }
+  claim result.stores.size <= max(small, 2 * @passed.size)
   claim result.stores.size <= small or has_only_passed_equipment(result.stores, @passed)
 
   // No store is tried that has all the equipment of one that failed.

@@ -7,6 +7,10 @@ pub type Trait = Text
 
 pub data Store { name: Text, equipment: List<Trait>, covers: List<Text> = [] }
 
+pub spec fn has_each_store_once(stores: [Store]) -> Bool {
+  stores.all_distinct(store => store.name)
+}
+
 // It's enough for either of the two to name the other.
 pub fn are_partners(a: Store, b: Store) -> Bool { a.covers.has(b.name) or b.covers.has(a.name) }
 
@@ -14,16 +18,35 @@ pub fn names_of(stores: [Store]) -> Text { stores.map(store => store.name).join(
 
 // Reads the columns "store" and "covers", and takes every other for a kind of equipment.
 pub fn parse(text: Str) -> List<Store> {
+  claim if succeeds { has_each_store_once(result) }
+
+  // Every partner is one of the stores.
+  claim if succeeds {
+    every store in result {
+      every partner in store.covers {
+        any other in result { other.name == partner }
+      }
+    }
+  }
+
   stores = read_rows(text) catch csv.ParseError(e) { fail invalid("{e}") }
 
   var names = Set<Text>()
   for store in stores {
+    invariant every name in names {
+      any other in stores { other.name == name }
+    }
+
     if not is_folder_name(store.name) { fail invalid("\"{store.name}\" can't name a folder") }
     if not names.add(store.name) { fail invalid("{store.name} is listed twice") }
   }
 
   // A misspelled partner would otherwise let the real one into the same wave.
-  for store in stores {
+  for at, store in stores {
+    invariant every done in stores[..at] {
+      every partner in done.covers { names.has(partner) }
+    }
+
     for partner in store.covers {
       if partner == store.name { fail invalid("{partner} covers for itself") }
       if not names.has(partner) {
