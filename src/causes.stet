@@ -15,6 +15,15 @@ pub fn has_suspect(store: Store, suspect: [Trait]) -> Bool {
   suspect.all(item => store.equipment.has(item))
 }
 
+// Whether each piece of the store's equipment has passed, and so has each pair of them.
+pub spec fn is_cleared(store: Store, passed: [Store]) -> Bool {
+  every first in store.equipment {
+    every second in store.equipment {
+      any other in passed { other.equipment.has(first) and other.equipment.has(second) }
+    }
+  }
+}
+
 // Takes the suspect that explains the most failures, and then does the same for those left.
 pub fn diagnose(failed: [Store], passed: [Store]) -> Diagnosis {
   // No failure is ignored.
@@ -31,6 +40,19 @@ pub fn diagnose(failed: [Store], passed: [Store]) -> Diagnosis {
       every store in passed { not has_suspect(store, suspect) }
     }
   }
+
+  // Each cause names something that a failed store has, so it can't hold back every store.
+  claim every cause in result.causes {
+    not cause.suspects.is_empty()
+      and every suspect in cause.suspects { 1 <= suspect.size <= 2 }
+      and any store in failed {
+        every suspect in cause.suspects { has_suspect(store, suspect) }
+      }
+  }
+
+  // Either of these would otherwise halt a rollout for no reason.
+  claim result.causes.size + result.unexplained.size <= failed.size
+  claim every store in result.unexplained { failed.has(store) and is_cleared(store, passed) }
 
   candidates = candidates_in(failed, passed).filter(suspect => not has_passed(suspect, passed))
   var causes = List<Cause>(), left = copy failed
@@ -51,23 +73,82 @@ fn has_passed(suspect: [Trait], passed: [Store]) -> Bool {
   passed.any(store => has_suspect(store, suspect))
 }
 
-// Each failing store's equipment, and each pair of it whose halves have both passed.
-fn candidates_in(failed: [Store], passed: [Store]) -> List<Suspect> {
-  var candidates = Set<Suspect>()
-  for store in failed {
-    for item in store.equipment { candidates.add([item]) }
+spec fn could_explain(candidates: [Suspect], store: Store, passed: [Store]) -> Bool {
+  any suspect in candidates {
+    has_suspect(store, suspect) and not has_passed(suspect, passed)
+  }
+}
 
-    cleared = store.equipment.filter(item => has_passed([item], passed)).sorted()
-    for at, first in cleared {
-      for second in cleared[at + 1..] { candidates.add([first, second]) }
+fn candidates_in(failed: [Store], passed: [Store]) -> List<Suspect> {
+  claim every suspect in result { 1 <= suspect.size <= 2 }
+  claim every store in failed {
+    is_cleared(store, passed) or could_explain(result, store, passed)
+  }
+
+  var candidates = Set<Suspect>()
+  for at, store in failed {
+    invariant every done in failed[..at] {
+      is_cleared(done, passed) or any suspect in candidates {
+        has_suspect(done, suspect) and not has_passed(suspect, passed)
+      }
     }
+
+    candidates.extend(candidates_of(store, passed))
   }
 
   candidates.keys()
 }
 
+// The store's equipment, and each pair of it whose halves have both passed.
+fn candidates_of(store: Store, passed: [Store]) -> List<Suspect> {
+  claim every suspect in result { 1 <= suspect.size <= 2 }
+  claim is_cleared(store, passed) or could_explain(result, store, passed)
+
+  singles: List<Suspect> = store.equipment.map(item => [item])
+  cleared = store.equipment.filter(item => has_passed([item], passed)).sorted()
+  candidates = singles + pairs_of(cleared)
+  prove every item in store.equipment { candidates.has([item]) }
+  prove if not could_explain(candidates, store, passed) { is_cleared(store, passed) } by {
+    prove every item in store.equipment { has_passed([item], passed) }
+    prove every item in store.equipment { cleared.has(item) }
+    prove every first in store.equipment {
+      every second in store.equipment {
+        first == second or candidates.has([first, second]) or candidates.has([second, first])
+      }
+    }
+  }
+
+  candidates
+}
+
+fn pairs_of(items: [Trait]) -> List<Suspect> {
+  claim every pair in result { pair.size == 2 }
+  claim every i in 0..items.size {
+    every j in i + 1..items.size { result.has([items[i], items[j]]) }
+  }
+
+  var pairs = List<Suspect>()
+  for at, first in items {
+    invariant every i in 0..at {
+      every j in i + 1..items.size { pairs.has([items[i], items[j]]) }
+    }
+
+    pairs.append(items[at + 1..].map(second => [first, second]))
+  }
+
+  pairs
+}
+
 // On a tie, one piece of equipment is likelier than a pair.
 fn likeliest(candidates: [Suspect], failed: [Store]) -> Suspect? {
+  claim if result is some(best) {
+    candidates.has(best) and any store in failed { has_suspect(store, best) }
+  } else {
+    every suspect in candidates {
+      every store in failed { not has_suspect(store, suspect) }
+    }
+  }
+
   candidates
     .filter(suspect => failed.any(store => has_suspect(store, suspect)))
     .min_by(suspect => (-failed.count(store => has_suspect(store, suspect)), suspect.size))

@@ -1,5 +1,5 @@
 // Uses the results so far to decide which stores go next, which are held back, and when to halt.
-import ./causes { Cause, Diagnosis, has_suspect }
+import ./causes { Cause, Diagnosis, Suspect, has_suspect, is_cleared }
 import ./planning { SmallSize, has_only_passed_equipment, keeps_partners_apart }
 import ./stores { Store, has_each_store_once }
 
@@ -16,7 +16,13 @@ pub data Wave { stores: List<Store>, is_probe: Bool = false }
 
 pub fn Progress.diagnosis(self) -> Diagnosis { causes.diagnose(@failed, @passed) }
 
+spec fn has_halted(progress: Progress, diagnosis: Diagnosis) -> Bool {
+  diagnosis.unexplained.size > 0 or diagnosis.causes.size > progress.passed.size
+}
+
 pub fn Progress.halt(self, diagnosis: Diagnosis) -> Halt? {
+  claim (result is not none) == has_halted(self, diagnosis)
+
   if not diagnosis.unexplained.is_empty() {
     :unexplained
   } else if diagnosis.causes.size > @passed.size {
@@ -46,6 +52,28 @@ proof fn held_unless_different(store: Store, failed: [Store], found: [Cause]) {
   claim differs_from_all(store, failed)
 }
 
+// Whether the rollout has halted, or every store that's still waiting is held back.
+pub spec fn may_stop(progress: Progress, diagnosis: Diagnosis) -> Bool {
+  has_halted(progress, diagnosis) or every store in progress.waiting {
+    any cause in diagnosis.causes {
+      every suspect in cause.suspects { has_suspect(store, suspect) }
+    }
+  }
+}
+
+// Whether the store shares a piece of equipment with a failed one, or a pair that never passed
+// together.
+spec fn is_under_suspicion(store: Store, progress: Progress) -> Bool {
+  any casualty in progress.failed {
+    any suspect: Suspect {
+      1 <= suspect.size <= 2
+        and has_suspect(store, suspect)
+        and has_suspect(casualty, suspect)
+        and every other in progress.passed { not has_suspect(other, suspect) }
+    }
+  }
+}
+
 pub fn Progress.next_wave(self, small: SmallSize) -> Wave {
   claim keeps_partners_apart(result.stores)
   claim has_each_store_once(result.stores)
@@ -58,6 +86,17 @@ pub fn Progress.next_wave(self, small: SmallSize) -> Wave {
 
   // While nothing has failed, the rollout goes on until no store is waiting.
   claim if @failed.is_empty() { result.stores.is_empty() == @waiting.is_empty() }
+
+  // After a failure, it stops just when it has halted or has only held-back stores left.
+  claim result.stores.is_empty() == may_stop(self, @diagnosis())
+
+  // So unless the failures outnumber the passes, or one has only equipment that passed, no store
+  // goes without the release whose own equipment isn't in doubt.
+  claim if result.stores.is_empty() {
+    @failed.size > @passed.size
+      or any store in @failed { is_cleared(store, @passed) }
+      or every store in @waiting { is_under_suspicion(store, self) }
+  }
 
   diagnosis = @diagnosis()
   if @halt(diagnosis) is not none { return Wave { stores: [] } }
