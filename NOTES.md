@@ -37,7 +37,8 @@ Waves
 
 Causes and halts
 - A suspect is one piece of equipment that hasn't passed, or a pair that has never passed together.
-  The one that explains the most failures is taken first.
+  The one that explains the most failures is taken first. On a tie, one piece comes before a pair,
+  and then the order of stores.csv decides, whichever store failed first.
 - The rollout halts if a failure has no suspect, or if there are more separate causes than stores
   that have passed. It stays halted until `--retry`, or `--skip` for the stores that failed.
 - A check that times out or is killed by a signal has failed. One that can't be started ends the run

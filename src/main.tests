@@ -145,6 +145,18 @@ test "the report has each store's version and state, and the suspected cause" wi
   })
 }
 
+test "when two causes tie, the run and its report settle on the same one" with scenarios {
+  with_fleet("a,T4,S1, b,T1,S1, c,T1,S4, d,T4,S3, e,T3,S2, f,T1,S2,", () => {
+    break_stores("a b c f")
+    expect roll("v1").stdout.contains("""
+      v1: 2 passed, 4 failed
+      suspected cause: till=T1 (failed in b, c, f)
+      suspected cause: scale=S1 (failed in a)
+      """)
+    expect not roll("v1").stdout.contains("wave 1")
+  })
+}
+
 test "the report says why a rollout halted" with scenarios {
   with_fleet("a,T,S, b,T,S, c,T,S,", () => {
     break_stores("a")

@@ -39,14 +39,17 @@ pub fn forget_failures(fleet: Fleet, chain: [Store], rollout: Rollout) {
   }
 }
 
-type Run { delivery: read Delivery, pace: Pace, progress: Progress, rollout: Rollout }
+type Run {
+  delivery: read Delivery,
+  chain: [Store],
+  pace: Pace,
+  progress: Progress,
+  rollout: Rollout,
+}
 
 // Returns whether every store that isn't skipped has the release.
 pub fn run(delivery: Delivery, chain: [Store], rollout: Rollout, pace: Pace) -> Bool {
-  delivery.fleet.save_rollout(rollout)
-  progress = progress_of(delivery.fleet, chain, rollout)
-
-  var this = Run { delivery, pace, progress, rollout }, number = 0
+  var this = Run.new(delivery, chain, rollout, pace), number = 0
   loop {
     wave = this.progress.next_wave(pace.small)
     if wave.stores.is_empty() { return this.is_complete() }
@@ -56,6 +59,11 @@ pub fn run(delivery: Delivery, chain: [Store], rollout: Rollout, pace: Pace) -> 
     Console.print("wave {number}{purpose}: {stores.names_of(wave.stores)}")
     this.send(wave)
   }
+}
+
+fn Run.new(delivery: Delivery, chain: [Store], rollout: Rollout, pace: Pace) -> Run {
+  delivery.fleet.save_rollout(rollout)
+  Run { delivery, chain, pace, progress: progress_of(delivery.fleet, chain, rollout), rollout }
 }
 
 fn Run.is_complete(self) -> Bool {
@@ -73,6 +81,14 @@ fn Run.send(edit self, wave: Wave) {
   }
 
   @progress.waiting.retain(store => not tried.has(store.name))
+
+  // Their order settles a tie between causes, so it has to be the one that `progress_of` reads.
+  if @progress.failed.size > failed_before {
+    var places = Map<Text, Int>()
+    for at, store in @chain { places[store.name] = at }
+    @progress.failed.sort_by_int(store => places[store.name])
+  }
+
   if @rollout.blocked.size > blocked_before { @delivery.fleet.save_rollout(@rollout) }
 }
 
