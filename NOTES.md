@@ -1,6 +1,8 @@
 # Notes
 
 ## Open questions about the spec
+- **May a small wave go on to a store like one that has just failed in it?** Taken as no, since rule
+  6 forbids it, though its result would be evidence. This only arises if `--jobs` is below `--small`.
 - **Which files are a store's own?** Taken as: whatever the store's current release didn't bring,
   and whatever local.txt lists. A store that has never had a release from this program has no such
   history, so there the release replaces the files that it also has, unless they're listed.
@@ -32,7 +34,8 @@ Waves
 - Waves stay small until all the equipment of the unsuspected stores has passed. After that, a wave
   has at most twice as many stores as have passed, or `--small` if that's more.
 - Only passes of this version count, with the equipment that the store had at the time.
-- A failure in a large wave calls off its stores that haven't started. A small wave always finishes.
+- A failure in a large wave calls off its stores that haven't started. In a small wave, it only calls
+  off those with all of the failed store's equipment. Stores that started together all finish.
 - Models are compared exactly as they're written, apart from the spaces around them.
 
 Causes and halts

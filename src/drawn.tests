@@ -58,3 +58,64 @@ fn row_of(store: Store) -> Text {
   )
   "{store.name},{cells.join(",")},{store.covers.join(";")}\n"
 }
+
+pub fn Draw.options(self) -> Text {
+  "--small {@small} --jobs {@jobs}" + @skipped.map(name => " --skip {name}").join("")
+}
+
+fn Draw.store_named(self, name: Str) -> Store {
+  @chain.first_where(store => store.name == name) else panic("the program named another store")
+}
+
+// Checks the rules against the waves that were printed, and the stores whose checks were started.
+pub fn Draw.expect_safe_waves(self, output: Str, checked: [Text]) {
+  var passed = List<Store>(), failed = List<Store>(), next = 0
+  expect Set.of(checked).size == checked.size
+  for line in output.lines().filter(each => each.starts_with("wave ")) {
+    (_, some(names)) = line.cut(':') else panic("a wave's line lists its stores")
+    wave = names.split(',').map(name => @store_named(name.trim()))
+    expect Set.of(wave).size == wave.size and not wave.any(store => @skipped.has(store.name))
+    expect wave.all(a => wave.all(b => not a.covers.has(b.name)))
+    proven = passed.flat_map(store => store.equipment)
+    expect wave.size <= @small or wave.all(store => store.equipment.all(item => proven.has(item)))
+
+    // The stores of a batch start together, so they can't wait for each other's results.
+    for batch in wave.chunks(@jobs) {
+      earlier = copy failed
+      while checked.get(next) is some(name) and batch.any(store => store.name == name) {
+        store = @store_named(name)
+        expect not earlier.any(other => other.equipment.all(item => store.equipment.has(item)))
+        if @broken.has(name) { failed.push(store) } else { passed.push(store) }
+        next += 1
+      }
+    }
+  }
+
+  expect next == checked.size
+}
+
+// Checks the report against what the checks said, and the stores' trees against both.
+pub fn Draw.expect_true_report(self, report: Str, checked: [Text]) {
+  for at, store in @chain {
+    name = store.name
+    words = report.lines()[at].words().list()
+    state = words[2].trim_suffix(":")
+    if checked.has(name) {
+      expect state == if @broken.has(name) { "failed" } else { "passed" }
+    } else if @skipped.has(name) {
+      expect state == "skipped"
+    } else {
+      expect state == "held"
+        or (state == "blocked" and @blocked.has(name))
+        or (state == "waiting" and report.contains("\nhalted: "))
+    }
+
+    expect words[..2] == [name, if state == "passed" { "v1" } else { "unknown" }]
+    expect stage.tree_of(name)
+      == if state == "passed" {
+        stage.v1_tree(name)
+      } else {
+        stage.old_tree(name) + if @blocked.has(name) { "; lib=mine" } else { "" }
+      }
+  }
+}

@@ -8,6 +8,7 @@ import server/scenarios {
   CommandResult, main_host, read_file, remove_file, run_command, start_command, write_file,
   power_loss, wait, HostProcess,
 }
+import ./drawn
 import ./trees
 import ./stage { break_stores, by_hand, files_under, old_tree, roll, tree_of, v1_tree }
 
@@ -102,6 +103,17 @@ test "a failure calls off the rest of a large wave" with scenarios {
   })
 }
 
+test "a failure in a small wave calls off just the stores like it" with scenarios {
+  with_fleet("a,T1,S1, b,T2,S2,", () => {
+    expect roll("v1", "--jobs 1").exit_code == 0
+    stage.set_up("a,T1,S1, b,T2,S2, c,T1,S2, d,T1,S2, e,T2,S1,")
+    break_stores("c d")
+    expect roll("v1", "--jobs 1").stdout.starts_with("wave 1: c, d, e\n")
+    expect checked_stores(Exec.calls) == ["a", "b", "c", "e"]
+    expect run_command("status f").stdout.contains("d  unknown  held back: scale=S2 with till=T1\n")
+  })
+}
+
 test "equipment that was fitted after a store passed hasn't passed" with scenarios {
   with_fleet("a,T,S1,", () => {
     expect roll("v1").exit_code == 0
@@ -154,6 +166,34 @@ test "when two causes tie, the run and its report settle on the same one" with s
       suspected cause: scale=S1 (failed in a)
       """)
     expect not roll("v1").stdout.contains("wave 1")
+  })
+}
+
+// The stores whose checks have been started, in order.
+fn checked_stores(calls: [List<Text>]) -> List<Text> {
+  calls.filter(call => call[0] == "check").map(call => Text(call[1].cut_last('/').1 else ""))
+}
+
+test "a drawn fleet's rollout keeps the rules, and leaves the next run nothing to try" (seed: Int)
+    with scenarios {
+  draw = drawn.from_seed(seed)
+  scenarios.run(main, autostart: false, other_programs: name => stage.check(name), () => {
+    draw.set_up()
+    first = roll("v1", draw.options())
+    checked = checked_stores(Exec.calls)
+    draw.expect_safe_waves(first.stdout, checked)
+
+    report = run_command("status f").stdout
+    expect first.stdout.ends_with("\n" + report)
+    draw.expect_true_report(report, checked)
+    is_complete = draw.chain.all(store => {
+      draw.skipped.has(store.name) or tree_of(store.name) == v1_tree(store.name)
+    })
+
+    expect first.exit_code == if is_complete { 0 } else { 1 }
+
+    expect roll("v1", draw.options()).exit_code == first.exit_code
+    expect checked_stores(Exec.calls) == checked
   })
 }
 

@@ -70,11 +70,13 @@ fn Run.is_complete(self) -> Bool {
   @progress.waiting.is_empty() and @progress.failed.is_empty() and @rollout.blocked.is_empty()
 }
 
-// A small wave always finishes, since its results are the evidence. A large one stops at a failure.
+// A large wave stops at a failure. A small one goes on, since its results are the evidence, but
+// without the stores that the failure rules out.
 fn Run.send(edit self, wave: Wave) {
   (failed_before, blocked_before) = (@progress.failed.size, @rollout.blocked.size)
   var tried = Set<Text>()
-  for batch in wave.stores.chunks(@pace.jobs) {
+  for chunk in wave.stores.chunks(@pace.jobs) {
+    batch = chunk.filter(store => not @progress.rules_out(store))
     @send_together(batch)
     for store in batch { tried.add(store.name) }
     if wave.stores.size > @pace.small and @progress.failed.size > failed_before { break }

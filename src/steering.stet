@@ -37,10 +37,17 @@ pub fn holds_back(cause: Cause, store: Store) -> Bool {
   cause.suspects.all(suspect => has_suspect(store, suspect))
 }
 
-spec fn differs_from_all(store: Store, failed: [Store]) -> Bool {
+pub spec fn differs_from_all(store: Store, failed: [Store]) -> Bool {
   every casualty in failed {
     any item in casualty.equipment { not store.equipment.has(item) }
   }
+}
+
+// Whether the store has all the equipment of one that failed.
+pub fn Progress.rules_out(self, store: Store) -> Bool {
+  claim result == not differs_from_all(store, @failed)
+
+  @failed.any(casualty => has_suspect(store, casualty.equipment))
 }
 
 proof fn held_unless_different(store: Store, failed: [Store], found: [Cause]) {
