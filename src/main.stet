@@ -52,6 +52,12 @@ claim never uses io.remove_tree except [trees.remove]
 claim never uses trees.remove except [Delivery.build_spare]
 claim never uses fleet.Slot.save except [Delivery.give_to, trials.put_back, rollout.forget_failures]
 
+// A store only gets a release in a wave that `rollout.run` chose.
+claim never uses Delivery.swap_in except [Delivery.give_to]
+claim never uses Delivery.give_to except [rollout.give_to_each]
+claim never uses rollout.give_to_each except [rollout.Run.send]
+claim never uses rollout.Run.send except [rollout.run]
+
 // Stores are only changed under the lock, and only after the trials that were left open have ended.
 claim before trials.recover(_) { Fleet.lock returned _ }
 claim before rollout.run(_, _, _, _) { trials.recover returned _ }
@@ -65,6 +71,18 @@ fn plan(fleet: Fleet, options: Plan) -> u8 {
 }
 
 fn roll_out(fleet: Fleet, release: Path, options: Roll) -> u8 {
+  // Only the operator can have a failure forgotten or a store left out.
+  claim before rollout.forget_failures(_, _, _) { options.retry }
+  claim before rollout.run(_, chain, latest, pace) {
+    latest.skipped == options.skip
+      and latest.blocked.is_empty()
+      and pace.small == options.small
+      and last Fleet.stores(fleet) returned listed
+      and listed == chain
+  }
+
+  claim if succeeds { (result == 0) == rollout.run returned true }
+
   chain = fleet.stores()
   if options.skip.first_where(name => not chain.any(store => store.name == name)) is some(name) {
     fail Problem { message: "--skip: there's no store named {name}" }

@@ -2,10 +2,10 @@
 import printf
 import tasks
 import ./fleet { Fleet, Installed, Record, Rollout, Slot }
-import ./planning { SmallSize }
+import ./planning { SmallSize, keeps_partners_apart }
 import ./problems { Problem }
-import ./steering { Progress, Wave }
-import ./stores { Store }
+import ./steering { Progress, Wave, differs_from_all, may_stop }
+import ./stores { Store, Trait, has_each_store_once }
 import ./trials { Delivery, Outcome }
 
 pub data Pace { small: SmallSize, jobs: Jobs }
@@ -85,10 +85,77 @@ type Run {
 
 // Returns whether every store that isn't skipped has the release.
 pub fn run(delivery: Delivery, chain: [Store], rollout: Rollout, pace: Pace) -> Bool {
+  // No wave has a store twice, or two that cover for each other.
+  claim before Run.send(_, wave) {
+    has_each_store_once(wave.stores) and keeps_partners_apart(wave.stores)
+  }
+
+  // A large wave only has equipment that has passed, in an earlier run or an earlier wave.
+  claim before Run.send(_, wave) {
+    wave.stores.size <= pace.small or every store in wave.stores {
+      every item in store.equipment { is_proven(item) }
+    }
+  }
+
+  // A store is only tried if it's listed, isn't skipped, and has no result yet.
+  claim before give_to_each(_, batch) {
+    last progress_of returned saved and every store in batch {
+      chain.has(store)
+        and not rollout.skipped.has(store.name)
+        and saved.waiting.has(store)
+        and not was_tried(store.name)
+    }
+  }
+
+  // No store is started that has all the equipment of one that failed, even in the same wave.
+  claim before give_to_each(_, batch) {
+    last progress_of returned saved
+      and every store in batch { is_unlike_every_failure(store, saved) }
+  }
+
+  // Unless it has halted, it only ends once each store has been tried or is held back.
+  claim if succeeds {
+    last progress_of(_, listed, latest) returned saved
+      and listed == chain
+      and identical(latest, rollout)
+      and last Progress.next_wave(now, _) returned _
+      and has_every_result(now, saved)
+      and has_the_rest_waiting(now, saved)
+      and may_stop(now, now.diagnosis())
+  }
+
+  // It says that it's complete just when there was no failure before, and every store has passed.
+  claim if succeeds and rollout.blocked.is_empty() {
+    last progress_of returned saved
+      and result
+        == (saved.failed.is_empty()
+          and every store in saved.waiting { was_tried(store.name) }
+          and every Delivery.give_to(_, _) returned outcome { outcome is :passed })
+  }
+
   var this = Run.new(delivery, chain, rollout, pace), number = 0
+  spec start = this
   loop {
+    invariant this.is_up_to_date(start)
+      and has_the_rest_waiting(this.progress, start.progress)
+      and this.pace == pace
+    invariant last progress_of(_, listed, latest) returned saved
+      and identical(saved, start.progress)
+      and listed == chain
+      and identical(latest, rollout)
+
     wave = this.progress.next_wave(pace.small)
-    if wave.stores.is_empty() { return this.is_complete() }
+    if wave.stores.is_empty() {
+      prove every Delivery.give_to(_, store) returned outcome {
+        match outcome {
+          :passed => true
+          :failed(_) => this.progress.failed.has(store)
+          :blocked(_) => this.rollout.blocked.has(store.name)
+        }
+      }
+
+      return this.is_complete()
+    }
 
     number += 1
     purpose = if wave.is_probe { ", to narrow down a cause" } else { "" }
@@ -123,43 +190,68 @@ spec fn was_blocked(name: Str) -> Bool {
   any Delivery.give_to(_, store) returned :blocked(_) { store.name == name }
 }
 
-// Whether the run has the results that it had before, and those of the trials since, and no others.
-spec fn Run.is_up_to_date(self, before: Run) -> Bool {
-  has_passes = every store: Store {
-    @progress.passed.has(store) == (before.progress.passed.has(store) or has_passed(store))
-  }
+spec fn is_proven(item: Trait) -> Bool {
+  (last progress_of returned saved and any store in saved.passed { store.equipment.has(item) })
+    or any Delivery.give_to(_, store) returned :passed { store.equipment.has(item) }
+}
 
-  has_failures = every store: Store {
-    @progress.failed.has(store) == (before.progress.failed.has(store) or has_failed(store))
+spec fn is_unlike_every_failure(store: Store, earlier: Progress) -> Bool {
+  differs_from_all(store, earlier.failed) and every casualty: Store {
+    not has_failed(casualty) or any item in casualty.equipment { not store.equipment.has(item) }
   }
+}
 
-  has_blocks = every name: Text {
-    @rollout.blocked.has(name) == (before.rollout.blocked.has(name) or was_blocked(name))
+// Whether `now` has the earlier results, and those of the trials since, and no others.
+spec fn has_every_result(now: Progress, earlier: Progress) -> Bool {
+  every store: Store {
+    now.passed.has(store) == (earlier.passed.has(store) or has_passed(store))
+      and now.failed.has(store) == (earlier.failed.has(store) or has_failed(store))
   }
+}
 
-  has_passes and has_failures and has_blocks
+// Whether a store has stopped waiting just if it has been tried. One that's called off still waits.
+spec fn has_the_rest_waiting(now: Progress, earlier: Progress) -> Bool {
+  every store: Store {
+    now.waiting.has(store) == (earlier.waiting.has(store) and not was_tried(store.name))
+  }
+}
+
+spec fn Run.is_up_to_date(self, earlier: Run) -> Bool {
+  has_every_result(@progress, earlier.progress) and every name: Text {
+    @rollout.blocked.has(name) == (earlier.rollout.blocked.has(name) or was_blocked(name))
+  }
 }
 
 // A large wave stops at a failure. A small one goes on, since its results are the evidence, but
 // without the stores that the failure rules out.
 fn Run.send(edit self, wave: Wave) {
-  claim if succeeds { @is_up_to_date(old self) }
+  proved require has_each_store_once(wave.stores)
+  claim @pace == old @pace
 
-  // A store stops waiting just when it has been tried, so one that's called off still waits.
+  // Only the wave's stores are tried, and none of them twice.
+  claim before give_to_each(_, batch) {
+    has_each_store_once(batch)
+      and every store in batch { wave.stores.has(store) and not was_tried(store.name) }
+  }
+
+  claim before give_to_each(_, batch) {
+    every store in batch { is_unlike_every_failure(store, old @progress) }
+  }
+
   claim if succeeds {
-    every store: Store {
-      @progress.waiting.has(store)
-        == ((old @progress.waiting).has(store) and not was_tried(store.name))
-    }
+    @is_up_to_date(old self) and has_the_rest_waiting(@progress, old @progress)
   }
 
   (failed_before, blocked_before) = (@progress.failed.size, @rollout.blocked.size)
-  var tried = Set<Text>()
-  for chunk in wave.stores.chunks(@pace.jobs) {
+  var tried = Set<Text>(), done: Size = 0
+  while done < wave.stores.size {
     invariant @is_up_to_date(old self) and @progress.waiting == old @progress.waiting
     invariant every name: Text { tried.has(name) == was_tried(name) }
+    invariant every at in done..wave.stores.size { not tried.has(wave.stores[at].name) }
 
-    batch = chunk.filter(store => not @progress.rules_out(store))
+    chunk = wave.stores[done..].first_items(@pace.jobs)
+    done += chunk.size
+    batch = @progress.not_ruled_out(chunk)
     @send_together(batch)
     tried.extend(batch.map(store => store.name))
     prove every store in batch { tried.has(store.name) }
@@ -183,6 +275,7 @@ type Ending = finished(Outcome) | broke_off(message: Text)
 // An error in one store lets the others finish, so that no error can hide another.
 fn give_to_each(delivery: Delivery, batch: [Store]) -> List<Ending> {
   // Each store gets one trial, and its ending is that trial's.
+  claim before Delivery.give_to(_, store) { batch.has(store) }
   claim Delivery.give_to.calls.size <= batch.size
   claim result.size == batch.size
   claim every at in 0..batch.size {

@@ -43,11 +43,15 @@ pub spec fn differs_from_all(store: Store, failed: [Store]) -> Bool {
   }
 }
 
-// Whether the store has all the equipment of one that failed.
-pub fn Progress.rules_out(self, store: Store) -> Bool {
-  claim result == not differs_from_all(store, @failed)
+// Leaves out the stores that have all the equipment of one that failed.
+pub fn Progress.not_ruled_out(self, stores: [Store]) -> List<Store> {
+  claim every store: Store {
+    result.has(store) == (stores.has(store) and differs_from_all(store, @failed))
+  }
 
-  @failed.any(casualty => has_suspect(store, casualty.equipment))
+  claim if has_each_store_once(stores) { has_each_store_once(result) }
+
+  stores.filter(store => not @failed.any(casualty => has_suspect(store, casualty.equipment)))
 }
 
 proof fn held_unless_different(store: Store, failed: [Store], found: [Cause]) {
