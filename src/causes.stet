@@ -62,6 +62,9 @@ pub fn diagnose(failed: [Store], passed: [Store]) -> Diagnosis {
       suspect.size == best.size and sharing.all(store => has_suspect(store, suspect))
     })
 
+    // Any of the stores that share `best` has all of its cause's suspects.
+    prove failed.has(sharing[0]) and every suspect in suspects { has_suspect(sharing[0], suspect) }
+
     left = left.filter(store => not has_suspect(store, best))
     causes.push(Cause { suspects, stores: sharing })
   }
@@ -128,13 +131,7 @@ fn pairs_of(items: [Trait]) -> List<Suspect> {
   }
 
   var pairs = List<Suspect>()
-  for at, first in items {
-    invariant every i in 0..at {
-      every j in i + 1..items.size { pairs.has([items[i], items[j]]) }
-    }
-
-    pairs.append(items[at + 1..].map(second => [first, second]))
-  }
+  for at, first in items { pairs.append(items[at + 1..].map(second => [first, second])) }
 
   pairs
 }

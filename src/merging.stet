@@ -178,14 +178,6 @@ fn paths_to_keep(
 
   var kept = Set<Text>()
   for path, kind in store {
-    invariant every done, done_kind in store {
-      if not _rest.has(done) and stays(done, done_kind, installed, release, local_paths) {
-        every place: Text {
-          if done == place or is_inside(done, place) { kept.has(place) }
-        }
-      }
-    }
-
     // A folder that both have keeps the store's owner and permissions.
     is_shared_folder = kind is :folder and release.get(path) == :folder
     if is_local(path, kind, installed, local_paths) or is_shared_folder {

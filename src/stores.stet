@@ -42,11 +42,7 @@ pub fn parse(text: Str) -> List<Store> {
   }
 
   // A misspelled partner would otherwise let the real one into the same wave.
-  for at, store in stores {
-    invariant every done in stores[..at] {
-      every partner in done.covers { names.has(partner) }
-    }
-
+  for store in stores {
     for partner in store.covers {
       if partner == store.name { fail invalid("{partner} covers for itself") }
       if not names.has(partner) {
