@@ -124,6 +124,9 @@ pub fn run(delivery: Delivery, chain: [Store], rollout: Rollout, pace: Pace) -> 
       and may_stop(now, now.diagnosis())
   }
 
+  // An error in a trial, such as a store that couldn't be put back, ends the run.
+  claim if succeeds { Delivery.give_to never failed }
+
   // It says that it's complete just when there was no failure before, and every store has passed.
   claim if succeeds and rollout.blocked.is_empty() {
     last progress_of returned saved
@@ -136,6 +139,7 @@ pub fn run(delivery: Delivery, chain: [Store], rollout: Rollout, pace: Pace) -> 
   var this = Run.new(delivery, chain, rollout, pace), number = 0
   spec start = this
   loop {
+    invariant Delivery.give_to never failed
     invariant this.is_up_to_date(start)
       and has_the_rest_waiting(this.progress, start.progress)
       and this.pace == pace
@@ -227,6 +231,7 @@ spec fn Run.is_up_to_date(self, earlier: Run) -> Bool {
 fn Run.send(edit self, wave: Wave) {
   proved require has_each_store_once(wave.stores)
   claim @pace == old @pace
+  claim if succeeds { Delivery.give_to never failed }
 
   // Only the wave's stores are tried, and none of them twice.
   claim before give_to_each(_, batch) {
@@ -245,6 +250,7 @@ fn Run.send(edit self, wave: Wave) {
   (failed_before, blocked_before) = (@progress.failed.size, @rollout.blocked.size)
   var tried = Set<Text>(), done: Size = 0
   while done < wave.stores.size {
+    invariant Delivery.give_to never failed
     invariant @is_up_to_date(old self) and @progress.waiting == old @progress.waiting
     invariant every name: Text { tried.has(name) == was_tried(name) }
     invariant every at in done..wave.stores.size { not tried.has(wave.stores[at].name) }
@@ -284,6 +290,7 @@ fn give_to_each(delivery: Delivery, batch: [Store]) -> List<Ending> {
     }
   }
 
+  claim Delivery.give_to never failed or any ending in result { ending is :broke_off(_) }
   claim every Delivery.give_to(_, store) returned outcome {
     any at in 0..batch.size { store == batch[at] and result[at] == :finished(outcome) }
   }
@@ -294,6 +301,7 @@ fn give_to_each(delivery: Delivery, batch: [Store]) -> List<Ending> {
 }
 
 fn Run.send_together(edit self, batch: [Store]) {
+  claim if succeeds { Delivery.give_to never failed }
   claim if succeeds {
     @is_up_to_date(old self) and @progress.waiting == old @progress.waiting
   }
