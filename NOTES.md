@@ -2,7 +2,7 @@
 
 ## Open questions about the spec
 - **May a small wave go on to a store like one that has just failed in it?** Taken as no, since rule
-  6 forbids it, though its result would be evidence. This only arises if `--jobs` is below `--small`.
+  6 forbids it, though its result would be evidence. It only arises if `--jobs` is below `--small`.
 - **Which files are a store's own?** Taken as: whatever the store's current release didn't bring,
   and whatever local.txt lists. A store that has never had a release from this program has no such
   history, so there the release replaces the files that it also has, unless they're listed.
@@ -34,8 +34,8 @@ Waves
 - Waves stay small until all the equipment of the unsuspected stores has passed. After that, a wave
   has at most twice as many stores as have passed, or `--small` if that's more.
 - Only passes of this version count, with the equipment that the store had at the time.
-- A failure in a large wave calls off its stores that haven't started. In a small wave, it only calls
-  off those with all of the failed store's equipment. Stores that started together all finish.
+- A failure in a large wave calls off its stores that haven't started. In a small wave, it only
+  calls off those with all of the failed store's equipment. Stores that started together all finish.
 - Models are compared exactly as they're written, apart from the spaces around them.
 
 Causes and halts
@@ -48,6 +48,8 @@ Causes and halts
   with an error, and counts against no store. Whatever a check leaves running is killed.
 - A store that's taken out of stores.csv is treated as skipped, and isn't in the report.
 - If a run is killed before it has saved a store's result, that store is put back and tried again.
+  So is one whose failure wasn't saved because of a disk error, or an error in putting it back. A
+  signal waits for a failure to be saved.
 
 Files
 - A store is blocked, and left as it was, if a local file is at a path that the release needs, if it
