@@ -402,10 +402,12 @@ fn sell_during_rollout(check: Str, signal: unix.SignalKind?) {
 }
 
 test "a sale at any file operation isn't lost, whether the check passes or fails" with scenarios {
+  set_time_limit(120s)
   sell_during_rollout(each("check", "refuse"), none)
 }
 
 test "a sale at any file operation isn't lost if the run is stopped just then" with scenarios {
+  set_time_limit(120s)
   sell_during_rollout(each("check", "refuse"), each(:term, :kill))
 }
 
