@@ -47,6 +47,20 @@ test "each release replaces the last, around the local files" with scenarios {
   })
 }
 
+test "a store's own file outlasts its line in local.txt" with scenarios {
+  with_fleet("a,T,S,", () => {
+    write_file("f/stores/a/conf", "mine")
+    write_file("v1/conf", "default")
+    write_file("f/local.txt", "conf\n")
+    expect roll("v1").exit_code == 0
+
+    // v2 has no conf, so there's no need to list it.
+    remove_file("f/local.txt")
+    expect roll("v2").exit_code == 0
+    expect tree_of("a") == "app=two; conf=mine; data/sales=sales of a"
+  })
+}
+
 test "a store that fails gets its old tree back, whatever the check did" with scenarios {
   with_fleet("a,T,S,", () => {
     break_stores("a")
