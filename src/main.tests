@@ -1,6 +1,7 @@
 // These tests run the real main on a simulated machine.
 import exec { Script }
 import file_details
+import random
 import sim
 import tasks
 import unix
@@ -58,6 +59,42 @@ test "a store's own file outlasts its line in local.txt" with scenarios {
     remove_file("f/local.txt")
     expect roll("v2").exit_code == 0
     expect tree_of("a") == "app=two; conf=mine; data/sales=sales of a"
+  })
+}
+
+// Takes a store through four releases, before each of which it saves some files and local.txt is
+// rewritten. A file is the store's own once the store has made it, or has kept it through a release
+// as a listed file.
+test "a store's own files outlast any releases, and any edits to local.txt" (seed: Int)
+    with scenarios {
+  var rng = random.new(seed)
+  with_fleet("a,T,S,", () => {
+    expect roll("v2").exit_code == 0  // This gives the store a history.
+    paths: List<Text> = ["conf", "etc/scale", "etc/till"]
+    var contents = Map<Text, Text>(), own = Set<Text>()
+    for number in 0..4 {
+      for path in paths.filter(_ => rng.below(4) == 0) {
+        if not contents.has(path) { own.add(path) }
+        contents[path] = "saved before r{number}"
+        write_file("f/stores/a/{path}", contents[path])
+      }
+
+      lines = (paths + ["etc"]).filter(_ => rng.below(3) == 0)
+      listed = paths.filter(path => lines.any(line => path.starts_with(line)))
+      write_file("f/local.txt", lines.join("\n"))
+      released = paths.filter(_ => rng.below(2) == 0)
+      for path in released + ["app"] { write_file("r{number}/{path}", "r{number}") }
+
+      is_blocked = released.any(path => own.has(path) and not listed.has(path))
+      expect roll("r{number}").exit_code == if is_blocked { 1 } else { 0 }
+      if not is_blocked {
+        contents.retain((path, _) => own.has(path) or listed.has(path))
+        for path in released { _ = contents.get_or_insert(path, "r{number}") }
+        own.extend(listed.filter(path => contents.has(path)))
+      }
+
+      for path in paths { expect read_file("f/stores/a/{path}") == contents.get(path) }
+    }
   })
 }
 
