@@ -21,7 +21,12 @@ pub data Fleet { top: Path, as_typed: Text }
 pub data Slot { live: Path, home: Path }
 
 // The equipment is saved with each result, since stores.csv may say something else later.
-pub data Installed { version: Text, equipment: List<Trait> }
+pub data Installed {
+  version: Text,
+  equipment: List<Trait>,
+  local_paths: List<Text> = [],  // what local.txt listed, which older records lack
+}
+
 pub data Failure { equipment: List<Trait>, reason: Text }
 
 // A release that may be in place, and hasn't passed. The inodes say which tree is where.

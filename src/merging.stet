@@ -93,7 +93,18 @@ pub fn is_local(path: Str, kind: FileKind, installed: Listing, local_paths: [Tex
   is_listed(path, local_paths) or installed.get(path) != kind
 }
 
-// `installed` is the release that the store has now.
+// What a release has charge of, in a store that was given it while these paths were listed.
+pub fn unlisted_part(release: Listing, local_paths: [Text]) -> Listing {
+  claim every path: Text {
+    result.get(path) == if is_protected(path, local_paths) { none } else { release.get(path) }
+  }
+
+  var part = copy release
+  part.retain((path, _) => not is_listed(path, local_paths))
+  part
+}
+
+// `installed` is what the store has from its current release.
 pub fn merge(store: Listing, installed: Listing, release: Listing, local_paths: [Text]) -> Recipe {
   // Whatever is listed, or didn't come from the installed release, is kept and isn't overwritten.
   claim if succeeds {

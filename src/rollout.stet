@@ -40,7 +40,9 @@ pub fn progress_of(fleet: Fleet, chain: [Store], rollout: Rollout) -> Progress {
     every store in result.passed {
       any Slot.load(slot) returned record {
         identical(slot, fleet.slot(store.name))
-          and record.installed == Installed { version: rollout.version, equipment: store.equipment }
+          and record.installed is some(installed)
+          and installed.version == rollout.version
+          and installed.equipment == store.equipment
       }
     }
   }

@@ -40,7 +40,11 @@ pub fn Delivery.give_to(self, store: Store) -> Outcome {
       :passed => any Slot.save(place, saved) returned _ {
         identical(place, @fleet.slot(store.name))
           and saved.trial is none
-          and saved.installed == Installed { version: @release.version, equipment: store.equipment }
+          and saved.installed == Installed {
+            version: @release.version,
+            equipment: store.equipment,
+            local_paths: @local_paths,
+          }
       }
       :failed(reason) => any Slot.save(place, saved) returned _ {
         identical(place, @fleet.slot(store.name))
@@ -87,7 +91,12 @@ fn Delivery.try_out(self, slot: Slot, store: Store) -> Outcome {
   }
 
   if @check.run(slot, store.name, @release.version) is :failed(reason) { return :failed(reason) }
-  keep(slot, record, Installed { version: @release.version, equipment: store.equipment })
+  keep(slot, record, Installed {
+    version: @release.version,
+    equipment: store.equipment,
+    local_paths: @local_paths,
+  })
+
   :passed
 }
 
@@ -151,13 +160,22 @@ fn Delivery.build_spare(self, slot: Slot, record: Record) -> Tree {
       and listed == @local_paths
   }
 
+  // The planner never takes a file for the release's that was listed when that release went in.
+  claim before merging.merge(_, from_release, _, _) {
+    if record.installed is some(earlier) {
+      merging.unlisted_part(_, earlier.local_paths) returned from_release
+    }
+  }
+
   if io.stat_no_follow(slot.live)?.kind == :link { fail io.error(slot.live, :link) }
   old_tree = trees.scan(io.Folder.open_to_edit(slot.live))
 
-  // A store with no history is taken to have an earlier version of the same files.
   installed = if record.installed is some(earlier) {
-    releases.manifest_for(@fleet, earlier.version).listing()
+    // What was listed then is still the store's own, whatever local.txt says now.
+    released = releases.manifest_for(@fleet, earlier.version).listing()
+    merging.unlisted_part(released, earlier.local_paths)
   } else {
+    // A store with no history is taken to have an earlier version of the same files.
     @release.tree.listing()
   }
 
