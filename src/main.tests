@@ -479,6 +479,19 @@ test "a signal while a failed store is being put back doesn't lose its failure" 
   })
 }
 
+test "an error in putting a failed store back doesn't lose its failure" with scenarios {
+  with_fleet("a,T,S, b,T,S,", () => {
+    break_stores("a")
+    write_file("f/.waves/stores/a/rescued", "in the way")
+    expect roll("v1").exit_code == 2
+
+    remove_file("f/.waves/stores/a/rescued")
+    remove_file("broken/a")
+    expect roll("v1").stdout.contains("v1: 1 failed, 1 held back\n")
+    expect tree_of("a") == old_tree("a") and tree_of("b") == old_tree("b")
+  })
+}
+
 test "recovery moves nothing if it can't find the old tree" with scenarios {
   with_fleet("a,T,S,", () => {
     process = start_slow_rollout()
