@@ -479,6 +479,44 @@ test "a signal while a failed store is being put back doesn't lose its failure" 
   })
 }
 
+test "once a failed store has its old tree, no kill or power cut loses its failure" with scenarios {
+  set_time_limit(120s)
+  with_fleet("a,T,S, b,T,S,", () => {
+    process = start_trial(:check_fails)
+    (operation, is_power_cut) = (each(1..=most_file_operations / 2), each(false, true))
+    (_, was_put_back) = sim.pause_at_file_operation(
+      operation,
+      1m,
+      () => process.wait_for_exit(2m),
+      _ => {
+        if is_power_cut { power_loss() } else { process.signal(:kill) }
+        tree_of("a") == old_tree("a")
+      },
+    )
+
+    if operation == most_file_operations / 2 { expect was_put_back is none }
+    if was_put_back == false { return }
+    expect roll("v1").stdout.contains("v1: 1 failed, 1 held back\n")
+  })
+}
+
+test "no one disk error loses a store's failure" with scenarios {
+  with_fleet("a,T,S, b,T,S,", () => {
+    process = start_trial(:check_fails)
+    write_file("f/stores/a/receipt", "sale")
+    most_changes = 40
+    change = each(0..=most_changes)
+    main_host().edit_disk(disk => disk.failing_changes = [change])
+    expect process.wait_for_exit(2m) != 0
+    was_met = main_host().edit_disk(disk => replace(edit disk.failing_changes, [])).is_empty()
+
+    if change == most_changes { expect not was_met }
+    expect roll("v1").stdout.contains("v1: 1 failed, 1 held back\n")
+    expect tree_of("a") == old_tree("a")
+      and read_file("f/.waves/stores/a/rescued/1/receipt") == "sale"
+  })
+}
+
 test "an error in putting a failed store back doesn't lose its failure" with scenarios {
   with_fleet("a,T,S, b,T,S,", () => {
     break_stores("a")

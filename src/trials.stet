@@ -26,6 +26,18 @@ pub fn Delivery.give_to(self, store: Store) -> Outcome {
   claim after Delivery.try_out(_, tried, _) failed _ { put_back(_, tried) called }
   claim if succeeds { put_back never failed }
 
+  // The put-back may be slow, fail or be killed, so a failure is saved first if the disk lets it.
+  claim before put_back(_, tried) {
+    every Delivery.try_out(_, _, _) returned outcome {
+      outcome is not :failed(_)
+        or Slot.load(tried) failed _
+        or Slot.save(tried, _) failed _
+        or any Slot.save(place, saved) returned _ {
+          identical(place, tried) and saved.failures.has(@release.version)
+        }
+    }
+  }
+
   // The outcome is what the check said, and it's saved, with the store's equipment.
   claim if succeeds {
     match result {
