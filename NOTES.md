@@ -47,9 +47,9 @@ Causes and halts
 - A check that times out or is killed by a signal has failed. One that can't be started ends the run
   with an error, and counts against no store. Whatever a check leaves running is killed.
 - A store that's taken out of stores.csv is treated as skipped, and isn't in the report.
-- If a run is killed before it has saved a store's result, that store is put back and tried again.
-  So is one whose failure wasn't saved because of a disk error, or an error in putting it back. A
-  signal waits for a failure to be saved.
+- A failure is saved as soon as the check ends, and a signal waits for that. If the disk refuses it,
+  the store is put back first. A store is tried again if its result was never saved, because the
+  run was killed before then or the disk went on refusing.
 
 Files
 - A store is blocked, and left as it was, if a local file is at a path that the release needs, if it

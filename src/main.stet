@@ -50,7 +50,14 @@ Roll is cli.Cli {
 claim never uses io.swap except [Delivery.swap_in, trials.put_back]
 claim never uses io.remove_tree except [trees.remove]
 claim never uses trees.remove except [Delivery.build_spare]
-claim never uses fleet.Slot.save except [Delivery.give_to, trials.put_back, rollout.forget_failures]
+
+claim never uses fleet.Slot.save except [
+  Delivery.swap_in,
+  trials.keep,
+  trials.save_failure,
+  trials.put_back,
+  rollout.forget_failures,
+]
 
 // A store only gets a release in a wave that `rollout.run` chose.
 claim never uses Delivery.swap_in except [Delivery.give_to]

@@ -72,18 +72,38 @@ pub fn Delivery.give_to(self, store: Store) -> Outcome {
     fail e
   }
 
-  // The tree goes back before the failure is saved, since a full disk could prevent the save.
-  put_back(@fleet, slot)
-  if outcome is :failed(reason) {
-    // If a signal could stop this, the next run would give the release to stores like this one.
-    tasks.uncanceled(forever, () => {
-      var record = slot.load()
-      record.failures[@release.version] = Failure { equipment: store.equipment, reason }
-      slot.save(record)
-    })
+  :failed(reason) = outcome else {
+    put_back(@fleet, slot)
+    return outcome
   }
 
+  // A full disk mustn't keep the tree from going back, so the save may have to wait for that.
+  failure = Failure { equipment: store.equipment, reason }
+  is_saved = {
+    save_failure(slot, @release.version, failure)
+    true
+  } catch _ {
+    false
+  }
+
+  put_back(@fleet, slot)
+  if not is_saved { save_failure(slot, @release.version, failure) }
   outcome
+}
+
+fn save_failure(slot: Slot, version: Str, failure: Failure) {
+  // It leaves an open trial open, and the version as it was.
+  claim before Slot.save(_, saved) {
+    last Slot.load(slot) returned record
+      and identical(saved, Record { ..record, failures: saved.failures })
+  }
+
+  // If a signal could stop this, the next run would give the release to stores like this one.
+  tasks.uncanceled(forever, () => {
+    var record = slot.load()
+    record.failures[version] = failure
+    slot.save(record)
+  })
 }
 
 fn Delivery.try_out(self, slot: Slot, store: Store) -> Outcome {
