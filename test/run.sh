@@ -49,7 +49,7 @@ echo odd > "$store/$odd_name"
 head -c 3000000 /dev/urandom > $store/data/sales
 ln $store/data/sales $store/data/twin
 ln -s "$PWD/outside" $store/logs
-mkfifo $store/pipe
+mkfifo -m 660 $store/pipe
 chmod 640 $store/data/sales
 chmod 550 $store/data
 echo safe > outside/file
@@ -61,6 +61,7 @@ snapshot > before
 echo "A failed check is undone, whatever it did to the store."
 for damage in \
   'echo x >> "$1/data/sales"; echo x > "$1/bin/app"; touch "$1/junk"' \
+  'chmod -R go-rwx "$1"' \
   'chmod 500 "$1"' \
   'chmod -R u+w "$1"; rm -r "$1"' \
   'chmod -R u+w "$1"; rm -r "$1"; ln -s "$PWD/outside" "$1"'
