@@ -4,7 +4,7 @@ import file_details
 import random
 import sim
 import tasks
-import unix
+import unix { FileControl }
 import server/scenarios {
   CommandResult, main_host, read_file, remove_file, run_command, start_command, write_file,
   power_loss, wait, HostProcess,
@@ -643,6 +643,53 @@ test "however a trial ends, just the ones that wrote local files leave a folder,
     }
 
     expect files_under("f/.waves/stores/a/rescued/").is_empty() == written.is_empty()
+  })
+}
+
+// Each entry of store a, with what says who may use it.
+fn owners_and_modes() -> List<Text> {
+  var lines = List<Text>()
+  by_hand(() => {
+    store = trees.scan(io.Folder.open_to_read("f/stores/a"))
+    for path in store.listing().keys().sorted() {
+      entry = file_details.metadata_in(store.folder, path) else panic("it was just listed")
+      lines.push("{path} {entry.kind} {entry.inode} {entry.mode} {entry.user} {entry.group}")
+    }
+  })
+
+  lines
+}
+
+test "however a trial ends, each kind of entry has its old mode and owner" with scenarios {
+  with_fleet("a,T,S,", () => {
+    by_hand(() => {
+      file_details.make_pipe("f/stores/a/data/pipe", 0o660)
+      file_details.make_symlink("sales", "f/stores/a/data/link")
+      io.sync_tree("f/stores/a")
+    })
+
+    before = owners_and_modes()
+    ending = each(Ending.all)
+    process = start_trial(ending)
+    change = each(0..3)
+    by_hand(() => {
+      store = io.Folder.open_to_edit("f/stores/a")
+      for path, kind in trees.scan(io.Folder.open_to_read("f/stores/a")).listing() {
+        match change {
+          0 => if kind is not :link { file_details.set_metadata(store, path, mode: 0o700) }
+          1 => file_details.set_metadata(store, path, user: 5)
+          else => file_details.set_metadata(store, path, group: 5)
+        }
+      }
+
+      // Only this makes the change to a pipe outlast a power cut.
+      expect FileControl.sync_filesystem(store.handle) is :done
+    })
+
+    end_trial(process, ending)
+    expect run_command("recover f").exit_code == 0 and owners_and_modes() == before
+    power_loss()
+    expect owners_and_modes() == before
   })
 }
 
