@@ -61,6 +61,8 @@ Files
 - A store that lacks a listed file gets the release's.
 - Local files keep their owner, mode, modification time, extended attributes and hard links to each
   other, but not their holes. A folder that the store already has keeps its own owner and mode.
+- A store's pipes, sockets and devices are the same ones in both trees. A put-back restores their
+  owner and mode, but not their times or ACLs.
 - The release's files belong to whoever runs the program. They keep their permissions, without
   set-ID and sticky bits, and their modification times. A release can't have pipes or devices.
 - A version can't be rolled out again with other contents, and editing a release during its rollout

@@ -12,7 +12,7 @@ import json { Json }
 import ./merging
 import ./problems { Problem }
 import ./stores { Store, Trait }
-import ./trees { Stamp }
+import ./trees { Access, Stamp }
 
 // A Path isn't always displayed as the operator typed it.
 pub data Fleet { top: Path, as_typed: Text }
@@ -34,8 +34,9 @@ pub data Trial {
   version: Text,
   old_inode: Int,
   new_inode: Int,
-  local_paths: List<Text> = [],      // what local.txt listed
-  stamps: Map<Text, Stamp>? = none,  // the new tree as it went in, which older records lack
+  local_paths: List<Text> = [],       // what local.txt listed
+  stamps: Map<Text, Stamp>? = none,   // the new tree as it went in, which older records lack
+  shared: Map<Text, Access> = Map(),  // the entries that both trees have, as they were before
 }
 
 pub data Record {

@@ -60,6 +60,55 @@ fn is_unchanged(before: Metadata, now: Metadata) -> Bool {
 
 fn is_special(kind: FileKind) -> Bool { kind is not :file | :folder | :link }
 
+// Who may use a pipe, a socket or a device. Both of a store's trees have the very same one.
+pub data Access { inode: Int, mode: Int, user: Int, group: Int }
+
+fn access_of(entry: Metadata) -> Access {
+  Access { inode: entry.inode, mode: entry.mode, user: entry.user, group: entry.group }
+}
+
+pub fn Tree.shared_entries(self) -> Map<Text, Access> {
+  Map.of_pairs(@entries.filter_map((path, entry) => {
+    if is_special(entry.kind) { some((path, access_of(entry))) } else { none }
+  }))
+}
+
+// Undoes what was done to these entries by way of the other tree, unless they've been replaced.
+pub fn restore_shared(top: Path, shared: Map<Text, Access>) {
+  if shared.is_empty() { return }
+  folder = io.Folder.open_to_edit(top)
+  for path, old_access in shared {
+    found = file_details.metadata_in(folder, path) catch io.Error {
+      reason: :not_folder | :link,
+      ..,
+    } {
+      none
+    }
+
+    entry = found else continue
+    if is_special(entry.kind)
+        and entry.inode == old_access.inode
+        and access_of(entry) != old_access {
+      Access { mode, user, group, .. } = old_access
+      file_details.set_metadata(folder, path, mode: mode, user: user, group: group)
+    }
+  }
+
+  sync_whole_disk(folder)
+}
+
+// A pipe or a device can't be synced by itself.
+fn sync_whole_disk(folder: io.Folder) {
+  loop {
+    match FileControl.sync_filesystem(folder.handle) {
+      :done | :failed(:invalid) => return  // Some disks, and older kernels, have no such sync.
+      :failed(:busy) if tasks.sleep(10ms) is :woke => {}  // Another store's is under way.
+      :failed(reason) => fail folder.error("", reason)
+      :timed_out | :canceled | :malformed => fail folder.error("", :busy)
+    }
+  }
+}
+
 // Enough of an entry's metadata for a later run to tell whether it has been written to.
 pub data Stamp { look: Text, links: Int, changed: Text }
 
@@ -108,8 +157,8 @@ pub fn Tree.has_contents_of(self, path: Str, other: io.Folder) -> Bool {
   }
 }
 
-// Fills the empty folder `to`, and syncs it. No file is shared with either source, so that nothing
-// that's done to the new tree can reach the old one.
+// Fills the empty folder `to`, and syncs it. Only the store's `shared_entries` aren't copies, so
+// nothing else that's done to the new tree can reach the old one.
 pub fn build(to: io.Folder, recipe: Recipe, store: Tree, release: Tree) {
   // A folder sorts before what's in it.
   paths = recipe.from_store.union(recipe.from_release).keys().sorted()

@@ -159,6 +159,7 @@ fn Delivery.swap_in(self, slot: Slot, record: Record) -> Text? {
       old_inode: file_details.metadata_of(old_tree.folder).inode,
       new_inode: inode_of(slot.spare()) else fail io.error(slot.spare(), :missing),
       local_paths: @local_paths,
+      shared: old_tree.shared_entries(),
       stamps: trees.scan(io.Folder.open_to_read(slot.spare())).stamps(),
     }
 
@@ -272,6 +273,12 @@ pub fn put_back(chain: Fleet, slot: Slot) {
       and is_old_tree_back(ended, trial)
   }
 
+  claim before Slot.save(ended, _) {
+    last Slot.load(ended) returned record
+      and record.trial is some(trial)
+      and trees.restore_shared(ended.live, trial.shared) returned _
+  }
+
   claim before rescues.rescue(_, rescued, trial) {
     last Slot.load(rescued) returned record
       and record.trial == trial
@@ -303,6 +310,7 @@ pub fn put_back(chain: Fleet, slot: Slot) {
       }
     }
 
+    trees.restore_shared(slot.live, trial.shared)
     rescues.rescue(chain, slot, trial)
     slot.save(Record { ..record, trial: none })
   }) catch e {
