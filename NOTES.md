@@ -60,7 +60,8 @@ Files
 - An edit to one of the release's files is lost at the next release, unless local.txt lists it.
 - A store that lacks a listed file gets the release's.
 - Local files keep their owner, mode, modification time, extended attributes and hard links to each
-  other, but not their holes. A folder that the store already has keeps its own owner and mode.
+  other, but not their holes. They inherit no ACL. A folder that the store already has keeps
+  its own owner and mode.
 - A store's pipes, sockets and devices are the same ones in both trees. A put-back restores their
   owner and mode, but not their times or ACLs.
 - The release's files belong to whoever runs the program. They keep their permissions, without

@@ -264,21 +264,37 @@ fn keep_metadata(from: io.Folder, path: Str, entry: Metadata, to: io.Folder) {
   file_details.set_metadata(to, path, mode: mode, modified: entry.modified)
 }
 
+const acl_names: List<Text> = ["system.posix_acl_access", "system.posix_acl_default"]
+
+// It's just a version number, and setting it removes an ACL.
+const empty_acl: [u8; 4] = [2, 0, 0, 0]
+
 // Extended attributes include ACLs and security labels.
 fn copy_attributes(from: system.OpenFile, to: system.OpenFile) {
-  names = match FileInfo.read_attributes(from) {
-    :ok(names) => names
-    :failed(:unsupported) => return
-    :failed(reason) => fail reason
+  // A new file inherits its folder's default ACL, which could let in users that the original
+  // didn't.
+  for name in attribute_names(to) {
+    if acl_names.has(name) { set_attribute(to, name, empty_acl) }
   }
 
-  for raw_name in names {
-    name = raw_name.utf8() else fail system.FsError.not_utf8
+  for name in attribute_names(from) {
     match FileInfo.get_attribute(from, name) {
-      :ok(value) => if FileControl.set_attribute(to, name, value) is :failed(reason) { fail reason }
+      :ok(value) => set_attribute(to, name, value)
       :failed(reason) => fail reason
     }
   }
+}
+
+fn attribute_names(file: system.OpenFile) -> List<Text> {
+  match FileInfo.read_attributes(file) {
+    :ok(names) => names.map(name => Text(name.utf8() else fail system.FsError.not_utf8))
+    :failed(:unsupported) => []
+    :failed(reason) => fail reason
+  }
+}
+
+fn set_attribute(file: system.OpenFile, name: Str, value: [u8]) {
+  if FileControl.set_attribute(file, name, value) is :failed(reason) { fail reason }
 }
 
 // Removes a tree if it's there, even one that has read-only folders.
