@@ -124,6 +124,15 @@ test "a store is left alone if its local file is in the way" with scenarios {
   })
 }
 
+test "a store that's too large to copy doesn't leave the disk full" with scenarios {
+  with_fleet("a,T,S, b,T,S,", () => {
+    write_file("f/stores/a/stock", "x".repeat(200_000))
+    main_host().edit_disk(disk => disk.free_bytes = 100_000)
+    expect roll("v1").stdout.ends_with("v1: 1 passed, 1 blocked\n")
+    expect main_host().edit_disk(disk => disk.free_bytes) > 90_000
+  })
+}
+
 test "a disk that can't exchange folders changes no store" with scenarios {
   with_fleet("a,T,S,", () => {
     main_host().edit_disk(disk => disk.supports_swaps = false)
