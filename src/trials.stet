@@ -193,6 +193,9 @@ fn Delivery.build_spare(self, slot: Slot, record: Record) -> Tree {
       and listed == @local_paths
   }
 
+  // A half-built tree may have taken all the room that the stores have.
+  claim after trees.build(_, _, _, _) failed _ { trees.remove(slot.spare()) called }
+
   // The planner never takes a file for the release's that was listed when that release went in.
   claim before merging.merge(_, from_release, _, _) {
     if record.installed is some(earlier) {
