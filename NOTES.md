@@ -54,7 +54,8 @@ Causes and halts
 Files
 - A store is blocked, and left as it was, if a local file is at a path that the release needs, if it
   changes during the copy, if it's a link or has a mount in it, or if it can't be copied. That says
-  nothing about its equipment, and the next run tries it again.
+  nothing about its equipment, and the next run tries it again. A half-made copy is removed, unless
+  the run was stopped.
 - A file that was listed when the store's release went in stays the store's own after its line is
   taken out of local.txt. To hand it over to a release, delete it from the store.
 - An edit to one of the release's files is lost at the next release, unless local.txt lists it.

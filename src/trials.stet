@@ -218,7 +218,11 @@ fn Delivery.build_spare(self, slot: Slot, record: Record) -> Tree {
   recipe = merging.merge(old_tree.listing(), installed, @release.tree.listing(), @local_paths)
   trees.remove(slot.spare())
   io.make_private_folders(slot.spare())
-  trees.build(io.Folder.open_to_edit(slot.spare()), recipe, old_tree, @release.tree)
+  trees.build(io.Folder.open_to_edit(slot.spare()), recipe, old_tree, @release.tree) catch e {
+    trees.remove(slot.spare()) catch _ {}  // The operator needs to hear of the first error.
+    fail e
+  }
+
   old_tree
 }
 
