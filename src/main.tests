@@ -62,6 +62,13 @@ test "a store's own file outlasts its line in local.txt" with scenarios {
   })
 }
 
+test "a local.txt that's a broken link isn't taken for an empty list" with scenarios {
+  with_fleet("a,T,S,", () => {
+    by_hand(() => file_details.make_symlink("moved.txt", "f/local.txt"))
+    expect roll("v1").exit_code == 2 and tree_of("a") == old_tree("a")
+  })
+}
+
 // Takes a store through four releases, before each of which it saves some files and local.txt is
 // rewritten. A file is the store's own once the store has made it, or has kept it through a release
 // as a listed file.
