@@ -58,6 +58,9 @@ pub Rollout is Json { is_saved = true }
 pub fn Fleet.stores(self) -> List<Store> { stores.parse(io.read_text("{@top}/stores.csv")) }
 
 pub fn Fleet.local_paths(self) -> List<Text> {
+  // Nothing is listed only if the list was read, or there's nothing at all by its name.
+  claim if succeeds { io.read_text returned _ or io.stat_no_follow returned none }
+
   text = io.read_text("{@top}/local.txt") catch io.Error { reason: :missing, .. } { "" }
   merging.parse_local_paths(text)
 }
