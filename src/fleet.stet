@@ -61,8 +61,9 @@ pub fn Fleet.local_paths(self) -> List<Text> {
   // Nothing is listed only if the list was read, or there's nothing at all by its name.
   claim if succeeds { io.read_text returned _ or io.stat_no_follow returned none }
 
-  text = io.read_text("{@top}/local.txt") catch io.Error { reason: :missing, .. } { "" }
-  merging.parse_local_paths(text)
+  path: Path = "{@top}/local.txt"
+  if io.stat_no_follow(path) is none { return [] }
+  merging.parse_local_paths(io.read_text(path))
 }
 
 pub fn Fleet.store_folders(self) -> Path { "{@top}/stores" }
