@@ -845,8 +845,6 @@ test "each rescued folder that's still there has a line, by store and then numbe
 
       """
     expect run_command("status {top}").stdout == "b  unknown\n\nno release yet\n" + lines
-
-    remove_file("f/.waves/stores/stray")
     expect run_command("recover {top}").stdout == lines
     expect run_command("roll {top} v1 --check check").stdout.ends_with("v1: 1 passed\n" + lines)
   })
