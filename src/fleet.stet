@@ -81,7 +81,8 @@ pub fn Fleet.slot(self, name: Str) -> Slot {
 
 // Every store that has ever been worked on, whether or not stores.csv still lists it.
 pub fn Fleet.known_names(self) -> List<Text> {
-  io.list_names("{@top}/.waves/stores") catch io.Error { reason: :missing, .. } { [] }
+  entries = io.list("{@top}/.waves/stores") catch io.Error { reason: :missing, .. } { [] }
+  entries.filter(entry => entry.stat.kind is not :file).map(entry => entry.name)
 }
 
 // Keeps other runs from changing the fleet. The system releases the lock however this run ends.
