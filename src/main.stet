@@ -83,7 +83,7 @@ fn roll_out(fleet: Fleet, release: Path, options: Roll) -> u8 {
   claim before rollout.run(_, chain, latest, pace) {
     latest.skipped == options.skip
       and latest.blocked.is_empty()
-      and pace.small == options.small
+      and pace == Pace { small: options.small, jobs: options.jobs }
       and last Fleet.stores(fleet) returned listed
       and listed == chain
   }

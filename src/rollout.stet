@@ -115,6 +115,9 @@ pub fn run(delivery: Delivery, chain: [Store], rollout: Rollout, pace: Pace) -> 
       and every store in batch { is_unlike_every_failure(store, saved) }
   }
 
+  // Only stores that start together miss each other's results, and the operator says how many.
+  claim before give_to_each(_, batch) { batch.size <= pace.jobs }
+
   // Unless it has halted, it only ends once each store has been tried or is held back.
   claim if succeeds {
     last progress_of(_, listed, latest) returned saved
@@ -238,6 +241,7 @@ fn Run.send(edit self, wave: Wave) {
   // Only the wave's stores are tried, and none of them twice.
   claim before give_to_each(_, batch) {
     has_each_store_once(batch)
+      and batch.size <= (old @pace).jobs
       and every store in batch { wave.stores.has(store) and not was_tried(store.name) }
   }
 

@@ -49,6 +49,7 @@ pub fn Progress.not_ruled_out(self, stores: [Store]) -> List<Store> {
     result.has(store) == (stores.has(store) and differs_from_all(store, @failed))
   }
 
+  claim result.size <= stores.size
   claim if has_each_store_once(stores) { has_each_store_once(result) }
 
   stores.filter(store => not @failed.any(casualty => has_suspect(store, casualty.equipment)))
