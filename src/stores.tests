@@ -10,6 +10,20 @@ test "every other column is equipment, and a cell may have several models or non
   ]
 }
 
+test "a spreadsheet's export is read" {
+  export = "\u{feff}Store,Till,Scale,Covers\r\n"
+    + "\"St Ives, East\",\"NCR 15\"\"\",Avery;Mettler,Ely\r\n"
+    + "Ely,NCR,,\r\n\r\n"
+  expect parse(export) == [
+    Store {
+      name: "St Ives, East",
+      equipment: ["till=NCR 15\"", "scale=Avery", "scale=Mettler"],
+      covers: ["Ely"],
+    },
+    Store { name: "Ely", equipment: ["till=NCR"] },
+  ]
+}
+
 test "two stores are partners if either names the other" {
   stores = parse("store,covers\na,b\nb,\nc,\n")
   expect are_partners(stores[0], stores[1]) and are_partners(stores[1], stores[0])
