@@ -4,14 +4,28 @@
 - **May a small wave go on to a store like one that has just failed in it?** Taken as no, since rule
   6 forbids it, though its result would be evidence. It only arises if `--jobs` is below `--small`.
 - **Which files are a store's own?** Taken as: whatever the store's current release didn't bring,
-  and whatever local.txt lists. A store that has never had a release from this program has no such
-  history, so there the release replaces the files that it also has, unless they're listed.
+  and whatever local.txt lists, or listed when that release went in. A store that has never had a
+  release from this program has no such history, so there the release replaces the files that it
+  also has, unless they're listed, and the release after that deletes the only copy. It could
+  instead block such a store until the operator agrees.
+- **Should taking a line out of local.txt hand that file to the release?** Taken as no, since losing
+  local.txt would then overwrite every store's settings. A release that has the file is blocked
+  until it's listed again, or deleted from the store.
+- **Should a line of local.txt that matches nothing be refused?** Taken as no, since its file may
+  come later. So a misspelled line, or one with a comment after the path, silently protects nothing.
+- **Should only `--retry`, or skipping the failed stores, lift a hold or a halt?** Taken as no: each
+  run works them out afresh, from stores.csv and the results that it doesn't skip. So sorting
+  stores.csv can settle a tie another way, and let a held-back store be tried. Skipping or removing
+  a store that passed can lift a halt. Renaming columns or models makes them new equipment, to
+  which rule 6 doesn't apply. Holds and halts could instead be saved until `--retry`.
+- **Should a store whose result was never saved count as failed?** Taken as no, so it's tried again.
+  That includes one that failed just before a kill, or on a disk that stayed full.
 - **May a similar store be tried, to tell suspects apart?** Taken as yes. One failure often leaves
   the till, the scale and the printer all under suspicion. A store with only some of them is then
   tried alone, once no unsuspected store is left. A store with all of them is never tried.
 - **Does a halt undo the stores that passed?** Taken as no, since their local files have moved on.
   To take them back, roll out the older release.
-- **What is a large wave?** Taken as one of more than three stores, or of more than `--small`.
+- **What is a large wave?** Taken as one of more stores than `--small`, which is 3 by default.
 - **What counts as a write during a trial?** Taken broadly: a new file, link or folder, even an
   empty one, and a file that's renamed or whose contents, times, mode, owner or attributes are set.
   A change to an existing folder's own mode or owner doesn't count.
@@ -43,21 +57,19 @@ Causes and halts
   The one that explains the most failures is taken first. On a tie, one piece comes before a pair,
   and then the order of stores.csv decides, whichever store failed first.
 - The rollout halts if a failure has no suspect, or if there are more separate causes than stores
-  that have passed. It stays halted until `--retry`, or `--skip` for the stores that failed.
+  that have passed. To lift it, use `--retry`, or `--skip` for the stores that failed.
 - A check that times out or is killed by a signal has failed. One that can't be started ends the run
   with an error, and counts against no store. Whatever a check leaves running is killed.
 - A store that's taken out of stores.csv is treated as skipped, and isn't in the report.
 - A failure is saved as soon as the check ends, and a signal waits for that. If the disk refuses it,
-  the store is put back first. A store is tried again if its result was never saved, because the
-  run was killed before then or the disk went on refusing.
+  the store is put back first.
 
 Files
 - A store is blocked, and left as it was, if a local file is at a path that the release needs, if it
   changes during the copy, if it's a link or has a mount in it, or if it can't be copied. That says
   nothing about its equipment, and the next run tries it again. A half-made copy is removed, unless
   the run was stopped.
-- A file that was listed when the store's release went in stays the store's own after its line is
-  taken out of local.txt. To hand it over to a release, delete it from the store.
+- A local.txt that can't be read, even a broken link, stops a rollout before it changes a store.
 - An edit to one of the release's files is lost at the next release, unless local.txt lists it.
 - A store that lacks a listed file gets the release's.
 - Local files keep their owner, mode, modification time, extended attributes and hard links to each

@@ -1,8 +1,8 @@
 // Gives one store a release, and takes it back unless the check passes.
 //
-// The next tree is built beside the store's and exchanged with it in one rename. The old tree is
-// never written to, so putting it back is the same exchange again. What the store wrote to the new
-// tree meanwhile is rescued before the trial ends.
+// The next tree is built beside the store's and exchanged with it in one rename. The old tree's
+// files are never written to, so putting it back is the same exchange again. What the store wrote
+// to the new tree meanwhile is rescued before the trial ends.
 import file_details
 import io
 import tasks
@@ -280,6 +280,7 @@ pub fn put_back(chain: Fleet, slot: Slot) {
       and is_old_tree_back(ended, trial)
   }
 
+  // What the new tree shared with the old one is restored too.
   claim before Slot.save(ended, _) {
     last Slot.load(ended) returned record
       and record.trial is some(trial)
