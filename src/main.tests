@@ -69,6 +69,23 @@ test "a local.txt that's a broken link isn't taken for an empty list" with scena
   })
 }
 
+test "a misspelled line in local.txt doesn't cost a store its settings" with scenarios {
+  with_fleet("a,T,S,", () => {
+    write_file("f/stores/a/store.conf", "mine")
+    write_file("v1/store.conf", "default")
+    line = each("store.cnf", "store.conf  # scales")
+    write_file("f/local.txt", "# settings\n{line}\n")
+    result = roll("v1")
+    expect read_file("f/stores/a/store.conf") == "mine"
+    expect result == CommandResult {
+      exit_code: 2,
+      stderr: "waves: local.txt, line 2: \"{line}\" is in neither the release nor any store\n",
+    }
+
+    expect run_command("status f").stdout == "a  unknown\n\nno release yet\n"
+  })
+}
+
 // Takes a store through four releases, before each of which it saves some files and local.txt is
 // rewritten. A file is the store's own once the store has made it, or has kept it through a release
 // as a listed file.
