@@ -86,6 +86,68 @@ test "a misspelled line in local.txt doesn't cost a store its settings" with sce
   })
 }
 
+// Puts each kind of entry at one of these paths, and returns the paths that the folder then has.
+fn scatter(top: Path, edit rng: random.Rng) -> List<Text> {
+  var paths = List<Text>()
+  for name in ["conf", "etc", "my logs"].filter(_ => rng.below(3) == 0) {
+    kind = rng.below(4)
+    by_hand(() => {
+      place: Path = "{top}/{name}"
+      match kind {
+        0 => io.save(place, "")
+        1 => io.make_folders("{place}/sales")
+        2 => file_details.make_symlink("nowhere", place)
+        else => file_details.make_symlink("data", place)  // Its sales aren't at this path.
+      }
+    })
+
+    paths.push(name)
+    if kind == 1 { paths.push("{name}/sales") }
+  }
+
+  paths
+}
+
+// Store a has failed v1, b is skipped, c has no folder, and z is no longer listed.
+test "a rollout goes ahead just if each line of local.txt names something" (seed: Int)
+    with scenarios {
+  var rng = random.new(seed)
+  with_fleet("a,T,S, z,T,S, b,T,S,", () => {
+    expect run_command("roll f v1 --check refuse").exit_code == 1
+    write_file("f/stores.csv", "store,till,scale,covers\nc,T,S,\na,T,S,\nb,T,S,\n")
+    version = each("v1", "v2")
+    _ = scatter("f/stores/z", edit rng)
+    var present = scatter("f/stores/a", edit rng) + scatter("f/stores/b", edit rng)
+    present += if version == "v1" { ["lib"] } else { scatter("v2", edit rng) }
+
+    names = ["conf", "etc", "my logs", "etc/sales", "my logs/sales", "lib", "con", "conf  # ours"]
+    var text = "", refusal = ""
+    for number in 1..=rng.below(6) {
+      if rng.below(3) == 0 {
+        text.add(["\n", " \r\n", "# ours\n"][rng.below(3)])
+        continue
+      }
+
+      name = if rng.below(2) == 0 { rng.choice(present) else "con" } else { names[rng.below(8)] }
+      line = name + "/".repeat(rng.below(2))
+      text.add(" ".repeat(rng.below(2)) + line + ["\n", " \r\n"][rng.below(2)])
+      if refusal.is_empty() and not present.has(name) {
+        refusal = "local.txt, line {number}: \"{line}\" is in neither the release nor any store"
+      }
+    }
+
+    write_file("f/local.txt", text)
+    before = files_under("f/")
+    result = roll(version, "--skip b --retry")
+    if refusal.is_empty() {
+      expect result.exit_code == 1 and result.stdout.starts_with("wave 1: c")
+    } else {
+      expect result == CommandResult { exit_code: 2, stderr: "waves: {refusal}\n" }
+      expect files_under("f/") == before
+    }
+  })
+}
+
 // Takes a store through four releases, before each of which it saves some files and local.txt is
 // rewritten. A file is the store's own once the store has made it, or has kept it through a release
 // as a listed file.
