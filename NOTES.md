@@ -11,8 +11,6 @@
 - **Should taking a line out of local.txt hand that file to the release?** Taken as no, since losing
   local.txt would then overwrite every store's settings. A release that has the file is blocked
   until it's listed again, or deleted from the store.
-- **Should a line of local.txt that matches nothing be refused?** Taken as no, since its file may
-  come later. So a misspelled line, or one with a comment after the path, silently protects nothing.
 - **Should only `--retry`, or skipping the failed stores, lift a hold or a halt?** Taken as no: each
   run works them out afresh, from stores.csv and the results that it doesn't skip. So sorting
   stores.csv can settle a tie another way, and let a held-back store be tried. Skipping or removing
@@ -70,6 +68,8 @@ Files
   nothing about its equipment, and the next run tries it again. A half-made copy is removed, unless
   the run was stopped.
 - A local.txt that can't be read, even a broken link, stops a rollout before it changes a store.
+- A line of local.txt that isn't a plain path is reported before any line that names nothing.
+- A line doesn't name what's behind a link in a store, or in a store that can't be read.
 - An edit to one of the release's files is lost at the next release, unless local.txt lists it.
 - A store that lacks a listed file gets the release's.
 - Local files keep their owner, mode, modification time, extended attributes and hard links to each

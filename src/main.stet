@@ -4,6 +4,7 @@ import io
 import sockets
 import ./checks { Check }
 import ./fleet { Fleet, Rollout }
+import ./merging
 import ./planning { SmallSize }
 import ./problems { Problem }
 import ./releases
@@ -77,7 +78,7 @@ fn plan(fleet: Fleet, options: Plan) -> u8 {
   0
 }
 
-fn roll_out(fleet: Fleet, release: Path, options: Roll) -> u8 {
+fn roll_out(fleet: Fleet, release_path: Path, options: Roll) -> u8 {
   // Only the operator can have a failure forgotten or a store left out.
   claim before rollout.forget_failures(_, _, _) { options.retry }
   claim before rollout.run(_, chain, latest, pace) {
@@ -86,6 +87,15 @@ fn roll_out(fleet: Fleet, release: Path, options: Roll) -> u8 {
       and pace == Pace { small: options.small, jobs: options.jobs }
       and last Fleet.stores(fleet) returned listed
       and listed == chain
+  }
+
+  // Nothing is recorded or forgotten until local.txt is accepted, and it's those lines that are
+  // used.
+  claim before releases.register(_, _) { Fleet.check_local_lines returned _ }
+  claim before rollout.forget_failures(_, _, _) { Fleet.check_local_lines returned _ }
+  claim before rollout.run(delivery, _, _, _) {
+    last Fleet.check_local_lines(_, lines, _, _) returned _
+      and delivery.local_paths == merging.paths_of(lines)
   }
 
   claim if succeeds { (result == 0) == rollout.run returned true }
@@ -97,10 +107,14 @@ fn roll_out(fleet: Fleet, release: Path, options: Roll) -> u8 {
 
   _lock = fleet.lock()
   trials.recover(fleet)
+  local_lines = fleet.local_lines()
+  release = releases.open(fleet, release_path)
+  fleet.check_local_lines(local_lines, release.tree.listing(), chain)
+  releases.register(fleet, release)
   delivery = Delivery {
     fleet,
-    local_paths: fleet.local_paths(),
-    release: releases.register(fleet, release),
+    local_paths: merging.paths_of(local_lines),
+    release,
     check: Check { program: options.check, time_limit: options.timeout },
   }
 

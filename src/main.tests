@@ -171,6 +171,16 @@ test "a store's own files outlast any releases, and any edits to local.txt" (see
       released = paths.filter(_ => rng.below(2) == 0)
       for path in released + ["app"] { write_file("r{number}/{path}", "r{number}") }
 
+      // A line that names nothing is refused, and the operator then takes it out.
+      matched = lines.filter(line => {
+        (released + contents.keys()).any(path => path.starts_with(line))
+      })
+
+      if matched != lines {
+        expect roll("r{number}").exit_code == 2
+        write_file("f/local.txt", matched.join("\n"))
+      }
+
       is_blocked = released.any(path => own.has(path) and not listed.has(path))
       expect roll("r{number}").exit_code == if is_blocked { 1 } else { 0 }
       if not is_blocked {
@@ -703,7 +713,7 @@ type Ending = check_fails | check_hangs | signal | kill | power_cut
 
 fn start_trial(ending: Ending) -> HostProcess {
   write_file("f/local.txt", "conf\n")
-  write_file("v1/conf", "default")
+  for version in ["v1", "v2"] { write_file("{version}/conf", "default") }
   timeout = if ending is :check_hangs { 30s } else { 10m }
   process = start_command("roll f v1 --check slow-to-fail --timeout {timeout}")
   wait(10s)

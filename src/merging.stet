@@ -10,10 +10,15 @@ pub data Recipe { from_store: Set<Text>, from_release: Set<Text> }
 // The release needs a path that one of the store's own files has.
 pub data Clash { path: Text }
 
+// A line of local.txt. Its text is as it was written, without the spaces around it.
+pub data LocalLine { number: Int, text: Text, path: Text }
+
+pub fn paths_of(lines: [LocalLine]) -> List<Text> { lines.map(line => line.path) }
+
 // Reads local.txt, which has a path on each line.
-pub fn parse_local_paths(text: Str) -> List<Text> {
-  var paths = List<Text>()
-  for line in text.trim_prefix("\u{feff}").lines() {
+pub fn parse_local_lines(text: Str) -> List<LocalLine> {
+  var lines = List<LocalLine>()
+  for at, line in text.trim_prefix("\u{feff}").lines() {
     path = line.trim()
     if path.is_empty() or path.starts_with("#") { continue }
 
@@ -23,10 +28,10 @@ pub fn parse_local_paths(text: Str) -> List<Text> {
       fail Problem { message: "local.txt: \"{path}\" isn't a plain path inside a store" }
     }
 
-    paths.push(bare)
+    lines.push(LocalLine { number: at + 1, text: path, path: bare })
   }
 
-  paths
+  lines
 }
 
 spec fn is_inside(path: Str, folder: Str) -> Bool {

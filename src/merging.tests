@@ -14,6 +14,8 @@ fn listing(paths: Str) -> Listing {
   entries
 }
 
+fn parse_local_paths(text: Str) -> List<Text> { paths_of(parse_local_lines(text)) }
+
 fn merged(store: Str, installed: Str, release: Str, local: Str = "") -> Text {
   recipe = merge(
     listing(store),

@@ -15,9 +15,7 @@ type Entry = folder(mode: Int) | file(mode: Int, sha256: Text) | link(target: Li
 pub type Manifest { entries: Map<Text, Entry> }
 Manifest is Json { is_saved = true }
 
-// Records what the release has in it. A version's passes and failures are about those contents, so
-// it's refused if it comes again with others.
-pub fn register(chain: Fleet, path: Path) -> Release {
+pub fn open(chain: Fleet, path: Path) -> Release {
   folder = io.Folder.open_to_read(path)
   for place in [chain.store_folders(), chain.home()] {
     if io.is_within(path, place) or io.is_within(place, path) {
@@ -26,7 +24,12 @@ pub fn register(chain: Fleet, path: Path) -> Release {
   }
 
   (_, some(name)) = io.real_path(path).cut_last('/') else panic("a real path is absolute")
-  release = Release { version: name, tree: trees.scan(folder) }
+  Release { version: name, tree: trees.scan(folder) }
+}
+
+// Records what the release has in it. A version's passes and failures are about those contents, so
+// it's refused if it comes again with others.
+pub fn register(chain: Fleet, release: Release) {
   manifest = manifest_of(release.tree)
   release.tree.check_unchanged()
 
@@ -38,7 +41,6 @@ pub fn register(chain: Fleet, path: Path) -> Release {
   }
 
   io.save(place, json.encode(manifest))
-  release
 }
 
 // What a release that was registered earlier had in it.

@@ -11,31 +11,37 @@ with Fs, Disk, FileInfo, FileControl = disk()
 
 fn chain() -> Fleet { Fleet { top: "f", as_typed: "f" } }
 
+fn registered(path: Path) -> Release {
+  release = open(chain(), path)
+  register(chain(), release)
+  release
+}
+
 test "a release is named for its real folder, and its listing outlasts it" {
   file_details.make_symlink("2.0", "latest")
-  release = register(chain(), "latest")
-  expect release.version == "2.0" and register(chain(), "2.0/").version == "2.0"
+  release = registered("latest")
+  expect release.version == "2.0" and registered("2.0/").version == "2.0"
 
   io.remove_tree("2.0")
   expect manifest_for(chain(), "2.0").listing() == release.tree.listing()
 }
 
 test "a version can't come again with other contents" {
-  _ = register(chain(), "2.0")
+  _ = registered("2.0")
   match each(0..3) {
     0 => io.save("2.0/bin/app", "patched")
     1 => io.save("2.0/extra", "")
     else => file_details.chmod("2.0/bin/app", 0o700)
   }
 
-  expect register(chain(), "2.0") fails Problem { .. }
+  expect registered("2.0") fails Problem { .. }
 }
 
 test "a release can't be among the stores, or around them" {
-  expect register(chain(), each("f/stores/a", "f", "f/.waves/releases")) fails Problem { .. }
+  expect registered(each("f/stores/a", "f", "f/.waves/releases")) fails Problem { .. }
 }
 
 test "a release can't have a pipe in it" {
   file_details.make_pipe("2.0/pipe", 0o600)
-  expect register(chain(), "2.0") fails io.Error { reason: :not_file, .. }
+  expect registered("2.0") fails io.Error { reason: :not_file, .. }
 }

@@ -71,7 +71,7 @@ fn has_local_writes(chain: Fleet, slot: Slot, trial: Trial) -> Bool {
   (rejected, released) = (evidence.rejected.listing(), evidence.release.listing())
 
   // local.txt may have been edited since the trial began. If it's broken, it could mean any file.
-  listed = trial.local_paths + (chain.local_paths() catch _ { released.keys() })
+  listed = trial.local_paths + (merging.paths_of(chain.local_lines()) catch _ { released.keys() })
   rejected.any((path, kind) => {
     merging.is_local(path, kind, released, listed) and evidence.was_written(path)
   })

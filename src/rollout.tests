@@ -18,10 +18,12 @@ fn compare_after_each_wave(options: Options) {
   draw = drawn.from_seed(options.seed)
   top = Fleet { top: "f", as_typed: "f" }
   _lock = top.lock()
+  release = releases.open(top, "v1")
+  releases.register(top, release)
   delivery = Delivery {
     fleet: top,
     local_paths: [],
-    release: releases.register(top, "v1"),
+    release,
     check: Check { program: options.check, time_limit: 1m },
   }
 
