@@ -194,6 +194,15 @@ test "a store's own files outlast any releases, and any edits to local.txt" (see
   })
 }
 
+fn original_of(name: Str) -> Text { files_under("f/.waves/stores/{name}/original/") }
+
+test "the tree that a first release replaced outlasts the second" with scenarios {
+  with_fleet("a,T,S,", () => {
+    expect roll("v1").exit_code == 0 and roll("v2").exit_code == 0
+    expect original_of("a") == old_tree("a")
+  })
+}
+
 test "a store that fails gets its old tree back, whatever the check did" with scenarios {
   with_fleet("a,T,S,", () => {
     break_stores("a")
