@@ -203,6 +203,88 @@ test "the tree that a first release replaced outlasts the second" with scenarios
   })
 }
 
+// Each release has some of the store's paths, lists some of them, and may fail or be blocked.
+test "no releases destroy the only copy of a file that a store began with" (seed: Int)
+    with scenarios {
+  var rng = random.new(seed)
+  with_fleet("a,T,S,", () => {
+    paths: List<Text> = ["app", "conf", "etc/scale", "lib"]
+    for path in paths.filter(_ => rng.below(2) == 0) { write_file("f/stores/a/{path}", "mine") }
+    own = paths.filter(path => read_file("f/stores/a/{path}") is not none)
+    contents = Map.of(own, path => (path, read_file("f/stores/a/{path}")))
+    first_tree = tree_of("a")
+
+    var has_release = false, is_kept = false
+    for number in 0..4 {
+      released = paths.filter(_ => rng.below(3) == 0)
+      listed = released.filter(_ => rng.below(3) == 0)
+      write_file("f/local.txt", listed.join("\n"))
+      write_file("r{number}/version", "r{number}")
+      for path in released {
+        write_file("r{number}/{path}", ["mine", "r{number}"][rng.below(2)])
+      }
+
+      if not released.has("lib") and rng.below(3) == 0 { write_file("r{number}/lib/helper", "") }
+
+      check = if rng.below(4) == 0 { "refuse" } else { "check" }
+      code = run_command("roll f r{number} --check {check}").exit_code
+      expect code != 2
+      if code == 0 and not has_release {
+        has_release = true
+        is_kept = released.any(path => own.has(path) and not listed.has(path))
+      }
+
+      for path, had in contents {
+        expect read_file("f/stores/a/{path}") == had
+          or read_file("f/.waves/stores/a/original/{path}") == had
+      }
+
+      expect original_of("a") == if is_kept { first_tree } else { "" }
+    }
+  })
+}
+
+type Mishap = signal | kill | power_cut | full_disk
+
+test "whatever cuts a first release short, the store's first tree isn't lost" with scenarios {
+  set_time_limit(120s)
+  with_fleet("a,T,S,", () => {
+    process = start_slow_rollout()
+    (operation, mishap) = (each(1..=most_file_operations / 4), each(Mishap.all))
+    (_, paused) = sim.pause_at_file_operation(
+      operation,
+      1m,
+      () => process.wait_for_exit(2m),
+      _ => match mishap {
+        :signal => process.signal(:term)
+        :kill => process.signal(:kill)
+        :power_cut => power_loss()
+        :full_disk => scenarios.set_disk_fault(:full)
+      },
+    )
+
+    if operation == most_file_operations / 4 { expect paused is none }
+    scenarios.set_disk_fault(:ok)
+    expect is_whole_and_reported("a")
+    expect roll("v2").exit_code == 0 and roll("v1").exit_code == 0
+    power_loss()
+    expect original_of("a") == old_tree("a")
+  })
+}
+
+test "whatever fails, a store has an original just if it kept its first release" with scenarios {
+  with_fleet("a,T,S,", () => {
+    simulate(() => {
+      _ = roll("v1")
+      _ = run_command("recover f")
+    })
+
+    expect run_command("recover f").exit_code == 0
+    power_loss()
+    expect original_of("a") == if tree_of("a") == old_tree("a") { "" } else { old_tree("a") }
+  })
+}
+
 test "a store that fails gets its old tree back, whatever the check did" with scenarios {
   with_fleet("a,T,S,", () => {
     break_stores("a")
