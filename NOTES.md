@@ -6,8 +6,7 @@
 - **Which files are a store's own?** Taken as: whatever the store's current release didn't bring,
   and whatever local.txt lists, or listed when that release went in. A store that has never had a
   release from this program has no such history, so there the release replaces the files that it
-  also has, unless they're listed, and the release after that deletes the only copy. It could
-  instead block such a store until the operator agrees.
+  also has, unless they're listed.
 - **Should taking a line out of local.txt hand that file to the release?** Taken as no, since losing
   local.txt would then overwrite every store's settings. A release that has the file is blocked
   until it's listed again, or deleted from the store.
@@ -39,7 +38,8 @@
    operator says so.
 7. Putting a store back never destroys a local file that was written during its trial, even if a
    kill, a power cut or a full disk interrupts it.
-8. The program never changes or deletes a rescued folder.
+8. The program never changes or deletes a rescued folder, or an original.
+9. The program never destroys the only copy of a file that a store had before its first release.
 
 ## Other rules
 Waves
@@ -94,3 +94,9 @@ Rescues
   is passed over.
 - Rescued folders are listed even for a store that's no longer in stores.csv, and by a `recover`
   that fails for some store. A `roll` that ends with an error or a signal has no report to list them.
+
+Originals
+- If the tree can't be moved to original/, as on a full disk or if something has that name, the
+  store has passed, and the run ends with an error. The tree waits in spare/, as it may after a
+  kill, and no rollout goes ahead until `recover` or `roll` has moved it. They do that silently.
+- An original's pipes, sockets and devices are still the store's, so their owner and mode follow it.

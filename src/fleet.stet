@@ -5,6 +5,7 @@
 //     .waves/releases/VERSION.json           what each release had in it
 //     .waves/stores/NAME/record.json         the store's Record
 //     .waves/stores/NAME/spare/              whichever of its last two trees isn't in place
+//     .waves/stores/NAME/original/           its tree before a first release that replaced files
 //     .waves/stores/NAME/rescued/N/          a rejected tree in which local files were written
 //     .waves/stores/NAME/check.log           what its last check printed
 import file_details
@@ -44,6 +45,7 @@ pub data Record {
   installed: Installed? = none,
   failures: Map<Text, Failure> = Map(),  // by version
   trial: Trial? = none,
+  is_spare_original: Bool = false,  // the spare has yet to be moved to original/
 }
 
 pub Record is Json { is_saved = true }
@@ -136,6 +138,7 @@ pub fn Fleet.lock(self) -> io.Lock {
 }
 
 pub fn Slot.spare(self) -> Path { "{@home}/spare" }
+pub fn Slot.original(self) -> Path { "{@home}/original" }
 pub fn Slot.rescued(self) -> Path { "{@home}/rescued" }
 pub fn Slot.rescued_tree(self, number: Int) -> Path { "{@home}/rescued/{number}" }
 pub fn Slot.log(self) -> Path { "{@home}/check.log" }

@@ -5,6 +5,7 @@ import sockets
 import ./checks { Check }
 import ./fleet { Fleet, Rollout }
 import ./merging
+import ./originals
 import ./planning { SmallSize }
 import ./problems { Problem }
 import ./releases
@@ -51,12 +52,15 @@ Roll is cli.Cli {
 claim never uses io.swap except [Delivery.swap_in, trials.put_back]
 claim never uses io.remove_tree except [trees.remove]
 claim never uses trees.remove except [Delivery.build_spare]
+claim never uses fleet.Slot.original except [originals.set_aside]
+claim never uses originals.set_aside except [Delivery.try_out, trials.recover]
 
 claim never uses fleet.Slot.save except [
   Delivery.swap_in,
   trials.keep,
   trials.save_failure,
   trials.put_back,
+  originals.set_aside,
   rollout.forget_failures,
 ]
 

@@ -244,6 +244,58 @@ test "no releases destroy the only copy of a file that a store began with" (seed
   })
 }
 
+test "a replaced link makes an original, and a folder that both have doesn't" with scenarios {
+  with_fleet("a,T,S,", () => {
+    has_link = each(false, true)
+    write_file("r/data/prices", "new")
+    by_hand(() => {
+      file_details.make_symlink("data", "r/run")
+      if has_link { file_details.make_symlink("data", "f/stores/a/run") }
+    })
+
+    expect roll("r").exit_code == 0
+    expect original_of("a") == if has_link { old_tree("a") } else { "" }
+  })
+}
+
+test "an original that the operator deleted isn't made again" with scenarios {
+  with_fleet("a,T,S,", () => {
+    process = start_slow_rollout()
+    operation = each(1..=most_file_operations / 4)
+    (_, paused) = sim.pause_at_file_operation(
+      operation,
+      1m,
+      () => process.wait_for_exit(2m),
+      _ => process.signal(:kill),
+    )
+
+    if operation == most_file_operations / 4 { expect paused is none }
+    if original_of("a").is_empty() { return }
+    by_hand(() => io.remove_tree("f/.waves/stores/a/original"))
+    expect roll("v2").exit_code == 0 and roll("v1").exit_code == 0 and original_of("a") == ""
+  })
+}
+
+test "no rollout goes ahead while something else has the original's name" with scenarios {
+  with_fleet("a,T,S,", () => {
+    write_file("f/.waves/stores/a/original/notes", "mine")
+    expect roll("v1").stderr.contains("can't finish keeping the original of f/stores/a")
+    expect roll("v2").exit_code == 2 and original_of("a") == "notes=mine"
+
+    by_hand(() => io.rename("f/.waves/stores/a/original", "moved"))
+    expect roll("v2").exit_code == 0 and original_of("a") == old_tree("a")
+  })
+}
+
+test "a store that had its first release before originals were kept gets none" with scenarios {
+  with_fleet("a,T,S,", () => {
+    expect roll("v1").exit_code == 0
+    by_hand(() => io.rename("f/.waves/stores/a/original", "f/.waves/stores/a/spare"))
+    write_file("f/.waves/stores/a/record.json", `{"installed":{"version":"v1","equipment":[]}}`)
+    expect roll("v2").exit_code == 0 and original_of("a") == ""
+  })
+}
+
 type Mishap = signal | kill | power_cut | full_disk
 
 test "whatever cuts a first release short, the store's first tree isn't lost" with scenarios {
@@ -259,7 +311,8 @@ test "whatever cuts a first release short, the store's first tree isn't lost" wi
         :signal => process.signal(:term)
         :kill => process.signal(:kill)
         :power_cut => power_loss()
-        :full_disk => scenarios.set_disk_fault(:full)
+        // The last operations only read.
+        :full_disk => scenarios.set_disk_fault(:full, optional: true)
       },
     )
 

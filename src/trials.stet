@@ -8,7 +8,8 @@ import io
 import tasks
 import ./checks { Check }
 import ./fleet { Failure, Fleet, Installed, Record, Slot, Trial }
-import ./merging { Clash }
+import ./merging { Clash, Recipe }
+import ./originals
 import ./problems { Problem }
 import ./releases { Release }
 import ./rescues
@@ -108,32 +109,53 @@ fn save_failure(slot: Slot, version: Str, failure: Failure) {
 
 fn Delivery.try_out(self, slot: Slot, store: Store) -> Outcome {
   // A store only keeps a release whose check has passed there.
-  claim before keep(kept, _, _) { Check.run(_, kept, _, _) returned :passed }
+  claim before keep(kept, _, _, _) { Check.run(_, kept, _, _) returned :passed }
   claim if succeeds { (result is :passed) == keep returned _ }
 
   // What's checked is the new tree.
-  claim before Check.run(_, checked, _, _) { Delivery.swap_in(_, checked, _) returned none }
+  claim before Check.run(_, checked, _, _) { Delivery.swap_in(_, checked, _) returned :swapped(_) }
+
+  // The pass marks the old tree as the original just if a first release left some of it out.
+  claim before keep(_, _, _, is_spare_original) {
+    last Delivery.swap_in(_, _, record) returned :swapped(_)
+      and is_spare_original == (record.installed is none and has_left_something_out())
+  }
+
+  claim before originals.set_aside(_) { keep(is_spare_original: true) returned _ }
 
   record = slot.load()
-  if @swap_in(slot, record) is some(obstacle) {
-    // These two aren't this store's trouble, and end the rollout.
-    if tasks.is_canceled() { fail Problem { message: "interrupted" } }
-    @release.tree.check_unchanged()
-    return :blocked(obstacle)
+  replaces_files = match @swap_in(slot, record) {
+    :swapped(replaces) => replaces
+    :blocked(obstacle) => {
+      // These two aren't this store's trouble, and end the rollout.
+      if tasks.is_canceled() { fail Problem { message: "interrupted" } }
+      @release.tree.check_unchanged()
+      return :blocked(obstacle)
+    }
   }
 
   if @check.run(slot, store.name, @release.version) is :failed(reason) { return :failed(reason) }
-  keep(slot, record, Installed {
+  installed = Installed {
     version: @release.version,
     equipment: store.equipment,
     local_paths: @local_paths,
-  })
+  }
 
+  is_spare_original = record.installed is none and replaces_files
+  keep(slot, record, installed, is_spare_original)
+  if is_spare_original { originals.set_aside(slot) }
   :passed
 }
 
-// Returns what was in the way, if anything.
-fn Delivery.swap_in(self, slot: Slot, record: Record) -> Text? {
+// Whether the store had an entry that the plan for its next tree doesn't take from it.
+spec fn has_left_something_out() -> Bool {
+  last merging.merge(store, _, _, _) returned recipe
+    and any path, _ in store { not recipe.from_store.has(path) }
+}
+
+type Swap = swapped(replaces_files: Bool) | blocked(obstacle: Text)
+
+fn Delivery.swap_in(self, slot: Slot, record: Record) -> Swap {
   // Only a whole tree goes in, and only once a later run could find the old one.
   claim before io.swap(_, _) {
     trees.build returned _
@@ -143,16 +165,16 @@ fn Delivery.swap_in(self, slot: Slot, record: Record) -> Text? {
   }
 
   claim io.swap.calls.size <= 1
-  claim if succeeds and result is none { io.swap(slot.spare(), slot.live) returned true }
+  claim if succeeds and result is :swapped(_) { io.swap(slot.spare(), slot.live) returned true }
 
   // The last look for changes comes after the exchange, so that no write can slip between them.
-  claim if succeeds and result is none {
+  claim if succeeds and result is :swapped(_) {
     Tree.check_unchanged never failed
       and after io.swap(_, _) returned _ { Tree.check_unchanged called }
   }
 
   {
-    old_tree = @build_spare(slot, record)
+    (old_tree, recipe) = @build_spare(slot, record)
     @release.tree.check_unchanged()  // Every store has to be given the same files.
     trial = Trial {
       version: @release.version,
@@ -169,21 +191,20 @@ fn Delivery.swap_in(self, slot: Slot, record: Record) -> Text? {
 
     // Anything that was written to the store during the copy would be left behind.
     old_tree.check_unchanged()
+    Swap.swapped(old_tree.listing().any((path, _) => not recipe.from_store.has(path)))
   } catch e {
-    return match e {
+    Swap.blocked(match e {
       Clash(clash) => "its local {clash.path} is in the release's way"
       io.Error(error) => error.unquoted()
       Problem(problem) => problem.message
-    }
+    })
   }
-
-  none
 }
 
-// Returns the store's tree as it was before the copy.
-fn Delivery.build_spare(self, slot: Slot, record: Record) -> Tree {
-  // Until a trial has ended, the spare may be the only place that has some of the store's files.
-  require record.trial is none
+// Returns the store's tree as it was before the copy, and what was copied.
+fn Delivery.build_spare(self, slot: Slot, record: Record) -> (Tree, Recipe) {
+  // In either case, the spare may be the only place that has some of the store's files.
+  require record.trial is none and not record.is_spare_original
 
   // Nothing but the spare is deleted, and what's built is what `merge` planned.
   claim before trees.remove(removed) { identical(removed, slot.spare()) }
@@ -223,16 +244,24 @@ fn Delivery.build_spare(self, slot: Slot, record: Record) -> Tree {
     fail e
   }
 
-  old_tree
+  (old_tree, recipe)
 }
 
 // Ends the trial with the new tree in place.
-fn keep(slot: Slot, record: Record, installed: Installed) {
-  slot.save(Record { ..record, installed, trial: none })
+fn keep(slot: Slot, record: Record, installed: Installed, is_spare_original: Bool) {
+  claim before Slot.save(_, saved) { saved.is_spare_original == is_spare_original }
+
+  slot.save(Record { ..record, installed, trial: none, is_spare_original })
 }
 
-// Ends every trial that an earlier run left open, and tries them all even if one fails.
+// Ends every trial that an earlier run left open, and sets aside every original that it left in the
+// spare. It tries them all even if one fails.
 pub fn recover(chain: Fleet) {
+  // No other spare is ever taken for an original.
+  claim before originals.set_aside(slot) {
+    any Slot.load(place) returned record { identical(place, slot) and record.is_spare_original }
+  }
+
   names = chain.known_names()
 
   // An earlier run may have been stopped before it had synced a record that this one relies on.
@@ -242,7 +271,9 @@ pub fn recover(chain: Fleet) {
   for name in names {
     slot = chain.slot(name)
     {
-      if slot.load().trial is some(trial) {
+      record = slot.load()
+      if record.is_spare_original { originals.set_aside(slot) }
+      if record.trial is some(trial) {
         put_back(chain, slot)
         Console.print("{name} has its old tree back: its trial of {trial.version} didn't finish")
       }

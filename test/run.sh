@@ -18,13 +18,14 @@ expect_text() {
   grep -qF -- "$1" out || { echo "expected '$1', but got: $(cat out)"; exit 1; }
 }
 
-# Every name in the store, with its inode, kind, mode, owner, time, link target and contents.
-snapshot() {
-  find fleet/stores/a -printf '%p %i %y %m %U %G %T@ %l\n' | sort
-  find fleet/stores/a -type f -exec sha256sum {} + | sort
-}
+# Every name in a tree, with its inode, kind, mode, owner, time, link target and contents.
+snapshot() (
+  cd "$1"
+  find . -printf '%p %i %y %m %U %G %T@ %l\n' | sort
+  find . -type f -exec sha256sum {} + | sort
+)
 
-expect_old_tree() { snapshot | diff before -; }
+expect_old_tree() { snapshot $store | diff before -; }
 
 write_check() {
   printf '#!/bin/sh\n%s\n' "$1" > check
@@ -56,7 +57,7 @@ echo safe > outside/file
 echo new > 1.0/bin/app
 chmod 755 1.0/bin/app
 ln -s bin/app 1.0/run
-snapshot > before
+snapshot $store > before
 
 echo "A failed check is undone, whatever it did to the store."
 for damage in \
@@ -113,9 +114,16 @@ write_check '[ "$WAVES_STORE $WAVES_VERSION $(cat "$1/run")" = "a 1.0 new" ]'
 expect_exit 0 "$PROGRAM" roll fleet 1.0 --check ./check
 expect_text 'a  1.0  passed'
 local_files | diff local_before -
-cmp $store/data/sales fleet/.waves/stores/a/spare/data/sales
+cmp $store/data/sales fleet/.waves/stores/a/original/data/sales
 test -x $store/bin/app
 test -p $store/pipe
 test "$(cat $store/logs/file)" = safe
+
+echo "The tree that the first release replaced is kept exactly, through later ones."
+for version in 2.0 3.0; do
+  mkdir $version
+  expect_exit 0 "$PROGRAM" roll fleet $version --check true
+done
+snapshot fleet/.waves/stores/a/original | diff before -
 
 chmod -R u+w fleet
