@@ -52,7 +52,7 @@ Roll is cli.Cli {
 claim never uses io.swap except [Delivery.swap_in, trials.put_back]
 claim never uses io.remove_tree except [trees.remove]
 claim never uses trees.remove except [Delivery.build_spare]
-claim never uses fleet.Slot.original except [originals.set_aside]
+claim never uses fleet.Slot.original except [originals.set_aside, originals.count]
 claim never uses originals.set_aside except [Delivery.try_out, trials.recover]
 
 claim never uses fleet.Slot.save except [

@@ -196,6 +196,10 @@ test "a store's own files outlast any releases, and any edits to local.txt" (see
 
 fn original_of(name: Str) -> Text { files_under("f/.waves/stores/{name}/original/") }
 
+fn originals_line(count: Int, top: Str = "f") -> Text {
+  "original trees kept: {count}, in {top}/.waves/stores/*/original\n"
+}
+
 test "the tree that a first release replaced outlasts the second" with scenarios {
   with_fleet("a,T,S,", () => {
     expect roll("v1").exit_code == 0 and roll("v2").exit_code == 0
@@ -368,7 +372,7 @@ test "a store that's too large to copy doesn't leave the disk full" with scenari
   with_fleet("a,T,S, b,T,S,", () => {
     write_file("f/stores/a/stock", "x".repeat(200_000))
     main_host().edit_disk(disk => disk.free_bytes = 100_000)
-    expect roll("v1").stdout.ends_with("v1: 1 passed, 1 blocked\n")
+    expect roll("v1").stdout.ends_with("v1: 1 passed, 1 blocked\n" + originals_line(1))
     expect main_host().edit_disk(disk => disk.free_bytes) > 90_000
   })
 }
@@ -449,6 +453,7 @@ test "the report has each store's version and state, and the suspected cause" wi
 
       v1: 2 passed, 1 failed, 2 held back, 1 blocked
       suspected cause: scale=S1 (failed in a)
+      original trees kept: 6, in f/.waves/stores/*/original
       a: files written during a trial are in f/.waves/stores/a/rescued/1
 
       """
@@ -515,6 +520,7 @@ test "the report says why a rollout halted" with scenarios {
       v2: 2 passed, 1 failed
       no equipment explains the failure in b
       halted: no more stores will be given this release
+      original trees kept: 2, in f/.waves/stores/*/original
       a: files written during a trial are in f/.waves/stores/a/rescued/1
       b: files written during a trial are in f/.waves/stores/b/rescued/1
 
@@ -649,6 +655,7 @@ test "a skipped store is left alone, and its failure holds nobody back" with sce
     expect roll("v1", "--skip a --retry").exit_code == 0 and tree_of("a") == old_tree("a")
     expect run_command("status f").stdout
       == "a  unknown  skipped\nb  v1       passed\n\nv1: 1 passed, 1 skipped\n"
+        + originals_line(1)
         + "a: files written during a trial are in f/.waves/stores/a/rescued/1\n"
   })
 }
@@ -1079,7 +1086,24 @@ test "each rescued folder that's still there has a line, by store and then numbe
       """
     expect run_command("status {top}").stdout == "b  unknown\n\nno release yet\n" + lines
     expect run_command("recover {top}").stdout == lines
-    expect run_command("roll {top} v1 --check check").stdout.ends_with("v1: 1 passed\n" + lines)
+    report = run_command("roll {top} v1 --check check").stdout
+    expect report.ends_with("v1: 1 passed\n" + originals_line(1, top) + lines)
+  })
+}
+
+test "the reports count the originals that are still there, even of unlisted stores"
+    with scenarios {
+  with_fleet("a,T,S, b,T,S, c,T,S,", () => {
+    expect roll("v1").stdout.ends_with("v1: 3 passed\n" + originals_line(3))
+    write_file("f/stores.csv", "store,covers\na,\n")
+    by_hand(() => io.remove_tree("f/.waves/stores/a/original"))
+    write_file("f/.waves/stores/d/original", "not a tree")
+
+    top = each("f", "./f", "/here/./f")
+    report = "a  v1  passed\n\nv1: 1 passed\n" + originals_line(2, top)
+    expect run_command("status {top}").stdout == report
+    expect run_command("roll {top} v1 --check check").stdout == "\n" + report
+    expect run_command("recover {top}") == CommandResult {}
   })
 }
 

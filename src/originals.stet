@@ -4,7 +4,7 @@
 // which that tree could be taken for one that may be deleted. It's then moved in one rename.
 import io
 import tasks
-import ./fleet { Record, Slot }
+import ./fleet { Fleet, Record, Slot }
 import ./problems { Problem }
 
 // Call it if the record says that the spare is the original. When it returns, the spare is free.
@@ -38,4 +38,17 @@ pub fn set_aside(slot: Slot) {
   }) catch e {
     fail Problem { message: "can't finish keeping the original of {slot.live.display()}: {e}" }
   }
+}
+
+// Counts even those of stores that stores.csv no longer lists.
+pub fn count(chain: Fleet) -> Int {
+  chain.known_names().count(name => {
+    found = io.stat_no_follow(
+      chain.slot(name).original()
+    ) catch io.Error { reason: :not_folder, .. } {
+      none
+    }
+
+    found?.kind == :folder
+  })
 }

@@ -1,9 +1,10 @@
 // Says which version each store has, where the latest rollout stands, what's suspected, and
-// where rescued files are.
+// where originals and rescued files are.
 import printf
 import unicode
 import ./causes { Diagnosis }
 import ./fleet { Fleet, Record, Rollout }
+import ./originals
 import ./rescues
 import ./rollout
 import ./steering { Halt }
@@ -23,7 +24,13 @@ table State | label: Str {
 data Standing { state: State, detail: Text? = none }
 
 pub fn text_of(fleet: Fleet, chain: [Store]) -> Text {
-  rollout_text(fleet, chain) + rescued_text(fleet)
+  rollout_text(fleet, chain) + originals_text(fleet) + rescued_text(fleet)
+}
+
+fn originals_text(fleet: Fleet) -> Text {
+  count = originals.count(fleet)
+  if count == 0 { return "" }
+  "original trees kept: {count}, in {fleet.as_typed}/.waves/stores/*/original\n"
 }
 
 // A line for each rescued folder, even of a store that stores.csv no longer lists.
