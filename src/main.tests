@@ -399,6 +399,30 @@ test "stores like a failed one are held back, in this run and the next" with sce
   })
 }
 
+test "renaming a model or a column doesn't lift a hold" with scenarios {
+  with_fleet("bath,T,Avery, york,T,Mettler,truro truro,T,Mettler,", () => {
+    break_stores("york")
+    expect roll("v1").stdout.contains("truro  unknown  held back: scale=Mettler\n")
+
+    remove_file("broken/york")
+    (old_name, new_name) = each(("Mettler", "Mettler Toledo"), ("scale", "scales"))
+    rows = read_file("f/stores.csv") else panic("it was just written")
+    write_file("f/stores.csv", rows.replace(old_name, new_name))
+    before = files_under("f/")
+    result = roll("v1")
+    expect tree_of("truro") == old_tree("truro") and files_under("f/") == before
+    expect result == CommandResult {
+      exit_code: 2,
+      stderr: "waves: york failed v1 with scale=Mettler, which stores.csv no longer gives it: "
+        + "restore that, or use --retry or --skip\n",
+    }
+
+    expect run_command("status f").exit_code == 0 and run_command("plan f").exit_code == 0
+    expect run_command("recover f").exit_code == 0
+    expect roll("v1", "--retry").stdout.starts_with("wave 1: york\nwave 2: truro\n")
+  })
+}
+
 test "a failure calls off the rest of a large wave" with scenarios {
   with_fleet("a,T,S, b,T,S, c,T,S, d,T,S, e,T,S, f,T,S, g,T,S, h,T,S,", () => {
     break_stores("e")
