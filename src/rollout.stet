@@ -115,6 +115,18 @@ pub fn run(delivery: Delivery, chain: [Store], rollout: Rollout, pace: Pace) -> 
       and every store in batch { is_unlike_every_failure(store, saved) }
   }
 
+  // Whatever stores.csv now calls the equipment, no store is started whose row has all that's in
+  // the row of one that failed in an earlier run.
+  claim before give_to_each(_, batch) {
+    last progress_of returned saved and every casualty in saved.failed {
+      every row in chain {
+        row.name != casualty.name or every store in batch {
+          any item in row.equipment { not store.equipment.has(item) }
+        }
+      }
+    }
+  }
+
   // Only stores that start together miss each other's results, and the operator says how many.
   claim before give_to_each(_, batch) { batch.size <= pace.jobs }
 
