@@ -13,8 +13,8 @@
 - **Should only `--retry`, or skipping the failed stores, lift a hold or a halt?** Taken as no: each
   run works them out afresh, from stores.csv and the results that it doesn't skip. So sorting
   stores.csv can settle a tie another way, and let a held-back store be tried. Skipping or removing
-  a store that passed can lift a halt. Renaming columns or models makes them new equipment, to
-  which rule 6 doesn't apply. Holds and halts could instead be saved until `--retry`.
+  a store that passed can lift a halt.
+  Holds and halts could instead be saved until `--retry`.
 - **Should a store whose result was never saved count as failed?** Taken as no, so it's tried again.
   That includes one that failed just before a kill, or on a disk that stayed full.
 - **May a similar store be tried, to tell suspects apart?** Taken as yes. One failure often leaves
@@ -40,6 +40,8 @@
    kill, a power cut or a full disk interrupts it.
 8. The program never changes or deletes a rescued folder, or an original.
 9. The program never destroys the only copy of a file that a store had before its first release.
+10. Renaming a model or a column throughout stores.csv is never enough to give the release to a
+    store like one that failed.
 
 ## Other rules
 Waves
@@ -59,6 +61,7 @@ Causes and halts
 - A check that times out or is killed by a signal has failed. One that can't be started ends the run
   with an error, and counts against no store. Whatever a check leaves running is killed.
 - A store that's taken out of stores.csv is treated as skipped, and isn't in the report.
+- A refusal names the missing piece that's first by `column=model`, whether in capitals or not.
 - A failure is saved as soon as the check ends, and a signal waits for that. If the disk refuses it,
   the store is put back first.
 

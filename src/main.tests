@@ -423,6 +423,53 @@ test "renaming a model or a column doesn't lift a hold" with scenarios {
   })
 }
 
+test "a roll is refused just while a failed store's row lacks what it failed with" with scenarios {
+  with_fleet("a,T1,S1;s0, b,T2,S2, c,T3,S3,", () => {
+    break_stores("a b")
+    expect roll("v1").stdout.contains("v1: 1 passed, 2 failed\n")
+
+    (rows, options, lacking) = each(
+      ("a,X,X, b,X,X,", "", "a failed v1 with scale=s0"),
+      ("b,X,S2, a,X,X,", "", "b failed v1 with till=T2"),
+      ("a,T1,s0, b,T2,S2,", "", "a failed v1 with scale=S1"),
+      ("a,X,X, b,,,", "--skip a", "b failed v1 with scale=S2"),
+      ("a,X,X, b,T2,S2,", "--skip a", ""),
+      ("a,X,X, b,X,X,", "--retry", ""),
+      ("b,T2,S2,", "", ""),
+      ("c,X,X, b,T2;X,S2,c a,T1,s0;S1, d,T1,S1;s0,", "", ""),
+    )
+
+    stage.set_up(rows)
+    before = files_under("f/")
+    result = roll("v1", options)
+    if lacking.is_empty() {
+      expect result.exit_code == 1 and result.stderr == ""
+    } else {
+      expect result.exit_code == 2 and result.stderr.starts_with("waves: {lacking}, which ")
+      expect files_under("f/") == before
+    }
+
+    expect roll("v2").stderr == ""
+  })
+}
+
+test "unchecked stores are put back before a refusal, and local.txt's comes first" with scenarios {
+  with_fleet("a,T,S,", () => {
+    write_file("v2/conf", "default")
+    expect run_command("roll f v2 --check refuse").exit_code == 1
+    end_trial(start_trial(:kill), :kill)
+    write_file("f/stores.csv", "store,till,covers\na,T,\n")
+    (listed, start) = each(("cnof", "local.txt, line 1: "), ("conf", "a failed v2 with scale=S"))
+    write_file("f/local.txt", listed)
+
+    result = roll("v2")
+    expect result.exit_code == 2 and result.stderr.starts_with("waves: {start}")
+    expect result.stdout == "a has its old tree back: its trial of v1 didn't finish\n"
+    expect tree_of("a") == old_tree("a")
+    expect run_command("status f").stdout == "a  unknown  waiting\n\nv1: 1 waiting\n"
+  })
+}
+
 test "a failure calls off the rest of a large wave" with scenarios {
   with_fleet("a,T,S, b,T,S, c,T,S, d,T,S, e,T,S, f,T,S, g,T,S, h,T,S,", () => {
     break_stores("e")

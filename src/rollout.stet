@@ -1,6 +1,7 @@
 // Takes a release through its waves.
 import printf
 import tasks
+import unicode
 import ./fleet { Fleet, Installed, Record, Rollout, Slot }
 import ./planning { SmallSize, keeps_partners_apart }
 import ./problems { Problem }
@@ -186,8 +187,33 @@ pub fn run(delivery: Delivery, chain: [Store], rollout: Rollout, pace: Pace) -> 
 }
 
 fn Run.new(delivery: Delivery, chain: [Store], rollout: Rollout, pace: Pace) -> Run {
+  progress = progress_of(delivery.fleet, chain, rollout)
+  check_failed_equipment(progress.failed, chain, rollout.version)
   delivery.fleet.save_rollout(rollout)
-  Run { delivery, chain, pace, progress: progress_of(delivery.fleet, chain, rollout), rollout }
+  Run { delivery, chain, pace, progress, rollout }
+}
+
+// Stores are held back by the names that were saved with a failure, so those have to be in use
+// still. A renamed model can't be told from a replaced one.
+fn check_failed_equipment(failed: [Store], chain: [Store], version: Str) {
+  claim succeeds == every casualty in failed {
+    every row in chain {
+      row.name != casualty.name or every item in casualty.equipment { row.equipment.has(item) }
+    }
+  }
+
+  for row in chain {
+    for casualty in failed {
+      if casualty.name != row.name { continue }
+      missing = casualty.equipment.filter(item => not row.equipment.has(item))
+      if missing.min_by(item => (unicode.lower(item), item[..])) is some(first) {
+        fail Problem {
+          message: "{row.name} failed {version} with {first}, which stores.csv no longer gives it: "
+            + "restore that, or use --retry or --skip",
+        }
+      }
+    }
+  }
 }
 
 fn Run.is_complete(self) -> Bool {
