@@ -1,31 +1,13 @@
 # Notes
 
 ## Open questions about the spec
-- **May a small wave go on to a store like one that has just failed in it?** Taken as no, since rule
-  6 forbids it, though its result would be evidence. It only arises if `--jobs` is below `--small`.
-- **Which files are a store's own?** Taken as: whatever the store's current release didn't bring,
-  and whatever local.txt lists, or listed when that release went in. A store that has never had a
-  release from this program has no such history, so there the release replaces the files that it
-  also has, unless they're listed.
-- **Should taking a line out of local.txt hand that file to the release?** Taken as no, since losing
-  local.txt would then overwrite every store's settings. A release that has the file is blocked
-  until it's listed again, or deleted from the store.
-- **Should only `--retry`, or skipping the failed stores, lift a hold or a halt?** Taken as no: each
-  run works them out afresh, from stores.csv and the results that it doesn't skip. So sorting
-  stores.csv can settle a tie another way, and let a held-back store be tried. Skipping or removing
-  a store that passed can lift a halt.
-  Holds and halts could instead be saved until `--retry`.
-- **Should a store whose result was never saved count as failed?** Taken as no, so it's tried again.
-  That includes one that failed just before a kill, or on a disk that stayed full.
-- **May a similar store be tried, to tell suspects apart?** Taken as yes. One failure often leaves
-  the till, the scale and the printer all under suspicion. A store with only some of them is then
-  tried alone, once no unsuspected store is left. A store with all of them is never tried.
-- **Does a halt undo the stores that passed?** Taken as no, since their local files have moved on.
-  To take them back, roll out the older release.
-- **What is a large wave?** Taken as one of more stores than `--small`, which is 3 by default.
-- **What counts as a write during a trial?** Taken broadly: a new file, link or folder, even an
-  empty one, and a file that's renamed or whose contents, times, mode, owner or attributes are set.
-  A change to an existing folder's own mode or owner doesn't count.
+- **Should a store whose first release came before originals were kept get one?** Taken as no, as
+  for any store that already has a release, though that's an exception to rule 9. If it has had just
+  that one, its first tree is in spare/, and its next rollout deletes it. Nothing records which
+  stores those are.
+- **Is swapping two names "renaming", under rule 10?** Taken as no, where the failed store has both,
+  as with `scale=A;B`. Its row then looks the same, so it counts as a change to other stores' rows,
+  and can lift a hold. A store with all of its equipment is still never tried.
 
 ## Rules that must always hold
 1. A store whose check fails gets its exact previous tree back.
@@ -45,6 +27,7 @@
 
 ## Other rules
 Waves
+- A large wave is one of more stores than `--small`.
 - Waves stay small until all the equipment of the unsuspected stores has passed. After that, a wave
   has at most twice as many stores as have passed, or `--small` if that's more.
 - Only passes of this version count, with the equipment that the store had at the time.
@@ -56,8 +39,16 @@ Causes and halts
 - A suspect is one piece of equipment that hasn't passed, or a pair that has never passed together.
   The one that explains the most failures is taken first. On a tie, one piece comes before a pair,
   and then the order of stores.csv decides, whichever store failed first.
+- A store with only some of a cause's suspects is tried alone, once no unsuspected store is left. A
+  store with all of them is never tried.
 - The rollout halts if a failure has no suspect, or if there are more separate causes than stores
   that have passed. To lift it, use `--retry`, or `--skip` for the stores that failed.
+- A halt doesn't undo the stores that passed. To take them back, roll out the older release.
+- Each run works out holds and halts afresh, from stores.csv and the results that it doesn't skip.
+  So sorting stores.csv can settle a tie another way, and let a held-back store be tried. Skipping
+  or removing a store that passed can lift a halt.
+- A store whose result was never saved is tried again. That includes one that failed just before a
+  kill, or on a disk that stayed full.
 - A check that times out or is killed by a signal has failed. One that can't be started ends the run
   with an error, and counts against no store. Whatever a check leaves running is killed.
 - A store that's taken out of stores.csv is treated as skipped, and isn't in the report.
@@ -66,6 +57,10 @@ Causes and halts
   the store is put back first.
 
 Files
+- A store's local files are whatever its current release didn't bring, and whatever local.txt lists,
+  or listed when that release went in. A first release replaces the unlisted files that it also has.
+- A release that has a file whose line was taken out of local.txt is blocked, until the file is
+  listed again or deleted from the store.
 - A store is blocked, and left as it was, if a local file is at a path that the release needs, if it
   changes during the copy, if it's a link or has a mount in it, or if it can't be copied. That says
   nothing about its equipment, and the next run tries it again. A half-made copy is removed, unless
@@ -88,6 +83,9 @@ Files
 - One run at a time may change a fleet. A second is refused, and doesn't wait.
 
 Rescues
+- A write during a trial is a new file, link or folder, even an empty one, or a file that's renamed
+  or whose contents, times, mode, owner or attributes are set. A change to an existing folder's own
+  mode or owner doesn't count.
 - A file counts as listed if local.txt had it when the run began, or has it when the store is put
   back. If local.txt can't be read or is invalid by then, every file counts.
 - A rejected tree that can't be examined is rescued, whether or not anything was written in it.
