@@ -100,4 +100,4 @@ Originals
 - If the tree can't be moved to original/, as on a full disk or if something has that name, the
   store has passed, and the run ends with an error. The tree waits in spare/, as it may after a
   kill, and no rollout goes ahead until `recover` or `roll` has moved it. They do that silently.
-- An original's pipes, sockets and devices are still the store's, so their owner and mode follow it.
+- An original's pipes, sockets and devices are the store's too, and have the same owner and mode.

@@ -767,7 +767,7 @@ fn sell_during_rollout(check: Str, signal: unix.SignalKind?) {
     is_put_back = read_file("f/stores/a/app") == "old"
     expect is_put_back or check == "check"
 
-    // These delete both of the trees that the store had.
+    // These delete whatever was left in the spare.
     expect roll("v1", "--retry").exit_code == 0 and roll("v2").exit_code == 0
     rescued = files_under("f/.waves/stores/a/rescued/")
     if is_put_back and app_at_sale == "one" {

@@ -43,12 +43,8 @@ pub fn set_aside(slot: Slot) {
 // Counts even those of stores that stores.csv no longer lists.
 pub fn count(chain: Fleet) -> Int {
   chain.known_names().count(name => {
-    found = io.stat_no_follow(
-      chain.slot(name).original()
-    ) catch io.Error { reason: :not_folder, .. } {
-      none
-    }
-
+    place = chain.slot(name).original()
+    found = io.stat_no_follow(place) catch io.Error { reason: :not_folder, .. } { none }
     found?.kind == :folder
   })
 }

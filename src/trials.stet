@@ -203,7 +203,7 @@ fn Delivery.swap_in(self, slot: Slot, record: Record) -> Swap {
 
 // Returns the store's tree as it was before the copy, and what was copied.
 fn Delivery.build_spare(self, slot: Slot, record: Record) -> (Tree, Recipe) {
-  // In either case, the spare may be the only place that has some of the store's files.
+  // An open trial's spare, or a marked one, may have the only copy of some of the store's files.
   require record.trial is none and not record.is_spare_original
 
   // Nothing but the spare is deleted, and what's built is what `merge` planned.
