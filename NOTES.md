@@ -1,29 +1,33 @@
 # Notes
 
 ## Open questions about the spec
-- **Should a store whose first release came before originals were kept get one?** Taken as no, as
-  for any store that already has a release, though that's an exception to rule 9. If it has had just
-  that one, its first tree is in spare/, and its next rollout deletes it. Nothing records which
-  stores those are.
-- **Is swapping two names "renaming", under rule 10?** Taken as no, where the failed store has both,
-  as with `scale=A;B`. Its row then looks the same, so it counts as a change to other stores' rows,
-  and can lift a hold. A store with all of its equipment is still never tried.
+- **Does a store go back to a version that has since failed a check there?** That happens if the
+  older release was rolled out again in between. Taken as yes, since only a withdrawal blocks it, and
+  `withdraw` is the operator's say-so under rule 6. If the check passes, that failure is forgotten.
+- **Does a file that a release removed come back, if local.txt has listed it since?** Taken as yes,
+  if the store has nothing there, since it wasn't the store that deleted it.
+- **Does a store need its original if every file that was replaced has been listed since?** Taken as
+  yes. It's blocked if the original, or any replaced file in it, is gone.
 
 ## Rules that must always hold
 1. A store whose check fails gets its exact previous tree back.
 2. Two stores that cover for each other are never in the same wave.
-3. No large wave includes equipment that hasn't passed in an earlier one.
+3. No large wave of a rollout includes equipment that hasn't passed in an earlier one.
 4. A release never overwrites or removes a store's local files.
 5. A store always has a whole tree, the old or the new, even after a kill or a power cut. It only
    keeps the new one if its check passed, and the report names the version that it really has.
 6. Once a store has failed, no store with the same equipment is given that release, until the
-   operator says so.
+   operator says so. Going back to a release is the operator's say-so.
 7. Putting a store back never destroys a local file that was written during its trial, even if a
    kill, a power cut or a full disk interrupts it.
 8. The program never changes or deletes a rescued folder, or an original.
-9. The program never destroys the only copy of a file that a store had before its first release.
+9. The program never destroys the only copy of a file that a store had before its first release,
+   unless that release came before originals were kept.
 10. Renaming a model or a column throughout stores.csv is never enough to give the release to a
-    store like one that failed.
+    store like one that failed. Swapping two names that the failed store has both of isn't renaming.
+11. Withdrawing never loses a local file or turns it back to older contents, even after a kill or a
+    power cut.
+12. No store is given a version that was withdrawn from it, until the operator uses `--retry`.
 
 ## Other rules
 Waves
@@ -43,7 +47,7 @@ Causes and halts
   store with all of them is never tried.
 - The rollout halts if a failure has no suspect, or if there are more separate causes than stores
   that have passed. To lift it, use `--retry`, or `--skip` for the stores that failed.
-- A halt doesn't undo the stores that passed. To take them back, roll out the older release.
+- A halt doesn't undo the stores that passed. To take them back, withdraw the release.
 - Each run works out holds and halts afresh, from stores.csv and the results that it doesn't skip.
   So sorting stores.csv can settle a tie another way, and let a held-back store be tried. Skipping
   or removing a store that passed can lift a halt.
@@ -52,6 +56,8 @@ Causes and halts
 - A check that times out or is killed by a signal has failed. One that can't be started ends the run
   with an error, and counts against no store. Whatever a check leaves running is killed.
 - A store that's taken out of stores.csv is treated as skipped, and isn't in the report.
+- Swapping two names that a failed store has both of, as with `scale=A;B`, counts as a change to
+  other stores' rows, and can lift a hold. A store with all of its equipment is still never tried.
 - A refusal names the missing piece that's first by `column=model`, whether in capitals or not.
 - A failure is saved as soon as the check ends, and a signal waits for that. If the disk refuses it,
   the store is put back first.
@@ -65,7 +71,7 @@ Files
   changes during the copy, if it's a link or has a mount in it, or if it can't be copied. That says
   nothing about its equipment, and the next run tries it again. A half-made copy is removed, unless
   the run was stopped.
-- A local.txt that can't be read, even a broken link, stops a rollout before it changes a store.
+- A local.txt that can't be read, even a broken link, stops a run before it changes a store.
 - A line of local.txt that isn't a plain path is reported before any line that names nothing.
 - A line doesn't name what's behind a link in a store, or in a store that can't be read.
 - An edit to one of the release's files is lost at the next release, unless local.txt lists it.
@@ -99,5 +105,19 @@ Rescues
 Originals
 - If the tree can't be moved to original/, as on a full disk or if something has that name, the
   store has passed, and the run ends with an error. The tree waits in spare/, as it may after a
-  kill, and no rollout goes ahead until `recover` or `roll` has moved it. They do that silently.
+  kill, and no run goes ahead until `recover`, `roll` or `withdraw` has moved it, which is silent.
+- Once a store has gone back from a first release, its next original takes the first name that's
+  free among original, original-2, original-3 and so on.
 - An original's pipes, sockets and devices are the store's too, and have the same owner and mode.
+
+Withdrawals
+- Every chosen store's failure is saved before any tree changes, and a signal waits for that. Each
+  run saves it again for the stores that still have the version, with their equipment as now listed.
+- An unknown version is reported before an unknown store, and both before anything is recovered.
+- The report forgets which stores the last rollout skipped or found blocked.
+- A file that comes back has the owner, mode, modification time and extended attributes that it had.
+  A folder that's still there keeps those that it has now.
+- A file that's local when a store goes back stays local, even if the earlier release has one too.
+- In a trial of going back to `unknown`, every file is local, so a write to any of them is rescued.
+- A store whose earlier tree was deleted from spare/ or previous/ is blocked with
+  `no earlier tree is kept`.
