@@ -5,6 +5,7 @@
 //     .waves/releases/VERSION.json           what each release had in it
 //     .waves/stores/NAME/record.json         the store's Record
 //     .waves/stores/NAME/spare/              whichever of its last two trees isn't in place
+//     .waves/stores/NAME/previous/           the tree that its release replaced, after another trial
 //     .waves/stores/NAME/original/           its tree before a first release that replaced files
 //     .waves/stores/NAME/rescued/N/          a rejected tree in which local files were written
 //     .waves/stores/NAME/check.log           what its last check printed
@@ -41,8 +42,18 @@ pub data Trial {
   shared: Map<Text, Access> = Map(),  // the entries that both trees have, as they were before
 }
 
+// The tree that a store had when its release went in.
+pub data Earlier {
+  installed: Installed?,  // is none before a first release
+  place: Place,
+  replaced_count: Int,  // how many of its files and links the release replaced or removed
+}
+
+pub type Place = spare(inode: Int) | previous | original
+
 pub data Record {
   installed: Installed? = none,
+  earlier: Earlier? = none,              // older records lack it
   failures: Map<Text, Failure> = Map(),  // by version
   trial: Trial? = none,
   is_spare_original: Bool = false,  // the spare has yet to be moved to original/
@@ -138,6 +149,7 @@ pub fn Fleet.lock(self) -> io.Lock {
 }
 
 pub fn Slot.spare(self) -> Path { "{@home}/spare" }
+pub fn Slot.previous(self) -> Path { "{@home}/previous" }
 pub fn Slot.original(self) -> Path { "{@home}/original" }
 pub fn Slot.rescued(self) -> Path { "{@home}/rescued" }
 pub fn Slot.rescued_tree(self, number: Int) -> Path { "{@home}/rescued/{number}" }

@@ -7,6 +7,7 @@ import ./fleet { Fleet, Rollout }
 import ./merging
 import ./originals
 import ./planning { SmallSize }
+import ./previous
 import ./problems { Problem }
 import ./releases
 import ./report
@@ -51,7 +52,14 @@ Roll is cli.Cli {
 // These have the claims about a store's tree and its record, so nothing may go around them.
 claim never uses io.swap except [Delivery.swap_in, trials.put_back]
 claim never uses io.remove_tree except [trees.remove]
-claim never uses trees.remove except [Delivery.build_spare]
+
+claim never uses trees.remove except [
+  Delivery.build_spare,
+  previous.move_out_of_spare,
+  previous.discard,
+]
+
+claim never uses previous.discard except [Delivery.try_out]
 claim never uses fleet.Slot.original except [originals.set_aside, originals.count]
 claim never uses originals.set_aside except [Delivery.try_out, trials.recover]
 
@@ -61,6 +69,7 @@ claim never uses fleet.Slot.save except [
   trials.save_failure,
   trials.put_back,
   originals.set_aside,
+  previous.move_out_of_spare,
   rollout.forget_failures,
 ]
 

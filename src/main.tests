@@ -342,6 +342,36 @@ test "whatever fails, a store has an original just if it kept its first release"
   })
 }
 
+fn kept_in(folder: Str) -> Text { files_under("f/.waves/stores/a/{folder}/") }
+
+test "the tree that a release replaced is kept until the next one passes" with scenarios {
+  with_fleet("a,T,S,", () => {
+    expect roll("v1").exit_code == 0 and roll("v2").exit_code == 0
+    expect kept_in("spare") == v1_tree("a")
+
+    write_file("v3/app", "three")
+    for _ in 0..2 {
+      expect run_command("roll f v3 --check refuse --retry").exit_code == 1
+      expect kept_in("previous") == v1_tree("a")
+    }
+
+    expect roll("v3", "--retry").exit_code == 0
+    expect kept_in("spare") == "app=two; data/sales=sales of a" and kept_in("previous") == ""
+  })
+}
+
+test "whatever fails in a later trial, the tree that a release replaced is kept" with scenarios {
+  with_fleet("a,T,S,", () => {
+    expect roll("v1").exit_code == 0 and roll("v2").exit_code == 0
+    write_file("v3/app", "three")
+    simulate(() => { _ = run_command("roll f v3 --check refuse") })
+
+    expect run_command("roll f v3 --check refuse --retry").exit_code == 1
+    power_loss()
+    expect kept_in("previous") == v1_tree("a")
+  })
+}
+
 test "a store that fails gets its old tree back, whatever the check did" with scenarios {
   with_fleet("a,T,S,", () => {
     break_stores("a")

@@ -7,9 +7,10 @@ import file_details
 import io
 import tasks
 import ./checks { Check }
-import ./fleet { Failure, Fleet, Installed, Record, Slot, Trial }
+import ./fleet { Earlier, Failure, Fleet, Installed, Place, Record, Slot, Trial }
 import ./merging { Clash, Recipe }
 import ./originals
+import ./previous
 import ./problems { Problem }
 import ./releases { Release }
 import ./rescues
@@ -109,23 +110,34 @@ fn save_failure(slot: Slot, version: Str, failure: Failure) {
 
 fn Delivery.try_out(self, slot: Slot, store: Store) -> Outcome {
   // A store only keeps a release whose check has passed there.
-  claim before keep(kept, _, _, _) { Check.run(_, kept, _, _) returned :passed }
+  claim before keep(kept, _) { Check.run(_, kept, _, _) returned :passed }
   claim if succeeds { (result is :passed) == keep returned _ }
 
   // What's checked is the new tree.
   claim before Check.run(_, checked, _, _) { Delivery.swap_in(_, checked, _) returned :swapped(_) }
 
   // The pass marks the old tree as the original just if a first release left some of it out.
-  claim before keep(_, _, _, is_spare_original) {
+  claim before keep(_, saved) {
     last Delivery.swap_in(_, _, record) returned :swapped(_)
-      and is_spare_original == (record.installed is none and has_left_something_out())
+      and saved.is_spare_original == (record.installed is none and has_left_something_out())
   }
 
-  claim before originals.set_aside(_) { keep(is_spare_original: true) returned _ }
+  claim before originals.set_aside(_) {
+    any keep(_, saved) returned _ { saved.is_spare_original }
+  }
+
+  // A store can go back to what it had, and the tree before that is kept until then.
+  claim before keep(_, saved) {
+    last Delivery.swap_in(_, _, record) returned :swapped(_)
+      and saved.earlier is some(earlier)
+      and earlier.installed == record.installed
+  }
+
+  claim before previous.discard(discarded) { keep(discarded, _) returned _ }
 
   record = slot.load()
-  replaces_files = match @swap_in(slot, record) {
-    :swapped(replaces) => replaces
+  replaced = match @swap_in(slot, record) {
+    :swapped(old_tree) => old_tree
     :blocked(obstacle) => {
       // These two aren't this store's trouble, and end the rollout.
       if tasks.is_canceled() { fail Problem { message: "interrupted" } }
@@ -141,9 +153,12 @@ fn Delivery.try_out(self, slot: Slot, store: Store) -> Outcome {
     local_paths: @local_paths,
   }
 
-  is_spare_original = record.installed is none and replaces_files
-  keep(slot, record, installed, is_spare_original)
+  is_spare_original = record.installed is none and replaced.is_any_left_out
+  place: Place = if is_spare_original { :original } else { :spare(replaced.inode) }
+  earlier = Earlier { installed: record.installed, place, replaced_count: replaced.file_count }
+  keep(slot, Record { ..record, installed, earlier, is_spare_original })
   if is_spare_original { originals.set_aside(slot) }
+  previous.discard(slot)
   :passed
 }
 
@@ -153,7 +168,10 @@ spec fn has_left_something_out() -> Bool {
     and any path, _ in store { not recipe.from_store.has(path) }
 }
 
-type Swap = swapped(replaces_files: Bool) | blocked(obstacle: Text)
+type Swap = swapped(Replaced) | blocked(obstacle: Text)
+
+// The old tree's inode, and what the new tree didn't take from it.
+data Replaced { inode: Int, is_any_left_out: Bool, file_count: Int }
 
 fn Delivery.swap_in(self, slot: Slot, record: Record) -> Swap {
   // Only a whole tree goes in, and only once a later run could find the old one.
@@ -174,7 +192,8 @@ fn Delivery.swap_in(self, slot: Slot, record: Record) -> Swap {
   }
 
   {
-    (old_tree, recipe) = @build_spare(slot, record)
+    current = previous.move_out_of_spare(slot, record)
+    (old_tree, recipe) = @build_spare(slot, current)
     @release.tree.check_unchanged()  // Every store has to be given the same files.
     trial = Trial {
       version: @release.version,
@@ -186,12 +205,19 @@ fn Delivery.swap_in(self, slot: Slot, record: Record) -> Swap {
     }
 
     // Saved first, so that a later run can find the old tree if this one is killed.
-    slot.save(Record { ..record, trial })
+    slot.save(Record { ..current, trial })
     exchange(slot)
 
     // Anything that was written to the store during the copy would be left behind.
     old_tree.check_unchanged()
-    Swap.swapped(old_tree.listing().any((path, _) => not recipe.from_store.has(path)))
+    listing = old_tree.listing()
+    Swap.swapped(Replaced {
+      inode: trial.old_inode,
+      is_any_left_out: listing.any((path, _) => not recipe.from_store.has(path)),
+      file_count: listing.count(
+        (path, kind) => kind is not :folder and not recipe.from_store.has(path)
+      ),
+    })
   } catch e {
     Swap.blocked(match e {
       Clash(clash) => "its local {clash.path} is in the release's way"
@@ -205,6 +231,7 @@ fn Delivery.swap_in(self, slot: Slot, record: Record) -> Swap {
 fn Delivery.build_spare(self, slot: Slot, record: Record) -> (Tree, Recipe) {
   // An open trial's spare, or a marked one, may have the only copy of some of the store's files.
   require record.trial is none and not record.is_spare_original
+  require previous.is_out_of_spare(record)
 
   // Nothing but the spare is deleted, and what's built is what `merge` planned.
   claim before trees.remove(removed) { identical(removed, slot.spare()) }
@@ -248,10 +275,10 @@ fn Delivery.build_spare(self, slot: Slot, record: Record) -> (Tree, Recipe) {
 }
 
 // Ends the trial with the new tree in place.
-fn keep(slot: Slot, record: Record, installed: Installed, is_spare_original: Bool) {
-  claim before Slot.save(_, saved) { saved.is_spare_original == is_spare_original }
+fn keep(slot: Slot, record: Record) {
+  claim before Slot.save(_, saved) { identical(saved, Record { ..record, trial: none }) }
 
-  slot.save(Record { ..record, installed, trial: none, is_spare_original })
+  slot.save(Record { ..record, trial: none })
 }
 
 // Ends every trial that an earlier run left open, and sets aside every original that it left in the
