@@ -38,12 +38,12 @@ spec fn is_inside(path: Str, folder: Str) -> Bool {
   path.starts_with(folder) and path.get(folder.size) == '/'
 }
 
-spec fn is_protected(path: Str, local_paths: [Text]) -> Bool {
+pub spec fn is_protected(path: Str, local_paths: [Text]) -> Bool {
   any local in local_paths { path == local or is_inside(path, local) }
 }
 
 // Whether each entry's folders are in the listing too, as they are after any scan.
-spec fn is_whole(tree: Listing) -> Bool {
+pub spec fn is_whole(tree: Listing) -> Bool {
   every path, _ in tree {
     every folder: Text {
       if is_inside(path, folder) { tree.get(folder) == :folder }
@@ -85,7 +85,7 @@ spec fn is_needed(path: Str, store: Listing, release: Listing, local_paths: [Tex
 }
 
 // Whether local.txt names this path, or a folder above it.
-fn is_listed(path: Str, local_paths: [Text]) -> Bool {
+pub fn is_listed(path: Str, local_paths: [Text]) -> Bool {
   claim result == is_protected(path, local_paths)
 
   local_paths.any(local => {
@@ -182,7 +182,7 @@ pub fn merge(store: Listing, installed: Listing, release: Listing, local_paths: 
   Recipe { from_store, from_release }
 }
 
-fn paths_to_keep(
+pub fn paths_to_keep(
   store: Listing,
   installed: Listing,
   release: Listing,
@@ -205,7 +205,7 @@ fn paths_to_keep(
   kept
 }
 
-fn folders_above(path: Str) -> List<Text> {
+pub fn folders_above(path: Str) -> List<Text> {
   claim every folder: Text { result.has(folder) == is_inside(path, folder) }
 
   var folders = List<Text>()

@@ -1,18 +1,4 @@
-// Reads paths with spaces between them. As in `ls -F`, a folder ends in / and a link in @.
-fn listing(paths: Str) -> Listing {
-  var entries = Map<Text, FileKind>()
-  for word in paths.words() {
-    entries[word.trim_suffix("/").trim_suffix("@")] = if word.ends_with("/") {
-      :folder
-    } else if word.ends_with("@") {
-      :link
-    } else {
-      :file
-    }
-  }
-
-  entries
-}
+import ./samples { listing }
 
 fn parse_local_paths(text: Str) -> List<Text> { paths_of(parse_local_lines(text)) }
 

@@ -1,4 +1,6 @@
-// Generated chains, with so few models that stores often share them.
+// Generated chains, with so few models that stores often share them, and listings of trees.
+import system { FileKind }
+import ./merging { Listing }
 import ./stores { Store }
 
 pub type Model = Int where 0 <= it <= 3
@@ -24,4 +26,20 @@ pub fn chain_of(sketches: [Sketch]) -> List<Store> {
 pub fn stores_with(equipment: Str) -> List<Store> {
   equipment.words()
     .map(word => Store { name: word, equipment: word.split(',').map(item => Text(item)) })
+}
+
+// Reads paths with spaces between them. As in `ls -F`, a folder ends in / and a link in @.
+pub fn listing(paths: Str) -> Listing {
+  var entries = Map<Text, FileKind>()
+  for word in paths.words() {
+    entries[word.trim_suffix("/").trim_suffix("@")] = if word.ends_with("/") {
+      :folder
+    } else if word.ends_with("@") {
+      :link
+    } else {
+      :file
+    }
+  }
+
+  entries
 }

@@ -1,0 +1,86 @@
+// Decides what a store gets back when a release is withdrawn, and what stays as it is.
+import ./merging { Listing, Recipe }
+
+// How a release went into a store.
+pub data Step {
+  before: Listing,     // the tree that the store had
+  installed: Listing,  // what that tree had from its own release, as `merge` was told
+  release: Listing,
+  local_paths: List<Text>,  // what local.txt listed
+}
+
+// The entries of the earlier tree that the release replaced or removed.
+pub fn Step.replaced(self) -> Listing {
+  kept = merging.paths_to_keep(@before, @installed, @release, @local_paths)
+  var replaced = copy @before
+  replaced.retain((path, _) => not kept.has(path))
+  replaced
+}
+
+// The release didn't bring what was listed, or a folder that the store already had.
+fn Step.brought(self) -> Listing {
+  var brought = merging.unlisted_part(@release, @local_paths)
+  brought.retain((path, kind) => kind is not :folder or @before.get(path) != :folder)
+  brought
+}
+
+// Plans the tree that takes `store` back. The recipe's release is the earlier tree, and
+// `local_paths` is what local.txt lists now.
+pub fn Step.undo(self, store: Listing, local_paths: [Text]) -> Recipe {
+  // Every local file stays, and nothing from the earlier tree takes its place.
+  claim if succeeds {
+    every path, kind in store {
+      if merging.is_protected(path, local_paths)
+          or merging.is_protected(path, @local_paths)
+          or @release.get(path) != kind {
+        result.from_store.has(path) and not result.from_release.has(path)
+      }
+    }
+  }
+
+  // No file or link comes back that was local then, so a deleted one stays deleted.
+  claim if succeeds and merging.is_whole(@before) {
+    every path in result.from_release {
+      @before.get(path) is some(kind)
+        and (kind is :folder
+          or (@installed.get(path) == kind and not merging.is_protected(path, @local_paths)))
+    }
+  }
+
+  var wanted: Listing = Map()
+  for path, _ in @replaced() {
+    way = merging.folders_above(path) + [path]
+    if way.any(place => @is_deleted_local(place, store, local_paths)) { continue }
+    for place in way { wanted[place] = @before[place] }
+  }
+
+  merging.merge(store, @brought(), wanted, local_paths)
+}
+
+// Whether the store has deleted something of the release's that has been listed since.
+fn Step.is_deleted_local(self, path: Str, store: Listing, local_paths: [Text]) -> Bool {
+  @release.has(path) and not store.has(path) and merging.is_listed(path, local_paths)
+}
+
+// The paths to record as listed once the store is back on the release `earlier`. Without the added
+// ones, a local file at one of that release's paths would be taken for the release's.
+pub fn paths_to_protect(
+  store: Listing,
+  recipe: Recipe,
+  earlier: Listing,
+  local_paths: [Text],
+) -> List<Text> {
+  claim every path, kind in store {
+    if recipe.from_store.has(path) and kind is not :folder {
+      merging.is_protected(path, result) or earlier.get(path) != kind
+    }
+  }
+
+  var paths = Set.of(local_paths)
+  for path, kind in store {
+    if kind is :folder or not recipe.from_store.has(path) { continue }
+    if not merging.is_local(path, kind, earlier, local_paths) { paths.add(path) }
+  }
+
+  paths.keys()
+}

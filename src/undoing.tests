@@ -1,0 +1,64 @@
+import ./samples { listing }
+
+fn paths(text: Str) -> List<Text> { text.words().map(word => Text(word)) }
+
+// The store went from `before` to `release`, and the names with a * were its own.
+fn undone(before: Str, release: Str, store: Str, listed_then: Str = "", listed: Str = "") -> Text {
+  step = Step {
+    before: listing(before.replace("*", "")),
+    installed: listing(before.words().filter(word => not word.starts_with("*")).join(" ")),
+    release: listing(release),
+    local_paths: paths(listed_then),
+  }
+
+  recipe = step.undo(listing(store), paths(listed)) catch merging.Clash(clash) {
+    return "clash at {clash.path}"
+  }
+
+  kept = recipe.from_store.keys().sorted().join(" ")
+  "keep {kept}; restore {recipe.from_release.keys().sorted().join(" ")}"
+}
+
+test "what was replaced or removed comes back, and what was brought goes" {
+  expect undone("app a/ a/x *sales", "app b/ b/x", "app b/ b/x sales receipt")
+    == "keep receipt sales; restore a a/x app"
+  expect undone("a/ a/x b", "a b/ b/x", "a b/ b/x") == "keep ; restore a a/x b"
+  expect undone("app", "app", "") == "keep ; restore app"
+}
+
+test "a folder stays if the store had it before, or has something in it" {
+  expect undone("*logs/", "logs/ new/ old/", "logs/ new/ new/mine old/")
+    == "keep logs new new/mine; restore "
+  expect undone("a/ a/x *a/mine", "", "") == "keep ; restore a a/x"
+}
+
+test "a file that was listed then, or is now, stays as it is" {
+  expect undone("conf", "conf", "conf", listed_then: "conf") == "keep conf; restore "
+  expect undone("", "conf", "conf", listed_then: "conf") == "keep conf; restore "
+  expect undone("conf", "conf", "conf", listed: "conf") == "keep conf; restore "
+  expect undone("conf", "", "conf", listed: "conf") == "keep conf; restore "
+}
+
+test "a local file that was deleted stays deleted" {
+  expect undone("*sales *logs/", "", "") == "keep ; restore "
+  expect undone("conf", "conf", "", listed_then: "conf") == "keep ; restore "
+  expect undone("conf", "conf", "", listed: "conf") == "keep ; restore "
+  expect undone("etc/ etc/a etc/b", "etc/ etc/a", "", listed: "etc") == "keep ; restore "
+}
+
+test "a file that the release removed comes back, even if it has been listed since" {
+  expect undone("conf", "", "", listed: "conf") == "keep ; restore conf"
+}
+
+test "a local file in the way is a clash" {
+  expect undone("notes", "", "notes") == "clash at notes"
+  expect undone("app", "app", "app@") == "clash at app"
+  expect undone("a/ a/x", "", "a") == "clash at a"
+  expect undone("a", "a/", "a/ a/mine") == "clash at a"
+}
+
+test "a kept file that the earlier release has too is recorded as listed" {
+  recipe = Recipe { from_store: Set.of(paths("a a/x b conf")), from_release: Set.of(paths("app")) }
+  (store, earlier) = (listing("a/ a/x app b conf"), listing("a/ a/x app conf"))
+  expect paths_to_protect(store, recipe, earlier, paths("conf conf")) == ["conf", "a/x"]
+}
