@@ -30,7 +30,8 @@ pub data Installed {
   local_paths: List<Text> = [],  // what local.txt listed, which older records lack
 }
 
-pub data Failure { equipment: List<Trait>, reason: Text }
+// A withdrawal is the only failure that a store can have of the version that's installed.
+pub data Failure { equipment: List<Trait>, reason: Text, is_withdrawal: Bool = false }
 
 // A release that may be in place, and hasn't passed. The inodes say which tree is where.
 pub data Trial {

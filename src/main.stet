@@ -12,9 +12,10 @@ import ./problems { Problem }
 import ./releases
 import ./report
 import ./rollout { Jobs, Pace }
-import ./stores
+import ./stores { Store }
 import ./trials { Delivery }
 import ./trees
+import ./withdrawal
 
 // Rolls a release out to store folders in waves.
 data Options { command: Command }
@@ -22,10 +23,13 @@ data Options { command: Command }
 type Command =
   | plan(fleet: cli.File, Plan)  // show the waves that a release takes if every check passes
   | roll(fleet: cli.File, release: cli.File, Roll)  // roll a release out, or carry on with it
+  | withdraw(fleet: cli.File, version: Text, Withdraw)  // take back a release that has passed
   | recover(fleet: cli.File)  // put back the stores that a killed run left unchecked
   | status(fleet: cli.File)  // show each store's version, and any suspected cause
 
 const default_small = 3
+const default_jobs = 8
+const default_timeout = 10m
 
 data Plan {
   small: SmallSize = default_small,  // the most stores in a wave that tries new equipment
@@ -33,11 +37,18 @@ data Plan {
 
 data Roll {
   check: cli.Setting,  // is given a store's folder, and exits with 0 if the store works
-  timeout: Timeout = 10m,  // a check that takes longer has failed
+  timeout: Timeout = default_timeout,  // a check that takes longer has failed
   small: SmallSize = default_small,  // the most stores in a wave that tries new equipment
-  jobs: Jobs = 8,  // how many of a wave's stores to work on at once
+  jobs: Jobs = default_jobs,  // how many of a wave's stores to work on at once
   retry: Bool,  // forget this release's failures, and try those stores again
   skip: List<Text>,  // leave this store out, and ignore its result
+}
+
+data Withdraw {
+  check: cli.Setting,  // is given a store's folder, and exits with 0 if the store works
+  timeout: Timeout = default_timeout,  // a check that takes longer has failed
+  jobs: Jobs = default_jobs,  // how many of a wave's stores to work on at once
+  store: List<Text>,  // only withdraw it from the stores that are named
 }
 
 type Timeout = Duration where it > 0s
@@ -47,6 +58,10 @@ Plan is cli.Cli
 
 Roll is cli.Cli {
   check as "--check PROGRAM", timeout as "--timeout DURATION", skip as "--skip STORE"
+}
+
+Withdraw is cli.Cli {
+  check as "--check PROGRAM", timeout as "--timeout DURATION", store as "--store STORE"
 }
 
 // These have the claims about a store's tree and its record, so nothing may go around them.
@@ -79,9 +94,13 @@ claim never uses Delivery.give_to except [rollout.give_to_each]
 claim never uses rollout.give_to_each except [rollout.Run.send]
 claim never uses rollout.Run.send except [rollout.run]
 
+// Only `roll --retry` forgets a withdrawal.
+claim never uses rollout.forget_failures except [roll_out]
+
 // Stores are only changed under the lock, and only after the trials that were left open have ended.
 claim before trials.recover(_) { Fleet.lock returned _ }
 claim before rollout.run(_, _, _, _) { trials.recover returned _ }
+claim before withdrawal.choose(_, _, _, _) { trials.recover returned _ }
 
 fn plan(fleet: Fleet, options: Plan) -> u8 {
   for at, wave in planning.all_waves(fleet.stores(), options.small) {
@@ -114,9 +133,7 @@ fn roll_out(fleet: Fleet, release_path: Path, options: Roll) -> u8 {
   claim if succeeds { (result == 0) == rollout.run returned true }
 
   chain = fleet.stores()
-  if options.skip.first_where(name => not chain.any(store => store.name == name)) is some(name) {
-    fail Problem { message: "--skip: there's no store named {name}" }
-  }
+  check_names("--skip", options.skip, chain)
 
   _lock = fleet.lock()
   trials.recover(fleet)
@@ -137,6 +154,29 @@ fn roll_out(fleet: Fleet, release_path: Path, options: Roll) -> u8 {
   is_complete = rollout.run(delivery, chain, latest, pace)
   io.write_stdout("\n" + report.text_of(fleet, chain))
   if is_complete { 0 } else { 1 }
+}
+
+fn withdraw(fleet: Fleet, version: Str, options: Withdraw) -> u8 {
+  chain = fleet.stores()
+  if not releases.is_registered(fleet, version) {
+    fail Problem { message: "{version} was never rolled out" }
+  }
+
+  check_names("--store", options.store, chain)
+
+  _lock = fleet.lock()
+  trials.recover(fleet)
+  _ = fleet.local_lines()
+  chosen = withdrawal.choose(fleet, chain, version, options.store)
+  withdrawal.record_failures(fleet, chosen, version)
+  io.write_stdout("\n" + report.text_of(fleet, chain))
+  if chosen.is_empty() { 0 } else { 1 }
+}
+
+fn check_names(option: Str, names: [Text], chain: [Store]) {
+  if names.first_where(name => not chain.any(store => store.name == name)) is some(name) {
+    fail Problem { message: "{option}: there's no store named {name}" }
+  }
 }
 
 fn recover(fleet: Fleet) -> u8 {
@@ -162,6 +202,7 @@ fn run(command: Command) -> u8 {
   match command {
     :plan(top, options) => plan(fleet_at(top), options)
     :roll(top, release, options) => roll_out(fleet_at(top), release.path(), options)
+    :withdraw(top, version, options) => withdraw(fleet_at(top), version, options)
     :recover(top) => recover(fleet_at(top))
     :status(top) => status(fleet_at(top))
   }

@@ -43,6 +43,11 @@ pub fn register(chain: Fleet, release: Release) {
   io.save(place, json.encode(manifest))
 }
 
+pub fn is_registered(chain: Fleet, version: Str) -> Bool {
+  names = io.list_names("{chain.home()}/releases") catch io.Error { reason: :missing, .. } { [] }
+  names.has("{version}.json")
+}
+
 // What a release that was registered earlier had in it.
 pub fn manifest_for(chain: Fleet, version: Str) -> Manifest {
   place = manifest_path(chain, version)

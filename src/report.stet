@@ -72,11 +72,13 @@ const unknown_version = "unknown"
 fn standing_of(store: Store, record: Record, latest: Rollout, diagnosis: Diagnosis) -> Standing {
   if record.trial is not none { return Standing { state: :unchecked } }
   if latest.skipped.has(store.name) { return Standing { state: :skipped } }
-  if record.installed?.version == latest.version { return Standing { state: :passed } }
+  is_in_place = record.installed?.version == latest.version
   if record.failures.get(latest.version) is some(failure) {
-    return Standing { state: :failed, detail: failure.reason }
+    remark = if is_in_place { ", but still in place" } else { "" }
+    return Standing { state: :failed, detail: failure.reason + remark }
   }
 
+  if is_in_place { return Standing { state: :passed } }
   if diagnosis.causes.first_where(cause => steering.holds_back(cause, store)) is some(cause) {
     return Standing { state: :held_back, detail: cause.description() }
   }

@@ -14,10 +14,10 @@ pub type Jobs = Int where it >= 1
 
 // Whether the store is in the list that its record calls for.
 spec fn is_filed(store: Store, record: Record, version: Str, progress: Progress) -> Bool {
-  if record.installed is some(installed) and installed.version == version {
-    progress.passed.has(Store { ..store, equipment: installed.equipment })
-  } else if record.failures.get(version) is some(failure) {
+  if record.failures.get(version) is some(failure) {
     progress.failed.has(Store { ..store, equipment: failure.equipment })
+  } else if record.installed is some(installed) and installed.version == version {
+    progress.passed.has(Store { ..store, equipment: installed.equipment })
   } else {
     progress.waiting.has(store)
   }
@@ -36,7 +36,7 @@ pub fn progress_of(fleet: Fleet, chain: [Store], rollout: Rollout) -> Progress {
     }
   }
 
-  // Only passes of this version count, with the equipment that was saved.
+  // Only passes of this version count, with the equipment that was saved, and unless withdrawn.
   claim if succeeds {
     every store in result.passed {
       any Slot.load(slot) returned record {
@@ -44,6 +44,16 @@ pub fn progress_of(fleet: Fleet, chain: [Store], rollout: Rollout) -> Progress {
           and record.installed is some(installed)
           and installed.version == rollout.version
           and installed.equipment == store.equipment
+          and not record.failures.has(rollout.version)
+      }
+    }
+  }
+
+  // No store waits for a version that it has failed, or that was withdrawn from it.
+  claim if succeeds {
+    every store in result.waiting {
+      any Slot.load(slot) returned record {
+        identical(slot, fleet.slot(store.name)) and not record.failures.has(rollout.version)
       }
     }
   }
@@ -56,10 +66,10 @@ pub fn progress_of(fleet: Fleet, chain: [Store], rollout: Rollout) -> Progress {
   for store in chain {
     if rollout.skipped.has(store.name) { continue }
     record = fleet.slot(store.name).load()
-    if record.installed is some(installed) and installed.version == rollout.version {
-      progress.passed.push(Store { ..store, equipment: installed.equipment })
-    } else if record.failures.get(rollout.version) is some(failure) {
+    if record.failures.get(rollout.version) is some(failure) {
       progress.failed.push(Store { ..store, equipment: failure.equipment })
+    } else if record.installed is some(installed) and installed.version == rollout.version {
+      progress.passed.push(Store { ..store, equipment: installed.equipment })
     } else {
       progress.waiting.push(store)
     }
@@ -68,7 +78,8 @@ pub fn progress_of(fleet: Fleet, chain: [Store], rollout: Rollout) -> Progress {
   progress
 }
 
-// Makes the stores that failed with this version wait for it again.
+// Makes the stores that failed with this version wait for it again. One that it was withdrawn from,
+// and that still has it, has passed again.
 pub fn forget_failures(fleet: Fleet, chain: [Store], rollout: Rollout) {
   for store in progress_of(fleet, chain, rollout).failed {
     slot = fleet.slot(store.name)

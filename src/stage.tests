@@ -7,7 +7,7 @@ import ./problems { Problem }
 // Each row is a store's name, till, scale and partners. Each store starts with an app and its
 // sales.
 pub fn set_up(rows: Str) {
-  write_file("f/stores.csv", "store,till,scale,covers\n{rows.replace(" ", "\n")}\n")
+  list_stores(rows)
   for row in rows.words() {
     (name, _) = row.cut(',')
     write_file("f/stores/{name}/app", "old")
@@ -17,6 +17,10 @@ pub fn set_up(rows: Str) {
   write_file("v1/app", "one")
   write_file("v1/lib/helper", "helper")
   write_file("v2/app", "two")
+}
+
+pub fn list_stores(rows: Str) {
+  write_file("f/stores.csv", "store,till,scale,covers\n{rows.replace(" ", "\n")}\n")
 }
 
 // Makes the check fail for each of these stores.

@@ -93,7 +93,7 @@ pub fn Delivery.give_to(self, store: Store) -> Outcome {
   outcome
 }
 
-fn save_failure(slot: Slot, version: Str, failure: Failure) {
+pub fn save_failure(slot: Slot, version: Str, failure: Failure) {
   // It leaves an open trial open, and the version as it was.
   claim before Slot.save(_, saved) {
     last Slot.load(slot) returned record
