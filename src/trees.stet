@@ -157,24 +157,28 @@ pub fn Tree.has_contents_of(self, path: Str, other: io.Folder) -> Bool {
   }
 }
 
+// What a recipe's release is. An earlier tree's files are copied as faithfully as local ones.
+pub type Source = release | earlier_tree
+
 // Fills the empty folder `to`, and syncs it. Only the store's `shared_entries` aren't copies, so
 // nothing else that's done to the new tree can reach the old one.
-pub fn build(to: io.Folder, recipe: Recipe, store: Tree, release: Tree) {
+pub fn build(to: io.Folder, recipe: Recipe, store: Tree, release: Tree, source: Source) {
   // A folder sorts before what's in it.
   paths = recipe.from_store.union(recipe.from_release).keys().sorted()
 
   var first_names = Map<(Int, Int), Text>()
   for path in paths {
-    if recipe.from_release.has(path) {
-      copy_entry(release, path, to)
+    from = if recipe.from_store.has(path) { store } else { release }
+    if recipe.from_release.has(path) and source is :release {
+      copy_entry(from, path, to)
       continue
     }
 
-    // Local files that are hard links to each other stay so.
-    entry = store.entries[path]
+    // The store's files that are hard links to each other stay so.
+    entry = from.entries[path]
     first = first_names.get_or_insert((entry.device, entry.inode), path)
     if first == path {
-      copy_entry(store, path, to)
+      copy_entry(from, path, to)
     } else {
       file_details.make_hard_link_in(to, first, path)
     }
@@ -184,6 +188,8 @@ pub fn build(to: io.Folder, recipe: Recipe, store: Tree, release: Tree) {
   for path in reverse paths {
     if recipe.from_store.has(path) {
       keep_metadata(store.folder, path, store.entries[path], to)
+    } else if source is :earlier_tree {
+      keep_metadata(release.folder, path, release.entries[path], to)
     } else {
       entry = release.entries[path]
       mode = if entry.kind is :link { none } else { some(entry.mode & 0o777) }

@@ -18,14 +18,14 @@ fn metadata(path: Path) -> Metadata {
 }
 
 // Builds "next" from all of the store but its app, and all of the release.
-fn build_next() {
+fn build_next(source: Source = :release) {
   (store, release) = (tree("store"), tree("release"))
   recipe = Recipe {
     from_store: Set.of(store.listing().keys().filter(path => path != "app")),
     from_release: Set.of(release.listing().keys()),
   }
 
-  build(io.Folder.open_or_create("next"), recipe, store, release)
+  build(io.Folder.open_or_create("next"), recipe, store, release, source)
   store.check_unchanged()
 }
 
@@ -59,6 +59,19 @@ test "a release's file keeps its permissions, without set-ID bits" {
   file_details.chmod("release/app", 0o4755)
   build_next()
   expect metadata("next/app").mode == 0o755
+}
+
+test "an earlier tree's file keeps its owner, mode, time, attributes and hard links" {
+  earlier = io.Folder.open_to_edit("release")
+  expect FileControl.set_attribute(earlier.open("app").handle, "user.till", "7") is :done
+  file_details.set_metadata(earlier, "app", 0o4750, system.FileTime.from_seconds(9), user: 5)
+  file_details.make_hard_link("release/app", "release/twin")
+  build_next(:earlier_tree)
+
+  app = metadata("next/app")
+  expect (app.mode, app.user, app.modified.seconds) == (0o4750, 5, 9)
+  expect FileInfo.get_attribute(io.open("next/app").handle, "user.till") == :ok("7".bytes)
+  expect io.is_same_file("next/app", "next/twin") and not io.is_same_file("next/app", "release/app")
 }
 
 test "links and pipes are carried over" {

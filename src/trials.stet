@@ -235,14 +235,14 @@ fn Delivery.build_spare(self, slot: Slot, record: Record) -> (Tree, Recipe) {
 
   // Nothing but the spare is deleted, and what's built is what `merge` planned.
   claim before trees.remove(removed) { identical(removed, slot.spare()) }
-  claim before trees.build(_, recipe, _, _) {
+  claim before trees.build(_, recipe, _, _, _) {
     last merging.merge(_, _, _, listed) returned planned
       and identical(recipe, planned)
       and listed == @local_paths
   }
 
   // A half-built tree may have taken all the room that the stores have.
-  claim after trees.build(_, _, _, _) failed _ { trees.remove(slot.spare()) called }
+  claim after trees.build(_, _, _, _, _) failed _ { trees.remove(slot.spare()) called }
 
   // The planner never takes a file for the release's that was listed when that release went in.
   claim before merging.merge(_, from_release, _, _) {
@@ -266,7 +266,13 @@ fn Delivery.build_spare(self, slot: Slot, record: Record) -> (Tree, Recipe) {
   recipe = merging.merge(old_tree.listing(), installed, @release.tree.listing(), @local_paths)
   trees.remove(slot.spare())
   io.make_private_folders(slot.spare())
-  trees.build(io.Folder.open_to_edit(slot.spare()), recipe, old_tree, @release.tree) catch e {
+  trees.build(
+    io.Folder.open_to_edit(slot.spare()),
+    recipe,
+    old_tree,
+    @release.tree,
+    :release,
+  ) catch e {
     trees.remove(slot.spare()) catch _ {}  // The operator needs to hear of the first error.
     fail e
   }
