@@ -65,11 +65,11 @@ Withdraw is cli.Cli {
 }
 
 // These have the claims about a store's tree and its record, so nothing may go around them.
-claim never uses io.swap except [Delivery.swap_in, trials.put_back]
+claim never uses io.swap except [trials.begin, trials.put_back]
 claim never uses io.remove_tree except [trees.remove]
 
 claim never uses trees.remove except [
-  Delivery.build_spare,
+  trials.build_spare,
   previous.move_out_of_spare,
   previous.discard,
 ]
@@ -79,7 +79,7 @@ claim never uses fleet.Slot.original except [originals.set_aside, originals.coun
 claim never uses originals.set_aside except [Delivery.try_out, trials.recover]
 
 claim never uses fleet.Slot.save except [
-  Delivery.swap_in,
+  trials.begin,
   trials.keep,
   trials.save_failure,
   trials.put_back,
@@ -89,6 +89,7 @@ claim never uses fleet.Slot.save except [
 ]
 
 // A store only gets a release in a wave that `rollout.run` chose.
+claim never uses trials.begin except [Delivery.swap_in]
 claim never uses Delivery.swap_in except [Delivery.give_to]
 claim never uses Delivery.give_to except [rollout.give_to_each]
 claim never uses rollout.give_to_each except [rollout.Run.send]

@@ -10,6 +10,8 @@ pub data Recipe { from_store: Set<Text>, from_release: Set<Text> }
 // The release needs a path that one of the store's own files has.
 pub data Clash { path: Text }
 
+pub fn Clash.obstacle(self) -> Text { "its local {@path} is in the release's way" }
+
 // A line of local.txt. Its text is as it was written, without the spaces around it.
 pub data LocalLine { number: Int, text: Text, path: Text }
 

@@ -8,14 +8,14 @@ import io
 import tasks
 import ./checks { Check }
 import ./fleet { Earlier, Failure, Fleet, Installed, Place, Record, Slot, Trial }
-import ./merging { Clash, Recipe }
+import ./merging { Clash, Listing, Recipe }
 import ./originals
 import ./previous
 import ./problems { Problem }
 import ./releases { Release }
 import ./rescues
 import ./stores { Store }
-import ./trees { Tree }
+import ./trees { Source, Tree }
 
 pub data Delivery { fleet: Fleet, release: Release, local_paths: List<Text>, check: Check }
 
@@ -174,75 +174,15 @@ type Swap = swapped(Replaced) | blocked(obstacle: Text)
 data Replaced { inode: Int, is_any_left_out: Bool, file_count: Int }
 
 fn Delivery.swap_in(self, slot: Slot, record: Record) -> Swap {
-  // Only a whole tree goes in, and only once a later run could find the old one.
-  claim before io.swap(_, _) {
-    trees.build returned _
-      and any Slot.save(place, saved) returned _ {
-        identical(place, slot) and saved.trial is not none
-      }
-  }
+  claim begin.calls.size <= 1
+  claim if succeeds and result is :swapped(_) { begin(slot, _, _, _, _) returned _ }
 
-  claim io.swap.calls.size <= 1
-  claim if succeeds and result is :swapped(_) { io.swap(slot.spare(), slot.live) returned true }
-
-  // The last look for changes comes after the exchange, so that no write can slip between them.
-  claim if succeeds and result is :swapped(_) {
-    Tree.check_unchanged never failed
-      and after io.swap(_, _) returned _ { Tree.check_unchanged called }
-  }
-
-  {
-    current = previous.move_out_of_spare(slot, record)
-    (old_tree, recipe) = @build_spare(slot, current)
-    @release.tree.check_unchanged()  // Every store has to be given the same files.
-    trial = Trial {
-      version: @release.version,
-      old_inode: file_details.metadata_of(old_tree.folder).inode,
-      new_inode: inode_of(slot.spare()) else fail io.error(slot.spare(), :missing),
-      local_paths: @local_paths,
-      shared: old_tree.shared_entries(),
-      stamps: trees.scan(io.Folder.open_to_read(slot.spare())).stamps(),
-    }
-
-    // Saved first, so that a later run can find the old tree if this one is killed.
-    slot.save(Record { ..current, trial })
-    exchange(slot)
-
-    // Anything that was written to the store during the copy would be left behind.
-    old_tree.check_unchanged()
-    listing = old_tree.listing()
-    Swap.swapped(Replaced {
-      inode: trial.old_inode,
-      is_any_left_out: listing.any((path, _) => not recipe.from_store.has(path)),
-      file_count: listing.count(
-        (path, kind) => kind is not :folder and not recipe.from_store.has(path)
-      ),
-    })
-  } catch e {
-    Swap.blocked(match e {
-      Clash(clash) => "its local {clash.path} is in the release's way"
-      io.Error(error) => error.unquoted()
-      Problem(problem) => problem.message
-    })
-  }
-}
-
-// Returns the store's tree as it was before the copy, and what was copied.
-fn Delivery.build_spare(self, slot: Slot, record: Record) -> (Tree, Recipe) {
-  // An open trial's spare, or a marked one, may have the only copy of some of the store's files.
-  require record.trial is none and not record.is_spare_original
-  require previous.is_out_of_spare(record)
-
-  // Nothing but the spare is deleted, and what's built is what `merge` planned.
-  claim before trees.remove(removed) { identical(removed, slot.spare()) }
-  claim before trees.build(_, recipe, _, _, _) {
+  // What goes in is what `merge` planned.
+  claim before begin(_, _, plan, _, _) {
     last merging.merge(_, _, _, listed) returned planned
-      and identical(recipe, planned)
+      and identical(plan.recipe, planned)
       and listed == @local_paths
   }
-
-  // A half-built tree may have taken all the room that the stores have.
-  claim after trees.build(_, _, _, _, _) failed _ { trees.remove(slot.spare()) called }
 
   // The planner never takes a file for the release's that was listed when that release went in.
   claim before merging.merge(_, from_release, _, _) {
@@ -251,33 +191,108 @@ fn Delivery.build_spare(self, slot: Slot, record: Record) -> (Tree, Recipe) {
     }
   }
 
-  if io.stat_no_follow(slot.live)?.kind == :link { fail io.error(slot.live, :link) }
-  old_tree = trees.scan(io.Folder.open_to_edit(slot.live))
+  {
+    current = previous.move_out_of_spare(slot, record)
+    old_tree = scan_store(slot)
+    (listing, released) = (old_tree.listing(), @release.tree.listing())
+    installed = released_part(@fleet, record.installed, released)
+    recipe = merging.merge(listing, installed, released, @local_paths)
+    replaced = Replaced {
+      inode: file_details.metadata_of(old_tree.folder).inode,
+      is_any_left_out: listing.any((path, _) => not recipe.from_store.has(path)),
+      file_count: listing.count(
+        (path, kind) => kind is not :folder and not recipe.from_store.has(path)
+      ),
+    }
 
-  installed = if record.installed is some(earlier) {
-    // What was listed then is still the store's own, whatever local.txt says now.
-    released = releases.manifest_for(@fleet, earlier.version).listing()
-    merging.unlisted_part(released, earlier.local_paths)
-  } else {
-    // A store with no history is taken to have an earlier version of the same files.
-    @release.tree.listing()
+    plan = Plan { version: @release.version, local_paths: @local_paths, recipe, source: :release }
+    begin(slot, current, plan, old_tree, @release.tree)
+    Swap.swapped(replaced)
+  } catch e {
+    Swap.blocked(match e {
+      Clash(clash) => clash.obstacle()
+      io.Error(error) => error.unquoted()
+      Problem(problem) => problem.message
+    })
+  }
+}
+
+pub fn scan_store(slot: Slot) -> Tree {
+  if io.stat_no_follow(slot.live)?.kind == :link { fail io.error(slot.live, :link) }
+  trees.scan(io.Folder.open_to_edit(slot.live))
+}
+
+// What a store that's given the release `next` has from the one that's installed.
+pub fn released_part(chain: Fleet, installed: Installed?, next: Listing) -> Listing {
+  // A store with no history is taken to have an earlier version of the same files.
+  earlier = installed else return next
+
+  // What was listed then is still the store's own, whatever local.txt says now.
+  released = releases.manifest_for(chain, earlier.version).listing()
+  merging.unlisted_part(released, earlier.local_paths)
+}
+
+// The tree that a store is to try.
+pub data Plan { version: Text, local_paths: List<Text>, recipe: Recipe, source: Source }
+
+// Builds the planned tree from the other two, and puts it in place. Whether or not that succeeds,
+// the caller has to end the trial with `keep` or `put_back`.
+pub fn begin(slot: Slot, record: Record, plan: Plan, old_tree: Tree, from: Tree) {
+  // Only a whole tree goes in, and only once a later run could find the old one.
+  claim before io.swap(_, _) {
+    trees.build returned _
+      and any Slot.save(place, saved) returned _ {
+        identical(place, slot) and saved.trial is not none
+      }
   }
 
-  recipe = merging.merge(old_tree.listing(), installed, @release.tree.listing(), @local_paths)
+  claim before trees.build(_, recipe, _, _, _) { identical(recipe, plan.recipe) }
+  claim io.swap.calls.size <= 1
+  claim if succeeds { io.swap(slot.spare(), slot.live) returned true }
+
+  // The last look for changes comes after the exchange, so that no write can slip between them.
+  claim if succeeds {
+    Tree.check_unchanged never failed
+      and after io.swap(_, _) returned _ { Tree.check_unchanged called }
+  }
+
+  build_spare(slot, record, plan, old_tree, from)
+  from.check_unchanged()  // Every store has to be given the same files.
+  trial = Trial {
+    version: plan.version,
+    old_inode: file_details.metadata_of(old_tree.folder).inode,
+    new_inode: inode_of(slot.spare()) else fail io.error(slot.spare(), :missing),
+    local_paths: plan.local_paths,
+    shared: old_tree.shared_entries(),
+    stamps: trees.scan(io.Folder.open_to_read(slot.spare())).stamps(),
+  }
+
+  // Saved first, so that a later run can find the old tree if this one is killed.
+  slot.save(Record { ..record, trial })
+  exchange(slot)
+
+  // Anything that was written to the store during the copy would be left behind.
+  old_tree.check_unchanged()
+}
+
+fn build_spare(slot: Slot, record: Record, plan: Plan, old_tree: Tree, from: Tree) {
+  // An open trial's spare, or a marked one, may have the only copy of some of the store's files.
+  require record.trial is none and not record.is_spare_original
+  require previous.is_out_of_spare(record)
+
+  // Nothing but the spare is deleted.
+  claim before trees.remove(removed) { identical(removed, slot.spare()) }
+
+  // A half-built tree may have taken all the room that the stores have.
+  claim after trees.build(_, _, _, _, _) failed _ { trees.remove(slot.spare()) called }
+
   trees.remove(slot.spare())
   io.make_private_folders(slot.spare())
-  trees.build(
-    io.Folder.open_to_edit(slot.spare()),
-    recipe,
-    old_tree,
-    @release.tree,
-    :release,
-  ) catch e {
+  spare = io.Folder.open_to_edit(slot.spare())
+  trees.build(spare, plan.recipe, old_tree, from, plan.source) catch e {
     trees.remove(slot.spare()) catch _ {}  // The operator needs to hear of the first error.
     fail e
   }
-
-  (old_tree, recipe)
 }
 
 // Ends the trial with the new tree in place.
