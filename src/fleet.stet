@@ -35,13 +35,16 @@ pub data Failure { equipment: List<Trait>, reason: Text, is_withdrawal: Bool = f
 
 // A release that may be in place, and hasn't passed. The inodes say which tree is where.
 pub data Trial {
-  version: Text,
+  version: Text?,  // is none on the way back from a first release
   old_inode: Int,
   new_inode: Int,
   local_paths: List<Text> = [],       // what local.txt listed
   stamps: Map<Text, Stamp>? = none,   // the new tree as it went in, which older records lack
   shared: Map<Text, Access> = Map(),  // the entries that both trees have, as they were before
 }
+
+// What's shown for a store that has no release from this program.
+pub const unknown_version = "unknown"
 
 // The tree that a store had when its release went in.
 pub data Earlier {
@@ -155,6 +158,14 @@ pub fn Slot.original(self) -> Path { "{@home}/original" }
 pub fn Slot.rescued(self) -> Path { "{@home}/rescued" }
 pub fn Slot.rescued_tree(self, number: Int) -> Path { "{@home}/rescued/{number}" }
 pub fn Slot.log(self) -> Path { "{@home}/check.log" }
+
+pub fn Slot.path_to(self, place: Place) -> Path {
+  match place {
+    :spare(_) => @spare()
+    :previous => @previous()
+    :original => @original()
+  }
+}
 
 pub fn Slot.load(self) -> Record { read_saved<Record>("{@home}/record.json") else Record {} }
 pub fn Slot.save(self, record: Record) { io.save("{@home}/record.json", json.encode(record)) }

@@ -4,6 +4,7 @@ import io
 import sockets
 import ./checks { Check }
 import ./fleet { Fleet, Rollout }
+import ./going_back { Recall }
 import ./merging
 import ./originals
 import ./planning { SmallSize }
@@ -75,7 +76,13 @@ claim never uses trees.remove except [
 ]
 
 claim never uses previous.discard except [Delivery.try_out]
-claim never uses fleet.Slot.original except [originals.set_aside, originals.count]
+
+claim never uses fleet.Slot.original except [
+  originals.set_aside,
+  originals.count,
+  going_back.scan_earlier,
+]
+
 claim never uses originals.set_aside except [Delivery.try_out, trials.recover]
 
 claim never uses fleet.Slot.save except [
@@ -89,11 +96,16 @@ claim never uses fleet.Slot.save except [
 ]
 
 // A store only gets a release in a wave that `rollout.run` chose.
-claim never uses trials.begin except [Delivery.swap_in]
+claim never uses trials.begin except [Delivery.swap_in, Recall.swap_in]
 claim never uses Delivery.swap_in except [Delivery.give_to]
 claim never uses Delivery.give_to except [rollout.give_to_each]
 claim never uses rollout.give_to_each except [rollout.Run.send]
 claim never uses rollout.Run.send except [rollout.run]
+
+// A store only goes back in a wave that `withdrawal.run` chose.
+claim never uses Recall.swap_in except [Recall.take_from]
+claim never uses Recall.take_from except [withdrawal.send]
+claim never uses withdrawal.send except [withdrawal.run]
 
 // Only `roll --retry` forgets a withdrawal.
 claim never uses rollout.forget_failures except [roll_out]
@@ -102,6 +114,7 @@ claim never uses rollout.forget_failures except [roll_out]
 claim before trials.recover(_) { Fleet.lock returned _ }
 claim before rollout.run(_, _, _, _) { trials.recover returned _ }
 claim before withdrawal.choose(_, _, _, _) { trials.recover returned _ }
+claim before withdrawal.run(_, _, _) { trials.recover returned _ }
 
 fn plan(fleet: Fleet, options: Plan) -> u8 {
   for at, wave in planning.all_waves(fleet.stores(), options.small) {
@@ -167,11 +180,17 @@ fn withdraw(fleet: Fleet, version: Str, options: Withdraw) -> u8 {
 
   _lock = fleet.lock()
   trials.recover(fleet)
-  _ = fleet.local_lines()
+  recall = Recall {
+    fleet,
+    version,
+    local_paths: merging.paths_of(fleet.local_lines()),
+    check: Check { program: options.check, time_limit: options.timeout },
+  }
+
   chosen = withdrawal.choose(fleet, chain, version, options.store)
-  withdrawal.record_failures(fleet, chosen, version)
+  is_complete = withdrawal.run(recall, chosen, options.jobs)
   io.write_stdout("\n" + report.text_of(fleet, chain))
-  if chosen.is_empty() { 0 } else { 1 }
+  if is_complete { 0 } else { 1 }
 }
 
 fn check_names(option: Str, names: [Text], chain: [Store]) {

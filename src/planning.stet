@@ -51,6 +51,15 @@ pub fn all_waves(stores: [Store], small: SmallSize) -> List<List<Store>> {
   waves
 }
 
+// The next wave of a withdrawal, which has no limit on its size.
+pub fn widest_wave(waiting: [Store]) -> List<Store> {
+  claim keeps_partners_apart(result) and has_each_store_once(result)
+  claim every store in result { waiting.has(store) }
+  claim result.is_empty() == waiting.is_empty()
+
+  bulk_wave(waiting, waiting.size)
+}
+
 fn equipment_of(stores: [Store]) -> Set<Trait> {
   claim every item in result {
     any store in stores { store.equipment.has(item) }

@@ -54,6 +54,8 @@ pub fn manifest_for(chain: Fleet, version: Str) -> Manifest {
   fleet.read_saved<Manifest>(place) else fail io.error(place, :missing)
 }
 
+pub fn Manifest.empty() -> Manifest { Manifest { entries: Map() } }
+
 pub fn Manifest.has(self, path: Str) -> Bool { @entries.has(path) }
 
 // Whether the tree has the release's contents at this path. Permissions aren't compared.

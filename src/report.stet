@@ -3,7 +3,7 @@
 import printf
 import unicode
 import ./causes { Diagnosis }
-import ./fleet { Fleet, Record, Rollout }
+import ./fleet { Fleet, Record, Rollout, unknown_version }
 import ./originals
 import ./rescues
 import ./rollout
@@ -66,8 +66,6 @@ fn rollout_text(fleet: Fleet, chain: [Store]) -> Text {
   summary += findings(diagnosis, progress.halt(diagnosis))
   table_of(rows) + "\n" + summary.map(line => printf.replace_control_chars(line) + "\n").join("")
 }
-
-const unknown_version = "unknown"
 
 fn standing_of(store: Store, record: Record, latest: Rollout, diagnosis: Diagnosis) -> Standing {
   if record.trial is not none { return Standing { state: :unchecked } }

@@ -64,7 +64,8 @@ fn has_local_writes(chain: Fleet, slot: Slot, trial: Trial) -> Bool {
   evidence = Evidence {
     rejected: trees.scan(io.Folder.open_to_read(slot.spare())),
     old_tree: io.Folder.open_to_read(slot.live),
-    release: releases.manifest_for(chain, trial.version),
+    release: trial.version.map(version => releases.manifest_for(chain, version))
+      else Manifest.empty(),
     trial,
   }
 

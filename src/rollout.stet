@@ -331,7 +331,7 @@ fn Run.send(edit self, wave: Wave) {
   if @rollout.blocked.size > blocked_before { @delivery.fleet.save_rollout(@rollout) }
 }
 
-type Ending = finished(Outcome) | broke_off(message: Text)
+pub type Ending = finished(Outcome) | broke_off(message: Text)
 
 // An error in one store lets the others finish, so that no error can hide another.
 fn give_to_each(delivery: Delivery, batch: [Store]) -> List<Ending> {
@@ -415,4 +415,4 @@ fn Run.note(edit self, store: Store, outcome: Outcome) {
 }
 
 // The line may quote a check's output or a file's name.
-fn tell(line: Str) { Console.print("  {printf.replace_control_chars(line)}") }
+pub fn tell(line: Str) { Console.print("  {printf.replace_control_chars(line)}") }

@@ -7,7 +7,7 @@ import file_details
 import io
 import tasks
 import ./checks { Check }
-import ./fleet { Earlier, Failure, Fleet, Installed, Place, Record, Slot, Trial }
+import ./fleet { Earlier, Failure, Fleet, Installed, Place, Record, Slot, Trial, unknown_version }
 import ./merging { Clash, Listing, Recipe }
 import ./originals
 import ./previous
@@ -233,7 +233,7 @@ pub fn released_part(chain: Fleet, installed: Installed?, next: Listing) -> List
 }
 
 // The tree that a store is to try.
-pub data Plan { version: Text, local_paths: List<Text>, recipe: Recipe, source: Source }
+pub data Plan { version: Text?, local_paths: List<Text>, recipe: Recipe, source: Source }
 
 // Builds the planned tree from the other two, and puts it in place. Whether or not that succeeds,
 // the caller has to end the trial with `keep` or `put_back`.
@@ -296,7 +296,7 @@ fn build_spare(slot: Slot, record: Record, plan: Plan, old_tree: Tree, from: Tre
 }
 
 // Ends the trial with the new tree in place.
-fn keep(slot: Slot, record: Record) {
+pub fn keep(slot: Slot, record: Record) {
   claim before Slot.save(_, saved) { identical(saved, Record { ..record, trial: none }) }
 
   slot.save(Record { ..record, trial: none })
@@ -323,7 +323,8 @@ pub fn recover(chain: Fleet) {
       if record.is_spare_original { originals.set_aside(slot) }
       if record.trial is some(trial) {
         put_back(chain, slot)
-        Console.print("{name} has its old tree back: its trial of {trial.version} didn't finish")
+        version = trial.version else unknown_version
+        Console.print("{name} has its old tree back: its trial of {version} didn't finish")
       }
     } catch e {
       messages.push("{e}")

@@ -1,5 +1,7 @@
 // These tests run the real main on a simulated machine.
+import exec { Script }
 import file_details
+import io
 import server/scenarios { CommandResult, read_file, remove_file, run_command, write_file }
 import ./main
 import ./stage { by_hand, files_under, roll, tree_of, v1_tree }
@@ -76,5 +78,107 @@ test "an unknown version or store, or a bad local.txt, withdraws nothing" with s
 
     write_file("new/stores.csv", "store,covers\n")
     expect run_command("withdraw new v2 --check check").stderr == "waves: v2 was never rolled out\n"
+  })
+}
+
+fn v2_tree(name: Str) -> Text { "app=two; data/sales=sales of {name}" }
+
+// The lines that come before the report.
+fn waves_of(result: CommandResult) -> Text { result.stdout.cut_text("\n\n").0 }
+
+test "a store gets back what was replaced or removed, around its local files" with scenarios {
+  with_fleet("a,T,S,", () => {
+    write_file("f/stores/a/app", "two, patched")
+    write_file("f/stores/a/notes", "mine")
+    write_file("v3/lib/extra", "three")
+    expect roll("v3").exit_code == 0
+
+    // Later releases make no difference, whether they fail or are blocked.
+    write_file("v4/notes", "default")
+    expect run_command("roll f {each("v1", "v4")} --check refuse").exit_code == 1
+
+    write_file("f/stores/a/data/sales", "more")
+    remove_file("f/stores/a/notes")
+    expect withdraw("v3").exit_code == 0 and tree_of("a") == "app=two, patched; data/sales=more"
+    expect run_command("status f").stdout.starts_with("a  v2  failed: withdrawn\n")
+    expect roll("v2").stdout.starts_with("\na  v2  passed\n")
+  })
+}
+
+test "each wave takes every store that has no partner in it, whatever fails" with scenarios {
+  with_fleet("a,T,S,b b,T,S,c c,T,S, d,T,S,a e,T,S, f,T,S, g,T,S,", () => {
+    stage.break_stores("a")
+    write_file("f/stores/e/lib/helper", "mine")
+    result = withdraw("v2", "--jobs {each(1, 2, 8)}")
+    expect result.exit_code == 1 and waves_of(result) == """
+      wave 1: a, c, e, f, g
+        a kept v2: exit code 1
+        e kept v2: its local lib/helper is in the release's way
+      wave 2: b, d
+      """
+    expect tree_of("a") == v2_tree("a") and tree_of("e") == v2_tree("e") + "; lib/helper=mine"
+    for name in "b c d f g".words() { expect tree_of(name) == v1_tree(name) }
+
+    remove_file("broken/a")
+    remove_file("f/stores/e/lib/helper")
+    expect waves_of(withdraw("v2")) == "wave 1: a, e"
+    expect roll("v1").stdout.contains("v1: 7 passed\n")
+  })
+}
+
+test "a store goes back one step only, and only to a tree that's kept" with scenarios {
+  with_fleet("a,T,S,", () => {
+    var version = "v2"
+    match each(0..4) {
+      0 => {
+        expect withdraw("v2").exit_code == 0
+        version = "v1"
+      }
+      1 => write_file(
+        "f/.waves/stores/a/record.json",
+        `{"installed":{"version":"v2","equipment":[]}}`,
+      )
+      2 => by_hand(() => io.remove_tree("f/.waves/stores/a/spare"))
+      else => {
+        // A kill left an older tree in previous/, and then the spare was deleted.
+        for path in ["app", "lib/helper"] { write_file("f/.waves/stores/a/previous/{path}", "") }
+        by_hand(() => io.remove_tree("f/.waves/stores/a/spare"))
+      }
+    }
+
+    before = (tree_of("a"), files_under("f/.waves/stores/a/spare/"))
+    result = withdraw(version)
+    expect waves_of(result) == "wave 1: a\n  a kept {version}: no earlier tree is kept"
+    expect result.exit_code == 1
+      and (tree_of("a"), files_under("f/.waves/stores/a/spare/")) == before
+  })
+}
+
+test "a store doesn't go back to a version that was withdrawn from it, until a retry"
+    with scenarios {
+  with_fleet("a,T,S,", () => {
+    expect withdraw("v2", check: "refuse").exit_code == 1 and roll("v1").exit_code == 0
+    expect waves_of(withdraw("v1")) == "wave 1: a\n  a kept v1: v2 was withdrawn here"
+    expect roll("v2").exit_code == 1 and tree_of("a") == v1_tree("a")
+
+    Exec.register("missing", Script { runnable: false })
+    expect run_command("roll f v2 --retry --check missing").exit_code == 2
+    expect withdraw("v1").exit_code == 0 and tree_of("a") == v2_tree("a")
+  })
+}
+
+test "a version that failed on being rolled out again has passed once it's back" with scenarios {
+  with_fleet("a,T,S,", () => {
+    expect run_command("roll f v1 --check refuse").exit_code == 1
+    expect withdraw("v2").exit_code == 0 and roll("v1").stdout.starts_with("\na  v1  passed\n")
+  })
+}
+
+test "a line that names nothing, and renamed equipment, don't stop a withdrawal" with scenarios {
+  with_fleet("a,T,S, b,T,S,", () => {
+    expect withdraw("v2", "--store a").exit_code == 0
+    write_file("f/local.txt", "cnof\n")
+    stage.list_stores("a,T,X, b,T,X,")
+    expect withdraw("v2").exit_code == 0 and tree_of("b") == v1_tree("b")
   })
 }

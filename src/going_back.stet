@@ -1,0 +1,155 @@
+// Takes one store back to what it had before its release, by a trial like any other.
+import io
+import tasks
+import ./checks { Check }
+import ./fleet { Earlier, Fleet, Installed, Record, Slot, unknown_version }
+import ./merging { Clash }
+import ./previous
+import ./problems { Problem }
+import ./releases
+import ./stores { Store }
+import ./trees { Tree }
+import ./trials { Outcome, Plan }
+import ./undoing { Step }
+
+pub data Recall { fleet: Fleet, version: Text, local_paths: List<Text>, check: Check }
+
+// The store has gone back if it passed, and otherwise keeps the version.
+pub fn Recall.take_from(self, store: Store) -> Outcome {
+  // However the trial ends, its old tree is put back unless the new one has been kept.
+  claim after Recall.try_out(_, tried, _) returned _ { trials.put_back(_, tried) called }
+  claim after Recall.try_out(_, tried, _) failed _ { trials.put_back(_, tried) called }
+  claim if succeeds { trials.put_back never failed }
+  claim if succeeds {
+    Recall.try_out(_, @fleet.slot(store.name), store) returned result
+  }
+
+  // A failure counts against no earlier version.
+  claim trials.save_failure never called
+
+  slot = @fleet.slot(store.name)
+  outcome = @try_out(slot, store) catch e {
+    trials.put_back(@fleet, slot)
+    fail e
+  }
+
+  trials.put_back(@fleet, slot)
+  outcome
+}
+
+fn Recall.try_out(self, slot: Slot, store: Store) -> Outcome {
+  // A store only stays on the earlier tree if its check has passed there.
+  claim before trials.keep(kept, _) { Check.run(_, kept, _, _) returned :passed }
+  claim if succeeds { (result is :passed) == trials.keep returned _ }
+  claim before Check.run(_, checked, _, _) { trials.begin(checked, _, _, _, _) returned _ }
+
+  // It's then recorded as having the version that it had before, and can go back no further.
+  claim before trials.keep(_, saved) {
+    Slot.load(slot) returned _
+      and last Recall.swap_in(_, _, record) returned _
+      and record.earlier is some(earlier)
+      and saved.installed?.version == earlier.installed?.version
+      and saved.earlier is none
+  }
+
+  // No withdrawal is forgotten.
+  claim before trials.keep(_, saved) {
+    last Recall.swap_in(_, _, record) returned _ and every version, failure in record.failures {
+      not failure.is_withdrawal or saved.failures.get(version) == failure
+    }
+  }
+
+  var record = slot.load()
+  plan = @swap_in(slot, record) catch e {
+    if tasks.is_canceled() { fail Problem { message: "interrupted" } }
+    return :blocked(match e {
+      Clash(clash) => clash.obstacle()
+      io.Error(error) => error.unquoted()
+      Problem(problem) => problem.message
+    })
+  }
+
+  verdict = @check.run(slot, store.name, plan.version else unknown_version)
+  if verdict is :failed(reason) { return :failed(reason) }
+
+  (record.installed, record.earlier) = (none, none)
+  if plan.version is some(version) {
+    record.installed = Installed {
+      version,
+      equipment: store.equipment,
+      local_paths: plan.local_paths,
+    }
+
+    record.failures.swap_remove(version)  // It may have been rolled out again, and failed.
+  }
+
+  trials.keep(slot, record)
+  :passed
+}
+
+// Fails with whatever blocks the store.
+fn Recall.swap_in(self, slot: Slot, record: Record) -> Plan {
+  // No store is given a version that was withdrawn from it.
+  claim before trials.begin(_, _, plan, _, _) {
+    record.earlier is some(earlier)
+      and plan.version == earlier.installed?.version
+      and every version, failure in record.failures {
+        not failure.is_withdrawal or plan.version != version
+      }
+  }
+
+  // What goes in is what `undo` planned, for what's listed now and was when the release went in.
+  claim before trials.begin(_, _, plan, _, _) {
+    last Step.undo(step, _, listed) returned planned
+      and identical(plan.recipe, planned)
+      and listed == @local_paths
+      and record.installed?.local_paths == step.local_paths
+  }
+
+  claim trials.begin.calls.size <= 1
+
+  current = previous.move_out_of_spare(slot, record)
+  (some(installed), some(earlier)) = (current.installed, current.earlier) else fail no_tree()
+  earlier_tree = scan_earlier(slot, earlier)
+  release = releases.manifest_for(@fleet, installed.version).listing()
+  step = Step {
+    before: earlier_tree.listing(),
+    installed: trials.released_part(@fleet, earlier.installed, release),
+    release,
+    local_paths: installed.local_paths,
+  }
+
+  // The operator may have moved files out of an original, and they'd be taken for the release's.
+  if step.replaced().count((_, kind) => kind is not :folder) < earlier.replaced_count {
+    fail no_tree()
+  }
+
+  version = earlier.installed?.version
+  if version is some(name) and record.failures.get(name)?.is_withdrawal == true {
+    fail Problem { message: "{name} was withdrawn here" }
+  }
+
+  old_tree = trials.scan_store(slot)
+  listing = old_tree.listing()
+  recipe = step.undo(listing, @local_paths)
+  listed = @local_paths + installed.local_paths + (earlier.installed?.local_paths else [])
+  local_paths = undoing.paths_to_protect(listing, recipe, step.installed, listed)
+  plan = Plan { version, local_paths, recipe, source: :earlier_tree }
+  trials.begin(slot, current, plan, old_tree, earlier_tree)
+  plan
+}
+
+fn scan_earlier(slot: Slot, earlier: Earlier) -> Tree {
+  claim never uses files except [files.read]
+
+  folder = io.Folder.open_to_read(slot.path_to(earlier.place)) catch io.Error {
+    reason: :missing | :not_folder,
+    ..,
+  } {
+    fail no_tree()
+  }
+
+  trees.scan(folder)
+}
+
+fn no_tree() -> Problem { Problem { message: "no earlier tree is kept" } }
