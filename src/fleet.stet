@@ -38,9 +38,10 @@ pub data Trial {
   version: Text?,  // is none on the way back from a first release
   old_inode: Int,
   new_inode: Int,
-  local_paths: List<Text> = [],       // what local.txt listed
-  stamps: Map<Text, Stamp>? = none,   // the new tree as it went in, which older records lack
+  local_paths: List<Text> = [],  // what local.txt listed
+  stamps: Map<Text, Stamp>? = none,  // the new tree as it went in, which older records lack
   shared: Map<Text, Access> = Map(),  // the entries that both trees have, as they were before
+  restored: Set<Text> = Set(),  // on the way back, the entries that came from the earlier tree
 }
 
 // What's shown for a store that has no release from this program.
@@ -158,14 +159,6 @@ pub fn Slot.original(self) -> Path { "{@home}/original" }
 pub fn Slot.rescued(self) -> Path { "{@home}/rescued" }
 pub fn Slot.rescued_tree(self, number: Int) -> Path { "{@home}/rescued/{number}" }
 pub fn Slot.log(self) -> Path { "{@home}/check.log" }
-
-pub fn Slot.path_to(self, place: Place) -> Path {
-  match place {
-    :spare(_) => @spare()
-    :previous => @previous()
-    :original => @original()
-  }
-}
 
 pub fn Slot.load(self) -> Record { read_saved<Record>("{@home}/record.json") else Record {} }
 pub fn Slot.save(self, record: Record) { io.save("{@home}/record.json", json.encode(record)) }

@@ -2,13 +2,13 @@
 import io
 import tasks
 import ./checks { Check }
-import ./fleet { Earlier, Fleet, Installed, Record, Slot, unknown_version }
+import ./fleet { Fleet, Installed, Record, Slot, unknown_version }
 import ./merging { Clash }
 import ./previous
 import ./problems { Problem }
 import ./releases
 import ./stores { Store }
-import ./trees { Tree }
+import ./trees
 import ./trials { Outcome, Plan }
 import ./undoing { Step }
 
@@ -110,7 +110,7 @@ fn Recall.swap_in(self, slot: Slot, record: Record) -> Plan {
 
   current = previous.move_out_of_spare(slot, record)
   (some(installed), some(earlier)) = (current.installed, current.earlier) else fail no_tree()
-  earlier_tree = scan_earlier(slot, earlier)
+  earlier_tree = trees.scan(previous.open(slot, current) else fail no_tree())
   release = releases.manifest_for(@fleet, installed.version).listing()
   step = Step {
     before: earlier_tree.listing(),
@@ -137,19 +137,6 @@ fn Recall.swap_in(self, slot: Slot, record: Record) -> Plan {
   plan = Plan { version, local_paths, recipe, source: :earlier_tree }
   trials.begin(slot, current, plan, old_tree, earlier_tree)
   plan
-}
-
-fn scan_earlier(slot: Slot, earlier: Earlier) -> Tree {
-  claim never uses files except [files.read]
-
-  folder = io.Folder.open_to_read(slot.path_to(earlier.place)) catch io.Error {
-    reason: :missing | :not_folder,
-    ..,
-  } {
-    fail no_tree()
-  }
-
-  trees.scan(folder)
 }
 
 fn no_tree() -> Problem { Problem { message: "no earlier tree is kept" } }

@@ -54,6 +54,20 @@ pub fn move_out_of_spare(slot: Slot, record: Record) -> Record {
   updated
 }
 
+// Returns none if no earlier tree is kept.
+pub fn open(slot: Slot, record: Record) -> io.Folder? {
+  claim never uses files except [files.read]
+
+  earlier = try record.earlier
+  place = match earlier.place {
+    :spare(_) => slot.spare()
+    :previous => slot.previous()
+    :original => slot.original()
+  }
+
+  io.Folder.open_to_read(place) catch io.Error { reason: :missing | :not_folder, .. } { none }
+}
+
 // Call it once a release has passed, which leaves the tree in previous/ two steps back.
 pub fn discard(slot: Slot) {
   claim before trees.remove(removed) { identical(removed, slot.previous()) }

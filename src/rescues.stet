@@ -4,6 +4,7 @@ import file_details
 import io
 import ./fleet { Fleet, Slot, Trial }
 import ./merging
+import ./previous
 import ./releases { Manifest }
 import ./trees { Tree }
 
@@ -58,12 +59,19 @@ fn next_number(slot: Slot) -> Int {
   number
 }
 
-type Evidence { rejected: Tree, old_tree: io.Folder, release: Manifest, trial: read Trial }
+type Evidence {
+  rejected: Tree,
+  old_tree: io.Folder,
+  earlier_tree: io.Folder?,  // where any restored files came from
+  release: Manifest,
+  trial: read Trial,
+}
 
 fn has_local_writes(chain: Fleet, slot: Slot, trial: Trial) -> Bool {
   evidence = Evidence {
     rejected: trees.scan(io.Folder.open_to_read(slot.spare())),
     old_tree: io.Folder.open_to_read(slot.live),
+    earlier_tree: if trial.restored.is_empty() { none } else { previous.open(slot, slot.load()) },
     release: trial.version.map(version => releases.manifest_for(chain, version))
       else Manifest.empty(),
     trial,
@@ -85,12 +93,13 @@ fn Evidence.was_written(self, path: Str) -> Bool {
 
   // A write can leave no mark, as when a power cut keeps its bytes and loses its time. So the file
   // is also compared with the one that it was copied from.
-  if file_details.metadata_in(@old_tree, path) is some(original) {
+  source = if @earlier_tree is some(tree) and @trial.restored.has(path) { tree } else { @old_tree }
+  if file_details.metadata_in(source, path) is some(original) {
     if @rejected.looks_like(path, original) {
-      if @rejected.has_contents_of(path, @old_tree) { return false }
+      if @rejected.has_contents_of(path, source) { return false }
 
       // The old tree is in use again, so it may be the original that changed as it was read.
-      afterward = file_details.metadata_in(@old_tree, path)
+      afterward = file_details.metadata_in(source, path)
       if afterward is some(entry) and @rejected.looks_like(path, entry) { return true }
     }
   } else if @release.has(path) {

@@ -265,6 +265,7 @@ pub fn begin(slot: Slot, record: Record, plan: Plan, old_tree: Tree, from: Tree)
     local_paths: plan.local_paths,
     shared: old_tree.shared_entries(),
     stamps: trees.scan(io.Folder.open_to_read(slot.spare())).stamps(),
+    restored: if plan.source is :earlier_tree { plan.recipe.from_release } else { Set() },
   }
 
   // Saved first, so that a later run can find the old tree if this one is killed.

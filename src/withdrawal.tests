@@ -2,14 +2,24 @@
 import exec { Script }
 import file_details
 import io
-import server/scenarios { CommandResult, read_file, remove_file, run_command, write_file }
+import system { FileTime }
+import unix
+import server/scenarios {
+  CommandResult, HostProcess, read_file, remove_file, run_command, start_command, wait, write_file,
+}
 import ./main
-import ./stage { by_hand, files_under, roll, tree_of, v1_tree }
+import ./stage { by_hand, files_under, old_tree, roll, tree_of, v1_tree }
+
+fn with_new_fleet(rows: Str, scene: fn()) {
+  scenarios.run(main.main, autostart: false, other_programs: name => stage.check(name), () => {
+    stage.set_up(rows)
+    scene()
+  })
+}
 
 // Each store has had v1, and then v2.
 fn with_fleet(rows: Str, scene: fn()) {
-  scenarios.run(main.main, autostart: false, other_programs: name => stage.check(name), () => {
-    stage.set_up(rows)
+  with_new_fleet(rows, () => {
     expect roll("v1").exit_code == 0 and roll("v2").exit_code == 0
     scene()
   })
@@ -180,5 +190,103 @@ test "a line that names nothing, and renamed equipment, don't stop a withdrawal"
     write_file("f/local.txt", "cnof\n")
     stage.list_stores("a,T,X, b,T,X,")
     expect withdraw("v2").exit_code == 0 and tree_of("b") == v1_tree("b")
+  })
+}
+
+// Returns while the first wave's checks are running.
+fn start_withdrawal(version: Str, check: Str, options: Str = "") -> HostProcess {
+  process = start_command("withdraw f {version} --check {check} {options}")
+  wait(10s)
+  process
+}
+
+fn rescued() -> Text { files_under("f/.waves/stores/a/rescued/") }
+
+test "going back is put back after a failure, a signal or a kill, and writes are rescued"
+    with scenarios {
+  with_new_fleet("a,T,S,", () => {
+    is_first = each(false, true)
+    expect (is_first or roll("v1").exit_code == 0) and roll("v2").exit_code == 0
+    earlier = if is_first { "unknown" } else { "v1" }
+    process = start_withdrawal("v2", "slow-to-fail", "--timeout {each(30s, 10m)}")
+    expect run_command("status f").stdout.starts_with("a  {earlier}  unchecked\n")
+    refused = CommandResult { exit_code: 2, stderr: "waves: another run is changing this fleet\n" }
+    expect withdraw("v2") == refused and roll("v1") == refused
+
+    written = each("", "data/sales", "receipt", "app")
+    if written != "" { write_file("f/stores/a/{written}", "written") }
+    signal: unix.SignalKind? = each(none, :term, :kill)
+    if signal is some(sent) { process.signal(sent) }
+    expect process.wait_for_exit(2m) != 0
+
+    told = "a has its old tree back: its trial of {earlier} didn't finish\n"
+    expect run_command("recover f").stdout.starts_with(told) == (signal == :kill)
+    expect tree_of("a") == v2_tree("a")
+    expect run_command("status f").stdout
+      .starts_with("a  v2  failed: withdrawn, but still in place")
+
+    // No release has charge of any file in a store whose version is unknown.
+    is_local = written != "" and (written != "app" or is_first)
+    expect if is_local { rescued().contains("1/{written}=written") } else { rescued() == "" }
+    expect withdraw("v2").exit_code == 0
+    expect tree_of("a") == if is_first { old_tree("a") } else { v1_tree("a") }
+  })
+}
+
+test "a file that comes back isn't taken for one that was written during the trial" with scenarios {
+  with_new_fleet("a,T,S,", () => {
+    if each(false, true) {
+      expect roll("v1").exit_code == 0
+      write_file("f/stores/a/lib/helper", "patched")
+    }
+
+    // The two apps differ only in their contents.
+    by_hand(() => {
+      top = io.Folder.open_to_edit(".")
+      for path in ["f/stores/a/app", "v2/app"] {
+        file_details.set_metadata(top, path, modified: FileTime.from_seconds(9))
+      }
+    })
+
+    expect roll("v2").exit_code == 0
+    write_file("f/local.txt", "lib\n")
+    expect withdraw("v2", check: "refuse").exit_code == 1 and rescued() == ""
+  })
+}
+
+test "a withdrawal puts back what a killed rollout left unchecked, before it chooses"
+    with scenarios {
+  with_fleet("a,T,S,", () => {
+    write_file("v3/app", "three")
+    process = start_command("roll f v3 --check slow")
+    wait(10s)
+    process.signal(:kill)
+    _ = process.wait_for_exit(1s)
+    expect waves_of(withdraw("v2"))
+      == "a has its old tree back: its trial of v3 didn't finish\nwave 1: a"
+    expect tree_of("a") == v1_tree("a")
+  })
+}
+
+test "every chosen store has failed before any tree changes, and --jobs start together"
+    with scenarios {
+  with_fleet("a,T,S,d b,T,S, c,T,S, d,T,S,", () => {
+    process = start_withdrawal("v2", "slow", "--jobs 2")
+    expect run_command("status f").stdout.starts_with("""
+      a  v1  unchecked
+      b  v1  unchecked
+      c  v2  failed: withdrawn, but still in place
+      d  v2  failed: withdrawn, but still in place
+      """)
+    expect process.wait_for_exit(5m) == 0
+  })
+}
+
+test "a check that can't be run ends a withdrawal with an error" with scenarios {
+  with_fleet("a,T,S,", () => {
+    Exec.register("check", Script { runnable: false })
+    result = withdraw("v2")
+    expect result.stderr == "waves: can't run the check check: it isn't a program\n"
+    expect result.exit_code == 2 and tree_of("a") == v2_tree("a")
   })
 }
