@@ -7,6 +7,7 @@
 //     .waves/stores/NAME/spare/              whichever of its last two trees isn't in place
 //     .waves/stores/NAME/previous/           the tree that its release replaced, after another trial
 //     .waves/stores/NAME/original/           its tree before a first release that replaced files
+//     .waves/stores/NAME/original-N/         the same, for a first release after a withdrawal
 //     .waves/stores/NAME/rescued/N/          a rejected tree in which local files were written
 //     .waves/stores/NAME/check.log           what its last check printed
 import file_details
@@ -54,7 +55,7 @@ pub data Earlier {
   replaced_count: Int,  // how many of its files and links the release replaced or removed
 }
 
-pub type Place = spare(inode: Int) | previous | original
+pub type Place = spare(inode: Int) | previous | original(number: Int)
 
 pub data Record {
   installed: Installed? = none,
@@ -62,6 +63,7 @@ pub data Record {
   failures: Map<Text, Failure> = Map(),  // by version
   trial: Trial? = none,
   is_spare_original: Bool = false,  // the spare has yet to be moved to original/
+  has_gone_back: Bool = false,      // from a first release, so it may have an original already
 }
 
 pub Record is Json { is_saved = true }
@@ -155,10 +157,13 @@ pub fn Fleet.lock(self) -> io.Lock {
 
 pub fn Slot.spare(self) -> Path { "{@home}/spare" }
 pub fn Slot.previous(self) -> Path { "{@home}/previous" }
-pub fn Slot.original(self) -> Path { "{@home}/original" }
 pub fn Slot.rescued(self) -> Path { "{@home}/rescued" }
 pub fn Slot.rescued_tree(self, number: Int) -> Path { "{@home}/rescued/{number}" }
 pub fn Slot.log(self) -> Path { "{@home}/check.log" }
+
+pub fn Slot.original(self, number: Int) -> Path {
+  if number == 1 { "{@home}/original" } else { "{@home}/original-{number}" }
+}
 
 pub fn Slot.load(self) -> Record { read_saved<Record>("{@home}/record.json") else Record {} }
 pub fn Slot.save(self, record: Record) { io.save("{@home}/record.json", json.encode(record)) }

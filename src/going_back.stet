@@ -81,6 +81,8 @@ fn Recall.try_out(self, slot: Slot, store: Store) -> Outcome {
     }
 
     record.failures.swap_remove(version)  // It may have been rolled out again, and failed.
+  } else {
+    record.has_gone_back = true
   }
 
   trials.keep(slot, record)

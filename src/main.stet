@@ -77,7 +77,12 @@ claim never uses trees.remove except [
 
 claim never uses previous.discard except [Delivery.try_out]
 
-claim never uses fleet.Slot.original except [originals.set_aside, originals.count, previous.open]
+claim never uses fleet.Slot.original except [
+  originals.set_aside,
+  originals.next_number,
+  originals.count,
+  previous.open,
+]
 
 claim never uses originals.set_aside except [Delivery.try_out, trials.recover]
 

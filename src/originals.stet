@@ -7,12 +7,25 @@ import tasks
 import ./fleet { Fleet, Record, Slot }
 import ./problems { Problem }
 
+// The number for a new original. Only a store that has gone back can have one of its own already.
+pub fn next_number(slot: Slot, record: Record) -> Int {
+  claim never uses files except [files.read]
+
+  var number = 1
+  while record.has_gone_back and io.stat_no_follow(slot.original(number)) is not none {
+    number += 1
+  }
+
+  number
+}
+
 // Call it if the record says that the spare is the original. When it returns, the spare is free.
 // It's safe to repeat from any point, and a signal doesn't stop it.
 pub fn set_aside(slot: Slot) {
   // The mark only comes off once the tree has left the spare for good.
   claim before Slot.save(_, _) {
-    io.rename_new(slot.spare(), slot.original()) returned _
+    (last Slot.load(slot) returned record
+        and io.rename_new(slot.spare(), slot.original(number_in(record))) returned _)
       or (io.stat_no_follow(slot.spare()) returned none and io.sync(slot.home) returned _)
   }
 
@@ -27,24 +40,37 @@ pub fn set_aside(slot: Slot) {
   claim never uses files except [files.read, io.sync, io.sync_tree, io.rename_new, Slot.save]
 
   tasks.uncanceled(forever, () => {
+    record = slot.load()
     if io.stat_no_follow(slot.spare()) is none {
       io.sync(slot.home)  // An earlier run may have been stopped between its rename and its sync.
     } else {
       io.sync_tree(slot.spare())
-      io.rename_new(slot.spare(), slot.original())
+      io.rename_new(slot.spare(), slot.original(number_in(record)))
     }
 
-    slot.save(Record { ..slot.load(), is_spare_original: false })
+    slot.save(Record { ..record, is_spare_original: false })
   }) catch e {
     fail Problem { message: "can't finish keeping the original of {slot.live.display()}: {e}" }
   }
 }
 
-// Counts even those of stores that stores.csv no longer lists.
+// Older records have no number.
+fn number_in(record: Record) -> Int {
+  if record.earlier?.place is some(:original(number)) { number } else { 1 }
+}
+
+// Counts the stores that have any, even those that stores.csv no longer lists.
 pub fn count(chain: Fleet) -> Int {
   chain.known_names().count(name => {
-    place = chain.slot(name).original()
-    found = io.stat_no_follow(place) catch io.Error { reason: :not_folder, .. } { none }
-    found?.kind == :folder
+    slot = chain.slot(name)
+    names = io.list_names(slot.home) catch io.Error { reason: :missing | :not_folder, .. } { [] }
+    names.filter_map(number_named)
+      .any(number => io.stat_no_follow(slot.original(number))?.kind == :folder)
   })
+}
+
+fn number_named(name: Str) -> Int? {
+  if name == "original" { return 1 }
+  number = try (try name.strip_prefix("original-")).to_int()
+  if number >= 2 { number } else { none }
 }

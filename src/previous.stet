@@ -62,7 +62,7 @@ pub fn open(slot: Slot, record: Record) -> io.Folder? {
   place = match earlier.place {
     :spare(_) => slot.spare()
     :previous => slot.previous()
-    :original => slot.original()
+    :original(number) => slot.original(number)
   }
 
   io.Folder.open_to_read(place) catch io.Error { reason: :missing | :not_folder, .. } { none }

@@ -154,7 +154,12 @@ fn Delivery.try_out(self, slot: Slot, store: Store) -> Outcome {
   }
 
   is_spare_original = record.installed is none and replaced.is_any_left_out
-  place: Place = if is_spare_original { :original } else { :spare(replaced.inode) }
+  place: Place = if is_spare_original {
+    :original(originals.next_number(slot, record))
+  } else {
+    :spare(replaced.inode)
+  }
+
   earlier = Earlier { installed: record.installed, place, replaced_count: replaced.file_count }
   keep(slot, Record { ..record, installed, earlier, is_spare_original })
   if is_spare_original { originals.set_aside(slot) }

@@ -290,3 +290,67 @@ test "a check that can't be run ends a withdrawal with an error" with scenarios 
     expect result.exit_code == 2 and tree_of("a") == v2_tree("a")
   })
 }
+
+fn kept_in(folder: Str) -> Text { files_under("f/.waves/stores/a/{folder}/") }
+
+test "each first release after a withdrawal keeps an original of its own" with scenarios {
+  with_new_fleet("a,T,S,", () => {
+    folders = ["original", "original-2", "original-3"]
+    for folder in folders {
+      write_file("f/stores/a/app", "for {folder}")
+      expect roll("v1", "--retry").stdout.contains("original trees kept: 1, ")
+      expect withdraw("v1").stdout.contains("a  unknown  failed: withdrawn\n")
+      expect tree_of("a") == "app=for {folder}; data/sales=sales of a"
+    }
+
+    for folder in folders {
+      expect kept_in(folder) == "app=for {folder}; data/sales=sales of a"
+    }
+
+    by_hand(() => io.remove_tree("f/.waves/stores/a/original"))
+    expect run_command("status f").stdout.contains("original trees kept: 1, ")
+    write_file("f/stores/a/app", "old")
+    expect roll("v2").exit_code == 0 and kept_in("original") == old_tree("a")
+  })
+}
+
+test "a store is blocked if what its first release replaced is gone from its original"
+    with scenarios {
+  with_new_fleet("a,T,S,", () => {
+    expect roll("v1").exit_code == 0 and withdraw("v1").exit_code == 0 and roll("v2").exit_code == 0
+    deleted = each("original", "original-2", "original-2/app", "original-2/data")
+    by_hand(() => io.Folder.open_to_edit("f/.waves/stores/a").remove_tree(deleted))
+
+    result = withdraw("v2")
+    if deleted is "original-2" | "original-2/app" {
+      expect waves_of(result) == "wave 1: a\n  a kept v2: no earlier tree is kept"
+      expect tree_of("a") == v2_tree("a")
+    } else {
+      expect result.exit_code == 0 and tree_of("a") == old_tree("a")
+    }
+  })
+}
+
+test "a first release that replaced nothing is withdrawn without an original" with scenarios {
+  with_new_fleet("a,T,S,", () => {
+    remove_file("f/stores/a/app")
+    by_hand(() => io.make_folders("f/stores/a/lib"))
+    expect roll("v1").exit_code == 0
+    result = withdraw("v1")
+    expect result.exit_code == 0 and not result.stdout.contains("original")
+    expect tree_of("a") == "data/sales=sales of a"
+    by_hand(() => { expect io.exists("f/stores/a/lib") })
+  })
+}
+
+test "an original that the old program left in the spare is set aside, with no way back"
+    with scenarios {
+  with_new_fleet("a,T,S,", () => {
+    expect roll("v1").exit_code == 0
+    by_hand(() => io.rename("f/.waves/stores/a/original", "f/.waves/stores/a/spare"))
+    record = `{"installed":{"version":"v1","equipment":[]},"is_spare_original":true}`
+    write_file("f/.waves/stores/a/record.json", record)
+    expect waves_of(withdraw("v1")) == "wave 1: a\n  a kept v1: no earlier tree is kept"
+    expect kept_in("original") == old_tree("a")
+  })
+}
