@@ -4,6 +4,7 @@
 // previous/. An original has a place of its own, and is never moved from there.
 import io
 import ./fleet { Earlier, Record, Slot }
+import ./problems { Problem }
 import ./trees
 
 // Whether the spare has nothing that the store could need in order to go back.
@@ -11,9 +12,10 @@ pub fn is_out_of_spare(record: Record) -> Bool { record.earlier?.place is not so
 
 // Returns the record as it then is. It's safe to repeat from any point.
 pub fn move_out_of_spare(slot: Slot, record: Record) -> Record {
-  require record.trial is none
+  claim if succeeds {
+    is_out_of_spare(result) and result.trial is none and not result.is_spare_original
+  }
 
-  claim if succeeds { is_out_of_spare(result) }
   claim if succeeds {
     identical(result, Record { ..record, earlier: result.earlier })
   }
@@ -34,6 +36,11 @@ pub fn move_out_of_spare(slot: Slot, record: Record) -> Record {
     identical(removed, slot.previous())
       and not is_out_of_spare(record)
       and io.stat_no_follow(slot.spare()) returned some(_)
+  }
+
+  // Recovery has dealt with both of these, unless the record has been tampered with since.
+  if record.trial is not none or record.is_spare_original {
+    fail Problem { message: "its record changed during this run" }
   }
 
   earlier = record.earlier else return record

@@ -2,10 +2,13 @@
 import exec { Script }
 import file_details
 import io
+import sim
 import system { FileTime }
+import tasks
 import unix
 import server/scenarios {
-  CommandResult, HostProcess, read_file, remove_file, run_command, start_command, wait, write_file,
+  CommandResult, HostProcess, power_loss, read_file, remove_file, run_command, start_command, wait,
+  write_file,
 }
 import ./main
 import ./stage { by_hand, files_under, old_tree, roll, tree_of, v1_tree }
@@ -352,5 +355,107 @@ test "an original that the old program left in the spare is set aside, with no w
     write_file("f/.waves/stores/a/record.json", record)
     expect waves_of(withdraw("v1")) == "wave 1: a\n  a kept v1: no earlier tree is kept"
     expect kept_in("original") == old_tree("a")
+  })
+}
+
+// More than a withdrawal from one store makes.
+const most_file_operations = 400
+
+type Mishap = nothing | signal | kill | power_cut
+
+// Saves a sale just before one of the withdrawal's file operations, and then has the mishap.
+fn sell_during_withdrawal(is_first: Bool, check: Str, mishap: Mishap) {
+  with_new_fleet("a,T,S,", () => {
+    expect (is_first or roll("v1").exit_code == 0) and roll("v2").exit_code == 0
+    write_file("f/stores/a/data/sales", "since v2")
+    operation = each(1..=most_file_operations)
+    process = start_command("withdraw f v2 --check {check}")
+    (_, sold_in) = sim.pause_at_file_operation(
+      operation,
+      1m,
+      () => process.wait_for_exit(2m),
+      _ => {
+        write_file("f/stores/a/data/sales", "one more sale")
+        app = read_file("f/stores/a/app") else panic("a store always has a tree")
+        match mishap {
+          :nothing => {}
+          :signal => process.signal(:term)
+          :kill => process.signal(:kill)
+          :power_cut => power_loss()
+        }
+
+        app
+      },
+    )
+
+    if operation == most_file_operations { expect sold_in is none }
+    app_at_sale = sold_in else return
+    expect run_command("recover f").exit_code == 0
+    is_rescued = app_at_sale != "two" and read_file("f/stores/a/app") == "two"
+
+    // Once the tree has changed, the version stands withdrawn.
+    if app_at_sale != "two" { expect roll("v2").exit_code == 1 }
+
+    expect withdraw("v2").exit_code == 0
+    tree = if is_first { old_tree("a") } else { v1_tree("a") }
+    expect tree_of("a")
+      == tree.replace("sales of a", if is_rescued { "since v2" } else { "one more sale" })
+    expect read_file("f/.waves/stores/a/rescued/1/data/sales")
+      == if is_rescued { "one more sale" } else { none }
+  })
+}
+
+test "a sale at any file operation of a withdrawal isn't lost" with scenarios {
+  set_time_limit(120s)
+  sell_during_withdrawal(false, each("check", "refuse"), :nothing)
+}
+
+test "nor is it if a signal, a kill or a power cut comes just then" with scenarios {
+  set_time_limit(120s)
+  sell_during_withdrawal(false, "check", each(:signal, :kill, :power_cut))
+}
+
+test "nor is it on the way back from a first release" with scenarios {
+  set_time_limit(120s)
+  sell_during_withdrawal(true, "check", :power_cut)
+}
+
+test "whatever fails, a store has a whole tree with today's sales, and can still go back"
+    with scenarios {
+  with_fleet("a,T,S,", () => {
+    write_file("f/stores/a/data/sales", "today")
+    result = simulate(() => withdraw("v2"))
+    expect run_command("recover f").exit_code == 0
+    power_loss()
+
+    (kept, gone_back) =
+      ("app=two; data/sales=today", "app=one; data/sales=today; lib/helper=helper")
+    row = run_command("status f").stdout.lines()[0]
+    expect tree_of("a") == if row == "a  v1  failed: withdrawn" { gone_back } else { kept }
+    expect result.exit_code != 0 or tree_of("a") == gone_back
+    expect withdraw("v2").exit_code == 0 and roll("v2").exit_code == 1 and tree_of("a") == gone_back
+  })
+}
+
+test "a store is blocked if its record is edited to say that its spare is in use" with scenarios {
+  with_fleet("a,T,S,b b,T,S,", () => {
+    process = start_withdrawal("v2", "slow")
+    path = "f/.waves/stores/b/record.json"
+    record = read_file(path) else panic("it has had a release")
+    write_file(path, record.replace(`"is_spare_original":false`, `"is_spare_original":true`))
+    expect process.wait_for_exit(5m) == 1
+    expect process.stdout().contains("  b kept v2: its record changed during this run\n")
+    expect files_under("f/.waves/stores/b/spare/") == v1_tree("b")
+  })
+}
+
+test "a withdrawal and a rollout that start together leave the stores alike" with scenarios {
+  with_fleet("a,T1,S, b,T2,S,", () => {
+    write_file("v3/app", "three")
+    commands = ["withdraw f v2 --check check", "roll f v3 --check check"]
+    results = simulate(only: [], () => tasks.map(commands, command => run_command(command)))
+    expect results.any(result => result.exit_code == 0)
+    expect read_file("f/stores/a/app") == read_file("f/stores/b/app")
+    expect read_file("f/stores/a/app") != "two"
   })
 }
