@@ -1,6 +1,7 @@
 #!/bin/sh
 # Rolls a release out to a large chain in which one model of scale fails, and checks the rules
-# against the waves that the built program, $PROGRAM, prints. It runs in an empty folder.
+# against the waves that the built program, $PROGRAM, prints. Then it withdraws the release. It runs
+# in an empty folder.
 set -eu
 
 count=${STORES:-1000}
@@ -43,3 +44,12 @@ for i in $(seq 0 $((count - 1))); do
   read -r app < "fleet/stores/s$i/app"
   if [ $((i % 7)) = 1 ]; then test "$app" = old; else test "$app" = new; fi
 done
+
+# Withdrawing it takes every store back, in waves that keep partners apart.
+"$PROGRAM" withdraw fleet 2.0 --check true > out
+awk -F', |: ' -v count="$count" '/^wave / {
+  split("", wave)
+  for (f = 2; f <= NF; f++) wave[substr($f, 2)] = 1
+  for (i in wave) if (((i + 1) % count) in wave) { print "partners share a wave"; exit 1 }
+}' out
+test "$(cat fleet/stores/*/app | sort -u)" = old
