@@ -112,7 +112,7 @@ fn Recall.swap_in(self, slot: Slot, record: Record) -> Plan {
 
   current = previous.move_out_of_spare(slot, record)
   (some(installed), some(earlier)) = (current.installed, current.earlier) else fail no_tree()
-  earlier_tree = trees.scan(previous.open(slot, current) else fail no_tree())
+  earlier_tree = trees.scan(previous.open(slot, earlier) else fail no_tree())
   release = releases.manifest_for(@fleet, installed.version).listing()
   step = Step {
     before: earlier_tree.listing(),

@@ -105,7 +105,8 @@ claim never uses rollout.Run.send except [rollout.run]
 
 // A store only goes back in a wave that `withdrawal.run` chose.
 claim never uses Recall.swap_in except [Recall.take_from]
-claim never uses Recall.take_from except [withdrawal.send]
+claim never uses Recall.take_from except [withdrawal.take_from_each]
+claim never uses withdrawal.take_from_each except [withdrawal.send]
 claim never uses withdrawal.send except [withdrawal.run]
 
 // Only `roll --retry` forgets a withdrawal.
@@ -172,6 +173,18 @@ fn roll_out(fleet: Fleet, release_path: Path, options: Roll) -> u8 {
 }
 
 fn withdraw(fleet: Fleet, version: Str, options: Withdraw) -> u8 {
+  // It's the chosen stores that go back, around the files that local.txt lists.
+  claim before withdrawal.run(recall, stores_to_try, jobs) {
+    last withdrawal.choose(_, chain, wanted, names) returned chosen
+      and (chosen, wanted, names) == (stores_to_try, version, options.store)
+      and Fleet.stores(fleet) returned chain
+      and recall.version == version
+      and jobs == options.jobs
+      and any Fleet.local_lines(_) returned lines { recall.local_paths == merging.paths_of(lines) }
+  }
+
+  claim if succeeds { (result == 0) == withdrawal.run returned true }
+
   chain = fleet.stores()
   if not releases.is_registered(fleet, version) {
     fail Problem { message: "{version} was never rolled out" }

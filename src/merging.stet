@@ -36,12 +36,31 @@ pub fn parse_local_lines(text: Str) -> List<LocalLine> {
   lines
 }
 
-spec fn is_inside(path: Str, folder: Str) -> Bool {
+pub spec fn is_inside(path: Str, folder: Str) -> Bool {
   path.starts_with(folder) and path.get(folder.size) == '/'
 }
 
 pub spec fn is_protected(path: Str, local_paths: [Text]) -> Bool {
   any local in local_paths { path == local or is_inside(path, local) }
+}
+
+proof fn nesting_is_transitive(path: Str, folder: Str, above: Str) {
+  claim if is_inside(path, folder) and is_inside(folder, above) { is_inside(path, above) }
+}
+
+// What's inside a listed folder is listed too.
+pub proof fn protection_goes_down(path: Str, local_paths: [Text]) {
+  claim every folder: Text {
+    if is_inside(path, folder) and is_protected(folder, local_paths) {
+      is_protected(path, local_paths)
+    }
+  } by {
+    prove every local in local_paths {
+      if is_inside(path, folder) and is_inside(folder, local) { is_inside(path, local) }
+    } by {
+      nesting_is_transitive(path, folder, local)
+    }
+  }
 }
 
 // Whether each entry's folders are in the listing too, as they are after any scan.
@@ -205,6 +224,42 @@ pub fn paths_to_keep(
   }
 
   kept
+}
+
+// Some of a tree's entries, with the folders that they're in.
+pub fn with_folders(part: Listing, tree: Listing) -> Listing {
+  claim every path: Text {
+    result.get(path) == if leads_to_any(path, part) { tree.get(path) } else { none }
+  }
+
+  claim if is_whole(tree) { is_whole(result) }
+
+  var needed = Set<Text>()
+  for path, _ in part {
+    needed.extend(folders_above(path))
+    needed.add(path)
+  }
+
+  prove every path: Text { needed.has(path) == leads_to_any(path, part) }
+  prove every path in needed {
+    every folder: Text {
+      if is_inside(path, folder) { leads_to_any(folder, part) }
+    }
+  } by {
+    prove every entry, _ in part {
+      if is_inside(entry, path) and is_inside(path, folder) { is_inside(entry, folder) }
+    } by {
+      nesting_is_transitive(entry, path, folder)
+    }
+  }
+
+  var whole = copy tree
+  whole.retain((path, _) => needed.has(path))
+  whole
+}
+
+spec fn leads_to_any(place: Str, part: Listing) -> Bool {
+  any path, _ in part { path == place or is_inside(path, place) }
 }
 
 pub fn folders_above(path: Str) -> List<Text> {

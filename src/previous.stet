@@ -61,11 +61,10 @@ pub fn move_out_of_spare(slot: Slot, record: Record) -> Record {
   updated
 }
 
-// Returns none if no earlier tree is kept.
-pub fn open(slot: Slot, record: Record) -> io.Folder? {
+// Returns none if the operator has deleted it.
+pub fn open(slot: Slot, earlier: Earlier) -> io.Folder? {
   claim never uses files except [files.read]
 
-  earlier = try record.earlier
   place = match earlier.place {
     :spare(_) => slot.spare()
     :previous => slot.previous()

@@ -2,7 +2,7 @@
 // rename, so there's no copy that a kill or a full disk could cut short.
 import file_details
 import io
-import ./fleet { Fleet, Slot, Trial }
+import ./fleet { Earlier, Fleet, Slot, Trial }
 import ./merging
 import ./previous
 import ./releases { Manifest }
@@ -10,11 +10,11 @@ import ./trees { Tree }
 
 // Call it once the old tree is back. When it returns, the spare may be deleted. It's safe to repeat
 // from any point.
-pub fn rescue(chain: Fleet, slot: Slot, trial: Trial) {
+pub fn rescue(chain: Fleet, slot: Slot, trial: Trial, earlier: Earlier?) {
   // A rejected tree is only left in the spare if it was examined, and nothing was written in it.
   claim if succeeds {
     io.rename_new(slot.spare(), _) returned _
-      or has_local_writes(_, slot, _) returned false
+      or has_local_writes(_, slot, _, _) returned false
       or any io.stat_no_follow(path) returned found {
         identical(path, slot.spare()) and found?.kind != :folder
       }
@@ -31,7 +31,7 @@ pub fn rescue(chain: Fleet, slot: Slot, trial: Trial) {
   }
 
   // A tree that can't be examined might have anything in it.
-  needs_keeping = has_local_writes(chain, slot, trial) catch _ { true }
+  needs_keeping = has_local_writes(chain, slot, trial, earlier) catch _ { true }
   if not needs_keeping { return }
 
   io.sync_tree(slot.spare())
@@ -67,11 +67,15 @@ type Evidence {
   trial: read Trial,
 }
 
-fn has_local_writes(chain: Fleet, slot: Slot, trial: Trial) -> Bool {
+fn has_local_writes(chain: Fleet, slot: Slot, trial: Trial, earlier: Earlier?) -> Bool {
   evidence = Evidence {
     rejected: trees.scan(io.Folder.open_to_read(slot.spare())),
     old_tree: io.Folder.open_to_read(slot.live),
-    earlier_tree: if trial.restored.is_empty() { none } else { previous.open(slot, slot.load()) },
+    earlier_tree: if earlier is some(kept) and not trial.restored.is_empty() {
+      previous.open(slot, kept)
+    } else {
+      none
+    },
     release: trial.version.map(version => releases.manifest_for(chain, version))
       else Manifest.empty(),
     trial,

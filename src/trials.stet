@@ -133,6 +133,11 @@ fn Delivery.try_out(self, slot: Slot, store: Store) -> Outcome {
       and earlier.installed == record.installed
   }
 
+  // A pass forgets no failure, and so no withdrawal.
+  claim before keep(_, saved) {
+    last Delivery.swap_in(_, _, record) returned _ and saved.failures == record.failures
+  }
+
   claim before previous.discard(discarded) { keep(discarded, _) returned _ }
 
   record = slot.load()
@@ -357,7 +362,7 @@ spec fn is_old_tree_back(slot: Slot, trial: Trial) -> Bool {
 pub fn put_back(chain: Fleet, slot: Slot) {
   // The trial stays open, which keeps the rejected tree from being deleted, until it's been
   // rescued.
-  claim before Slot.save(ended, _) { rescues.rescue(_, ended, _) returned _ }
+  claim before Slot.save(ended, _) { rescues.rescue(_, ended, _, _) returned _ }
 
   // A trial only ends with its old tree back, and the rescue can't carry that tree off.
   claim before Slot.save(ended, _) {
@@ -373,7 +378,7 @@ pub fn put_back(chain: Fleet, slot: Slot) {
       and trees.restore_shared(ended.live, trial.shared) returned _
   }
 
-  claim before rescues.rescue(_, rescued, trial) {
+  claim before rescues.rescue(_, rescued, trial, _) {
     last Slot.load(rescued) returned record
       and record.trial == trial
       and is_old_tree_back(rescued, trial)
@@ -405,7 +410,7 @@ pub fn put_back(chain: Fleet, slot: Slot) {
     }
 
     trees.restore_shared(slot.live, trial.shared)
-    rescues.rescue(chain, slot, trial)
+    rescues.rescue(chain, slot, trial, record.earlier)
     slot.save(Record { ..record, trial: none })
   }) catch e {
     fail Problem { message: "can't finish putting back {slot.live.display()}: {e}" }

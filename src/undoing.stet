@@ -1,4 +1,5 @@
 // Decides what a store gets back when a release is withdrawn, and what stays as it is.
+import system { FileKind }
 import ./merging { Listing, Recipe }
 
 // How a release went into a store.
@@ -11,6 +12,13 @@ pub data Step {
 
 // The entries of the earlier tree that the release replaced or removed.
 pub fn Step.replaced(self) -> Listing {
+  claim every path, kind in result { @before.get(path) == kind and @was_released(path, kind) }
+  claim if merging.is_whole(@before) {
+    every path, kind in @before {
+      if kind is not :folder and @was_released(path, kind) { result.has(path) }
+    }
+  }
+
   kept = merging.paths_to_keep(@before, @installed, @release, @local_paths)
   var replaced = copy @before
   replaced.retain((path, _) => not kept.has(path))
@@ -41,20 +49,84 @@ pub fn Step.undo(self, store: Listing, local_paths: [Text]) -> Recipe {
   // No file or link comes back that was local then, so a deleted one stays deleted.
   claim if succeeds and merging.is_whole(@before) {
     every path in result.from_release {
-      @before.get(path) is some(kind)
-        and (kind is :folder
-          or (@installed.get(path) == kind and not merging.is_protected(path, @local_paths)))
+      @before.get(path) is some(kind) and (kind is :folder or @was_released(path, kind))
     }
   }
 
-  var wanted: Listing = Map()
-  for path, _ in @replaced() {
-    way = merging.folders_above(path) + [path]
-    if way.any(place => @is_deleted_local(place, store, local_paths)) { continue }
-    for place in way { wanted[place] = @before[place] }
+  // Nor does one of the release's that has been listed since, whether or not the store has it.
+  claim if succeeds {
+    every path in result.from_release {
+      not (@release.has(path) and merging.is_protected(path, local_paths))
+    }
   }
 
-  merging.merge(store, @brought(), wanted, local_paths)
+  // Each file or link that was replaced or removed comes back, unless it's listed now.
+  claim if succeeds and merging.is_whole(@before) {
+    every path, kind in @before {
+      if kind is not :folder
+          and @was_released(path, kind)
+          and not merging.is_protected(path, local_paths) {
+        result.from_release.has(path)
+      }
+    }
+  }
+
+  // No file or link stays that the release brought.
+  claim if succeeds and merging.is_whole(store) {
+    every path, kind in store {
+      if kind is not :folder and result.from_store.has(path) {
+        merging.is_protected(path, local_paths)
+          or merging.is_protected(path, @local_paths)
+          or @release.get(path) != kind
+      }
+    }
+  }
+
+  merging.merge(store, @brought(), @wanted(store, local_paths), local_paths)
+}
+
+// What's to come back from the earlier tree, with the folders that it needs.
+fn Step.wanted(self, store: Listing, local_paths: [Text]) -> Listing {
+  claim every path, kind in result {
+    @before.get(path) == kind
+      and (not merging.is_whole(@before) or kind is :folder or @was_released(path, kind))
+      and not @is_deleted_local(path, store, local_paths)
+  }
+
+  claim if merging.is_whole(@before) { merging.is_whole(result) }
+  claim if merging.is_whole(@before) {
+    every path, kind in @before {
+      if kind is not :folder
+          and @was_released(path, kind)
+          and not merging.is_protected(path, local_paths) {
+        result.has(path)
+      }
+    }
+  }
+
+  var due = @replaced()
+  due.retain((path, _) => not @is_in_deleted_local(path, store, local_paths))
+  merging.with_folders(due, @before)
+}
+
+// Whether this entry of the earlier tree was its release's, and not the store's own.
+spec fn Step.was_released(self, path: Str, kind: FileKind) -> Bool {
+  @installed.get(path) == kind and not merging.is_protected(path, @local_paths)
+}
+
+fn Step.is_in_deleted_local(self, path: Str, store: Listing, local_paths: [Text]) -> Bool {
+  claim if result { merging.is_protected(path, local_paths) }
+  claim if not result {
+    every place: Text {
+      if place == path or merging.is_inside(path, place) {
+        not @is_deleted_local(place, store, local_paths)
+      }
+    }
+  }
+
+  proof merging.protection_goes_down(path, local_paths)
+  @is_deleted_local(path, store, local_paths)
+    or merging.folders_above(path).any(folder => @is_deleted_local(folder, store, local_paths))
 }
 
 // Whether the store has deleted something of the release's that has been listed since.
@@ -78,6 +150,16 @@ pub fn paths_to_protect(
 
   var paths = Set.of(local_paths)
   for path, kind in store {
+    invariant every listed in local_paths { paths.has(listed) }
+    invariant every done, its_kind in store {
+      _rest.has(done)
+        or its_kind is :folder
+        or not recipe.from_store.has(done)
+        or paths.has(done)
+        or merging.is_protected(done, local_paths)
+        or earlier.get(done) != its_kind
+    }
+
     if kind is :folder or not recipe.from_store.has(path) { continue }
     if not merging.is_local(path, kind, earlier, local_paths) { paths.add(path) }
   }

@@ -50,9 +50,19 @@ pub fn run(recall: Recall, chosen: [Store], jobs: Jobs) -> Bool {
     keeps_partners_apart(wave) and limit == jobs and every store in wave { chosen.has(store) }
   }
 
+  // Each chosen store is tried, whatever happens to the others, and the answer is what they said.
+  claim if succeeds {
+    every store in chosen { was_tried(store.name) }
+  }
+
+  claim if succeeds { result == has_each_gone_back() }
+
   record_failures(recall.fleet, chosen, recall.version)
   var waiting = copy chosen, number = 0, is_complete = true
   while not waiting.is_empty() {
+    invariant is_complete == has_each_gone_back()
+    invariant every store in chosen { waiting.has(store) or was_tried(store.name) }
+
     wave = planning.widest_wave(waiting)
     number += 1
     Console.print("wave {number}: {stores.names_of(wave)}")
@@ -65,30 +75,72 @@ pub fn run(recall: Recall, chosen: [Store], jobs: Jobs) -> Bool {
   is_complete
 }
 
+spec fn was_tried(name: Str) -> Bool {
+  any Recall.take_from(_, store) returned _ { store.name == name }
+}
+
+spec fn has_each_gone_back() -> Bool {
+  every Recall.take_from(_, _) returned outcome { outcome is :passed }
+}
+
 // Returns whether every store of the wave has gone back.
 fn send(recall: Recall, wave: [Store], jobs: Jobs) -> Bool {
-  var is_complete = true
-  for batch in wave.chunks(jobs) {
-    var messages = List<Text>()
-    for at, ending in take_from_each(recall, batch) {
-      match ending {
-        :finished(:passed) => {}
-        :finished(:failed(reason) | :blocked(reason)) => {
-          rollout.tell("{batch[at].name} kept {recall.version}: {reason}")
-          is_complete = false
-        }
-        :broke_off(message) => messages.push_unique(message)
-      }
-    }
+  claim before take_from_each(_, batch) {
+    batch.size <= jobs and every store in batch { wave.has(store) }
+  }
 
-    if not messages.is_empty() { fail Problem { message: messages.join("; ") } }
+  claim if succeeds {
+    result == has_each_gone_back() and every store in wave { was_tried(store.name) }
+  }
+
+  var is_complete = true, done: Size = 0
+  while done < wave.size {
+    invariant is_complete == has_each_gone_back()
+    invariant every at in 0..done { was_tried(wave[at].name) }
+
+    batch = wave[done..].first_items(jobs)
+    done += batch.size
+    if not send_together(recall, batch) { is_complete = false }
   }
 
   is_complete
 }
 
+fn send_together(recall: Recall, batch: [Store]) -> Bool {
+  claim if succeeds {
+    result == has_each_gone_back() and every store in batch { was_tried(store.name) }
+  }
+
+  endings = take_from_each(recall, batch)
+  var messages = List<Text>()
+  for at, ending in endings {
+    invariant messages.is_empty() == every i in 0..at { endings[i] is :finished(_) }
+
+    match ending {
+      :finished(:passed) => {}
+      :finished(:failed(reason) | :blocked(reason)) =>
+        rollout.tell("{batch[at].name} kept {recall.version}: {reason}")
+      :broke_off(message) => messages.push_unique(message)
+    }
+  }
+
+  if not messages.is_empty() { fail Problem { message: messages.join("; ") } }
+  endings.all(ending => ending is :finished(:passed))
+}
+
 // An error in one store lets the others finish, so that no error can hide another.
 fn take_from_each(recall: Recall, batch: [Store]) -> List<Ending> {
+  // Each store gets one trial, and its ending is that trial's.
+  claim before Recall.take_from(_, store) { batch.has(store) }
+  claim result.size == batch.size
+  claim every at in 0..batch.size {
+    if result[at] is :finished(outcome) {
+      any Recall.take_from(_, store) returned given { store == batch[at] and given == outcome }
+    }
+  }
+
+  claim every Recall.take_from(_, _) returned outcome { result.has(:finished(outcome)) }
+
   tasks.map(batch, store => {
     Ending.finished(recall.take_from(store)) catch e { Ending.broke_off("{e}") }
   })
