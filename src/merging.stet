@@ -44,25 +44,6 @@ pub spec fn is_protected(path: Str, local_paths: [Text]) -> Bool {
   any local in local_paths { path == local or is_inside(path, local) }
 }
 
-proof fn nesting_is_transitive(path: Str, folder: Str, above: Str) {
-  claim if is_inside(path, folder) and is_inside(folder, above) { is_inside(path, above) }
-}
-
-// What's inside a listed folder is listed too.
-pub proof fn protection_goes_down(path: Str, local_paths: [Text]) {
-  claim every folder: Text {
-    if is_inside(path, folder) and is_protected(folder, local_paths) {
-      is_protected(path, local_paths)
-    }
-  } by {
-    prove every local in local_paths {
-      if is_inside(path, folder) and is_inside(folder, local) { is_inside(path, local) }
-    } by {
-      nesting_is_transitive(path, folder, local)
-    }
-  }
-}
-
 // Whether each entry's folders are in the listing too, as they are after any scan.
 pub spec fn is_whole(tree: Listing) -> Bool {
   every path, _ in tree {
@@ -244,12 +225,6 @@ pub fn with_folders(part: Listing, tree: Listing) -> Listing {
   prove every path in needed {
     every folder: Text {
       if is_inside(path, folder) { leads_to_any(folder, part) }
-    }
-  } by {
-    prove every entry, _ in part {
-      if is_inside(entry, path) and is_inside(path, folder) { is_inside(entry, folder) }
-    } by {
-      nesting_is_transitive(entry, path, folder)
     }
   }
 

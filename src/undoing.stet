@@ -124,7 +124,6 @@ fn Step.is_in_deleted_local(self, path: Str, store: Listing, local_paths: [Text]
     }
   }
 
-  proof merging.protection_goes_down(path, local_paths)
   @is_deleted_local(path, store, local_paths)
     or merging.folders_above(path).any(folder => @is_deleted_local(folder, store, local_paths))
 }

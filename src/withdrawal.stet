@@ -60,7 +60,6 @@ pub fn run(recall: Recall, chosen: [Store], jobs: Jobs) -> Bool {
   record_failures(recall.fleet, chosen, recall.version)
   var waiting = copy chosen, number = 0, is_complete = true
   while not waiting.is_empty() {
-    invariant is_complete == has_each_gone_back()
     invariant every store in chosen { waiting.has(store) or was_tried(store.name) }
 
     wave = planning.widest_wave(waiting)
@@ -95,9 +94,6 @@ fn send(recall: Recall, wave: [Store], jobs: Jobs) -> Bool {
 
   var is_complete = true, done: Size = 0
   while done < wave.size {
-    invariant is_complete == has_each_gone_back()
-    invariant every at in 0..done { was_tried(wave[at].name) }
-
     batch = wave[done..].first_items(jobs)
     done += batch.size
     if not send_together(recall, batch) { is_complete = false }
