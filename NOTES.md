@@ -2,8 +2,9 @@
 
 ## Open questions about the spec
 - **Does a store go back to a version that has since failed a check there?** That happens if the
-  older release was rolled out again in between. Taken as yes, since only a withdrawal blocks it, and
-  `withdraw` is the operator's say-so under rule 6. If the check passes, that failure is forgotten.
+  older release was rolled out again in between. Taken as yes, since only a withdrawal blocks it,
+  and `withdraw` is the operator's say-so under rule 6. If the check passes, that failure is
+  forgotten.
 - **Does a file that a release removed come back, if local.txt has listed it since?** Taken as yes,
   if the store has nothing there, since it wasn't the store that deleted it.
 - **Does a store need its original if every file that was replaced has been listed since?** Taken as
@@ -100,7 +101,8 @@ Rescues
 - Only folders named 1, 2, 3 and so on count in rescued/. A number that a file or a link has taken
   is passed over.
 - Rescued folders are listed even for a store that's no longer in stores.csv, and by a `recover`
-  that fails for some store. A `roll` that ends with an error or a signal has no report to list them.
+  that fails for some store. A `roll` that ends with an error or a signal has no report to list
+  them.
 
 Originals
 - If the tree can't be moved to original/, as on a full disk or if something has that name, the

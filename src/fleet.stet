@@ -5,7 +5,7 @@
 //     .waves/releases/VERSION.json           what each release had in it
 //     .waves/stores/NAME/record.json         the store's Record
 //     .waves/stores/NAME/spare/              whichever of its last two trees isn't in place
-//     .waves/stores/NAME/previous/           the tree that its release replaced, after another trial
+//     .waves/stores/NAME/previous/           the tree that its release replaced, once moved
 //     .waves/stores/NAME/original/           its tree before a first release that replaced files
 //     .waves/stores/NAME/original-N/         the same, for a first release after a withdrawal
 //     .waves/stores/NAME/rescued/N/          a rejected tree in which local files were written
