@@ -1,14 +1,14 @@
 # Notes
 
 ## Open questions about the spec
-- **Does a store go back to a version that has since failed a check there?** That happens if the
-  older release was rolled out again in between. Taken as yes, since only a withdrawal blocks it,
-  and `withdraw` is the operator's say-so under rule 6. If the check passes, that failure is
-  forgotten.
-- **Does a file that a release removed come back, if local.txt has listed it since?** Taken as yes,
-  if the store has nothing there, since it wasn't the store that deleted it.
-- **Does a store need its original if every file that was replaced has been listed since?** Taken as
-  yes. It's blocked if the original, or any replaced file in it, is gone.
+- **What if the pilots can't share one wave?** The ticket puts them all in the first, but rule 2
+  keeps partners apart, and rule 3 keeps untried equipment out of a large wave. The rules win. The
+  pilots then take several waves, all ahead of the other stores. So four pilots of a new release
+  take two waves, unless `--small` is 4 or more.
+- **Does `--first` lift a hold or a halt?** Taken as no, since it forgets no failure, so it isn't
+  the operator's say-so under rule 6. A pilot that's held back is left out, and the others go on.
+- **What if a pilot's hold lifts once other stores have started?** Later failures can shift the
+  blame. Trying it then would break rule 13, so it stays `waiting`, and the next run tries it.
 
 ## Rules that must always hold
 1. A store whose check fails gets its exact previous tree back.
@@ -29,16 +29,25 @@
 11. Withdrawing never loses a local file or turns it back to older contents, even after a kill or a
     power cut.
 12. No store is given a version that was withdrawn from it, until the operator uses `--retry`.
+13. No other store is started while a pilot is still to be tried in that run.
 
 ## Other rules
 Waves
 - A large wave is one of more stores than `--small`.
-- Waves stay small until all the equipment of the unsuspected stores has passed. After that, a wave
-  has at most twice as many stores as have passed, or `--small` if that's more.
+- After any pilots, waves stay small until all the equipment of the unsuspected stores has passed.
+  Then a wave has at most twice as many stores as have passed, or `--small` if that's more.
 - Only passes of this version count, with the equipment that the store had at the time.
 - A failure in a large wave calls off its stores that haven't started. In a small wave, it only
   calls off those with all of the failed store's equipment. Stores that started together all finish.
 - Models are compared exactly as they're written, apart from the spaces around them.
+
+Pilots
+- Each pilot, in the order named, joins the pilots' wave unless that would break rule 2 or 3. Those
+  that are left make up the next one in the same way. Nothing else limits such a wave's size.
+- A pilot with only some of a cause's suspects goes with the other pilots, and isn't tried alone.
+- A failure calls off pilots as it does other stores. They still go first, unless it holds them back
+  or halts the rollout.
+- A pilot that's blocked has had its turn, so the other stores go on.
 
 Causes and halts
 - A suspect is one piece of equipment that hasn't passed, or a pair that has never passed together.
@@ -123,3 +132,9 @@ Withdrawals
 - In a trial of going back to `unknown`, every file is local, so a write to any of them is rescued.
 - A store whose earlier tree was deleted from spare/ or previous/ is blocked with
   `no earlier tree is kept`.
+- A store goes back to a version even if that has since failed a check there. If the check passes,
+  that failure is forgotten.
+- A file that a release removed comes back even if local.txt has listed it since, if the store has
+  nothing there.
+- A store is blocked if its original, or any replaced file in it, is gone, even if every file that
+  was replaced has been listed since.
