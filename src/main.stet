@@ -34,6 +34,7 @@ const default_timeout = 10m
 
 data Plan {
   small: SmallSize = default_small,  // the most stores in a wave that tries new equipment
+  first: List<Text>,                 // make this store a pilot, which goes before any other
 }
 
 data Roll {
@@ -55,7 +56,7 @@ data Withdraw {
 type Timeout = Duration where it > 0s
 
 Options is cli.Cli { command as "COMMAND" }
-Plan is cli.Cli
+Plan is cli.Cli { first as "--first STORE" }
 
 Roll is cli.Cli {
   check as "--check PROGRAM", timeout as "--timeout DURATION", skip as "--skip STORE"
@@ -119,8 +120,13 @@ claim before withdrawal.choose(_, _, _, _) { trials.recover returned _ }
 claim before withdrawal.run(_, _, _) { trials.recover returned _ }
 
 fn plan(fleet: Fleet, options: Plan) -> u8 {
-  for at, wave in planning.all_waves(fleet.stores(), options.small) {
-    Console.print("wave {at + 1}: {stores.names_of(wave)}")
+  chain = fleet.stores()
+  check_names("--first", options.first, chain)
+
+  pilots = Set.of(options.first)
+  for at, wave in planning.all_waves(chain, options.small, pilots) {
+    purpose = if wave.any(store => pilots.has(store.name)) { ", pilots" } else { "" }
+    Console.print("wave {at + 1}{purpose}: {stores.names_of(wave)}")
   }
 
   0

@@ -35,6 +35,15 @@ test "plan prints the waves" with scenarios {
   })
 }
 
+test "plan marks the pilots' waves, and refuses a pilot that isn't listed" with scenarios {
+  with_fleet("a,T1,,b b,T2,, c,T1,,", () => {
+    expect run_command("plan f --first b --first a")
+      == CommandResult { stdout: "wave 1, pilots: b\nwave 2, pilots: a\nwave 3: c\n" }
+    expect run_command("plan f --first a --first x")
+      == CommandResult { exit_code: 2, stderr: "waves: --first: there's no store named x\n" }
+  })
+}
+
 test "each release replaces the last, around the local files" with scenarios {
   with_fleet("a,T,S, b,T,S,", () => {
     expect roll("v1").exit_code == 0

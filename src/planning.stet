@@ -4,6 +4,9 @@ import ./stores { Store, Trait, are_partners, has_each_store_once }
 // The most stores that a small wave may have.
 pub type SmallSize = Int where it >= 1
 
+// The names of the stores that go before any other, in the order that the operator gave them.
+pub type Pilots = Set<Text>
+
 pub spec fn keeps_partners_apart(wave: [Store]) -> Bool {
   every i in 0..wave.size {
     every j in 0..i {
@@ -37,11 +40,43 @@ pub fn next_wave(waiting: [Store], passed: [Store], small: SmallSize) -> List<St
   }
 }
 
+// Each waiting pilot joins in turn, unless it's a member's partner, or would make a large wave that
+// has untried equipment. It's empty once no pilot is waiting.
+pub fn pilot_wave(
+  waiting: [Store],
+  passed: [Store],
+  small: SmallSize,
+  pilots: Pilots,
+) -> List<Store> {
+  proven = equipment_of(passed)
+  var wave = List<Store>(), may_be_large = true
+  for store in pilots_among(waiting, pilots) {
+    is_proven = store.equipment.all(item => proven.has(item))
+    if (wave.size < small or (may_be_large and is_proven)) and can_join(store, wave) {
+      wave.push(store)
+      may_be_large = may_be_large and is_proven
+    }
+  }
+
+  wave
+}
+
+fn pilots_among(stores: [Store], pilots: Pilots) -> List<Store> {
+  stores
+    .filter(store => pilots.has(store.name))
+    .sorted_by(store => pilots.position(store.name) else panic("only pilots are left"))
+}
+
 // The waves that a release takes if every check passes.
-pub fn all_waves(stores: [Store], small: SmallSize) -> List<List<Store>> {
+pub fn all_waves(stores: [Store], small: SmallSize, pilots: Pilots) -> List<List<Store>> {
   var waves = List<List<Store>>(), waiting = copy stores, passed = List<Store>()
   while not waiting.is_empty() {
-    wave = next_wave(waiting, passed, small)
+    wave = if waiting.any(store => pilots.has(store.name)) {
+      pilot_wave(waiting, passed, small, pilots)
+    } else {
+      next_wave(waiting, passed, small)
+    }
+
     names = Set.of(wave.map(store => store.name))
     waiting.retain(store => not names.has(store.name))
     passed.extend(wave)
