@@ -13,6 +13,7 @@ import ./problems { Problem }
 import ./releases
 import ./report
 import ./rollout { Jobs, Pace }
+import ./steering { Purpose, Wave }
 import ./stores { Store }
 import ./trials { Delivery }
 import ./trees
@@ -44,6 +45,7 @@ data Roll {
   jobs: Jobs = default_jobs,  // how many of a wave's stores to work on at once
   retry: Bool,  // forget this release's failures, and try those stores again
   skip: List<Text>,  // leave this store out, and ignore its result
+  first: List<Text>,  // make this store a pilot, which goes before any other
 }
 
 data Withdraw {
@@ -59,7 +61,10 @@ Options is cli.Cli { command as "COMMAND" }
 Plan is cli.Cli { first as "--first STORE" }
 
 Roll is cli.Cli {
-  check as "--check PROGRAM", timeout as "--timeout DURATION", skip as "--skip STORE"
+  check as "--check PROGRAM",
+  timeout as "--timeout DURATION",
+  skip as "--skip STORE",
+  first as "--first STORE"
 }
 
 Withdraw is cli.Cli {
@@ -115,7 +120,7 @@ claim never uses rollout.forget_failures except [roll_out]
 
 // Stores are only changed under the lock, and only after the trials that were left open have ended.
 claim before trials.recover(_) { Fleet.lock returned _ }
-claim before rollout.run(_, _, _, _) { trials.recover returned _ }
+claim before rollout.run(_, _, _, _, _) { trials.recover returned _ }
 claim before withdrawal.choose(_, _, _, _) { trials.recover returned _ }
 claim before withdrawal.run(_, _, _) { trials.recover returned _ }
 
@@ -125,8 +130,8 @@ fn plan(fleet: Fleet, options: Plan) -> u8 {
 
   pilots = Set.of(options.first)
   for at, wave in planning.all_waves(chain, options.small, pilots) {
-    purpose = if wave.any(store => pilots.has(store.name)) { ", pilots" } else { "" }
-    Console.print("wave {at + 1}{purpose}: {stores.names_of(wave)}")
+    purpose: Purpose = if wave.any(store => pilots.has(store.name)) { :pilots } else { :regular }
+    Console.print(Wave { stores: wave, purpose }.heading(at + 1))
   }
 
   0
@@ -135,7 +140,7 @@ fn plan(fleet: Fleet, options: Plan) -> u8 {
 fn roll_out(fleet: Fleet, release_path: Path, options: Roll) -> u8 {
   // Only the operator can have a failure forgotten or a store left out.
   claim before rollout.forget_failures(_, _, _) { options.retry }
-  claim before rollout.run(_, chain, latest, pace) {
+  claim before rollout.run(_, chain, latest, pace, _) {
     latest.skipped == options.skip
       and latest.blocked.is_empty()
       and pace == Pace { small: options.small, jobs: options.jobs }
@@ -147,7 +152,7 @@ fn roll_out(fleet: Fleet, release_path: Path, options: Roll) -> u8 {
   // used.
   claim before releases.register(_, _) { Fleet.check_local_lines returned _ }
   claim before rollout.forget_failures(_, _, _) { Fleet.check_local_lines returned _ }
-  claim before rollout.run(delivery, _, _, _) {
+  claim before rollout.run(delivery, _, _, _, _) {
     last Fleet.check_local_lines(_, lines, _, _) returned _
       and delivery.local_paths == merging.paths_of(lines)
   }
@@ -156,6 +161,7 @@ fn roll_out(fleet: Fleet, release_path: Path, options: Roll) -> u8 {
 
   chain = fleet.stores()
   check_names("--skip", options.skip, chain)
+  check_names("--first", options.first, chain)
 
   _lock = fleet.lock()
   trials.recover(fleet)
@@ -173,7 +179,7 @@ fn roll_out(fleet: Fleet, release_path: Path, options: Roll) -> u8 {
   latest = Rollout { version: delivery.release.version, skipped: options.skip }
   if options.retry { rollout.forget_failures(fleet, chain, latest) }
   pace = Pace { small: options.small, jobs: options.jobs }
-  is_complete = rollout.run(delivery, chain, latest, pace)
+  is_complete = rollout.run(delivery, chain, latest, pace, Set.of(options.first))
   io.write_stdout("\n" + report.text_of(fleet, chain))
   if is_complete { 0 } else { 1 }
 }

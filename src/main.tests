@@ -11,7 +11,9 @@ import server/scenarios {
 }
 import ./drawn
 import ./trees
-import ./stage { break_stores, by_hand, files_under, old_tree, roll, tree_of, v1_tree }
+import ./stage {
+  break_stores, by_hand, checked_stores, files_under, old_tree, roll, tree_of, v1_tree,
+}
 
 fn with_fleet(rows: Str, scene: fn()) {
   scenarios.run(main, autostart: false, other_programs: name => stage.check(name), () => {
@@ -582,11 +584,6 @@ test "when two causes tie, the run and its report settle on the same one" with s
       """)
     expect not roll("v1").stdout.contains("wave 1")
   })
-}
-
-// The stores whose checks have been started, in order.
-fn checked_stores(calls: [List<Text>]) -> List<Text> {
-  calls.filter(call => call[0] == "check").map(call => Text(call[1].cut_last('/').1 else ""))
 }
 
 test "a drawn fleet's rollout keeps the rules, and leaves the next run nothing to try" (seed: Int)

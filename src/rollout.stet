@@ -3,7 +3,7 @@ import printf
 import tasks
 import unicode
 import ./fleet { Fleet, Installed, Record, Rollout, Slot }
-import ./planning { SmallSize, keeps_partners_apart }
+import ./planning { Pilots, SmallSize, keeps_partners_apart }
 import ./problems { Problem }
 import ./steering { Progress, Wave, differs_from_all, may_stop }
 import ./stores { Store, Trait, has_each_store_once }
@@ -98,7 +98,13 @@ type Run {
 }
 
 // Returns whether every store that isn't skipped has the release.
-pub fn run(delivery: Delivery, chain: [Store], rollout: Rollout, pace: Pace) -> Bool {
+pub fn run(
+  delivery: Delivery,
+  chain: [Store],
+  rollout: Rollout,
+  pace: Pace,
+  pilots: Pilots,
+) -> Bool {
   // No wave has a store twice, or two that cover for each other.
   claim before Run.send(_, wave) {
     has_each_store_once(wave.stores) and keeps_partners_apart(wave.stores)
@@ -147,7 +153,7 @@ pub fn run(delivery: Delivery, chain: [Store], rollout: Rollout, pace: Pace) -> 
     last progress_of(_, listed, latest) returned saved
       and listed == chain
       and identical(latest, rollout)
-      and last Progress.next_wave(now, _) returned _
+      and last Progress.next_wave(now, _, _) returned _
       and has_every_result(now, saved)
       and has_the_rest_waiting(now, saved)
       and may_stop(now, now.diagnosis())
@@ -166,6 +172,7 @@ pub fn run(delivery: Delivery, chain: [Store], rollout: Rollout, pace: Pace) -> 
   }
 
   var this = Run.new(delivery, chain, rollout, pace), number = 0
+  var is_pilots_turn = not pilots.is_empty()
   spec start = this
   loop {
     invariant Delivery.give_to never failed
@@ -177,7 +184,17 @@ pub fn run(delivery: Delivery, chain: [Store], rollout: Rollout, pace: Pace) -> 
       and listed == chain
       and identical(latest, rollout)
 
-    wave = this.progress.next_wave(pace.small)
+    wave = if is_pilots_turn {
+      this.progress.pilot_wave(pace.small, pilots)
+    } else {
+      this.progress.next_wave(pace.small, pilots)
+    }
+
+    if wave.stores.is_empty() and is_pilots_turn {
+      is_pilots_turn = false
+      continue
+    }
+
     if wave.stores.is_empty() {
       prove every Delivery.give_to(_, store) returned outcome {
         match outcome {
@@ -191,8 +208,7 @@ pub fn run(delivery: Delivery, chain: [Store], rollout: Rollout, pace: Pace) -> 
     }
 
     number += 1
-    purpose = if wave.is_probe { ", to narrow down a cause" } else { "" }
-    Console.print("wave {number}{purpose}: {stores.names_of(wave.stores)}")
+    Console.print(wave.heading(number))
     this.send(wave)
   }
 }

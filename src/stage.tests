@@ -48,6 +48,11 @@ pub fn roll(version: Str, options: Str = "") -> CommandResult {
   run_command("roll f {version} --check check {options}")
 }
 
+// The stores whose checks have been started, in order.
+pub fn checked_stores(calls: [List<Text>]) -> List<Text> {
+  calls.filter(call => call[0] == "check").map(call => Text(call[1].cut_last('/').1 else ""))
+}
+
 // Each of the store's files, with its contents.
 pub fn tree_of(name: Str) -> Text { files_under("f/stores/{name}/") }
 

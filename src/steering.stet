@@ -1,6 +1,6 @@
 // Uses the results so far to decide which stores go next, which are held back, and when to halt.
 import ./causes { Cause, Diagnosis, Suspect, has_suspect, is_cleared }
-import ./planning { SmallSize, has_only_passed_equipment, keeps_partners_apart }
+import ./planning { Pilots, SmallSize, has_only_passed_equipment, keeps_partners_apart }
 import ./stores { Store, has_each_store_once }
 
 // Where one release stands. A store that has been checked has the equipment that it had then.
@@ -11,8 +11,18 @@ pub type Halt =
   | unexplained  // a failure's equipment has all passed, so nothing says which stores are safe
 
 // A probe is one store that has only some of a cause's suspects, so its result narrows them down.
-// There are no stores when the rollout is over.
-pub data Wave { stores: List<Store>, is_probe: Bool = false }
+pub table Purpose | remark: Str {
+  regular         | ""
+  pilots          | ", pilots"
+  probe           | ", to narrow down a cause"
+}
+
+// There are no stores when none is left to try.
+pub data Wave { stores: List<Store>, purpose: Purpose = :regular }
+
+pub fn Wave.heading(self, number: Int) -> Text {
+  "wave {number}{@purpose.remark}: {stores.names_of(@stores)}"
+}
 
 pub fn Progress.diagnosis(self) -> Diagnosis { causes.diagnose(@failed, @passed) }
 
@@ -86,7 +96,21 @@ spec fn is_under_suspicion(store: Store, progress: Progress) -> Bool {
   }
 }
 
-pub fn Progress.next_wave(self, small: SmallSize) -> Wave {
+// The waiting stores that no halt or hold keeps from being tried.
+fn Progress.allowed(self, diagnosis: Diagnosis) -> List<Store> {
+  if @halt(diagnosis) is not none { return [] }
+  @waiting.filter(store => not diagnosis.causes.any(cause => holds_back(cause, store)))
+}
+
+// Being a pilot lifts no hold or halt.
+pub fn Progress.pilot_wave(self, small: SmallSize, pilots: Pilots) -> Wave {
+  allowed = @allowed(@diagnosis())
+  Wave { stores: planning.pilot_wave(allowed, @passed, small, pilots), purpose: :pilots }
+}
+
+// The next wave once the pilots have had their turn. One that was held back then has missed it,
+// even if later results lift its hold.
+pub fn Progress.next_wave(self, small: SmallSize, pilots: Pilots = Set()) -> Wave {
   claim keeps_partners_apart(result.stores)
   claim has_each_store_once(result.stores)
   claim every store in result.stores { @waiting.has(store) }
@@ -111,9 +135,8 @@ pub fn Progress.next_wave(self, small: SmallSize) -> Wave {
   }
 
   diagnosis = @diagnosis()
-  if @halt(diagnosis) is not none { return Wave { stores: [] } }
-
-  allowed = @waiting.filter(store => not diagnosis.causes.any(cause => holds_back(cause, store)))
+  var allowed = @allowed(diagnosis)
+  allowed.retain(store => not pilots.has(store.name))
   prove every store in allowed { differs_from_all(store, @failed) } by {
     held_unless_different(store, @failed, diagnosis.causes)
   }
@@ -125,7 +148,7 @@ pub fn Progress.next_wave(self, small: SmallSize) -> Wave {
 
   probe = allowed.min_by(store => suspect_count(store, diagnosis.causes))
     else return Wave { stores: [] }
-  Wave { stores: [probe], is_probe: true }
+  Wave { stores: [probe], purpose: :probe }
 }
 
 fn suspect_count(store: Store, found: [Cause]) -> Int {

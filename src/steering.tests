@@ -24,7 +24,8 @@ fn story(equipment: Str, bad: [Text]) -> Text {
   _ = play(stores_with(equipment), bad, edit waves)
   waves
     .map(wave => {
-      (if wave.is_probe { "probe " } else { "" }) + wave.stores.map(store => store.name).join(" ")
+      (if wave.purpose is :probe { "probe " } else { "" })
+        + wave.stores.map(store => store.name).join(" ")
     })
     .join(" | ")
 }
