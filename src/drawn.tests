@@ -12,6 +12,7 @@ pub data Draw {
   skipped: List<Text>,
   small: Int,
   jobs: Int,
+  pilots: List<Text> = [],  // as they're named, so a store may be there twice
 }
 
 // A generated list is mostly too short for causes to overlap, so the fleet comes from a seed.
@@ -41,6 +42,14 @@ pub fn from_seed(seed: Int) -> Draw {
   Draw { chain, broken, blocked, skipped, small: 1 + rng.below(5), jobs: 1 + rng.below(4) }
 }
 
+// The same fleet, in which anything from one store to all of them are pilots.
+pub fn with_pilots(seed: Int) -> Draw {
+  var draw = from_seed(seed), rng = random.new(~seed)
+  count = 1 + rng.below(2 * draw.chain.size)
+  draw.pilots = List.filled_by(count, _ => draw.chain[rng.below(draw.chain.size)].name)
+  draw
+}
+
 fn names_among(chain: [Store], one_in: Int, edit rng: random.Rng) -> List<Text> {
   chain.filter(_ => rng.below(one_in) == 0).map(store => store.name)
 }
@@ -62,6 +71,8 @@ fn row_of(store: Store) -> Text {
 pub fn Draw.options(self) -> Text {
   "--small {@small} --jobs {@jobs}" + @skipped.map(name => " --skip {name}").join("")
 }
+
+pub fn Draw.pilot_options(self) -> Text { @pilots.map(name => " --first {name}").join("") }
 
 fn Draw.store_named(self, name: Str) -> Store {
   @chain.first_where(store => store.name == name) else panic("the program named another store")
@@ -96,6 +107,8 @@ pub fn Draw.expect_safe_waves(self, output: Str, checked: [Text]) {
 
 // Checks the report against what the checks said, and the stores' trees against both.
 pub fn Draw.expect_true_report(self, report: Str, checked: [Text]) {
+  // Only a failure after the pilots' turn can lift the hold that made a pilot miss it.
+  may_have_lifted_hold = checked.any(name => @broken.has(name) and not @pilots.has(name))
   for at, store in @chain {
     name = store.name
     words = report.lines()[at].words().list()
@@ -108,6 +121,7 @@ pub fn Draw.expect_true_report(self, report: Str, checked: [Text]) {
       expect state == "held"
         or (state == "blocked" and @blocked.has(name))
         or (state == "waiting" and report.contains("\nhalted: "))
+        or (state == "waiting" and @pilots.has(name) and may_have_lifted_hold)
     }
 
     expect words[..2] == [name, if state == "passed" { "v1" } else { "unknown" }]

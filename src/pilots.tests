@@ -1,10 +1,15 @@
 // These tests run `roll --first` on a simulated machine.
 import server/scenarios { CommandResult, remove_file, run_command, write_file }
+import ./drawn
 import ./main
 import ./stage { break_stores, checked_stores, files_under, roll }
 
+fn on_machine(scene: fn()) {
+  scenarios.run(main.main, autostart: false, other_programs: name => stage.check(name), scene)
+}
+
 fn with_fleet(rows: Str, scene: fn()) {
-  scenarios.run(main.main, autostart: false, other_programs: name => stage.check(name), () => {
+  on_machine(() => {
     stage.set_up(rows)
     scene()
   })
@@ -132,5 +137,35 @@ test "a pilot whose hold lifts after other stores have started waits for the nex
     expect waves_in(result) == "wave 1, pilots: b, c, x, y | wave 2: a"
     expect result.exit_code == 1 and result.stdout.contains("p  unknown  waiting\n")
     expect waves_of("--first p") == "wave 1, pilots: p"
+  })
+}
+
+test "a drawn fleet's rollout keeps the rules, and starts no pilot after another store" (seed: Int)
+    with scenarios {
+  draw = drawn.with_pilots(seed)
+  on_machine(() => {
+    draw.set_up()
+    result = roll("v1", draw.options() + draw.pilot_options())
+    checked = checked_stores(Exec.calls)
+    draw.expect_safe_waves(result.stdout, checked)
+    draw.expect_true_report(run_command("status f").stdout, checked)
+    expect checked.is_sorted_by(name => not draw.pilots.has(name))
+
+    for line in result.stdout.lines().filter(each => each.starts_with("wave ")) {
+      (heading, some(names)) = line.cut(':') else panic("a wave's line lists its stores")
+      places = names.split(',').map(name => draw.pilots.find(name.trim()))
+      expect places.all(place => (place is not none) == heading.ends_with(", pilots"))
+      expect places.filter_map(place => place).is_sorted()
+    }
+  })
+}
+
+test "plan shows the waves that roll takes with the same pilots" (seed: Int) with scenarios {
+  draw = drawn.Draw { ..drawn.with_pilots(seed), broken: [], blocked: [], skipped: [] }
+  on_machine(() => {
+    draw.set_up()
+    planned = run_command("plan f --small {draw.small}" + draw.pilot_options())
+    rolled = roll("v1", draw.options() + draw.pilot_options())
+    expect rolled.exit_code == 0 and waves_in(rolled) == waves_in(planned)
   })
 }
