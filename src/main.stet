@@ -140,8 +140,9 @@ fn plan(fleet: Fleet, options: Plan) -> u8 {
 fn roll_out(fleet: Fleet, release_path: Path, options: Roll) -> u8 {
   // Only the operator can have a failure forgotten or a store left out.
   claim before rollout.forget_failures(_, _, _) { options.retry }
-  claim before rollout.run(_, chain, latest, pace, _) {
+  claim before rollout.run(_, chain, latest, pace, pilots) {
     latest.skipped == options.skip
+      and every name: Text { pilots.has(name) == options.first.has(name) }
       and latest.blocked.is_empty()
       and pace == Pace { small: options.small, jobs: options.jobs }
       and last Fleet.stores(fleet) returned listed

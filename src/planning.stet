@@ -48,9 +48,20 @@ pub fn pilot_wave(
   small: SmallSize,
   pilots: Pilots,
 ) -> List<Store> {
+  claim keeps_partners_apart(result) and has_each_store_once(result)
+  claim result.size <= small or has_only_passed_equipment(result, passed)
+  claim every store in result { waiting.has(store) and pilots.has(store.name) }
+  claim result.is_empty() == every store in waiting { not pilots.has(store.name) }
+
   proven = equipment_of(passed)
   var wave = List<Store>(), may_be_large = true
   for store in pilots_among(waiting, pilots) {
+    invariant if may_be_large {
+      has_only_passed_equipment(wave, passed)
+    } else {
+      wave.size <= small
+    }
+
     is_proven = store.equipment.all(item => proven.has(item))
     if (wave.size < small or (may_be_large and is_proven)) and can_join(store, wave) {
       wave.push(store)
@@ -62,6 +73,10 @@ pub fn pilot_wave(
 }
 
 fn pilots_among(stores: [Store], pilots: Pilots) -> List<Store> {
+  claim every store: Store {
+    result.has(store) == (stores.has(store) and pilots.has(store.name))
+  }
+
   stores
     .filter(store => pilots.has(store.name))
     .sorted_by(store => pilots.position(store.name) else panic("only pilots are left"))

@@ -148,7 +148,28 @@ pub fn run(
   // Only stores that start together miss each other's results, and the operator says how many.
   claim before give_to_each(_, batch) { batch.size <= pace.jobs }
 
-  // Unless it has halted, it only ends once each store has been tried or is held back.
+  // No pilot is started with another store, or after one.
+  claim before give_to_each(_, batch) {
+    every store in batch { not pilots.has(store.name) }
+      or (every store in batch { pilots.has(store.name) } and has_only_tried(pilots))
+  }
+
+  // No other store has a wave, and the run doesn't end, until the results so far leave no pilot
+  // that can be tried.
+  claim before Progress.pilot_wave(now, _, names) {
+    last progress_of returned saved
+      and has_every_result(now, saved)
+      and has_the_rest_waiting(now, saved)
+      and names == pilots
+  }
+
+  claim before Run.send(_, wave) {
+    every store in wave.stores { pilots.has(store.name) } or has_run_out_of(pilots)
+  }
+
+  claim if succeeds { has_run_out_of(pilots) }
+
+  // Unless it has halted, it only ends once each other store has been tried or is held back.
   claim if succeeds {
     last progress_of(_, listed, latest) returned saved
       and listed == chain
@@ -156,7 +177,7 @@ pub fn run(
       and last Progress.next_wave(now, _, _) returned _
       and has_every_result(now, saved)
       and has_the_rest_waiting(now, saved)
-      and may_stop(now, now.diagnosis())
+      and may_stop(now, now.diagnosis(), pilots)
   }
 
   // An error in a trial, such as a store that couldn't be put back, ends the run.
@@ -183,6 +204,10 @@ pub fn run(
       and identical(saved, start.progress)
       and listed == chain
       and identical(latest, rollout)
+    invariant if is_pilots_turn { has_only_tried(pilots) } else { has_run_out_of(pilots) }
+    invariant is_pilots_turn
+      or not this.progress.failed.is_empty()
+      or every store in this.progress.waiting { not pilots.has(store.name) }
 
     wave = if is_pilots_turn {
       this.progress.pilot_wave(pace.small, pilots)
@@ -205,6 +230,14 @@ pub fn run(
       }
 
       return this.is_complete()
+    }
+
+    prove has_each_store_once(wave.stores)
+    prove every store in wave.stores { this.progress.waiting.has(store) }
+    prove wave.stores.size <= pace.small
+      or planning.has_only_passed_equipment(wave.stores, this.progress.passed)
+    prove every store in this.progress.passed {
+      every item in store.equipment { is_proven(item) }
     }
 
     number += 1
@@ -250,6 +283,14 @@ fn Run.is_complete(self) -> Bool {
 // The claims judge a run by what its trials returned, and not by what it has noted.
 spec fn was_tried(name: Str) -> Bool {
   any Delivery.give_to(_, store) returned _ { store.name == name }
+}
+
+spec fn has_only_tried(names: Set<Text>) -> Bool {
+  every Delivery.give_to(_, store) returned _ { names.has(store.name) }
+}
+
+spec fn has_run_out_of(pilots: Pilots) -> Bool {
+  pilots.is_empty() or (last Progress.pilot_wave returned wave and wave.stores.is_empty())
 }
 
 spec fn has_passed(store: Store) -> Bool {
@@ -310,6 +351,10 @@ fn Run.send(edit self, wave: Wave) {
       and every store in batch { wave.stores.has(store) and not was_tried(store.name) }
   }
 
+  claim if succeeds {
+    every Delivery.give_to(_, store) returned _ { wave.stores.has(store) }
+  }
+
   claim before give_to_each(_, batch) {
     every store in batch { is_unlike_every_failure(store, old @progress) }
   }
@@ -323,12 +368,19 @@ fn Run.send(edit self, wave: Wave) {
   while done < wave.stores.size {
     invariant Delivery.give_to never failed
     invariant @is_up_to_date(old self) and @progress.waiting == old @progress.waiting
+    invariant every Delivery.give_to(_, store) returned _ { wave.stores.has(store) }
     invariant every name: Text { tried.has(name) == was_tried(name) }
     invariant every at in done..wave.stores.size { not tried.has(wave.stores[at].name) }
 
     chunk = wave.stores[done..].first_items(@pace.jobs)
     done += chunk.size
     batch = @progress.not_ruled_out(chunk)
+
+    // This step and the one after the loop keep the proof quick.
+    prove every store in batch {
+      every at in done..wave.stores.size { store.name != wave.stores[at].name }
+    }
+
     @send_together(batch)
     tried.extend(batch.map(store => store.name))
     prove every store in batch { tried.has(store.name) }
@@ -336,6 +388,7 @@ fn Run.send(edit self, wave: Wave) {
   }
 
   @progress.waiting.retain(store => not tried.has(store.name))
+  prove has_the_rest_waiting(@progress, old @progress)
 
   // Their order settles a tie between causes, so it has to be the one that `progress_of` reads.
   if @progress.failed.size > failed_before {
@@ -382,6 +435,8 @@ fn Run.send_together(edit self, batch: [Store]) {
       was_tried(name) == any store in batch { store.name == name }
     }
   }
+
+  claim every Delivery.give_to(_, store) returned _ { batch.has(store) }
 
   endings = give_to_each(@delivery, batch)
   var messages = List<Text>()

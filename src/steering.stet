@@ -74,12 +74,17 @@ proof fn held_unless_different(store: Store, failed: [Store], found: [Cause]) {
   claim differs_from_all(store, failed)
 }
 
-// Whether the rollout has halted, or every store that's still waiting is held back.
-pub spec fn may_stop(progress: Progress, diagnosis: Diagnosis) -> Bool {
-  has_halted(progress, diagnosis) or every store in progress.waiting {
-    any cause in diagnosis.causes {
-      every suspect in cause.suspects { has_suspect(store, suspect) }
-    }
+// Whether the rollout has halted, or the store is held back.
+pub spec fn is_barred(store: Store, progress: Progress, diagnosis: Diagnosis) -> Bool {
+  has_halted(progress, diagnosis) or any cause in diagnosis.causes {
+    every suspect in cause.suspects { has_suspect(store, suspect) }
+  }
+}
+
+// Whether every store that's still waiting is barred, apart from the pilots.
+pub spec fn may_stop(progress: Progress, diagnosis: Diagnosis, pilots: Pilots) -> Bool {
+  every store in progress.waiting {
+    pilots.has(store.name) or is_barred(store, progress, diagnosis)
   }
 }
 
@@ -104,7 +109,27 @@ fn Progress.allowed(self, diagnosis: Diagnosis) -> List<Store> {
 
 // Being a pilot lifts no hold or halt.
 pub fn Progress.pilot_wave(self, small: SmallSize, pilots: Pilots) -> Wave {
-  allowed = @allowed(@diagnosis())
+  claim keeps_partners_apart(result.stores) and has_each_store_once(result.stores)
+  claim result.stores.size <= small or has_only_passed_equipment(result.stores, @passed)
+  claim every store in result.stores { @waiting.has(store) and pilots.has(store.name) }
+  claim every store in result.stores { not is_barred(store, self, @diagnosis()) }
+  claim every store in result.stores { differs_from_all(store, @failed) }
+
+  // The pilots' turn lasts while any of them can be tried, and only a failure keeps one from that.
+  claim result.stores.is_empty() == every store in @waiting {
+    not pilots.has(store.name) or is_barred(store, self, @diagnosis())
+  }
+
+  claim if @failed.is_empty() and result.stores.is_empty() {
+    every store in @waiting { not pilots.has(store.name) }
+  }
+
+  diagnosis = @diagnosis()
+  allowed = @allowed(diagnosis)
+  prove every store in allowed { differs_from_all(store, @failed) } by {
+    held_unless_different(store, @failed, diagnosis.causes)
+  }
+
   Wave { stores: planning.pilot_wave(allowed, @passed, small, pilots), purpose: :pilots }
 }
 
@@ -113,25 +138,27 @@ pub fn Progress.pilot_wave(self, small: SmallSize, pilots: Pilots) -> Wave {
 pub fn Progress.next_wave(self, small: SmallSize, pilots: Pilots = Set()) -> Wave {
   claim keeps_partners_apart(result.stores)
   claim has_each_store_once(result.stores)
-  claim every store in result.stores { @waiting.has(store) }
+  claim every store in result.stores { @waiting.has(store) and not pilots.has(store.name) }
   claim result.stores.size <= max(small, 2 * @passed.size)
   claim result.stores.size <= small or has_only_passed_equipment(result.stores, @passed)
 
   // No store is tried that has all the equipment of one that failed.
   claim every store in result.stores { differs_from_all(store, @failed) }
 
-  // While nothing has failed, the rollout goes on until no store is waiting.
-  claim if @failed.is_empty() { result.stores.is_empty() == @waiting.is_empty() }
+  // While nothing has failed, the rollout goes on until none of these stores is waiting.
+  claim if @failed.is_empty() {
+    result.stores.is_empty() == every store in @waiting { pilots.has(store.name) }
+  }
 
   // After a failure, it stops just when it has halted or has only held-back stores left.
-  claim result.stores.is_empty() == may_stop(self, @diagnosis())
+  claim result.stores.is_empty() == may_stop(self, @diagnosis(), pilots)
 
   // So unless the failures outnumber the passes, or one has only equipment that passed, no store
   // goes without the release whose own equipment isn't in doubt.
   claim if result.stores.is_empty() {
     @failed.size > @passed.size
       or any store in @failed { is_cleared(store, @passed) }
-      or every store in @waiting { is_under_suspicion(store, self) }
+      or every store in @waiting { pilots.has(store.name) or is_under_suspicion(store, self) }
   }
 
   diagnosis = @diagnosis()
