@@ -78,3 +78,89 @@ Each of these is deliberate, or isn't ruled out, but could hurt a user.
    could fill the stores' disk.
 9. **A pilot can be left for the next run,** as NOTES.md's third open question says. It was rare in
    the drawn fleets (2 runs in 10,800), and the report doesn't say why the pilot is `waiting`.
+
+## 2027-01-09, a second look, of d2706e6
+The code is the same as above, so those findings stand. Three more bugs, seen in the built program.
+None destroys a file's contents or breaks a rule of SPEC.md, but the first takes sales out of a
+store, and the other two open files to the wrong users.
+
+### What was tried
+- 7,155 runs with a full disk (once, or from then on), a read error or a kill injected by strace at
+  one file operation after another, in first releases, later ones and withdrawals. After `recover`,
+  the store always had a whole tree, the right version and the trial's sale (in place or rescued),
+  and it could still go forward or back.
+- A store that's trading during the run, and files that are renamed during the copy.
+- Root without its capabilities, so that permissions apply: read-only trees, and checks that lock
+  the store. Fleets that other users own; default ACLs, devices, set-ID files and file capabilities.
+- Signals to the program alone and to all of its processes; a full or closed standard output;
+  running from inside a store; extreme options; and repeated or empty headings in stores.csv.
+- `plan` of 20,000 stores, 1,000 stores with ten kinds of equipment, a local.txt of 10,000 lines,
+  and a short `--timeout` while a store of 200,000 files is being copied.
+- Still not tried: mounts, a disk that's really full, power cuts, and running as another user.
+
+### Bugs, worst first
+Each starts from this fleet. The receipts make the run slow enough to watch, and bug 3 needs none.
+
+    mkdir -p f/stores/a/receipts 1; echo 1 > 1/till
+    printf 'store,till,covers\na,X,\n' > f/stores.csv
+    (cd f/stores/a; echo 0 > till; seq -f receipts/%g 20000 | xargs touch)
+
+**1. A trading store that's "left as it was" runs the unchecked release for a moment, and the sales
+of that moment leave the store.** This till holds no file open between sales:
+
+    (i=0; until [ -e stop ]; do
+      echo $((i+=1)) >> f/stores/a/sales; cat f/stores/a/till >> seen; sleep 0.05
+    done) &
+    sleep 0.2; waves roll f 1 --check /bin/true; touch stop
+
+- Right: a/sales has every sale, and `seen` has only 0. The store had been changing for seconds
+  while it was copied, and NOTES.md (Files) says that such a store is "blocked, and left as it was".
+- Seen, in 3 runs of 3: `a was left as it was`, but the till saw release 1 three or four times, and
+  as many sales are missing from the middle of a/sales. They're only in rescued/1/sales, after an
+  older copy of the file. The report does name that folder. Each new try takes out more sales and
+  keeps another whole tree. `withdraw` also puts its tree in and takes it out again in that way.
+
+**2. Whoever can rename files in a store can read one that only root may read.** Give the store's
+folder to user 1000, with a key of root's in it, and swap two names once the copy has begun. The
+three `mv`s need no more than that user's right to write to the folder.
+
+    (cd f/stores/a; echo secret > key; chmod 600 key; echo x > user.txt; chown 1000 . user.txt)
+    waves roll f 1 --check /bin/true &
+    until [ -d f/.waves/stores/a/spare ]; do sleep 0.01; done
+    (cd f/stores/a; mv key t; mv user.txt key; mv t user.txt)
+
+- Right: the key is only ever in a file of root's with mode 600. NOTES.md says that local files keep
+  their owner and mode.
+- Seen, by opening a/user.txt in a loop (as root), in 2 runs of 3: for 0.2 s it held `secret`,
+  belonged to user 1000 and had mode 644. The store was then reported as `left as it was`.
+
+**3. A release's files take the default ACL of the fleet's folder, even in a store that has none.**
+Before the first run, give f alone a default ACL with `user:1111:rwx`, as `setfacl -d -m` does. Add
+1/key with mode 640, give 1/till mode 775, and roll 1.
+
+- Right: user 1111 can't read a/key or write a/till. Neither the release, stores/ nor the store
+  grants that, and NOTES.md says that the release's files keep their permissions.
+- Seen: both have an ACL with `user:1111:rwx`, so that user may read the key and rewrite the till.
+  If the store has a default ACL of its own, the files still get the fleet's, and not the store's.
+
+### For the owner to decide
+1. **A store that keeps trading can be neither released to nor taken back,** since any write during
+   the copy blocks it. README.md only says to stop the programs that hold files open.
+2. **A release can't make a folder private.** With keys/ at mode 755 in release 1 and 700 in release
+   2, it stays 755, and the file of mode 644 that release 2 puts there is open to all.
+3. **A release's file capabilities are dropped,** such as `cap_net_bind_service`, and nothing says
+   so. A check that runs as root wouldn't notice.
+4. **A local file that's hard-linked from outside its store is cut loose.** With one price list
+   linked into every store, updates to it silently stop reaching them after a release.
+5. **Having no scale isn't a difference that early waves cover.** With 28 of 40 stores' cells empty,
+   they were first tried in a wave of 24. Eight failed at once, and no cause was found.
+6. **A fault that has nothing to do with equipment can go a long way.** With 1,000 stores, ten kinds
+   of equipment and a check that fails in 30% of them, 122 failed before the halt, and 66 causes
+   were named.
+7. **A fleet that's copied while a store is `unchecked` is stuck,** as one restored from a backup
+   would be. In the `cp -a` copy, `recover`, `roll --skip` of that store and `withdraw` from another
+   store all exit with 2, though both trees are there. README.md gives no way out.
+8. **A line that's added to local.txt during a run protects nothing in that run.** A store in a
+   later wave had its edited file replaced, and passed.
+9. **A check's child can outlive a kill, and write to the tree that was put back.** That takes a
+   `kill -9` of the program's helper process too, which `pidof` lists if it's given the full path.
