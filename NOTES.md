@@ -1,14 +1,7 @@
 # Notes
 
 ## Open questions about the spec
-- **What if the pilots can't share one wave?** The ticket puts them all in the first, but rule 2
-  keeps partners apart, and rule 3 keeps untried equipment out of a large wave. The rules win. The
-  pilots then take several waves, all ahead of the other stores. So four pilots of a new release
-  take two waves, unless `--small` is 4 or more.
-- **Does `--first` lift a hold or a halt?** Taken as no, since it forgets no failure, so it isn't
-  the operator's say-so under rule 6. A pilot that's held back is left out, and the others go on.
-- **What if a pilot's hold lifts once other stores have started?** Later failures can shift the
-  blame. Trying it then would break rule 13, so it stays `waiting`, and the next run tries it.
+None.
 
 ## Rules that must always hold
 1. A store whose check fails gets its exact previous tree back.
@@ -42,6 +35,9 @@ Waves
 - Models are compared exactly as they're written, apart from the spaces around them.
 
 Pilots
+- Rules 2 and 3 outrank `--first`, so the pilots may take several waves, all ahead of the others.
+- `--first` lifts no hold or halt. A pilot whose hold lifts once other stores have started stays
+  `waiting`, and the next run tries it.
 - Each pilot, in the order named, joins the pilots' wave unless that would break rule 2 or 3. Those
   that are left make up the next one in the same way. Nothing else limits such a wave's size.
 - A pilot with only some of a cause's suspects goes with the other pilots, and isn't tried alone.
