@@ -1,7 +1,10 @@
 // These tests run the real main on a simulated machine, while others work in the store.
-import server/scenarios { HostProcess, read_file, run_command, start_command, write_file }
+import file_details
+import io
+import sim
+import server/scenarios { main_host, read_file, start_command, write_file }
 import ./main
-import ./stage { files_under, roll }
+import ./stage { by_hand, files_under, roll, tree_of }
 
 // The runs that copy a store, with its app beforehand and the line for a store that's blocked.
 table Run    | command: Str                  | app: Str | blocked: Str {
@@ -33,7 +36,66 @@ test "a store that's trading never sees the new tree, and keeps every sale" with
     }
 
     expect process.exit_code() == 1
-    expect process.stdout().contains("  {run.blocked}: f/stores/a/data/sales: it has changed since it was read\n")
+    expect process.stdout()
+      .contains("  {run.blocked}: f/stores/a/data/sales: it has changed since it was read\n")
     expect read_file("f/stores/a/data/sales") == "{count} sales" and rescued() == ""
+  })
+}
+
+type Change = append | create | create_and_delete | delete | rename | set_mode | set_top_mode
+
+fn change_store(change: Change) {
+  by_hand(() => {
+    store = io.Folder.open_to_edit("f/stores/a")
+    match change {
+      :append => store.append_lines("data/sales", "more\n")
+      :create => store.make_folders("spool")
+      :create_and_delete => {
+        store.save("lock", "")
+        store.remove("lock")
+      }
+      :delete => store.remove("data/sales")
+      :rename => store.rename("data", "archive")
+      :set_mode => file_details.set_metadata(store, "data/sales", mode: 0o600)
+      :set_top_mode => file_details.set_metadata(store, mode: 0o750)
+    }
+  })
+}
+
+// A copy's top folder is private until everything else is in it.
+fn is_being_copied() -> Bool {
+  var mode: Int? = none
+  by_hand(() => mode = file_details.metadata("f/.waves/stores/a/spare", false)?.mode)
+  mode == 0o700
+}
+
+// More than a run makes before it has copied the store.
+const most_operations_to_copy = 250
+
+test "whatever changes at any point of the copy, the store is blocked with no exchange"
+    with scenarios {
+  set_time_limit(120s)
+  run: Run = each(:first_roll, :withdrawal)
+  with_store_for(run, () => {
+    // So the store would be blocked for another reason if an exchange were tried.
+    main_host().edit_disk(disk => disk.supports_swaps = false)
+    operation = each(1..=most_operations_to_copy)
+    process = start_command(run.command)
+    (code, paused) = sim.pause_at_file_operation(
+      operation,
+      1m,
+      () => process.wait_for_exit(2m),
+      _ => {
+        if not is_being_copied() { return none }
+        change_store(each(Change.all))
+        some(tree_of("a"))
+      },
+    )
+
+    some(some(changed_tree)) = paused else return
+    expect operation < most_operations_to_copy
+    expect code == 1 and process.stdout().contains("  {run.blocked}: f/stores/a")
+    expect tree_of("a") == changed_tree and rescued() == ""
+    expect files_under("f/.waves/stores/a/spare/") == ""
   })
 }

@@ -256,6 +256,13 @@ pub fn begin(slot: Slot, record: Record, plan: Plan, old_tree: Tree, from: Tree)
       }
   }
 
+  // Nor does a tree go in unless what it was copied from was found unchanged after the copy.
+  claim before io.swap(_, _) {
+    after trees.build(_, _, store, release, _) returned _ {
+      Tree.check_unchanged(store) returned _ and Tree.check_unchanged(release) returned _
+    }
+  }
+
   claim before trees.build(_, recipe, _, _, _) { identical(recipe, plan.recipe) }
   claim io.swap.calls.size <= 1
   claim if succeeds { io.swap(slot.spare(), slot.live) returned true }
