@@ -23,6 +23,7 @@ None.
     power cut.
 12. No store is given a version that was withdrawn from it, until the operator uses `--retry`.
 13. No other store is started while a pilot is still to be tried in that run.
+14. A tree that was copied from a changing store never goes in.
 
 ## Other rules
 Waves
@@ -75,8 +76,10 @@ Files
   listed again or deleted from the store.
 - A store is blocked, and left as it was, if a local file is at a path that the release needs, if it
   changes during the copy, if it's a link or has a mount in it, or if it can't be copied. That says
-  nothing about its equipment, and the next run tries it again. A half-made copy is removed, unless
-  the run was stopped.
+  nothing about its equipment, and the next run tries it again. A copy that's half-made, or was
+  made from a changing tree, is removed, unless the run was stopped.
+- A change to the store's own folder counts as a change during the copy, as does a file that came
+  and went. What goes through a pipe, a socket or a device doesn't.
 - A local.txt that can't be read, even a broken link, stops a run before it changes a store.
 - A line of local.txt that isn't a plain path is reported before any line that names nothing.
 - A line doesn't name what's behind a link in a store, or in a store that can't be read.

@@ -7,12 +7,13 @@ import unix { FileControl, FileInfo, Metadata }
 import ./merging { Listing, Recipe }
 
 // An open folder, and what was in it when it was scanned.
-pub type Tree { pub readonly folder: io.Folder, entries: Map<Text, Metadata> }
+pub type Tree { pub readonly folder: io.Folder, top: Metadata, entries: Map<Text, Metadata> }
 
 // Fails with :cross_device at a mount, which couldn't be copied and would move with its tree.
 pub fn scan(take folder: io.Folder) -> Tree {
+  top = file_details.metadata_of(folder)
   entries = entries_of(folder)
-  Tree { folder, entries }
+  Tree { folder, top, entries }
 }
 
 fn entries_of(folder: io.Folder) -> Map<Text, Metadata> {
@@ -50,6 +51,16 @@ pub fn Tree.check_unchanged(self) {
   for path, _ in @entries {
     if not now.has(path) { fail @folder.error(path, :changed) }
   }
+
+  if access_of(file_details.metadata_of(@folder)) != access_of(@top) {
+    fail @folder.error("", :changed)
+  }
+}
+
+// Fails with :changed if the top folder's times have moved, as when a name in it came and went.
+// That's apart from `check_unchanged` because an exchange moves them too.
+pub fn Tree.check_top_untouched(self) {
+  if not is_unchanged(@top, file_details.metadata_of(@folder)) { fail @folder.error("", :changed) }
 }
 
 fn is_unchanged(before: Metadata, now: Metadata) -> Bool {
@@ -60,7 +71,7 @@ fn is_unchanged(before: Metadata, now: Metadata) -> Bool {
 
 fn is_special(kind: FileKind) -> Bool { kind is not :file | :folder | :link }
 
-// Who may use a pipe, a socket or a device. Both of a store's trees have the very same one.
+// Who may use an entry. Both of a store's trees have the very same pipes, sockets and devices.
 pub data Access { inode: Int, mode: Int, user: Int, group: Int }
 
 fn access_of(entry: Metadata) -> Access {
@@ -197,7 +208,7 @@ pub fn build(to: io.Folder, recipe: Recipe, store: Tree, release: Tree, source: 
     }
   }
 
-  keep_metadata(store.folder, "", file_details.metadata_of(store.folder), to)
+  keep_metadata(store.folder, "", store.top, to)
   to.sync_tree()
 }
 

@@ -15,7 +15,7 @@ import ./problems { Problem }
 import ./releases { Release }
 import ./rescues
 import ./stores { Store }
-import ./trees { Source, Tree }
+import ./trees { Source, Stamp, Tree }
 
 pub data Delivery { fleet: Fleet, release: Release, local_paths: List<Text>, check: Check }
 
@@ -259,7 +259,9 @@ pub fn begin(slot: Slot, record: Record, plan: Plan, old_tree: Tree, from: Tree)
   // Nor does a tree go in unless what it was copied from was found unchanged after the copy.
   claim before io.swap(_, _) {
     after trees.build(_, _, store, release, _) returned _ {
-      Tree.check_unchanged(store) returned _ and Tree.check_unchanged(release) returned _
+      Tree.check_unchanged(store) returned _
+        and Tree.check_top_untouched(store) returned _
+        and Tree.check_unchanged(release) returned _
     }
   }
 
@@ -273,15 +275,14 @@ pub fn begin(slot: Slot, record: Record, plan: Plan, old_tree: Tree, from: Tree)
       and after io.swap(_, _) returned _ { Tree.check_unchanged called }
   }
 
-  build_spare(slot, record, plan, old_tree, from)
-  from.check_unchanged()  // Every store has to be given the same files.
+  stamps = build_spare(slot, record, plan, old_tree, from)
   trial = Trial {
     version: plan.version,
     old_inode: file_details.metadata_of(old_tree.folder).inode,
     new_inode: inode_of(slot.spare()) else fail io.error(slot.spare(), :missing),
     local_paths: plan.local_paths,
     shared: old_tree.shared_entries(),
-    stamps: trees.scan(io.Folder.open_to_read(slot.spare())).stamps(),
+    stamps,
     restored: if plan.source is :earlier_tree { plan.recipe.from_release } else { Set() },
   }
 
@@ -289,11 +290,18 @@ pub fn begin(slot: Slot, record: Record, plan: Plan, old_tree: Tree, from: Tree)
   slot.save(Record { ..record, trial })
   exchange(slot)
 
-  // Anything that was written to the store during the copy would be left behind.
+  // Anything that was written to the store since the last look would be left behind.
   old_tree.check_unchanged()
 }
 
-fn build_spare(slot: Slot, record: Record, plan: Plan, old_tree: Tree, from: Tree) {
+// Returns the new tree's stamps. Fails if either of the other two has changed since it was scanned.
+fn build_spare(
+  slot: Slot,
+  record: Record,
+  plan: Plan,
+  old_tree: Tree,
+  from: Tree,
+) -> Map<Text, Stamp> {
   // An open trial's spare, or a marked one, may have the only copy of some of the store's files.
   require record.trial is none and not record.is_spare_original
   require previous.is_out_of_spare(record)
@@ -307,7 +315,16 @@ fn build_spare(slot: Slot, record: Record, plan: Plan, old_tree: Tree, from: Tre
   trees.remove(slot.spare())
   io.make_private_folders(slot.spare())
   spare = io.Folder.open_to_edit(slot.spare())
-  trees.build(spare, plan.recipe, old_tree, from, plan.source) catch e {
+  {
+    trees.build(spare, plan.recipe, old_tree, from, plan.source)
+    stamps = trees.scan(io.Folder.open_to_read(slot.spare())).stamps()
+    from.check_unchanged()  // Every store has to be given the same files.
+
+    // The store comes last, to leave as little time as possible before the exchange.
+    old_tree.check_unchanged()
+    old_tree.check_top_untouched()
+    stamps
+  } catch e {
     trees.remove(slot.spare()) catch _ {}  // The operator needs to hear of the first error.
     fail e
   }
