@@ -105,3 +105,18 @@ test "a tree with a mount in it is refused" {
   Fs.mount("store/data")
   expect tree("store") fails io.Error { reason: :cross_device, .. }
 }
+
+test "a key that takes another file's name after the scan isn't copied with that file's owner" {
+  folder = io.Folder.open_to_edit("store")
+  folder.save("key", "secret", mode: 0o600)
+  folder.save("user.txt", "x", mode: 0o644)
+  file_details.set_metadata(folder, "user.txt", user: 1000)
+  (store, release) = (tree("store"), tree("release"))
+  expect folder.swap("key", "user.txt")
+
+  recipe = Recipe { from_store: Set.of(store.listing().keys()), from_release: Set() }
+  expect build(io.Folder.open_or_create("next"), recipe, store, release, :release) fails io.Error {
+    reason: :changed,
+    ..,
+  }
+}
