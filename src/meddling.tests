@@ -2,8 +2,9 @@
 import file_details
 import io
 import sim
-import server/scenarios { main_host, read_file, start_command, write_file }
+import server/scenarios { HostProcess, main_host, read_file, start_command, wait, write_file }
 import ./main
+import ./trees
 import ./stage { by_hand, files_under, roll, tree_of }
 
 // The runs that copy a store, with its app beforehand and the line for a store that's blocked.
@@ -97,5 +98,62 @@ test "whatever changes at any point of the copy, the store is blocked with no ex
     expect code == 1 and process.stdout().contains("  {run.blocked}: f/stores/a")
     expect tree_of("a") == changed_tree and rescued() == ""
     expect files_under("f/.waves/stores/a/spare/") == ""
+  })
+}
+
+// Gives the store a key of root's, and a file and a pipe of user 1000's.
+fn add_key() {
+  by_hand(() => {
+    store = io.Folder.open_to_edit("f/stores/a")
+    store.save("key", "secret", mode: 0o600)
+    store.save("user.txt", "public", mode: 0o644)
+    file_details.make_pipe("f/stores/a/pipe", 0o644)
+    for name in ["user.txt", "pipe"] { file_details.set_metadata(store, name, user: 1000) }
+  })
+}
+
+// Swaps the key's name with another just before one of the run's next file operations. Any tree
+// that was ever in place is still somewhere in the fleet afterward, so they're all examined.
+fn expect_key_stays_private(process: HostProcess, other_name: Str, most_operations: Int) {
+  operation = each(1..=most_operations)
+  (_, paused) = sim.pause_at_file_operation(
+    operation,
+    1m,
+    () => process.wait_for_exit(2m),
+    _ => by_hand(() => {
+      expect io.Folder.open_to_edit("f/stores/a").swap("key", other_name)
+    }),
+  )
+
+  if operation == most_operations { expect paused is none }
+  by_hand(() => {
+    fleet = trees.scan(io.Folder.open_to_read("f"))
+    for path, kind in fleet.listing() {
+      if kind is not :file { continue }
+      entry = file_details.metadata_in(fleet.folder, path) else panic("it was just listed")
+      contents = fleet.folder.read_text(path)
+      if contents == "secret" { expect (entry.user, entry.mode) == (0, 0o600) }
+      if contents == "public" { expect (entry.user, entry.mode) == (1000, 0o644) }
+    }
+  })
+}
+
+test "whenever names are swapped in a run, each file's contents keep their owner and mode"
+    with scenarios {
+  set_time_limit(120s)
+  run: Run = each(:first_roll, :withdrawal)
+  with_store_for(run, () => {
+    add_key()
+    expect_key_stays_private(start_command(run.command), each("user.txt", "pipe"), 600)
+  })
+}
+
+test "so they do if names are swapped while a put-back restores a pipe's owner" with scenarios {
+  with_store_for(:first_roll, () => {
+    add_key()
+    process = start_command("roll f v1 --check slow-to-fail")
+    wait(10s)
+    by_hand(() => file_details.set_metadata(io.Folder.open_to_edit("f/stores/a"), "pipe", user: 5))
+    expect_key_stays_private(process, "pipe", 250)
   })
 }

@@ -120,3 +120,38 @@ test "a key that takes another file's name after the scan isn't copied with that
     ..,
   }
 }
+
+// Each of these has a mode of its own, and its name as its contents.
+const mixed_files: List<Text> = ["a", "b", "x/c", "y/c"]
+
+test "whichever two entries of any tree are swapped after its scan, no copy is a mix of two files" {
+  folder = io.Folder.open_or_create("mixed")
+  for name in ["x", "y"] { folder.make_folders(name) }
+  for at, name in mixed_files {
+    folder.save(name, name)
+    file_details.set_metadata(folder, name, mode: 0o600 + at)
+  }
+
+  (mixed, other) = (tree("mixed"), tree("release"))
+  paths = mixed.listing().keys()
+  (first, second) = (each(paths), each(paths))
+  if first.starts_with(second) or second.starts_with(first) { return }
+  expect folder.swap(first, second)
+
+  next = io.Folder.open_or_create("next")
+  source: Source? = each(none, :release, :earlier_tree)
+  {
+    if source is some(kind) {
+      build(next, Recipe { from_store: Set(), from_release: Set.of(paths) }, other, mixed, kind)
+    } else {
+      build(next, Recipe { from_store: Set.of(paths), from_release: Set() }, mixed, other, :release)
+    }
+  } catch _ {
+    return  // A copy that wasn't finished is never used.
+  }
+
+  for name in mixed_files {
+    at = mixed_files.find(next.read_text(name)) else panic("it's one of them")
+    expect file_details.metadata_in(next, name)?.mode == 0o600 + at
+  }
+}
