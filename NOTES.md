@@ -24,6 +24,8 @@ None.
 12. No store is given a version that was withdrawn from it, until the operator uses `--retry`.
 13. No other store is started while a pilot is still to be tried in that run.
 14. A tree that was copied from a changing store never goes in.
+15. No run gives anyone access to a file that neither the release nor the store gave them. Whatever
+    is renamed or replaced, no file's contents appear in a store with another file's owner or mode.
 
 ## Other rules
 Waves

@@ -10,6 +10,7 @@
 //     .waves/stores/NAME/original-N/         the same, for a first release after a withdrawal
 //     .waves/stores/NAME/rescued/N/          a rejected tree in which local files were written
 //     .waves/stores/NAME/check.log           what its last check printed
+//     .waves/stores/NAME/pinned              a link to a pipe or device, while it's being restored
 import file_details
 import io
 import json { Json }

@@ -64,9 +64,30 @@ pub fn Tree.check_top_untouched(self) {
 }
 
 fn is_unchanged(before: Metadata, now: Metadata) -> Bool {
-  before.is_same_file(now)
-    and (is_special(now.kind)
-      or (before.changed, before.modified, before.size) == (now.changed, now.modified, now.size))
+  if not before.is_same_file(now) or before.kind != now.kind { return false }
+  is_special(now.kind)
+    or ((before.changed, before.modified, before.size) == (now.changed, now.modified, now.size)
+      and access_of(before) == access_of(now))
+}
+
+// Whoever can rename things in a tree chooses what a path leads to. So a copy only reads from
+// these two, which fail with :changed unless they've opened the very entry that was scanned.
+fn Tree.open_file(self, path: Str) -> io.File {
+  file = @folder.open(path)
+  @check_opened(path, file_details.metadata_of(file))
+  file
+}
+
+fn Tree.open_folder(self, path: Str) -> io.Folder {
+  folder = @folder.subfolder(path)
+  @check_opened(path, file_details.metadata_of(folder))
+  folder
+}
+
+fn Tree.check_opened(self, path: Str, opened: Metadata) {
+  if is_unchanged(@entries[path], opened) { return }
+  @check_unchanged()  // The path that's reported shouldn't depend on how far the copy had got.
+  fail @folder.error(path, :changed)
 }
 
 fn is_special(kind: FileKind) -> Bool { kind is not :file | :folder | :link }
@@ -85,27 +106,36 @@ pub fn Tree.shared_entries(self) -> Map<Text, Access> {
 }
 
 // Undoes what was done to these entries by way of the other tree, unless they've been replaced.
-pub fn restore_shared(top: Path, shared: Map<Text, Access>) {
+// `home` is a folder on the same disk, in which nobody else can rename anything.
+pub fn restore_shared(top: Path, shared: Map<Text, Access>, home: Path) {
   if shared.is_empty() { return }
-  folder = io.Folder.open_to_edit(top)
+  (folder, private) = (io.Folder.open_to_edit(top), io.Folder.open_to_edit(home))
+  private.remove(pinned_name)  // A run that was killed may have left it.
   for path, old_access in shared {
-    found = file_details.metadata_in(folder, path) catch io.Error {
-      reason: :not_folder | :link,
-      ..,
-    } {
-      none
+    {
+      if not needs_restoring(folder, path, old_access) { continue }
+      link_across(folder, path, private, pinned_name)
+    } catch io.Error { reason: :missing | :not_folder | :link, .. } {
+      continue
     }
 
-    entry = found else continue
-    if is_special(entry.kind)
-        and entry.inode == old_access.inode
-        and access_of(entry) != old_access {
+    // Another file may have taken the path since it was looked at, but can't take this name.
+    if needs_restoring(private, pinned_name, old_access) {
       Access { mode, user, group, .. } = old_access
-      file_details.set_metadata(folder, path, mode: mode, user: user, group: group)
+      file_details.set_metadata(private, pinned_name, mode: mode, user: user, group: group)
     }
+
+    private.remove(pinned_name)
   }
 
   sync_whole_disk(folder)
+}
+
+const pinned_name = "pinned"
+
+fn needs_restoring(folder: io.Folder, path: Str, old_access: Access) -> Bool {
+  entry = file_details.metadata_in(folder, path) else return false
+  is_special(entry.kind) and entry.inode == old_access.inode and access_of(entry) != old_access
 }
 
 // A pipe or a device can't be synced by itself.
@@ -198,9 +228,9 @@ pub fn build(to: io.Folder, recipe: Recipe, store: Tree, release: Tree, source: 
   // Folders come after their contents, which would change their times or be denied by their modes.
   for path in reverse paths {
     if recipe.from_store.has(path) {
-      keep_metadata(store.folder, path, store.entries[path], to)
+      keep_metadata(store, path, store.entries[path], to)
     } else if source is :earlier_tree {
-      keep_metadata(release.folder, path, release.entries[path], to)
+      keep_metadata(release, path, release.entries[path], to)
     } else {
       entry = release.entries[path]
       mode = if entry.kind is :link { none } else { some(entry.mode & 0o777) }
@@ -208,7 +238,7 @@ pub fn build(to: io.Folder, recipe: Recipe, store: Tree, release: Tree, source: 
     }
   }
 
-  keep_metadata(store.folder, "", store.top, to)
+  keep_metadata(store, "", store.top, to)
   to.sync_tree()
 }
 
@@ -217,7 +247,7 @@ fn copy_entry(from: Tree, path: Str, to: io.Folder) {
     :folder => to.make_folders(path, mode: 0o700, durable: false)
     :file => {
       file = to.create_new(path, replacing: none, mode: 0o600)
-      copy_contents(from.folder.open(path), file)
+      copy_contents(from.open_file(path), file)
       file.close()
     }
     :link => {
@@ -228,14 +258,15 @@ fn copy_entry(from: Tree, path: Str, to: io.Folder) {
       })
     }
     // These have no contents to copy, and whoever has one open needs the same one afterward.
-    :pipe | :socket | :char_device | :block_device | :unknown => link_across(from.folder, path, to)
+    :pipe | :socket | :char_device | :block_device | :unknown =>
+      link_across(from.folder, path, to, path)
   }
 }
 
-fn link_across(from: io.Folder, path: Str, to: io.Folder) {
-  from.with_parent(path, (old_parent, _) => to.with_parent(path, (new_parent, name) => {
-    raw = system.raw_name_bytes(name)
-    made = FileControl.link_in(old_parent.handle, raw, new_parent.handle, raw)
+fn link_across(from: io.Folder, path: Str, to: io.Folder, new_path: Str) {
+  from.with_parent(path, (old_parent, name) => to.with_parent(new_path, (new_parent, new_name) => {
+    (raw, new_raw) = (system.raw_name_bytes(name), system.raw_name_bytes(new_name))
+    made = FileControl.link_in(old_parent.handle, raw, new_parent.handle, new_raw)
     if made is :failed(reason) { fail reason }
   }))
 }
@@ -260,21 +291,21 @@ fn copy_contents(from: io.File, to: io.File) {
   })
 }
 
-fn keep_metadata(from: io.Folder, path: Str, entry: Metadata, to: io.Folder) {
+fn keep_metadata(from: Tree, path: Str, entry: Metadata, to: io.Folder) {
   if is_special(entry.kind) { return }
 
   // A change of owner clears a file's capabilities and set-ID bits, so it comes first.
   file_details.set_metadata(to, path, user: entry.user, group: entry.group)
   {
     if path.is_empty() {
-      copy_attributes(from.handle, to.handle)
+      copy_attributes(from.folder.handle, to.handle)
     } else if entry.kind is :folder {
-      copy_attributes(from.subfolder(path).handle, to.subfolder(path).handle)
+      copy_attributes(from.open_folder(path).handle, to.subfolder(path).handle)
     } else if entry.kind is :file {
-      copy_attributes(from.open(path).handle, to.open(path).handle)
+      copy_attributes(from.open_file(path).handle, to.open(path).handle)
     }
   } catch system.FsError(reason) {
-    fail from.error(path, reason)
+    fail from.folder.error(path, reason)
   }
 
   mode = if entry.kind is :link { none } else { some(entry.mode) }

@@ -135,8 +135,8 @@ test "whichever two entries of any tree are swapped after its scan, no copy is a
   (mixed, other) = (tree("mixed"), tree("release"))
   paths = mixed.listing().keys()
   (first, second) = (each(paths), each(paths))
-  if first.starts_with(second) or second.starts_with(first) { return }
-  expect folder.swap(first, second)
+  can_swap = not (first.starts_with(second) or second.starts_with(first))
+  if can_swap { expect folder.swap(first, second) }
 
   next = io.Folder.open_or_create("next")
   source: Source? = each(none, :release, :earlier_tree)
@@ -147,6 +147,7 @@ test "whichever two entries of any tree are swapped after its scan, no copy is a
       build(next, Recipe { from_store: Set.of(paths), from_release: Set() }, mixed, other, :release)
     }
   } catch _ {
+    expect can_swap
     return  // A copy that wasn't finished is never used.
   }
 

@@ -399,7 +399,7 @@ pub fn put_back(chain: Fleet, slot: Slot) {
   claim before Slot.save(ended, _) {
     last Slot.load(ended) returned record
       and record.trial is some(trial)
-      and trees.restore_shared(ended.live, trial.shared) returned _
+      and trees.restore_shared(ended.live, trial.shared, ended.home) returned _
   }
 
   claim before rescues.rescue(_, rescued, trial, _) {
@@ -433,7 +433,7 @@ pub fn put_back(chain: Fleet, slot: Slot) {
       }
     }
 
-    trees.restore_shared(slot.live, trial.shared)
+    trees.restore_shared(slot.live, trial.shared, slot.home)
     rescues.rescue(chain, slot, trial, record.earlier)
     slot.save(Record { ..record, trial: none })
   }) catch e {
