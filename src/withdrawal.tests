@@ -187,12 +187,35 @@ test "a version that failed on being rolled out again has passed once it's back"
   })
 }
 
-test "a line that names nothing, and renamed equipment, don't stop a withdrawal" with scenarios {
+test "renamed equipment doesn't stop a withdrawal" with scenarios {
   with_fleet("a,T,S, b,T,S,", () => {
     expect withdraw("v2", "--store a").exit_code == 0
-    write_file("f/local.txt", "cnof\n")
     stage.list_stores("a,T,X, b,T,X,")
     expect withdraw("v2").exit_code == 0 and tree_of("b") == v1_tree("b")
+  })
+}
+
+fn refusal_of(number: Int, line: Str) -> Text {
+  "waves: local.txt, line {number}: \"{line}\" is in neither the release nor any store\n"
+}
+
+test "a misspelled line in local.txt doesn't cost a store its edit" with scenarios {
+  with_new_fleet("a,T,S,", () => {
+    for version in ["v1", "v2"] {
+      write_file("{version}/prices.conf", version)
+      expect roll(version).exit_code == 0
+    }
+
+    write_file("f/stores/a/prices.conf", "mine")
+    write_file("f/local.txt", "price.conf\n")
+    report = run_command("status f")
+    result = withdraw("v2")
+    expect read_file("f/stores/a/prices.conf") == "mine"
+    expect result == CommandResult { exit_code: 2, stderr: refusal_of(1, "price.conf") }
+    expect run_command("status f") == report
+
+    write_file("f/local.txt", "prices.conf\n")
+    expect withdraw("v2").exit_code == 0 and read_file("f/stores/a/prices.conf") == "mine"
   })
 }
 
