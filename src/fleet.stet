@@ -118,7 +118,7 @@ pub fn Fleet.check_local_lines(self, lines: [LocalLine], release: Listing, chain
   }
 }
 
-spec fn was_found(path: Str) -> Bool { file_details.metadata_in(_, path) returned some(_) }
+pub spec fn was_found(path: Str) -> Bool { file_details.metadata_in(_, path) returned some(_) }
 
 // As in a scan, no link is followed. What can't be looked up isn't taken to be there.
 fn has_entry(folder: io.Folder, path: Str) -> Bool {

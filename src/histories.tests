@@ -17,10 +17,12 @@ data Model {
   held: Held? = none,
   past: Past? = none,
   withdrawn: Set<Text> = Set(),
+  ever_released: Set<Text> = Set(),
 }
 
 // Returns whether the store takes the release.
 fn Model.roll(edit self, version: Str, released: [Text], listed: [Text], passes: Bool) -> Bool {
+  @ever_released.extend(released)
   if @withdrawn.has(version) { return false }
   if @held?.version == version { return true }
   charge = @held?.charge else Set.of(released)
@@ -102,8 +104,18 @@ test "after any releases, withdrawals and edits, a store has just the model's fi
       check = if passes { "check" } else { "refuse" }
       var listed = paths.filter(_ => rng.below(5) == 0)
       if copy model.held is some(held) and rng.below(5) < 2 {
+        command = "withdraw f {held.version} --check {check}"
         write_file("f/local.txt", listed.join("\n"))
-        result = run_command("withdraw f {held.version} --check {check}")
+
+        // A line that names nothing is refused, and the operator then takes it out.
+        matched = listed.filter(path => model.ever_released.has(path) or model.files.has(path))
+        if matched != listed {
+          expect run_command(command).exit_code == 2
+          listed = matched
+          write_file("f/local.txt", listed.join("\n"))
+        }
+
+        result = run_command(command)
         reason = model.withdraw(held, listed, passes)
         expect result.exit_code == if reason is none { 0 } else { 1 }
         if reason is some(start) {

@@ -3,7 +3,7 @@ import cli
 import io
 import sockets
 import ./checks { Check }
-import ./fleet { Fleet, Rollout }
+import ./fleet { Fleet, Rollout, was_found }
 import ./going_back { Recall }
 import ./merging
 import ./originals
@@ -194,6 +194,11 @@ fn withdraw(fleet: Fleet, version: Str, options: Withdraw) -> u8 {
       and recall.version == version
       and jobs == options.jobs
       and any Fleet.local_lines(_) returned lines { recall.local_paths == merging.paths_of(lines) }
+  }
+
+  // Nothing is recorded or changed until each of those paths has been found somewhere.
+  claim before withdrawal.run(recall, _, _) {
+    every path in recall.local_paths { was_found(path) or releases.was_released(path) }
   }
 
   claim if succeeds { (result == 0) == withdrawal.run returned true }

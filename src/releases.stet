@@ -54,6 +54,11 @@ pub fn manifest_for(chain: Fleet, version: Str) -> Manifest {
   fleet.read_saved<Manifest>(place) else fail io.error(place, :missing)
 }
 
+// Whether one of the manifests that have been read has this path.
+pub spec fn was_released(path: Str) -> Bool {
+  any manifest_for(_, _) returned manifest { manifest.has(path) }
+}
+
 pub fn Manifest.empty() -> Manifest { Manifest { entries: Map() } }
 
 pub fn Manifest.has(self, path: Str) -> Bool { @entries.has(path) }

@@ -2,6 +2,7 @@
 import exec { Script }
 import file_details
 import io
+import random
 import sim
 import system { FileTime }
 import tasks
@@ -216,6 +217,75 @@ test "a misspelled line in local.txt doesn't cost a store its edit" with scenari
 
     write_file("f/local.txt", "prices.conf\n")
     expect withdraw("v2").exit_code == 0 and read_file("f/stores/a/prices.conf") == "mine"
+  })
+}
+
+// Only store a is chosen. Store c has no folder, and z is no longer listed.
+test "a withdrawal goes ahead just if each line names something in a store or an accepted release" (
+  seed: Int,
+) with scenarios {
+  var rng = random.new(seed)
+  with_new_fleet("a,T,S, b,T,S, z,T,S,", () => {
+    for place in ["v1", "v2", "failed", "refused"] { write_file("{place}/in-{place}/conf", "") }
+    expect roll("v1").exit_code == 0 and roll("v2").exit_code == 0
+    expect run_command("roll f failed --check refuse").exit_code == 1
+    write_file("f/local.txt", "nothing")
+    expect roll("refused").exit_code == 2
+
+    // The releases are known without their folders, and without any store that has their files.
+    by_hand(() => {
+      top = io.Folder.open_to_edit(".")
+      for name in "v1 v2 failed f/stores/a/in-v2 f/stores/b/in-v2".words() { top.remove_tree(name) }
+    })
+
+    for name in ["a", "b", "z"] { write_file("f/stores/{name}/in-{name}/conf", "") }
+    stage.list_stores("c,T,S, a,T,S, b,T,S,")
+
+    (known, unknown) = (["v1", "v2", "failed", "a", "b"], ["refused", "z", "v"])
+    var text = "", refusal = ""
+    for number in 1..=rng.below(6) {
+      if rng.below(4) == 0 {
+        text.add(["\n", "# ours\n"][rng.below(2)])
+        continue
+      }
+
+      is_known = rng.below(4) != 0
+      place = if is_known { known[rng.below(5)] } else { unknown[rng.below(3)] }
+      line = "in-{place}{["", "/", "/conf"][rng.below(3)]}"
+      text.add(" ".repeat(rng.below(2)) + line + "\n")
+      if refusal.is_empty() and not is_known { refusal = refusal_of(number, line) }
+    }
+
+    write_file("f/local.txt", text)
+    before = files_under("f/")
+    result = withdraw("v2", "--store a")
+    if refusal.is_empty() {
+      expect result.exit_code == 0 and read_file("f/stores/a/app") == "one"
+    } else {
+      expect result == CommandResult { exit_code: 2, stderr: refusal }
+      expect files_under("f/") == before
+    }
+  })
+}
+
+test "an unknown version or store is reported before a line, and recovery comes before it too"
+    with scenarios {
+  with_fleet("a,T,S,", () => {
+    process = start_command("roll f v1 --check slow")
+    wait(10s)
+    process.signal(:kill)
+    _ = process.wait_for_exit(1s)
+    write_file("f/local.txt", "cnof\n")
+
+    expect withdraw("v9").stderr == "waves: v9 was never rolled out\n"
+    expect withdraw("v2", "--store x").stderr == "waves: --store: there's no store named x\n"
+    expect withdraw(each("v1", "v2")) == CommandResult {
+      exit_code: 2,
+      stdout: "a has its old tree back: its trial of v1 didn't finish\n",
+      stderr: refusal_of(1, "cnof"),
+    }
+
+    expect tree_of("a") == v2_tree("a")
   })
 }
 
