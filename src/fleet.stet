@@ -94,13 +94,19 @@ pub fn Fleet.check_local_lines(self, lines: [LocalLine], release: Listing, chain
     every line in lines { release.has(line.path) or was_found(line.path) }
   }
 
-  var unmatched = lines.filter(line => not release.has(line.path))
-  for store in chain {
-    invariant every line in lines {
-      release.has(line.path) or was_found(line.path) or unmatched.has(line)
-    }
+  refuse_unmatched(@lines_in_no_store(lines.filter(line => not release.has(line.path)), chain))
+}
 
-    if unmatched.is_empty() { return }
+pub fn Fleet.lines_in_no_store(self, lines: [LocalLine], chain: [Store]) -> List<LocalLine> {
+  claim if succeeds {
+    every line in lines { was_found(line.path) or result.has(line) }
+  }
+
+  var unmatched = copy lines
+  for store in chain {
+    invariant every line in lines { was_found(line.path) or unmatched.has(line) }
+
+    if unmatched.is_empty() { break }
 
     // A store that can't be opened will be blocked, which mustn't hold up the others.
     folder = io.Folder.open_to_read(@slot(store.name).live) catch e {
@@ -111,6 +117,10 @@ pub fn Fleet.check_local_lines(self, lines: [LocalLine], release: Listing, chain
     unmatched = unmatched.filter(line => not has_entry(folder, line.path))
   }
 
+  unmatched
+}
+
+pub fn refuse_unmatched(unmatched: [LocalLine]) {
   if unmatched.first() is some(line) {
     fail Problem {
       message: "local.txt, line {line.number}: \"{line.text}\" is in neither the release nor any store",

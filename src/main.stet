@@ -3,7 +3,7 @@ import cli
 import io
 import sockets
 import ./checks { Check }
-import ./fleet { Fleet, Rollout, was_found }
+import ./fleet { Fleet, Rollout }
 import ./going_back { Recall }
 import ./merging
 import ./originals
@@ -198,13 +198,15 @@ fn withdraw(fleet: Fleet, version: Str, options: Withdraw) -> u8 {
 
   // Nothing is recorded or changed until each of those paths has been found somewhere.
   claim before withdrawal.run(recall, _, _) {
-    every path in recall.local_paths { was_found(path) or releases.was_released(path) }
+    last releases.check_local_lines(_, lines, listed) returned _
+      and recall.local_paths == merging.paths_of(lines)
+      and Fleet.stores(fleet) returned listed
   }
 
   claim if succeeds { (result == 0) == withdrawal.run returned true }
 
   chain = fleet.stores()
-  if not releases.is_registered(fleet, version) {
+  if not releases.versions(fleet).has(version) {
     fail Problem { message: "{version} was never rolled out" }
   }
 
@@ -212,10 +214,12 @@ fn withdraw(fleet: Fleet, version: Str, options: Withdraw) -> u8 {
 
   _lock = fleet.lock()
   trials.recover(fleet)
+  local_lines = fleet.local_lines()
+  releases.check_local_lines(fleet, local_lines, chain)
   recall = Recall {
     fleet,
     version,
-    local_paths: merging.paths_of(fleet.local_lines()),
+    local_paths: merging.paths_of(local_lines),
     check: Check { program: options.check, time_limit: options.timeout },
   }
 

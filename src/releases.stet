@@ -5,8 +5,9 @@ import io
 import json { Json }
 import sha256
 import ./fleet { Fleet }
-import ./merging { Listing }
+import ./merging { Listing, LocalLine }
 import ./problems { Problem }
+import ./stores { Store }
 import ./trees { Tree }
 
 pub type Release { pub readonly version: Text, pub readonly tree: Tree }
@@ -43,20 +44,42 @@ pub fn register(chain: Fleet, release: Release) {
   io.save(place, json.encode(manifest))
 }
 
-pub fn is_registered(chain: Fleet, version: Str) -> Bool {
+// Every version that has been registered, whether or not it passed anywhere.
+pub fn versions(chain: Fleet) -> List<Text> {
   names = io.list_names("{chain.home()}/releases") catch io.Error { reason: :missing, .. } { [] }
-  names.has("{version}.json")
+  names.filter_map(name => name.strip_suffix(".json").map(version => Text(version)))
+}
+
+// Refuses a line of local.txt that names nothing in these stores, or in any registered release.
+pub fn check_local_lines(chain: Fleet, lines: [LocalLine], listed: [Store]) {
+  claim if succeeds {
+    every line in lines { fleet.was_found(line.path) or was_released(line.path) }
+  }
+
+  // The stores come first, so that a long history of releases seldom has to be read.
+  var unmatched = chain.lines_in_no_store(lines, listed)
+  for version in versions(chain) {
+    invariant every line in lines {
+      fleet.was_found(line.path) or was_released(line.path) or unmatched.has(line)
+    }
+
+    if unmatched.is_empty() { break }
+    manifest = manifest_for(chain, version)
+    unmatched = unmatched.filter(line => not manifest.has(line.path))
+  }
+
+  fleet.refuse_unmatched(unmatched)
+}
+
+// Whether one of the manifests that have been read has this path.
+spec fn was_released(path: Str) -> Bool {
+  any manifest_for(_, _) returned manifest { manifest.has(path) }
 }
 
 // What a release that was registered earlier had in it.
 pub fn manifest_for(chain: Fleet, version: Str) -> Manifest {
   place = manifest_path(chain, version)
   fleet.read_saved<Manifest>(place) else fail io.error(place, :missing)
-}
-
-// Whether one of the manifests that have been read has this path.
-pub spec fn was_released(path: Str) -> Bool {
-  any manifest_for(_, _) returned manifest { manifest.has(path) }
 }
 
 pub fn Manifest.empty() -> Manifest { Manifest { entries: Map() } }

@@ -331,7 +331,8 @@ test "going back is put back after a failure, a signal or a kill, and writes are
 
 test "a file that comes back isn't taken for one that was written during the trial" with scenarios {
   with_new_fleet("a,T,S,", () => {
-    if each(false, true) {
+    had_v1 = each(false, true)
+    if had_v1 {
       expect roll("v1").exit_code == 0
       write_file("f/stores/a/lib/helper", "patched")
     }
@@ -345,7 +346,7 @@ test "a file that comes back isn't taken for one that was written during the tri
     })
 
     expect roll("v2").exit_code == 0
-    write_file("f/local.txt", "lib\n")
+    if had_v1 { write_file("f/local.txt", "lib\n") }
     expect withdraw("v2", check: "refuse").exit_code == 1 and rescued() == ""
   })
 }
