@@ -26,6 +26,7 @@ store = Path("fleet/stores/a")
 store.mkdir(parents=True)
 Path("fleet/stores.csv").write_text("store,covers\na,\n")
 Path("1.0").mkdir()
+Path("1.0/key").touch(0o640)
 
 # A folder for each choice of attributes, with a file that has those that a file can.
 choices = [(ACCESS, acl_for(5)), (DEFAULT, acl_for(6)), ("user.till", b"7")]
@@ -44,3 +45,4 @@ os.setxattr("fleet", DEFAULT, acl_for(1234))
 subprocess.run([os.environ["PROGRAM"], "roll", "fleet", "1.0", "--check", "true"], check=True)
 changed = [path for path in before if describe(path) != before[path]]
 assert not changed, f"{len(changed)} of {len(before)} local entries changed, such as {changed[0]}"
+assert describe(store / "key") == describe(Path("1.0/key")), "the release's key has an ACL"
