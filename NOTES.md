@@ -1,7 +1,10 @@
 # Notes
 
 ## Open questions about the spec
-None.
+- **Should a release's own ACLs go into the stores?** They never have, and the ticket only rules out
+  inherited ones, so they're still dropped and only the mode is kept. But an ACL that shuts a user
+  out of a file, or gives its group less than its mode shows, then doesn't, which rule 15 could be
+  read to forbid.
 
 ## Rules that must always hold
 1. A store whose check fails gets its exact previous tree back.
@@ -94,6 +97,8 @@ Files
   owner and mode, but not their times or ACLs.
 - The release's files belong to whoever runs the program. They keep their permissions, without
   set-ID and sticky bits, and their modification times. A release can't have pipes or devices.
+- What a release brings inherits no ACL, from the fleet or from the store. It only takes the group
+  of a set-group-ID fleet folder if the store's folder is set-group-ID too, with the same group.
 - A version can't be rolled out again with other contents, and editing a release during its rollout
   ends the run with an error.
 - A store's version is the one that this program last installed. Changes by hand aren't noticed.

@@ -204,6 +204,8 @@ pub type Source = release | earlier_tree
 // Fills the empty folder `to`, and syncs it. Only the store's `shared_entries` aren't copies, so
 // nothing else that's done to the new tree can reach the old one.
 pub fn build(to: io.Folder, recipe: Recipe, store: Tree, release: Tree, source: Source) {
+  stop_inheritance(to, store.top)
+
   // A folder sorts before what's in it.
   paths = recipe.from_store.union(recipe.from_release).keys().sorted()
 
@@ -225,7 +227,8 @@ pub fn build(to: io.Folder, recipe: Recipe, store: Tree, release: Tree, source: 
     }
   }
 
-  // Folders come after their contents, which would change their times or be denied by their modes.
+  // Folders come after their contents, which would change their times, inherit their ACLs or be
+  // denied by their modes.
   for path in reverse paths {
     if recipe.from_store.has(path) {
       keep_metadata(store, path, store.entries[path], to)
@@ -240,6 +243,34 @@ pub fn build(to: io.Folder, recipe: Recipe, store: Tree, release: Tree, source: 
 
   keep_metadata(store, "", store.top, to)
   to.sync_tree()
+}
+
+const acl_names: List<Text> = ["system.posix_acl_access", "system.posix_acl_default"]
+
+// It's just a version number, and setting it removes an ACL.
+const empty_acl: [u8; 4] = [2, 0, 0, 0]
+
+const set_group_id = 0o2000
+
+// A new tree's top folder has inherited from the fleet's, and would hand that on to all that's made
+// in it. That could let in users whom neither the release nor the store does.
+fn stop_inheritance(top: io.Folder, store_top: Metadata) {
+  {
+    for name in attribute_names(top.handle) {
+      if acl_names.has(name) { set_attribute(top.handle, name, empty_acl) }
+    }
+  } catch system.FsError(reason) {
+    fail top.error("", reason)
+  }
+
+  made = file_details.metadata_of(top)
+  if group_handed_down(made) is some(group) and group_handed_down(store_top) != group {
+    file_details.set_metadata(top, mode: made.mode & 0o777)
+  }
+}
+
+fn group_handed_down(folder: Metadata) -> Int? {
+  if (folder.mode & set_group_id) != 0 { folder.group } else { none }
 }
 
 fn copy_entry(from: Tree, path: Str, to: io.Folder) {
@@ -312,19 +343,8 @@ fn keep_metadata(from: Tree, path: Str, entry: Metadata, to: io.Folder) {
   file_details.set_metadata(to, path, mode: mode, modified: entry.modified)
 }
 
-const acl_names: List<Text> = ["system.posix_acl_access", "system.posix_acl_default"]
-
-// It's just a version number, and setting it removes an ACL.
-const empty_acl: [u8; 4] = [2, 0, 0, 0]
-
 // Extended attributes include ACLs and security labels.
 fn copy_attributes(from: system.OpenFile, to: system.OpenFile) {
-  // A new file inherits its folder's default ACL, which could let in users that the original
-  // didn't.
-  for name in attribute_names(to) {
-    if acl_names.has(name) { set_attribute(to, name, empty_acl) }
-  }
-
   for name in attribute_names(from) {
     match FileInfo.get_attribute(from, name) {
       :ok(value) => set_attribute(to, name, value)

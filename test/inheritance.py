@@ -75,3 +75,13 @@ for hand_down, place, is_late in itertools.product([hand_down_acl, hand_down_gro
         hand_down(fleet / place)
     expect_after("roll", fleet, "2", store_with("2"))
     expect_after("withdraw", fleet, "2", store_with("1"))
+
+# If the store's folder hands down the same group as the fleet's, the release's files do get it.
+fleet = Path("one group")
+fleet.mkdir()
+hand_down_group(fleet)
+make_tree(fleet / "stores/a", {"sales": 0o640})
+(fleet / "stores.csv").write_text("store,covers\na,\n")
+released = describe(Path("1")).items()
+in_group = {path: (mode, user, OTHER_GROUP, {}) for path, (mode, user, _, _) in released}
+expect_after("roll", fleet, "1", in_group | describe(fleet / "stores/a"))
