@@ -1,6 +1,7 @@
 // These tests run the real main on a simulated machine, and watch a store's own folders.
 import file_details
 import io
+import random
 import server/scenarios { run_command, write_file }
 import ./main
 import ./stage { by_hand, roll }
@@ -53,5 +54,104 @@ test "a store's empty folder outlasts a release that had it too, and blocks a fi
     expect roll("r3").stdout
       .contains("a was left as it was: its local spool is in the release's way")
     expect folder_at("spool") == (12, 0o700)
+  })
+}
+
+const places: List<Text> = ["spool", "var/logs", "var/tmp"]
+
+// What's at one of those places. A release's folder has a README in it.
+type Entry = released_file | released_folder | own_folder(user: u8)
+
+// A release, and what the store has while it's in place.
+data Stage { version: Text?, release: Map<Text, Entry>, store: Map<Text, Entry> }
+
+data Model { now: Stage, before: Stage? = none, withdrawn: Set<Text> = Set() }
+
+// What the store has once these entries have gone in around its own folders, unless it's blocked.
+fn Model.around_own(self, entries: Map<Text, Entry>) -> Map<Text, Entry>? {
+  var next = copy entries
+  for place, entry in @now.store {
+    if entry is not :own_folder(_) { continue }
+    if entries.get(place) == :released_file { return none }
+    next[place] = entry
+  }
+
+  next
+}
+
+fn Model.roll(edit self, version: Str, release: Map<Text, Entry>) -> Bool {
+  store = @around_own(release) else return false
+  @before = @now
+  @now = Stage { version, release, store }
+  true
+}
+
+fn Model.withdraw(edit self, version: Str) -> Bool {
+  @withdrawn.add(version)
+  var before = copy @before else return false
+  if before.version is some(earlier) and @withdrawn.has(earlier) { return false }
+
+  // A folder that the store has deleted only comes back if a README has to go in it.
+  before.store.retain((place, entry) => {
+    entry is not :own_folder(_) or before.release.get(place) == :released_folder
+  })
+
+  store = @around_own(before.store) else return false
+  (@now, @before) = (Stage { ..before, store }, none)
+  true
+}
+
+// The store makes or deletes something, at a place where its release has no folder.
+fn edit_store(edit now: Stage, user: u8, edit rng: random.Rng) {
+  for place in places.filter(_ => rng.below(3) == 0) {
+    if now.release.get(place) == :released_folder { continue }
+    if now.store.swap_remove(place) is none {
+      make_own(place, user)
+      now.store[place] = :own_folder(user)
+    } else {
+      by_hand(() => io.Folder.open_to_edit("f/stores/a").remove_tree(place))
+    }
+  }
+}
+
+fn draw_release(version: Str, edit rng: random.Rng) -> Map<Text, Entry> {
+  write_file("{version}/till", version)
+  var release = Map<Text, Entry>()
+  for place in places.filter(_ => rng.below(2) == 0) {
+    is_file = rng.below(5) == 0
+    write_file(if is_file { "{version}/{place}" } else { "{version}/{place}/README" }, "")
+    release[place] = if is_file { :released_file } else { :released_folder }
+  }
+
+  release
+}
+
+test "through any releases and withdrawals, a store keeps its own folders and no others" (seed: Int)
+    with scenarios {
+  set_time_limit(120s)
+  var rng = random.new(seed)
+  with_store(() => {
+    var model = Model { now: Stage { version: none, release: Map(), store: Map() } }
+    for step in 1..=10 {
+      edit_store(edit model.now, u8(step), edit rng)
+      passes = rng.below(6) != 0
+      (command, is_taken) = if copy model.now.version is some(version) and rng.below(3) == 0 {
+        ("withdraw f {version} --check check", model.withdraw(version))
+      } else {
+        version = "r{step}"
+        release = draw_release(version, edit rng)
+        check = if passes { "check" } else { "refuse" }
+        ("roll f {version} --check {check}", passes and model.roll(version, release))
+      }
+
+      expect run_command(command).exit_code == if is_taken { 0 } else { 1 }
+      for place in places {
+        expect folder_at(place) == match model.now.store.get(place) {
+          some(:own_folder(user)) => some((Int(user), 0o700))
+          some(:released_folder) => some((0, 0o755))
+          some(:released_file) | none => none
+        }
+      }
+    }
   })
 }
