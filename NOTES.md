@@ -29,6 +29,7 @@
 14. A tree that was copied from a changing store never goes in.
 15. No run gives anyone access to a file that neither the release nor the store gave them. Whatever
     is renamed or replaced, no file's contents appear in a store with another file's owner or mode.
+16. No release or withdrawal removes a store's own folder.
 
 ## Other rules
 Waves
@@ -77,6 +78,9 @@ Causes and halts
 Files
 - A store's local files are whatever its current release didn't bring, and whatever local.txt lists,
   or listed when that release went in. A first release replaces the unlisted files that it also has.
+- A folder that's local when a release goes in or is withdrawn stays local, even once its line is
+  taken out of local.txt. So does one that was only kept for the local files in it.
+- A folder that a store deletes and makes again is taken for the one that was there before.
 - A release that has a file whose line was taken out of local.txt is blocked, until the file is
   listed again or deleted from the store.
 - A store is blocked, and left as it was, if a local file is at a path that the release needs, if it

@@ -29,7 +29,9 @@ pub data Slot { live: Path, home: Path }
 pub data Installed {
   version: Text,
   equipment: List<Trait>,
-  local_paths: List<Text> = [],  // what local.txt listed, which older records lack
+  // Older records lack these two.
+  local_paths: List<Text> = [],    // what local.txt listed
+  own_folders: Set<Text> = Set(),  // the release's folders that the store already had as its own
 }
 
 // A withdrawal is the only failure that a store can have of the version that's installed.

@@ -2,7 +2,7 @@
 import file_details
 import io
 import random
-import server/scenarios { run_command, write_file }
+import server/scenarios { remove_file, run_command, write_file }
 import ./main
 import ./stage { by_hand, roll }
 
@@ -54,6 +54,43 @@ test "a store's empty folder outlasts a release that had it too, and blocks a fi
     expect roll("r3").stdout
       .contains("a was left as it was: its local spool is in the release's way")
     expect folder_at("spool") == (12, 0o700)
+  })
+}
+
+test "a folder that was listed for one release is the store's own from then on" with scenarios {
+  with_store(() => {
+    for version in ["r1", "r2", "r3"] { write_file("{version}/spool/README", "") }
+    write_file("r4/till", "")
+    expect roll("r1").exit_code == 0
+
+    write_file("f/local.txt", "spool")
+    expect roll("r2").exit_code == 0
+    remove_file("f/local.txt")
+    remove_file("f/stores/a/spool/README")
+    expect roll("r3").exit_code == 0 and roll("r4").exit_code == 0
+    expect folder_at("spool") == (0, 0o755)
+  })
+}
+
+test "a withdrawal keeps a store's folder that's gone from its original" with scenarios {
+  with_store(() => {
+    make_own("spool", 12)
+    for path in ["f/stores/a/till", "r1/till", "r1/spool/README"] { write_file(path, "") }
+    expect roll("r1").exit_code == 0
+    by_hand(() => io.remove("f/.waves/stores/a/original/spool"))
+    expect run_command("withdraw f r1 --check check").exit_code == 0
+    expect folder_at("spool") == (12, 0o700)
+  })
+}
+
+test "if the old program put a release in, its folders count as brought" with scenarios {
+  with_store(() => {
+    for path in ["spool", "logs"] { make_own(path, 12) }
+    for path in ["r1/spool/README", "r2/logs/README", "r3/till"] { write_file(path, "") }
+    expect roll("r1").exit_code == 0
+    write_file("f/.waves/stores/a/record.json", `{"installed":{"version":"r1","equipment":[]}}`)
+    expect roll("r2").exit_code == 0 and roll("r3").exit_code == 0
+    expect folder_at("spool") is none and folder_at("logs") == (12, 0o700)
   })
 }
 

@@ -78,6 +78,7 @@ fn Recall.try_out(self, slot: Slot, store: Store) -> Outcome {
       version,
       equipment: store.equipment,
       local_paths: plan.local_paths,
+      own_folders: plan.own_folders,
     }
 
     record.failures.swap_remove(version)  // It may have been rolled out again, and failed.
@@ -119,6 +120,7 @@ fn Recall.swap_in(self, slot: Slot, record: Record) -> Plan {
     installed: trials.released_part(@fleet, earlier.installed, release),
     release,
     local_paths: installed.local_paths,
+    own_folders: installed.own_folders,
   }
 
   // The operator may have moved files out of an original, and they'd be taken for the release's.
@@ -136,7 +138,12 @@ fn Recall.swap_in(self, slot: Slot, record: Record) -> Plan {
   recipe = step.undo(listing, @local_paths)
   listed = @local_paths + installed.local_paths + (earlier.installed?.local_paths else [])
   local_paths = undoing.paths_to_protect(listing, recipe, step.installed, listed)
-  plan = Plan { version, local_paths, recipe, source: :earlier_tree }
+
+  // The store may have made a folder of its own where the earlier release had brought one.
+  var own_folders = merging.own_folders(listing, step.charge(), step.installed, listed)
+  if earlier.installed is some(then) { own_folders.add_all(then.own_folders) }
+
+  plan = Plan { version, local_paths, own_folders, recipe, source: :earlier_tree }
   trials.begin(slot, current, plan, old_tree, earlier_tree)
   plan
 }

@@ -54,11 +54,10 @@ pub fn Delivery.give_to(self, store: Store) -> Outcome {
       :passed => any Slot.save(place, saved) returned _ {
         identical(place, @fleet.slot(store.name))
           and saved.trial is none
-          and saved.installed == Installed {
-            version: @release.version,
-            equipment: store.equipment,
-            local_paths: @local_paths,
-          }
+          and saved.installed is some(installed)
+          and installed.version == @release.version
+          and installed.equipment == store.equipment
+          and installed.local_paths == @local_paths
       }
       :failed(reason) => any Slot.save(place, saved) returned _ {
         identical(place, @fleet.slot(store.name))
@@ -114,11 +113,13 @@ fn Delivery.try_out(self, slot: Slot, store: Store) -> Outcome {
   claim if succeeds { (result is :passed) == keep returned _ }
 
   // What's checked is the new tree.
-  claim before Check.run(_, checked, _, _) { Delivery.swap_in(_, checked, _) returned :swapped(_) }
+  claim before Check.run(_, checked, _, _) {
+    Delivery.swap_in(_, checked, _) returned :swapped(_, _)
+  }
 
   // The pass marks the old tree as the original just if a first release left some of it out.
   claim before keep(_, saved) {
-    last Delivery.swap_in(_, _, record) returned :swapped(_)
+    last Delivery.swap_in(_, _, record) returned :swapped(_, _)
       and saved.is_spare_original == (record.installed is none and has_left_something_out())
   }
 
@@ -128,7 +129,7 @@ fn Delivery.try_out(self, slot: Slot, store: Store) -> Outcome {
 
   // A store can go back to what it had, and the tree before that is kept until then.
   claim before keep(_, saved) {
-    last Delivery.swap_in(_, _, record) returned :swapped(_)
+    last Delivery.swap_in(_, _, record) returned :swapped(_, _)
       and saved.earlier is some(earlier)
       and earlier.installed == record.installed
   }
@@ -141,8 +142,8 @@ fn Delivery.try_out(self, slot: Slot, store: Store) -> Outcome {
   claim before previous.discard(discarded) { keep(discarded, _) returned _ }
 
   record = slot.load()
-  replaced = match @swap_in(slot, record) {
-    :swapped(old_tree) => old_tree
+  (plan, replaced) = match @swap_in(slot, record) {
+    :swapped(new_tree, old_tree) => (new_tree, old_tree)
     :blocked(obstacle) => {
       // These two aren't this store's trouble, and end the rollout.
       if tasks.is_canceled() { fail Problem { message: "interrupted" } }
@@ -156,6 +157,7 @@ fn Delivery.try_out(self, slot: Slot, store: Store) -> Outcome {
     version: @release.version,
     equipment: store.equipment,
     local_paths: @local_paths,
+    own_folders: plan.own_folders,
   }
 
   is_spare_original = record.installed is none and replaced.is_any_left_out
@@ -178,14 +180,14 @@ spec fn has_left_something_out() -> Bool {
     and any path, _ in store { not recipe.from_store.has(path) }
 }
 
-type Swap = swapped(Replaced) | blocked(obstacle: Text)
+type Swap = swapped(Plan, Replaced) | blocked(obstacle: Text)
 
 // The old tree's inode, and what the new tree didn't take from it.
 data Replaced { inode: Int, is_any_left_out: Bool, file_count: Int }
 
 fn Delivery.swap_in(self, slot: Slot, record: Record) -> Swap {
   claim begin.calls.size <= 1
-  claim if succeeds and result is :swapped(_) { begin(slot, _, _, _, _) returned _ }
+  claim if succeeds and result is :swapped(_, _) { begin(slot, _, _, _, _) returned _ }
 
   // What goes in is what `merge` planned.
   claim before begin(_, _, plan, _, _) {
@@ -194,10 +196,13 @@ fn Delivery.swap_in(self, slot: Slot, record: Record) -> Swap {
       and listed == @local_paths
   }
 
-  // The planner never takes a file for the release's that was listed when that release went in.
+  // The planner never takes for the release's what was listed when that release went in, or a
+  // folder that was the store's own then. Before a first release, every folder is.
   claim before merging.merge(_, from_release, _, _) {
     if record.installed is some(earlier) {
-      merging.unlisted_part(_, earlier.local_paths) returned from_release
+      merging.charge_of(_, earlier.local_paths, earlier.own_folders) returned from_release
+    } else {
+      every _, kind in from_release { kind is not :folder }
     }
   }
 
@@ -215,9 +220,16 @@ fn Delivery.swap_in(self, slot: Slot, record: Record) -> Swap {
       ),
     }
 
-    plan = Plan { version: @release.version, local_paths: @local_paths, recipe, source: :release }
+    plan = Plan {
+      version: @release.version,
+      local_paths: @local_paths,
+      own_folders: merging.own_folders(listing, installed, released, @local_paths),
+      recipe,
+      source: :release,
+    }
+
     begin(slot, current, plan, old_tree, @release.tree)
-    Swap.swapped(replaced)
+    Swap.swapped(plan, replaced)
   } catch e {
     Swap.blocked(match e {
       Clash(clash) => clash.obstacle()
@@ -234,16 +246,27 @@ pub fn scan_store(slot: Slot) -> Tree {
 
 // What a store that's given the release `next` has from the one that's installed.
 pub fn released_part(chain: Fleet, installed: Installed?, next: Listing) -> Listing {
-  // A store with no history is taken to have an earlier version of the same files.
-  earlier = installed else return next
+  // A store with no history is taken to have an earlier version of the same files, in folders of
+  // its own.
+  earlier = installed else {
+    var files = copy next
+    files.retain((_, kind) => kind is not :folder)
+    return files
+  }
 
   // What was listed then is still the store's own, whatever local.txt says now.
   released = releases.manifest_for(chain, earlier.version).listing()
-  merging.unlisted_part(released, earlier.local_paths)
+  merging.charge_of(released, earlier.local_paths, earlier.own_folders)
 }
 
-// The tree that a store is to try.
-pub data Plan { version: Text?, local_paths: List<Text>, recipe: Recipe, source: Source }
+// The tree that a store is to try, and what will be the store's own in it.
+pub data Plan {
+  version: Text?,
+  local_paths: List<Text>,
+  own_folders: Set<Text>,
+  recipe: Recipe,
+  source: Source,
+}
 
 // Builds the planned tree from the other two, and puts it in place. Whether or not that succeeds,
 // the caller has to end the trial with `keep` or `put_back`.

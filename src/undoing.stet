@@ -8,6 +8,7 @@ pub data Step {
   installed: Listing,  // what that tree had from its own release, as `merge` was told
   release: Listing,
   local_paths: List<Text>,  // what local.txt listed
+  own_folders: Set<Text>,   // the release's folders that were the store's own
 }
 
 // The entries of the earlier tree that the release replaced or removed.
@@ -25,9 +26,11 @@ pub fn Step.replaced(self) -> Listing {
   replaced
 }
 
+pub fn Step.charge(self) -> Listing { merging.charge_of(@release, @local_paths, @own_folders) }
+
 // The release didn't bring what was listed, or a folder that the store already had.
 fn Step.brought(self) -> Listing {
-  var brought = merging.unlisted_part(@release, @local_paths)
+  var brought = @charge()
   brought.retain((path, kind) => kind is not :folder or @before.get(path) != :folder)
   brought
 }
@@ -35,12 +38,13 @@ fn Step.brought(self) -> Listing {
 // Plans the tree that takes `store` back. The recipe's release is the earlier tree, and
 // `local_paths` is what local.txt lists now.
 pub fn Step.undo(self, store: Listing, local_paths: [Text]) -> Recipe {
-  // Every local file stays, and nothing from the earlier tree takes its place.
+  // Every local file or folder stays, and nothing from the earlier tree takes its place.
   claim if succeeds {
     every path, kind in store {
       if merging.is_protected(path, local_paths)
           or merging.is_protected(path, @local_paths)
-          or @release.get(path) != kind {
+          or @release.get(path) != kind
+          or (kind is :folder and @own_folders.has(path)) {
         result.from_store.has(path) and not result.from_release.has(path)
       }
     }

@@ -9,6 +9,7 @@ fn undone(before: Str, release: Str, store: Str, listed_then: Str = "", listed: 
     installed: listing(before.words().filter(word => not word.starts_with("*")).join(" ")),
     release: listing(release),
     local_paths: paths(listed_then),
+    own_folders: Set(),
   }
 
   recipe = step.undo(listing(store), paths(listed)) catch merging.Clash(clash) {
