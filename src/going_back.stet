@@ -52,6 +52,12 @@ fn Recall.try_out(self, slot: Slot, store: Store) -> Outcome {
       and saved.earlier is none
   }
 
+  // Under that version, the store's own folders are recorded as planned.
+  claim before trials.keep(_, saved) {
+    last Recall.swap_in(_, _, _) returned plan
+      and (saved.installed is none or saved.installed?.own_folders == plan.own_folders)
+  }
+
   // No withdrawal is forgotten.
   claim before trials.keep(_, saved) {
     last Recall.swap_in(_, _, record) returned _ and every version, failure in record.failures {
@@ -107,6 +113,23 @@ fn Recall.swap_in(self, slot: Slot, record: Record) -> Plan {
       and identical(plan.recipe, planned)
       and listed == @local_paths
       and record.installed?.local_paths == step.local_paths
+      and record.installed?.own_folders == step.own_folders
+  }
+
+  // The earlier release gets charge of no folder that's the store's own now, or was under it.
+  claim before trials.begin(_, _, plan, _, _) {
+    last Step.undo(step, store, listed) returned _ and every path, kind in store {
+      kind is not :folder
+        or not step.is_local_folder(path, listed)
+        or step.installed.get(path) != :folder
+        or plan.own_folders.has(path)
+    }
+  }
+
+  claim before trials.begin(_, _, plan, _, _) {
+    if record.earlier?.installed is some(then) {
+      every path in then.own_folders { plan.own_folders.has(path) }
+    }
   }
 
   claim trials.begin.calls.size <= 1

@@ -134,6 +134,12 @@ fn Delivery.try_out(self, slot: Slot, store: Store) -> Outcome {
       and earlier.installed == record.installed
   }
 
+  // The pass records the folders that were found to be the store's own.
+  claim before keep(_, saved) {
+    last Delivery.swap_in(_, _, _) returned :swapped(plan, _)
+      and saved.installed?.own_folders == plan.own_folders
+  }
+
   // A pass forgets no failure, and so no withdrawal.
   claim before keep(_, saved) {
     last Delivery.swap_in(_, _, record) returned _ and saved.failures == record.failures
@@ -194,6 +200,14 @@ fn Delivery.swap_in(self, slot: Slot, record: Record) -> Swap {
     last merging.merge(_, _, _, listed) returned planned
       and identical(plan.recipe, planned)
       and listed == @local_paths
+  }
+
+  // Each of the store's own folders that the release has too is found, and no other.
+  claim if succeeds and result is :swapped(plan, _) {
+    last merging.merge(store, installed, release, listed) returned _ and every path: Text {
+      plan.own_folders.has(path)
+        == (merging.is_own_folder(path, store, installed, listed) and release.get(path) == :folder)
+    }
   }
 
   // The planner never takes for the release's what was listed when that release went in, or a

@@ -113,6 +113,14 @@ fn Step.wanted(self, store: Listing, local_paths: [Text]) -> Listing {
   merging.with_folders(due, @before)
 }
 
+// Whether a folder that the store has now is its own, and not one that the release brought.
+pub spec fn Step.is_local_folder(self, path: Str, local_paths: [Text]) -> Bool {
+  merging.is_protected(path, local_paths)
+    or merging.is_protected(path, @local_paths)
+    or @release.get(path) != :folder
+    or @own_folders.has(path)
+}
+
 // Whether this entry of the earlier tree was its release's, and not the store's own.
 spec fn Step.was_released(self, path: Str, kind: FileKind) -> Bool {
   @installed.get(path) == kind and not merging.is_protected(path, @local_paths)
