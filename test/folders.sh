@@ -1,0 +1,70 @@
+#!/bin/sh
+# Takes a store with a folder of its own through releases and a withdrawal, with the built program,
+# $PROGRAM, on a real disk. It runs in an empty folder.
+set -eu
+
+# Runs the program, and checks its exit code and that it prints just what's on standard input.
+expect() {
+  expected_code=$1
+  shift
+  code=0
+  "$PROGRAM" "$@" > out 2>&1 < /dev/null || code=$?
+  diff - out
+  test $code = "$expected_code"
+}
+
+passed() { printf 'wave 1: york\n\nyork  %s  passed\n\n%s: 1 passed\n' "$1" "$1"; }
+
+store=fleet/stores/york
+mkdir -p $store/spool 2.6 2.7
+printf 'store,till,covers\nyork,NCR,\n' > fleet/stores.csv
+echo one | tee $store/sales > $store/spool/job
+chmod 2770 $store/spool
+spool=$(stat -c '%a %u %g' $store/spool)
+for version in 2.4 2.5; do
+  mkdir -p $version/spool $version/fonts
+  echo jobs > $version/spool/README
+  echo a > $version/fonts/small
+done
+for version in 2.4 2.5 2.6; do echo $version > $version/prices.conf; done
+echo "a file" > 2.7/spool
+echo 2.7 > 2.7/printer.conf
+
+echo "The store's empty spool outlasts the releases that had one, and their fonts don't."
+printf '#!/bin/sh\nrm "$1/spool/job"\n' > check
+chmod +x check
+passed 2.4 | expect 0 roll fleet 2.4 --check ./check
+passed 2.5 | expect 0 roll fleet 2.5 --check true
+test "$(cat $store/spool/README $store/fonts/small | xargs)" = "jobs a"
+passed 2.6 | expect 0 roll fleet 2.6 --check true
+test "$(ls $store | xargs): $(ls -A $store/spool)" = "prices.conf sales spool: "
+test "$(stat -c '%a %u %g' $store/spool)" = "$spool"
+
+echo "It blocks a release that has a file there."
+obstacle="its local spool is in the release's way"
+report="york  2.6  blocked: $obstacle
+
+2.7: 1 blocked"
+printf 'wave 1: york\n  york was left as it was: %s\n\n%s\n' "$obstacle" "$report" |
+  expect 1 roll fleet 2.7 --check true
+
+echo "A misspelled line stops a withdrawal, and one that names a blocked release's file doesn't."
+echo mine > $store/prices.conf
+printf '# ours\nprinter.conf\nprice.conf\n' > fleet/local.txt
+echo 'waves: local.txt, line 3: "price.conf" is in neither the release nor any store' |
+  expect 2 withdraw fleet 2.6 --check true
+echo "$report" | expect 0 status fleet
+
+printf '# ours\nprinter.conf\nprices.conf\n' > fleet/local.txt
+expect 0 withdraw fleet 2.6 --check true <<REPORT
+wave 1: york
+
+york  2.5  failed: withdrawn
+
+2.6: 1 failed
+suspected cause: the release itself
+suspected cause: till=NCR (failed in york)
+halted: no more stores will be given this release
+REPORT
+test "$(cat $store/prices.conf $store/spool/README $store/fonts/small | xargs)" = "mine jobs a"
+test "$(stat -c '%a %u %g' $store/spool)" = "$spool"
