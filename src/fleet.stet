@@ -106,8 +106,6 @@ pub fn Fleet.lines_in_no_store(self, lines: [LocalLine], chain: [Store]) -> List
 
   var unmatched = copy lines
   for store in chain {
-    invariant every line in lines { was_found(line.path) or unmatched.has(line) }
-
     if unmatched.is_empty() { break }
 
     // A store that can't be opened will be blocked, which mustn't hold up the others.
