@@ -135,7 +135,7 @@ Withdrawals
 - Every chosen store's failure is saved before any tree changes, and a signal waits for that. Each
   run saves it again for the stores that still have the version, with their equipment as now listed.
 - An unknown version is reported before an unknown store, and both before anything is recovered.
-  A line of local.txt that names nothing is refused after recovery, even if no store would be chosen.
+  A line of local.txt that names nothing is refused after recovery, even if no store is chosen.
 - The report forgets which stores the last rollout skipped or found blocked.
 - A file that comes back has the owner, mode, modification time and extended attributes that it had.
   A folder that's still there keeps those that it has now.

@@ -54,7 +54,8 @@ Path("1/run").symlink_to("bin/till")
 
 # Each of these folders hands something down, from the start or once the first release is in.
 places = [".", "stores", "stores/a", "stores/a/data", ".waves", ".waves/stores/a"]
-for hand_down, place, is_late in itertools.product([hand_down_acl, hand_down_group], places, [0, 1]):
+kinds = [hand_down_acl, hand_down_group]
+for hand_down, place, is_late in itertools.product(kinds, places, [0, 1]):
     if place.startswith(".waves") and not is_late:
         continue
 

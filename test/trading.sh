@@ -1,5 +1,6 @@
 #!/bin/sh
-# Runs the built program, $PROGRAM, while a large store's till is selling. It runs in an empty folder.
+# Runs the built program, $PROGRAM, while a large store's till is selling. It runs in an empty
+# folder.
 set -eu
 
 store=fleet/stores/a
