@@ -1,10 +1,11 @@
 # Notes
 
 ## Open questions about the spec
-- **Should a release's own ACLs go into the stores?** They never have, and the ticket only rules out
-  inherited ones, so they're still dropped and only the mode is kept. But an ACL that shuts a user
-  out of a file, or gives its group less than its mode shows, then doesn't, which rule 15 could be
-  read to forbid.
+- **Should a release's own ACLs go into the stores?** Taken as no, since they never have. But rule
+  15 holds, so the mode is narrowed wherever dropping the ACL would let somebody do more. If an ACL
+  gives one user less than everyone else, they all get that little, and a till may need more.
+- **Does a set-group-ID fleet folder give the release's files its group?** Taken as only if the
+  store's folder is set-group-ID too, with the same group, since otherwise it breaks rule 15.
 
 ## Rules that must always hold
 1. A store whose check fails gets its exact previous tree back.
@@ -101,8 +102,6 @@ Files
   owner and mode, but not their times or ACLs.
 - The release's files belong to whoever runs the program. They keep their permissions, without
   set-ID and sticky bits, and their modification times. A release can't have pipes or devices.
-- What a release brings inherits no ACL, from the fleet or from the store. It only takes the group
-  of a set-group-ID fleet folder if the store's folder is set-group-ID too, with the same group.
 - A version can't be rolled out again with other contents, and editing a release during its rollout
   ends the run with an error.
 - A store's version is the one that this program last installed. Changes by hand aren't noticed.

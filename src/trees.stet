@@ -236,7 +236,7 @@ pub fn build(to: io.Folder, recipe: Recipe, store: Tree, release: Tree, source: 
       keep_metadata(release, path, release.entries[path], to)
     } else {
       entry = release.entries[path]
-      mode = if entry.kind is :link { none } else { some(entry.mode & 0o777) }
+      mode = if entry.kind is :link { none } else { some(release.plain_mode_of(path)) }
       file_details.set_metadata(to, path, mode: mode, modified: entry.modified)
     }
   }
@@ -245,7 +245,8 @@ pub fn build(to: io.Folder, recipe: Recipe, store: Tree, release: Tree, source: 
   to.sync_tree()
 }
 
-const acl_names: List<Text> = ["system.posix_acl_access", "system.posix_acl_default"]
+const access_acl = "system.posix_acl_access"
+const acl_names: List<Text> = [access_acl, "system.posix_acl_default"]
 
 // It's just a version number, and setting it removes an ACL.
 const empty_acl: [u8; 4] = [2, 0, 0, 0]
@@ -271,6 +272,51 @@ fn stop_inheritance(top: io.Folder, store_top: Metadata) {
 
 fn group_handed_down(folder: Metadata) -> Int? {
   if (folder.mode & set_group_id) != 0 { folder.group } else { none }
+}
+
+// The permissions for a copy of this file or folder that lacks its ACL.
+fn Tree.plain_mode_of(self, path: Str) -> Int {
+  acl = {
+    if @kind_of(path) is :folder {
+      access_acl_of(@open_folder(path).handle)
+    } else {
+      access_acl_of(@open_file(path).handle)
+    }
+  } catch system.FsError(reason) {
+    fail @folder.error(path, reason)
+  }
+
+  mode = @mode_of(path) & 0o777
+  if acl is some(bytes) { narrowed(mode, bytes) } else { mode }
+}
+
+fn access_acl_of(file: system.OpenFile) -> List<u8>? {
+  match FileInfo.get_attribute(file, access_acl) {
+    :ok(acl) => acl
+    :failed(:missing | :unsupported) => none
+    :failed(reason) => fail reason
+  }
+}
+
+const named_user_tag = 2
+const owning_group_tag = 4
+const named_group_tag = 8
+
+// With an ACL, a mode's group bits are only a mask, and those whom it names may have fewer rights
+// than the rest. This takes from the mode whatever would let somebody do more without the ACL.
+fn narrowed(mode: Int, acl: [u8]) -> Int {
+  mask = (mode >> 3) & 7
+  var group = mask, other = mode & 7
+
+  // After the version, each entry has 16 bits of tag, 16 of rights and 32 of ID.
+  for at in empty_acl.size..acl.size by 8 {
+    (some(tag), some(rights)) =
+      (acl.le16(at), acl.le16(at + 2)) else panic("an ACL has whole entries")
+    if tag == named_user_tag or tag == owning_group_tag { group &= rights }
+    if tag == named_user_tag or tag == named_group_tag { other &= rights & mask }
+  }
+
+  (mode & 0o700) | (group << 3) | other
 }
 
 fn copy_entry(from: Tree, path: Str, to: io.Folder) {
