@@ -1,12 +1,5 @@
 # Notes
 
-## Open questions about the spec
-- **Should a release's own ACLs go into the stores?** Taken as no, since they never have. But rule
-  15 holds, so the mode is narrowed wherever dropping the ACL would let somebody do more. If an ACL
-  gives one user less than everyone else, they all get that little, and a till may need more.
-- **Does a set-group-ID fleet folder give the release's files its group?** Taken as only if the
-  store's folder is set-group-ID too, with the same group, since otherwise it breaks rule 15.
-
 ## Rules that must always hold
 1. A store whose check fails gets its exact previous tree back.
 2. Two stores that cover for each other are never in the same wave.
@@ -96,8 +89,12 @@ Files
 - An edit to one of the release's files is lost at the next release, unless local.txt lists it.
 - A store that lacks a listed file gets the release's.
 - Local files keep their owner, mode, modification time, extended attributes and hard links to each
-  other, but not their holes. They inherit no ACL. A folder that the store already has keeps
-  its own owner and mode.
+  other, but not their holes. A link loses its extended attributes. They inherit no ACL. A folder
+  that the store already has keeps its own owner and mode.
+- A release's own ACLs aren't copied. The mode is narrowed wherever dropping the ACL would let
+  somebody do more, so if an ACL gives one user less than everyone else, they all get that little.
+- A set-group-ID fleet folder only gives the release's files its group if the store's folder is
+  set-group-ID too, with the same group.
 - A store's pipes, sockets and devices are the same ones in both trees. A put-back restores their
   owner and mode, but not their times or ACLs.
 - The release's files belong to whoever runs the program. They keep their permissions, without
