@@ -2,24 +2,15 @@
 # Tries the built program, $PROGRAM, on a real disk with ACLs, which a simulated one doesn't hand
 # down to new files. It runs in an empty folder.
 import os
-import struct
 import subprocess
 from pathlib import Path
 
-ACCESS, DEFAULT = "system.posix_acl_access", "system.posix_acl_default"
+from helpers import ACCESS, DEFAULT, access_to, pack_acl
 
 
 def acl_for(user):
     """What `setfacl -m u:USER:rwx` leaves on a folder of mode 750."""
-    entries = [(1, 7, -1), (2, 7, user), (4, 5, -1), (16, 7, -1), (32, 0, -1)]
-    return struct.pack("<I", 2) + b"".join(struct.pack("<HHi", *entry) for entry in entries)
-
-
-def describe(path):
-    """All that says who may use it, and its other attributes."""
-    found = path.stat()
-    attributes = {name: os.getxattr(path, name) for name in os.listxattr(path)}
-    return found.st_mode, found.st_uid, found.st_gid, attributes
+    return pack_acl(user=(user, 7), group=5, mask=7, other=0)
 
 
 store = Path("fleet/stores/a")
@@ -40,9 +31,9 @@ for number in range(2 ** len(choices)):
             if name != DEFAULT:
                 os.setxattr(folder / "sales", name, value)
 
-before = {path: describe(path) for path in [store, *store.rglob("*")]}
+before = {path: access_to(path) for path in [store, *store.rglob("*")]}
 os.setxattr("fleet", DEFAULT, acl_for(1234))
 subprocess.run([os.environ["PROGRAM"], "roll", "fleet", "1.0", "--check", "true"], check=True)
-changed = [path for path in before if describe(path) != before[path]]
+changed = [path for path in before if access_to(path) != before[path]]
 assert not changed, f"{len(changed)} of {len(before)} local entries changed, such as {changed[0]}"
-assert describe(store / "key") == describe(Path("1.0/key")), "the release's key has an ACL"
+assert access_to(store / "key") == access_to(Path("1.0/key")), "the release's key has an ACL"

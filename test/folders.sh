@@ -2,18 +2,7 @@
 # Takes a store with a folder of its own through releases and a withdrawal, with the built program,
 # $PROGRAM, on a real disk. It runs in an empty folder.
 set -eu
-
-# Runs the program, and checks its exit code and that it prints just what's on standard input.
-expect() {
-  expected_code=$1
-  shift
-  code=0
-  "$PROGRAM" "$@" > out 2>&1 < /dev/null || code=$?
-  diff - out
-  test $code = "$expected_code"
-}
-
-passed() { printf 'wave 1: york\n\nyork  %s  passed\n\n%s: 1 passed\n' "$1" "$1"; }
+. "$(dirname "$0")/helpers.sh"
 
 store=fleet/stores/york
 mkdir -p $store/spool 2.6 2.7
@@ -31,12 +20,11 @@ echo "a file" > 2.7/spool
 echo 2.7 > 2.7/printer.conf
 
 echo "The store's empty spool outlasts the releases that had one, and their fonts don't."
-printf '#!/bin/sh\nrm "$1/spool/job"\n' > check
-chmod +x check
-passed 2.4 | expect 0 roll fleet 2.4 --check ./check
-passed 2.5 | expect 0 roll fleet 2.5 --check true
+write_check 'rm "$1/spool/job"'
+york_passes 2.4 | expect 0 roll fleet 2.4 --check ./check
+york_passes 2.5 | expect 0 roll fleet 2.5 --check true
 test "$(cat $store/spool/README $store/fonts/small | xargs)" = "jobs a"
-passed 2.6 | expect 0 roll fleet 2.6 --check true
+york_passes 2.6 | expect 0 roll fleet 2.6 --check true
 test "$(ls $store | xargs): $(ls -A $store/spool)" = "prices.conf sales spool: "
 test "$(stat -c '%a %u %g' $store/spool)" = "$spool"
 

@@ -3,18 +3,17 @@
 # files, which a simulated disk doesn't do. It runs in an empty folder.
 import itertools
 import os
-import struct
 import subprocess
 from pathlib import Path
+
+from helpers import DEFAULT, access_to, pack_acl
 
 OTHER_GROUP = 1234 if os.geteuid() == 0 else os.getegid()
 
 
 def hand_down_acl(folder):
     """As `setfacl -d -m u:1111:rwx` does."""
-    entries = [(1, 7, -1), (2, 7, 1111), (4, 5, -1), (16, 7, -1), (32, 5, -1)]
-    acl = struct.pack("<I", 2) + b"".join(struct.pack("<HHi", *entry) for entry in entries)
-    os.setxattr(folder, "system.posix_acl_default", acl)
+    os.setxattr(folder, DEFAULT, pack_acl(user=(1111, 7), group=5, mask=7, other=5))
 
 
 def hand_down_group(folder):
@@ -24,13 +23,7 @@ def hand_down_group(folder):
 
 def describe(top):
     """All that says who may use each entry of a tree."""
-    entries = {}
-    for path in [top, *top.rglob("*")]:
-        found = path.lstat()
-        names = [] if path.is_symlink() else os.listxattr(path)
-        attributes = {name: os.getxattr(path, name) for name in names}
-        entries[str(path.relative_to(top))] = found.st_mode, found.st_uid, found.st_gid, attributes
-    return entries
+    return {str(path.relative_to(top)): access_to(path) for path in [top, *top.rglob("*")]}
 
 
 def make_tree(top, files):

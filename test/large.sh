@@ -3,6 +3,7 @@
 # against the waves that the built program, $PROGRAM, prints. Then it withdraws the release. It runs
 # in an empty folder.
 set -eu
+. "$(dirname "$0")/helpers.sh"
 
 count=${STORES:-1000}
 mkdir -p fleet/stores 2.0
@@ -15,8 +16,7 @@ awk -v count="$count" 'BEGIN {
 }' > fleet/stores.csv
 seq -f 'fleet/stores/s%.0f' 0 $((count - 1)) | xargs mkdir
 for store in fleet/stores/*; do echo old > "$store/app"; done
-printf '#!/bin/sh\n[ $((${WAVES_STORE#s} %% 7)) != 1 ]\n' > check
-chmod +x check
+write_check '[ $((${WAVES_STORE#s} % 7)) != 1 ]'
 
 code=0
 "$PROGRAM" roll fleet 2.0 --check ./check > out || code=$?

@@ -1,16 +1,7 @@
 #!/bin/sh
 # Starts rollouts with pilots, with the built program, $PROGRAM. It runs in an empty folder.
 set -eu
-
-# Runs the program, and checks its exit code and that it prints just what's on standard input.
-expect() {
-  expected_code=$1
-  shift
-  code=0
-  "$PROGRAM" "$@" > out 2>&1 < /dev/null || code=$?
-  diff - out
-  test $code = "$expected_code"
-}
+. "$(dirname "$0")/helpers.sh"
 
 new_fleet() {
   rm -rf fleet
@@ -64,8 +55,7 @@ unknown="waves: --first: there's no store named yrok"
 
 mkdir 2.4
 echo 2.4 > 2.4/till
-printf '#!/bin/sh\ncase $WAVES_STORE in york | hull | truro) exit 1 ;; esac\n' > check
-chmod +x check
+write_check 'case $WAVES_STORE in york | hull | truro) exit 1 ;; esac'
 
 echo "The pilots make up the first wave, of a plan and of a rollout."
 echo "$stores" | new_fleet

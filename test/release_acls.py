@@ -3,9 +3,10 @@
 # real disk. The copies have none, and must let nobody do more. It runs in an empty folder.
 import itertools
 import os
-import struct
 import subprocess
 from pathlib import Path
+
+from helpers import ACCESS, pack_acl
 
 store = Path("fleet/stores/a")
 store.mkdir(parents=True)
@@ -15,12 +16,13 @@ Path("1").mkdir()
 # The rights of user 5, the owning group, group 6, the mask and everyone else.
 acls = list(itertools.product([0, 4, 5, 7], repeat=5))
 for user, group, named_group, mask, other in acls:
-    entries = [(1, 7, -1), (2, user, 5), (4, group, -1), (8, named_group, 6), (16, mask, -1)]
-    packed = b"".join(struct.pack("<HHi", *entry) for entry in entries + [(32, other, -1)])
+    acl = pack_acl(
+        user=(5, user), group=group, named_group=(6, named_group), mask=mask, other=other
+    )
     for kind, make in [("file", Path.touch), ("folder", Path.mkdir)]:
         path = Path(f"1/{kind}{user}{group}{named_group}{mask}{other}")
         make(path)
-        os.setxattr(path, "system.posix_acl_access", struct.pack("<I", 2) + packed)
+        os.setxattr(path, ACCESS, acl)
 
 subprocess.run([os.environ["PROGRAM"], "roll", "fleet", "1", "--check", "true"], check=True)
 

@@ -1,6 +1,7 @@
 #!/bin/sh
 # Tries the built program, $PROGRAM, on a real disk with real checks. It runs in an empty folder.
 set -eu
+. "$(dirname "$0")/helpers.sh"
 
 # Runs a command, saves what it prints in the file out, and checks its exit code.
 expect_exit() {
@@ -26,11 +27,6 @@ snapshot() (
 )
 
 expect_old_tree() { snapshot $store | diff before -; }
-
-write_check() {
-  printf '#!/bin/sh\n%s\n' "$1" > check
-  chmod +x check
-}
 
 wait_for_file() {
   for _ in $(seq 300); do

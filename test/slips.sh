@@ -2,20 +2,10 @@
 # Tries an operator's small slips with the built program, $PROGRAM, on a real disk. It runs in an
 # empty folder.
 set -eu
-
-# Runs the program, and checks its exit code and that it prints just what's on standard input.
-expect() {
-  expected_code=$1
-  shift
-  code=0
-  "$PROGRAM" "$@" > out 2>&1 < /dev/null || code=$?
-  diff - out
-  test $code = "$expected_code"
-}
+. "$(dirname "$0")/helpers.sh"
 
 unmatched() { echo "waves: local.txt, line $1: \"$2\" is in neither the release nor any store"; }
 kept() { echo "original trees kept: $1, in fleet/.waves/stores/*/original"; }
-passed() { printf 'wave 1: york\n\nyork  %s  passed\n\n%s: 1 passed\n' "$1" "$1"; }
 
 echo "A misspelled line is refused, and a file that's left out of local.txt is kept in original/."
 store=fleet/stores/york
@@ -36,8 +26,8 @@ unmatched 2 store.cnf | expect 2 roll fleet 2.4 --check true
 printf 'york  unknown\n\nno release yet\n' | expect 0 status fleet
 
 printf '# settings\nstore.conf\nsales/\nprinter.conf\n' > fleet/local.txt
-{ passed 2.4; kept 1; } | expect 0 roll fleet 2.4 --check true
-{ passed 2.5; kept 1; } | expect 0 roll fleet 2.5 --check true
+{ york_passes 2.4; kept 1; } | expect 0 roll fleet 2.4 --check true
+{ york_passes 2.5; kept 1; } | expect 0 roll fleet 2.5 --check true
 test "$(cat $store/store.conf $store/prices.conf | xargs)" = "scale=Avery vat=5"
 test "$(ls $original | xargs)" = "prices.conf sales store.conf"
 test "$(cat $original/prices.conf $original/sales/monday | xargs)" = "vat=20 one"
@@ -52,8 +42,7 @@ printf 'store,scale,covers\nbath,Avery,\nyork,Mettler,truro\ntruro,Mettler,\n' >
 echo one > fleet/stores/bath/sales
 echo old | tee fleet/stores/york/till > fleet/stores/truro/till
 echo new > 2.4/till
-printf '#!/bin/sh\ntest $WAVES_STORE = bath\n' > check
-chmod +x check
+write_check 'test $WAVES_STORE = bath'
 
 expect 1 roll fleet 2.4 --check ./check <<REPORT
 wave 1: york, bath

@@ -1,16 +1,7 @@
 #!/bin/sh
 # Withdraws releases with the built program, $PROGRAM, on a real disk. It runs in an empty folder.
 set -eu
-
-# Runs the program, and checks its exit code and that it prints just what's on standard input.
-expect() {
-  expected_code=$1
-  shift
-  code=0
-  "$PROGRAM" "$@" > out 2>&1 < /dev/null || code=$?
-  diff - out
-  test $code = "$expected_code"
-}
+. "$(dirname "$0")/helpers.sh"
 
 kept="original trees kept: 5, in fleet/.waves/stores/*/original"
 all_failed="2.5: 5 failed
