@@ -60,9 +60,9 @@ fn number_in(record: Record) -> Int {
 }
 
 // Counts the stores that have any, even those that stores.csv no longer lists.
-pub fn count(chain: Fleet) -> Int {
-  chain.known_names().count(name => {
-    slot = chain.slot(name)
+pub fn count(fleet: Fleet) -> Int {
+  fleet.known_names().count(name => {
+    slot = fleet.slot(name)
     names = io.list_names(slot.home) catch io.Error { reason: :missing | :not_folder, .. } { [] }
     names.filter_map(number_named)
       .any(number => io.stat_no_follow(slot.original(number))?.kind == :folder)

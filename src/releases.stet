@@ -4,7 +4,7 @@ import file_details
 import io
 import json { Json }
 import sha256
-import ./fleet { Fleet }
+import ./fleet { Fleet, read_saved, refuse_unmatched, was_found }
 import ./merging { Listing, LocalLine }
 import ./problems { Problem }
 import ./stores { Store }
@@ -16,9 +16,9 @@ type Entry = folder(mode: Int) | file(mode: Int, sha256: Text) | link(target: Li
 pub type Manifest { entries: Map<Text, Entry> }
 Manifest is Json { is_saved = true }
 
-pub fn open(chain: Fleet, path: Path) -> Release {
+pub fn open(fleet: Fleet, path: Path) -> Release {
   folder = io.Folder.open_to_read(path)
-  for place in [chain.store_folders(), chain.home()] {
+  for place in [fleet.store_folders(), fleet.home()] {
     if io.is_within(path, place) or io.is_within(place, path) {
       fail Problem { message: "the release overlaps {place.display()}" }
     }
@@ -30,12 +30,12 @@ pub fn open(chain: Fleet, path: Path) -> Release {
 
 // Records what the release has in it. A version's passes and failures are about those contents, so
 // it's refused if it comes again with others.
-pub fn register(chain: Fleet, release: Release) {
+pub fn register(fleet: Fleet, release: Release) {
   manifest = manifest_of(release.tree)
   release.tree.check_unchanged()
 
-  place = manifest_path(chain, release.version)
-  if fleet.read_saved<Manifest>(place) is some(earlier) and earlier != manifest {
+  place = manifest_path(fleet, release.version)
+  if read_saved<Manifest>(place) is some(earlier) and earlier != manifest {
     fail Problem {
       message: "release {release.version} has changed since it was first rolled out; give it a new name",
     }
@@ -45,30 +45,30 @@ pub fn register(chain: Fleet, release: Release) {
 }
 
 // Every version that has been registered, whether or not it passed anywhere.
-pub fn versions(chain: Fleet) -> List<Text> {
-  names = io.list_names("{chain.home()}/releases") catch io.Error { reason: :missing, .. } { [] }
+pub fn versions(fleet: Fleet) -> List<Text> {
+  names = io.list_names("{fleet.home()}/releases") catch io.Error { reason: :missing, .. } { [] }
   names.filter_map(name => name.strip_suffix(".json").map(version => Text(version)))
 }
 
 // Refuses a line of local.txt that names nothing in these stores, or in any registered release.
-pub fn check_local_lines(chain: Fleet, lines: [LocalLine], listed: [Store]) {
+pub fn check_local_lines(fleet: Fleet, lines: [LocalLine], chain: [Store]) {
   claim if succeeds {
-    every line in lines { fleet.was_found(line.path) or was_released(line.path) }
+    every line in lines { was_found(line.path) or was_released(line.path) }
   }
 
   // The stores come first, so that a long history of releases seldom has to be read.
-  var unmatched = chain.lines_in_no_store(lines, listed)
-  for version in versions(chain) {
+  var unmatched = fleet.lines_in_no_store(lines, chain)
+  for version in versions(fleet) {
     invariant every line in lines {
-      fleet.was_found(line.path) or was_released(line.path) or unmatched.has(line)
+      was_found(line.path) or was_released(line.path) or unmatched.has(line)
     }
 
     if unmatched.is_empty() { break }
-    manifest = manifest_for(chain, version)
+    manifest = manifest_for(fleet, version)
     unmatched = unmatched.filter(line => not manifest.has(line.path))
   }
 
-  fleet.refuse_unmatched(unmatched)
+  refuse_unmatched(unmatched)
 }
 
 // Whether one of the manifests that have been read has this path.
@@ -77,9 +77,9 @@ spec fn was_released(path: Str) -> Bool {
 }
 
 // What a release that was registered earlier had in it.
-pub fn manifest_for(chain: Fleet, version: Str) -> Manifest {
-  place = manifest_path(chain, version)
-  fleet.read_saved<Manifest>(place) else fail io.error(place, :missing)
+pub fn manifest_for(fleet: Fleet, version: Str) -> Manifest {
+  place = manifest_path(fleet, version)
+  read_saved<Manifest>(place) else fail io.error(place, :missing)
 }
 
 pub fn Manifest.empty() -> Manifest { Manifest { entries: Map() } }
@@ -108,7 +108,7 @@ pub fn Manifest.listing(self) -> Listing {
   listing
 }
 
-fn manifest_path(chain: Fleet, version: Str) -> Path { "{chain.home()}/releases/{version}.json" }
+fn manifest_path(fleet: Fleet, version: Str) -> Path { "{fleet.home()}/releases/{version}.json" }
 
 fn manifest_of(tree: Tree) -> Manifest {
   Manifest { entries: Map.of(tree.listing().keys(), path => (path, entry_of(tree, path))) }

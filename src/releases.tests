@@ -9,11 +9,11 @@ fn disk() -> FakeDisk {
 
 with Fs, Disk, FileInfo, FileControl = disk()
 
-fn chain() -> Fleet { Fleet { top: "f", as_typed: "f" } }
+fn test_fleet() -> Fleet { Fleet { top: "f", as_typed: "f" } }
 
 fn registered(path: Path) -> Release {
-  release = open(chain(), path)
-  register(chain(), release)
+  release = open(test_fleet(), path)
+  register(test_fleet(), release)
   release
 }
 
@@ -23,7 +23,7 @@ test "a release is named for its real folder, and its listing outlasts it" {
   expect release.version == "2.0" and registered("2.0/").version == "2.0"
 
   io.remove_tree("2.0")
-  expect manifest_for(chain(), "2.0").listing() == release.tree.listing()
+  expect manifest_for(test_fleet(), "2.0").listing() == release.tree.listing()
 }
 
 test "a version can't come again with other contents" {

@@ -10,7 +10,7 @@ import ./trees { Tree }
 
 // Call it once the old tree is back. When it returns, the spare may be deleted. It's safe to repeat
 // from any point.
-pub fn rescue(chain: Fleet, slot: Slot, trial: Trial, earlier: Earlier?) {
+pub fn rescue(fleet: Fleet, slot: Slot, trial: Trial, earlier: Earlier?) {
   // A rejected tree is only left in the spare if it was examined, and nothing was written in it.
   claim if succeeds {
     io.rename_new(slot.spare(), _) returned _
@@ -31,7 +31,7 @@ pub fn rescue(chain: Fleet, slot: Slot, trial: Trial, earlier: Earlier?) {
   }
 
   // A tree that can't be examined might have anything in it.
-  needs_keeping = has_local_writes(chain, slot, trial, earlier) catch _ { true }
+  needs_keeping = has_local_writes(fleet, slot, trial, earlier) catch _ { true }
   if not needs_keeping { return }
 
   io.sync_tree(slot.spare())
@@ -67,7 +67,7 @@ type Evidence {
   trial: read Trial,
 }
 
-fn has_local_writes(chain: Fleet, slot: Slot, trial: Trial, earlier: Earlier?) -> Bool {
+fn has_local_writes(fleet: Fleet, slot: Slot, trial: Trial, earlier: Earlier?) -> Bool {
   evidence = Evidence {
     rejected: trees.scan(io.Folder.open_to_read(slot.spare())),
     old_tree: io.Folder.open_to_read(slot.live),
@@ -76,7 +76,7 @@ fn has_local_writes(chain: Fleet, slot: Slot, trial: Trial, earlier: Earlier?) -
     } else {
       none
     },
-    release: trial.version.map(version => releases.manifest_for(chain, version))
+    release: trial.version.map(version => releases.manifest_for(fleet, version))
       else Manifest.empty(),
     trial,
   }
@@ -84,7 +84,7 @@ fn has_local_writes(chain: Fleet, slot: Slot, trial: Trial, earlier: Earlier?) -
   (rejected, released) = (evidence.rejected.listing(), evidence.release.listing())
 
   // local.txt may have been edited since the trial began. If it's broken, it could mean any file.
-  listed = trial.local_paths + (merging.paths_of(chain.local_lines()) catch _ { released.keys() })
+  listed = trial.local_paths + (merging.paths_of(fleet.local_lines()) catch _ { released.keys() })
   rejected.any((path, kind) => {
     merging.is_local(path, kind, released, listed) and evidence.was_written(path)
   })

@@ -259,7 +259,7 @@ pub fn scan_store(slot: Slot) -> Tree {
 }
 
 // What a store that's given the release `next` has from the one that's installed.
-pub fn released_part(chain: Fleet, installed: Installed?, next: Listing) -> Listing {
+pub fn released_part(fleet: Fleet, installed: Installed?, next: Listing) -> Listing {
   // A store with no history is taken to have an earlier version of the same files, in folders of
   // its own.
   earlier = installed else {
@@ -269,7 +269,7 @@ pub fn released_part(chain: Fleet, installed: Installed?, next: Listing) -> List
   }
 
   // What was listed then is still the store's own, whatever local.txt says now.
-  released = releases.manifest_for(chain, earlier.version).listing()
+  released = releases.manifest_for(fleet, earlier.version).listing()
   merging.charge_of(released, earlier.local_paths, earlier.own_folders)
 }
 
@@ -376,25 +376,25 @@ pub fn keep(slot: Slot, record: Record) {
 
 // Ends every trial that an earlier run left open, and sets aside every original that it left in the
 // spare. It tries them all even if one fails.
-pub fn recover(chain: Fleet) {
+pub fn recover(fleet: Fleet) {
   // No other spare is ever taken for an original.
   claim before originals.set_aside(slot) {
     any Slot.load(place) returned record { identical(place, slot) and record.is_spare_original }
   }
 
-  names = chain.known_names()
+  names = fleet.known_names()
 
   // An earlier run may have been stopped before it had synced a record that this one relies on.
-  io.sync_all(names.map(name => chain.slot(name).home))
+  io.sync_all(names.map(name => fleet.slot(name).home))
 
   var messages = List<Text>()
   for name in names {
-    slot = chain.slot(name)
+    slot = fleet.slot(name)
     {
       record = slot.load()
       if record.is_spare_original { originals.set_aside(slot) }
       if record.trial is some(trial) {
-        put_back(chain, slot)
+        put_back(fleet, slot)
         version = trial.version else unknown_version
         Console.print("{name} has its old tree back: its trial of {version} didn't finish")
       }
@@ -420,7 +420,7 @@ spec fn is_old_tree_back(slot: Slot, trial: Trial) -> Bool {
 
 // Ends the store's trial, if it has one, with the old tree in place. This is safe to repeat from
 // any point, and a signal doesn't stop it.
-pub fn put_back(chain: Fleet, slot: Slot) {
+pub fn put_back(fleet: Fleet, slot: Slot) {
   // The trial stays open, which keeps the rejected tree from being deleted, until it's been
   // rescued.
   claim before Slot.save(ended, _) { rescues.rescue(_, ended, _, _) returned _ }
@@ -471,7 +471,7 @@ pub fn put_back(chain: Fleet, slot: Slot) {
     }
 
     trees.restore_shared(slot.live, trial.shared, slot.home)
-    rescues.rescue(chain, slot, trial, record.earlier)
+    rescues.rescue(fleet, slot, trial, record.earlier)
     slot.save(Record { ..record, trial: none })
   }) catch e {
     fail Problem { message: "can't finish putting back {slot.live.display()}: {e}" }
