@@ -11,10 +11,8 @@
 //     .waves/stores/NAME/rescued/N/          a rejected tree in which local files were written
 //     .waves/stores/NAME/check.log           what its last check printed
 //     .waves/stores/NAME/pinned              a link to a pipe or device, while it's being restored
-import file_details
 import io
 import json { Json }
-import ./merging { Listing, LocalLine }
 import ./problems { Problem }
 import ./stores { Store, Trait }
 import ./trees { Access, Stamp }
@@ -80,60 +78,6 @@ pub data Rollout {
 pub Rollout is Json { is_saved = true }
 
 pub fn Fleet.stores(self) -> List<Store> { stores.parse(io.read_text("{@top}/stores.csv")) }
-
-pub fn Fleet.local_lines(self) -> List<LocalLine> {
-  // Nothing is listed only if the list was read, or there's nothing at all by its name.
-  claim if succeeds { io.read_text returned _ or io.stat_no_follow returned none }
-
-  path: Path = "{@top}/local.txt"
-  if io.stat_no_follow(path) is none { return [] }
-  merging.parse_local_lines(io.read_text(path))
-}
-
-// Refuses a line that names nothing, since the file that it was meant for would be unprotected.
-pub fn Fleet.check_local_lines(self, lines: [LocalLine], release: Listing, chain: [Store]) {
-  claim if succeeds {
-    every line in lines { release.has(line.path) or was_found(line.path) }
-  }
-
-  refuse_unmatched(@lines_in_no_store(lines.filter(line => not release.has(line.path)), chain))
-}
-
-pub fn Fleet.lines_in_no_store(self, lines: [LocalLine], chain: [Store]) -> List<LocalLine> {
-  claim if succeeds {
-    every line in lines { was_found(line.path) or result.has(line) }
-  }
-
-  var unmatched = copy lines
-  for store in chain {
-    if unmatched.is_empty() { break }
-
-    // A store that can't be opened will be blocked, which mustn't hold up the others.
-    folder = io.Folder.open_to_read(@slot(store.name).live) catch e {
-      if e.reason is :canceled { fail e }
-      continue
-    }
-
-    unmatched = unmatched.filter(line => not has_entry(folder, line.path))
-  }
-
-  unmatched
-}
-
-pub fn refuse_unmatched(unmatched: [LocalLine]) {
-  if unmatched.first() is some(line) {
-    fail Problem {
-      message: "local.txt, line {line.number}: \"{line.text}\" is in neither the release nor any store",
-    }
-  }
-}
-
-pub spec fn was_found(path: Str) -> Bool { file_details.metadata_in(_, path) returned some(_) }
-
-// As in a scan, no link is followed. What can't be looked up isn't taken to be there.
-fn has_entry(folder: io.Folder, path: Str) -> Bool {
-  (file_details.metadata_in(folder, path) catch _ { none }) is not none
-}
 
 pub fn Fleet.store_folders(self) -> Path { "{@top}/stores" }
 pub fn Fleet.home(self) -> Path { "{@top}/.waves" }

@@ -5,7 +5,7 @@ import sockets
 import ./checks { Check }
 import ./fleet { Fleet, Rollout }
 import ./going_back { Recall }
-import ./merging
+import ./local_list
 import ./originals
 import ./planning { SmallSize }
 import ./previous
@@ -151,11 +151,11 @@ fn roll_out(fleet: Fleet, release_path: Path, options: Roll) -> u8 {
 
   // Nothing is recorded or forgotten until local.txt is accepted, and it's those lines that are
   // used.
-  claim before releases.register(_, _) { Fleet.check_local_lines returned _ }
-  claim before rollout.forget_failures(_, _, _) { Fleet.check_local_lines returned _ }
+  claim before releases.register(_, _) { local_list.check_for_rollout returned _ }
+  claim before rollout.forget_failures(_, _, _) { local_list.check_for_rollout returned _ }
   claim before rollout.run(delivery, _, _, _, _) {
-    last Fleet.check_local_lines(_, lines, _, _) returned _
-      and delivery.local_paths == merging.paths_of(lines)
+    last local_list.check_for_rollout(_, lines, _, _) returned _
+      and delivery.local_paths == local_list.paths_of(lines)
   }
 
   claim if succeeds { (result == 0) == rollout.run returned true }
@@ -166,13 +166,13 @@ fn roll_out(fleet: Fleet, release_path: Path, options: Roll) -> u8 {
 
   _lock = fleet.lock()
   trials.recover(fleet)
-  local_lines = fleet.local_lines()
+  local_lines = local_list.load(fleet)
   release = releases.open(fleet, release_path)
-  fleet.check_local_lines(local_lines, release.tree.listing(), chain)
+  local_list.check_for_rollout(fleet, local_lines, chain, release.tree.listing())
   releases.register(fleet, release)
   delivery = Delivery {
     fleet,
-    local_paths: merging.paths_of(local_lines),
+    local_paths: local_list.paths_of(local_lines),
     release,
     check: Check { program: options.check, time_limit: options.timeout },
   }
@@ -193,13 +193,13 @@ fn withdraw(fleet: Fleet, version: Str, options: Withdraw) -> u8 {
       and Fleet.stores(fleet) returned chain
       and recall.version == version
       and jobs == options.jobs
-      and any Fleet.local_lines(_) returned lines { recall.local_paths == merging.paths_of(lines) }
+      and any local_list.load(_) returned lines { recall.local_paths == local_list.paths_of(lines) }
   }
 
   // Nothing is recorded or changed until each of those paths has been found somewhere.
   claim before withdrawal.run(recall, _, _) {
-    last releases.check_local_lines(_, lines, listed) returned _
-      and recall.local_paths == merging.paths_of(lines)
+    last local_list.check_for_withdrawal(_, lines, listed) returned _
+      and recall.local_paths == local_list.paths_of(lines)
       and Fleet.stores(fleet) returned listed
   }
 
@@ -214,12 +214,12 @@ fn withdraw(fleet: Fleet, version: Str, options: Withdraw) -> u8 {
 
   _lock = fleet.lock()
   trials.recover(fleet)
-  local_lines = fleet.local_lines()
-  releases.check_local_lines(fleet, local_lines, chain)
+  local_lines = local_list.load(fleet)
+  local_list.check_for_withdrawal(fleet, local_lines, chain)
   recall = Recall {
     fleet,
     version,
-    local_paths: merging.paths_of(local_lines),
+    local_paths: local_list.paths_of(local_lines),
     check: Check { program: options.check, time_limit: options.timeout },
   }
 

@@ -1,6 +1,5 @@
 // Decides where each entry of a store's next tree comes from: the store, or the release.
 import system { FileKind }
-import ./problems { Problem }
 
 // What a tree has, by paths such as "bin/till". The top folder isn't in it.
 pub type Listing = Map<Text, FileKind>
@@ -11,30 +10,6 @@ pub data Recipe { from_store: Set<Text>, from_release: Set<Text> }
 pub data Clash { path: Text }
 
 pub fn Clash.obstacle(self) -> Text { "its local {@path} is in the release's way" }
-
-// A line of local.txt. Its text is as it was written, without the spaces around it.
-pub data LocalLine { number: Int, text: Text, path: Text }
-
-pub fn paths_of(lines: [LocalLine]) -> List<Text> { lines.map(line => line.path) }
-
-// Reads local.txt, which has a path on each line.
-pub fn parse_local_lines(text: Str) -> List<LocalLine> {
-  var lines = List<LocalLine>()
-  for at, line in text.trim_prefix("\u{feff}").lines() {
-    path = line.trim()
-    if path.is_empty() or path.starts_with("#") { continue }
-
-    // A line that could never match would leave its file unprotected.
-    bare = path.trim_suffix("/")
-    if bare.split('/').any(name => name is "" | "." | "..") or bare.contains("*") {
-      fail Problem { message: "local.txt: \"{path}\" isn't a plain path inside a store" }
-    }
-
-    lines.push(LocalLine { number: at + 1, text: path, path: bare })
-  }
-
-  lines
-}
 
 pub spec fn is_inside(path: Str, folder: Str) -> Bool {
   path.starts_with(folder) and path.get(folder.size) == '/'

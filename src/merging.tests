@@ -1,13 +1,11 @@
-import ./samples { listing }
-
-fn parse_local_paths(text: Str) -> List<Text> { paths_of(parse_local_lines(text)) }
+import ./samples { listing, paths }
 
 fn merged(store: Str, installed: Str, release: Str, local: Str = "") -> Text {
   recipe = merge(
     listing(store),
     listing(installed),
     listing(release),
-    parse_local_paths(local),
+    paths(local),
   ) catch Clash(clash) {
     return "clash at {clash.path}"
   }
@@ -27,7 +25,7 @@ test "a dropped folder stays only if the store has something in it" {
 test "a listed file wins, and the release's is the default for a store without one" {
   expect merged("conf", "conf", "conf", "conf") == "keep conf; copy "
   expect merged("", "", "conf", "conf") == "keep ; copy conf"
-  expect merged("etc/ etc/a etc2", "etc/ etc/a etc2", "etc/ etc/a etc/b etc2", "etc/")
+  expect merged("etc/ etc/a etc2", "etc/ etc/a etc2", "etc/ etc/a etc/b etc2", "etc")
     == "keep etc etc/a; copy etc/b etc2"
 }
 
@@ -45,17 +43,12 @@ test "the release may turn its own folder into a file, or back" {
   expect merged("a/ a/x b", "a/ a/x b", "a b/ b/x") == "keep ; copy a b b/x"
 }
 
-test "local.txt has comments, and refuses a line that could never match" {
-  expect parse_local_paths("# ours\r\n\n etc/store.conf \ndata/\n") == ["etc/store.conf", "data"]
-  expect parse_local_paths(each("/etc", "./a", "a//b", "../a", "*.db", "/")) fails Problem { .. }
-}
-
 type Shape = absent | file | link | folder(x: Bool, y: Bool)
 
 fn tree(a: Shape, b: Shape) -> Listing {
-  var paths = ""
+  var names = ""
   for (name, shape) in [("a", a), ("b", b)] {
-    paths += match shape {
+    names += match shape {
       :absent => ""
       :file => "{name} "
       :link => "{name}@ "
@@ -64,11 +57,11 @@ fn tree(a: Shape, b: Shape) -> Listing {
     }
   }
 
-  listing(paths)
+  listing(names)
 }
 
 test "a recipe is a whole tree, with all of the release that isn't listed" (shapes: [Shape; 6]) {
-  local = parse_local_paths(each("", "a", "a/x"))
+  local = paths(each("", "a", "a/x"))
   (store, release) = (tree(shapes[0], shapes[1]), tree(shapes[2], shapes[3]))
   recipe = merge(store, tree(shapes[4], shapes[5]), release, local) catch Clash(clash) {
     expect store.has(clash.path) and release.has(clash.path)

@@ -4,10 +4,9 @@ import file_details
 import io
 import json { Json }
 import sha256
-import ./fleet { Fleet, read_saved, refuse_unmatched, was_found }
-import ./merging { Listing, LocalLine }
+import ./fleet { Fleet, read_saved }
+import ./merging { Listing }
 import ./problems { Problem }
-import ./stores { Store }
 import ./trees { Tree }
 
 pub type Release { pub readonly version: Text, pub readonly tree: Tree }
@@ -48,32 +47,6 @@ pub fn register(fleet: Fleet, release: Release) {
 pub fn versions(fleet: Fleet) -> List<Text> {
   names = io.list_names("{fleet.home()}/releases") catch io.Error { reason: :missing, .. } { [] }
   names.filter_map(name => name.strip_suffix(".json").map(version => Text(version)))
-}
-
-// Refuses a line of local.txt that names nothing in these stores, or in any registered release.
-pub fn check_local_lines(fleet: Fleet, lines: [LocalLine], chain: [Store]) {
-  claim if succeeds {
-    every line in lines { was_found(line.path) or was_released(line.path) }
-  }
-
-  // The stores come first, so that a long history of releases seldom has to be read.
-  var unmatched = fleet.lines_in_no_store(lines, chain)
-  for version in versions(fleet) {
-    invariant every line in lines {
-      was_found(line.path) or was_released(line.path) or unmatched.has(line)
-    }
-
-    if unmatched.is_empty() { break }
-    manifest = manifest_for(fleet, version)
-    unmatched = unmatched.filter(line => not manifest.has(line.path))
-  }
-
-  refuse_unmatched(unmatched)
-}
-
-// Whether one of the manifests that have been read has this path.
-spec fn was_released(path: Str) -> Bool {
-  any manifest_for(_, _) returned manifest { manifest.has(path) }
 }
 
 // What a release that was registered earlier had in it.

@@ -3,6 +3,7 @@
 import file_details
 import io
 import ./fleet { Earlier, Fleet, Slot, Trial }
+import ./local_list
 import ./merging
 import ./previous
 import ./releases { Manifest }
@@ -84,7 +85,8 @@ fn has_local_writes(fleet: Fleet, slot: Slot, trial: Trial, earlier: Earlier?) -
   (rejected, released) = (evidence.rejected.listing(), evidence.release.listing())
 
   // local.txt may have been edited since the trial began. If it's broken, it could mean any file.
-  listed = trial.local_paths + (merging.paths_of(fleet.local_lines()) catch _ { released.keys() })
+  listed_now = local_list.paths_of(local_list.load(fleet)) catch _ { released.keys() }
+  listed = trial.local_paths + listed_now
   rejected.any((path, kind) => {
     merging.is_local(path, kind, released, listed) and evidence.was_written(path)
   })

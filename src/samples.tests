@@ -29,9 +29,9 @@ pub fn stores_with(equipment: Str) -> List<Store> {
 }
 
 // Reads paths with spaces between them. As in `ls -F`, a folder ends in / and a link in @.
-pub fn listing(paths: Str) -> Listing {
+pub fn listing(names: Str) -> Listing {
   var entries = Map<Text, FileKind>()
-  for word in paths.words() {
+  for word in names.words() {
     entries[word.trim_suffix("/").trim_suffix("@")] = if word.ends_with("/") {
       :folder
     } else if word.ends_with("@") {
@@ -43,3 +43,6 @@ pub fn listing(paths: Str) -> Listing {
 
   entries
 }
+
+// Reads paths with spaces between them.
+pub fn paths(text: Str) -> List<Text> { text.words().map(word => Text(word)) }

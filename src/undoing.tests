@@ -1,6 +1,4 @@
-import ./samples { listing }
-
-fn paths(text: Str) -> List<Text> { text.words().map(word => Text(word)) }
+import ./samples { listing, paths }
 
 // The store went from `before` to `release`, and the names with a * were its own.
 fn undone(before: Str, release: Str, store: Str, listed_then: Str = "", listed: Str = "") -> Text {
