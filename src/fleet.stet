@@ -13,9 +13,10 @@
 //     .waves/stores/NAME/pinned              a link to a pipe or device, while it's being restored
 import io
 import json { Json }
+import ./disk/stamps { Stamp }
+import ./disk/trees { Access }
 import ./problems { Problem }
 import ./stores { Store, Trait }
-import ./trees { Access, Stamp }
 
 // A Path isn't always displayed as the operator typed it.
 pub data Fleet { top: Path, as_typed: Text }

@@ -2,13 +2,13 @@
 import io
 import tasks
 import ./checks { Check }
+import ./disk/trees
 import ./fleet { Fleet, Installed, Record, Slot, unknown_version }
 import ./merging { Clash }
 import ./previous
 import ./problems { Problem }
 import ./releases
 import ./stores { Store }
-import ./trees
 import ./trials { Outcome, Plan }
 import ./undoing { Step }
 

@@ -3,6 +3,7 @@ import cli
 import io
 import sockets
 import ./checks { Check }
+import ./disk/removal
 import ./fleet { Fleet, Rollout }
 import ./going_back { Recall }
 import ./local_list
@@ -16,7 +17,6 @@ import ./rollout { Jobs, Pace }
 import ./steering { Purpose, Wave }
 import ./stores { Store }
 import ./trials { Delivery }
-import ./trees
 import ./withdrawal
 
 // Rolls a release out to store folders in waves.
@@ -73,9 +73,9 @@ Withdraw is cli.Cli {
 
 // These have the claims about a store's tree and its record, so nothing may go around them.
 claim never uses io.swap except [trials.begin, trials.put_back]
-claim never uses io.remove_tree except [trees.remove]
+claim never uses io.remove_tree except [removal.remove_tree]
 
-claim never uses trees.remove except [
+claim never uses removal.remove_tree except [
   trials.build_spare,
   previous.move_out_of_spare,
   previous.discard,

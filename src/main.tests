@@ -9,8 +9,9 @@ import server/scenarios {
   CommandResult, main_host, read_file, remove_file, run_command, start_command, write_file,
   power_loss, wait, HostProcess,
 }
+import ./disk/stamps
+import ./disk/trees
 import ./drawn
-import ./trees
 import ./stage {
   break_stores, by_hand, checked_stores, files_under, old_tree, roll, tree_of, v1_tree,
 }
@@ -1132,7 +1133,7 @@ test "a write that left no mark on the file's times is rescued" with scenarios {
       slot = Fleet { top: "f", as_typed: "f" }.slot("a")
       var record = slot.load()
       edit trial = record.trial else panic("the trial is open")
-      trial.stamps = trees.scan(io.Folder.open_to_read(slot.live)).stamps()
+      trial.stamps = stamps.of(trees.scan(io.Folder.open_to_read(slot.live)))
       slot.save(record)
     })
   })

@@ -3,8 +3,8 @@ import file_details
 import io
 import sim
 import server/scenarios { HostProcess, main_host, read_file, start_command, wait, write_file }
+import ./disk/trees
 import ./main
-import ./trees
 import ./stage { by_hand, files_under, roll, tree_of }
 
 // The runs that copy a store, with its app beforehand and the line for a store that's blocked.

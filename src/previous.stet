@@ -3,9 +3,9 @@
 // A pass leaves that tree in the spare. The next trial needs the spare, and first moves the tree to
 // previous/. An original has a place of its own, and is never moved from there.
 import io
+import ./disk/removal
 import ./fleet { Earlier, Record, Slot }
 import ./problems { Problem }
-import ./trees
 
 // Whether the spare has nothing that the store could need in order to go back.
 pub fn is_out_of_spare(record: Record) -> Bool { record.earlier?.place is not some(:spare(_)) }
@@ -32,7 +32,7 @@ pub fn move_out_of_spare(slot: Slot, record: Record) -> Record {
   }
 
   // Nothing is deleted but previous/, and that only while the tree that's needed is in the spare.
-  claim before trees.remove(removed) {
+  claim before removal.remove_tree(removed) {
     identical(removed, slot.previous())
       and not is_out_of_spare(record)
       and io.stat_no_follow(slot.spare()) returned some(_)
@@ -48,7 +48,7 @@ pub fn move_out_of_spare(slot: Slot, record: Record) -> Record {
 
   var moved: Earlier? = Earlier { ..earlier, place: :previous }
   if io.stat_no_follow(slot.spare()) is not none {
-    trees.remove(slot.previous())
+    removal.remove_tree(slot.previous())
     io.rename_new(slot.spare(), slot.previous())
   } else if io.stat_no_follow(slot.previous())?.inode == inode {
     io.sync(slot.home)  // An earlier run may have been stopped between its rename and its sync.
@@ -76,8 +76,8 @@ pub fn open(slot: Slot, earlier: Earlier) -> io.Folder? {
 
 // Call it once a release has passed, which leaves the tree in previous/ two steps back.
 pub fn discard(slot: Slot) {
-  claim before trees.remove(removed) { identical(removed, slot.previous()) }
+  claim before removal.remove_tree(removed) { identical(removed, slot.previous()) }
 
   // This only saves room. Whatever is left is removed before another tree takes its place.
-  trees.remove(slot.previous()) catch _ {}
+  removal.remove_tree(slot.previous()) catch _ {}
 }

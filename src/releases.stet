@@ -4,10 +4,10 @@ import file_details
 import io
 import json { Json }
 import sha256
+import ./disk/trees { Tree }
 import ./fleet { Fleet, read_saved }
 import ./merging { Listing }
 import ./problems { Problem }
-import ./trees { Tree }
 
 pub type Release { pub readonly version: Text, pub readonly tree: Tree }
 

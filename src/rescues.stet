@@ -2,12 +2,13 @@
 // rename, so there's no copy that a kill or a full disk could cut short.
 import file_details
 import io
+import ./disk/stamps
+import ./disk/trees { Tree }
 import ./fleet { Earlier, Fleet, Slot, Trial }
 import ./local_list
 import ./merging
 import ./previous
 import ./releases { Manifest }
-import ./trees { Tree }
 
 // Call it once the old tree is back. When it returns, the spare may be deleted. It's safe to repeat
 // from any point.
@@ -93,7 +94,7 @@ fn has_local_writes(fleet: Fleet, slot: Slot, trial: Trial, earlier: Earlier?) -
 }
 
 fn Evidence.was_written(self, path: Str) -> Bool {
-  if @trial.stamps is some(stamps) and not @rejected.has_stamp(path, stamps.get(path)) {
+  if @trial.stamps is some(built) and not stamps.has_stamp(@rejected, path, built.get(path)) {
     return true
   }
 
@@ -101,12 +102,12 @@ fn Evidence.was_written(self, path: Str) -> Bool {
   // is also compared with the one that it was copied from.
   source = if @earlier_tree is some(tree) and @trial.restored.has(path) { tree } else { @old_tree }
   if file_details.metadata_in(source, path) is some(original) {
-    if @rejected.looks_like(path, original) {
-      if @rejected.has_contents_of(path, source) { return false }
+    if stamps.looks_like(@rejected, path, original) {
+      if stamps.has_contents_of(@rejected, path, source) { return false }
 
       // The old tree is in use again, so it may be the original that changed as it was read.
       afterward = file_details.metadata_in(source, path)
-      if afterward is some(entry) and @rejected.looks_like(path, entry) { return true }
+      if afterward is some(entry) and stamps.looks_like(@rejected, path, entry) { return true }
     }
   } else if @release.has(path) {
     return not @release.matches(@rejected, path)

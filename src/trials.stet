@@ -7,6 +7,11 @@ import file_details
 import io
 import tasks
 import ./checks { Check }
+import ./disk/copying { Source }
+import ./disk/removal
+import ./disk/special_files
+import ./disk/stamps { Stamp }
+import ./disk/trees { Tree }
 import ./fleet { Earlier, Failure, Fleet, Installed, Place, Record, Slot, Trial, unknown_version }
 import ./merging { Clash, Listing, Recipe }
 import ./originals
@@ -15,7 +20,6 @@ import ./problems { Problem }
 import ./releases { Release }
 import ./rescues
 import ./stores { Store }
-import ./trees { Source, Stamp, Tree }
 
 pub data Delivery { fleet: Fleet, release: Release, local_paths: List<Text>, check: Check }
 
@@ -287,7 +291,7 @@ pub data Plan {
 pub fn begin(slot: Slot, record: Record, plan: Plan, old_tree: Tree, from: Tree) {
   // Only a whole tree goes in, and only once a later run could find the old one.
   claim before io.swap(_, _) {
-    trees.build returned _
+    copying.build returned _
       and any Slot.save(place, saved) returned _ {
         identical(place, slot) and saved.trial is not none
       }
@@ -295,14 +299,14 @@ pub fn begin(slot: Slot, record: Record, plan: Plan, old_tree: Tree, from: Tree)
 
   // Nor does a tree go in unless what it was copied from was found unchanged after the copy.
   claim before io.swap(_, _) {
-    after trees.build(_, _, store, release, _) returned _ {
+    after copying.build(_, _, store, release, _) returned _ {
       Tree.check_unchanged(store) returned _
         and Tree.check_top_untouched(store) returned _
         and Tree.check_unchanged(release) returned _
     }
   }
 
-  claim before trees.build(_, recipe, _, _, _) { identical(recipe, plan.recipe) }
+  claim before copying.build(_, recipe, _, _, _) { identical(recipe, plan.recipe) }
   claim io.swap.calls.size <= 1
   claim if succeeds { io.swap(slot.spare(), slot.live) returned true }
 
@@ -312,14 +316,14 @@ pub fn begin(slot: Slot, record: Record, plan: Plan, old_tree: Tree, from: Tree)
       and after io.swap(_, _) returned _ { Tree.check_unchanged called }
   }
 
-  stamps = build_spare(slot, record, plan, old_tree, from)
+  as_built = build_spare(slot, record, plan, old_tree, from)
   trial = Trial {
     version: plan.version,
     old_inode: file_details.metadata_of(old_tree.folder).inode,
     new_inode: inode_of(slot.spare()) else fail io.error(slot.spare(), :missing),
     local_paths: plan.local_paths,
-    shared: old_tree.shared_entries(),
-    stamps,
+    shared: special_files.access_in(old_tree),
+    stamps: as_built,
     restored: if plan.source is :earlier_tree { plan.recipe.from_release } else { Set() },
   }
 
@@ -344,25 +348,25 @@ fn build_spare(
   require previous.is_out_of_spare(record)
 
   // Nothing but the spare is deleted.
-  claim before trees.remove(removed) { identical(removed, slot.spare()) }
+  claim before removal.remove_tree(removed) { identical(removed, slot.spare()) }
 
   // A half-built tree may have taken all the room that the stores have.
-  claim after trees.build(_, _, _, _, _) failed _ { trees.remove(slot.spare()) called }
+  claim after copying.build(_, _, _, _, _) failed _ { removal.remove_tree(slot.spare()) called }
 
-  trees.remove(slot.spare())
+  removal.remove_tree(slot.spare())
   io.make_private_folders(slot.spare())
   spare = io.Folder.open_to_edit(slot.spare())
   {
-    trees.build(spare, plan.recipe, old_tree, from, plan.source)
-    stamps = trees.scan(io.Folder.open_to_read(slot.spare())).stamps()
+    copying.build(spare, plan.recipe, old_tree, from, plan.source)
+    as_built = stamps.of(trees.scan(io.Folder.open_to_read(slot.spare())))
     from.check_unchanged()  // Every store has to be given the same files.
 
     // The store comes last, to leave as little time as possible before the exchange.
     old_tree.check_unchanged()
     old_tree.check_top_untouched()
-    stamps
+    as_built
   } catch e {
-    trees.remove(slot.spare()) catch _ {}  // The operator needs to hear of the first error.
+    removal.remove_tree(slot.spare()) catch _ {}  // The operator needs to hear of the first error.
     fail e
   }
 }
@@ -436,7 +440,7 @@ pub fn put_back(fleet: Fleet, slot: Slot) {
   claim before Slot.save(ended, _) {
     last Slot.load(ended) returned record
       and record.trial is some(trial)
-      and trees.restore_shared(ended.live, trial.shared, ended.home) returned _
+      and special_files.restore(ended.live, trial.shared, ended.home) returned _
   }
 
   claim before rescues.rescue(_, rescued, trial, _) {
@@ -470,7 +474,7 @@ pub fn put_back(fleet: Fleet, slot: Slot) {
       }
     }
 
-    trees.restore_shared(slot.live, trial.shared, slot.home)
+    special_files.restore(slot.live, trial.shared, slot.home)
     rescues.rescue(fleet, slot, trial, record.earlier)
     slot.save(Record { ..record, trial: none })
   }) catch e {

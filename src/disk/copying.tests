@@ -1,4 +1,6 @@
 import system { FakeDisk }
+import unix { FileInfo }
+import ./removal
 
 fn disk() -> FakeDisk {
   var fake = FakeDisk.new()
@@ -11,7 +13,7 @@ fn disk() -> FakeDisk {
 
 with Fs, Disk, FileInfo, FileControl = disk()
 
-fn tree(path: Path) -> Tree { scan(io.Folder.open_to_edit(path)) }
+fn tree(path: Path) -> Tree { trees.scan(io.Folder.open_to_edit(path)) }
 
 fn metadata(path: Path) -> Metadata {
   file_details.metadata(path, false) else panic("the test expects it to exist")
@@ -51,7 +53,7 @@ test "a local file keeps its owner, mode, time and attributes" {
   expect metadata("next").mode == 0o710
   expect FileInfo.get_attribute(io.open("next/data/sales").handle, "user.till") == :ok("7".bytes)
 
-  remove("next")
+  removal.remove_tree("next")
   expect not io.exists("next")
 }
 
@@ -88,22 +90,6 @@ test "files are copied by hand where the kernel can't" {
   Disk.copy_range.answer_next(each(:failed(:cross_device), :ok(0)))
   build_next()
   expect io.read_text("next/app") == "release/app"
-}
-
-test "a change since the scan is noticed" {
-  store = tree("store")
-  match each(0..3) {
-    0 => io.save("store/new", "")
-    1 => io.remove("store/app")
-    else => io.append_lines("store/data/sales", "more\n")
-  }
-
-  expect store.check_unchanged() fails io.Error { reason: :changed, .. }
-}
-
-test "a tree with a mount in it is refused" {
-  Fs.mount("store/data")
-  expect tree("store") fails io.Error { reason: :cross_device, .. }
 }
 
 test "a key that takes another file's name after the scan isn't copied with that file's owner" {
