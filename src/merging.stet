@@ -1,12 +1,13 @@
-// Decides where each entry of a store's next tree comes from: the store, or the release.
+// Decides where each entry of a store's next tree comes from: the store, or the incoming tree. In a
+// rollout that's the release, and in a withdrawal it's part of the store's earlier tree.
 import system { FileKind }
 
 // What a tree has, by paths such as "bin/till". The top folder isn't in it.
 pub type Listing = Map<Text, FileKind>
 
-pub data Recipe { from_store: Set<Text>, from_release: Set<Text> }
+pub data Recipe { from_store: Set<Text>, from_incoming: Set<Text> }
 
-// The release needs a path that one of the store's own files has.
+// The incoming tree needs a path that one of the store's own files has.
 pub data Clash { path: Text }
 
 pub fn Clash.obstacle(self) -> Text { "its local {@path} is in the release's way" }
@@ -28,17 +29,17 @@ pub spec fn is_whole(tree: Listing) -> Bool {
   }
 }
 
-// Whether this entry of the store's is its own, or is a folder that the release has too.
+// Whether this entry of the store's is its own, or is a folder that the incoming tree has too.
 spec fn stays(
   path: Str,
   kind: FileKind,
   installed: Listing,
-  release: Listing,
+  incoming: Listing,
   local_paths: [Text],
 ) -> Bool {
   is_protected(path, local_paths)
     or installed.get(path) != kind
-    or (kind is :folder and release.get(path) == :folder)
+    or (kind is :folder and incoming.get(path) == :folder)
 }
 
 // Whether the store has something that stays at this place, or below it.
@@ -46,19 +47,20 @@ spec fn is_occupied(
   place: Str,
   store: Listing,
   installed: Listing,
-  release: Listing,
+  incoming: Listing,
   local_paths: [Text],
 ) -> Bool {
   any path, kind in store {
-    (path == place or is_inside(path, place)) and stays(path, kind, installed, release, local_paths)
+    (path == place or is_inside(path, place))
+      and stays(path, kind, installed, incoming, local_paths)
   }
 }
 
-// Whether the release has to have this path to itself.
-spec fn is_needed(path: Str, store: Listing, release: Listing, local_paths: [Text]) -> Bool {
-  release.has(path)
+// Whether the incoming tree has to have this path to itself.
+spec fn is_needed(path: Str, store: Listing, incoming: Listing, local_paths: [Text]) -> Bool {
+  incoming.has(path)
     and not is_protected(path, local_paths)
-    and not (release.get(path) == :folder and store.get(path) == :folder)
+    and not (incoming.get(path) == :folder and store.get(path) == :folder)
 }
 
 // Whether local.txt names this path, or a folder above it.
@@ -146,65 +148,65 @@ pub proof fn an_own_folder_stays_own(
 }
 
 // `installed` is what the store has from its current release.
-pub fn merge(store: Listing, installed: Listing, release: Listing, local_paths: [Text]) -> Recipe {
+pub fn merge(store: Listing, installed: Listing, incoming: Listing, local_paths: [Text]) -> Recipe {
   // Whatever is listed, or didn't come from the installed release, is kept and isn't overwritten.
   claim if succeeds {
     every path, kind in store {
       if is_protected(path, local_paths) or installed.get(path) != kind {
-        result.from_store.has(path) and not result.from_release.has(path)
+        result.from_store.has(path) and not result.from_incoming.has(path)
       }
     }
   }
 
-  // All of the release that isn't listed is copied, apart from folders that the store has too.
-  claim if succeeds and is_whole(release) {
-    every path, _ in release {
-      result.from_release.has(path)
+  // Every incoming entry that isn't listed is copied, apart from folders that the store has too.
+  claim if succeeds and is_whole(incoming) {
+    every path, _ in incoming {
+      result.from_incoming.has(path)
         or is_protected(path, local_paths)
-        or (result.from_store.has(path) and not is_needed(path, store, release, local_paths))
+        or (result.from_store.has(path) and not is_needed(path, store, incoming, local_paths))
     }
   }
 
-  // A store that lacks a listed file gets the release's, unless a file or a link is above it.
+  // A store that lacks a listed file gets the incoming one, unless a file or a link is above it.
   claim if succeeds and is_whole(store) {
-    every path, _ in release {
+    every path, _ in incoming {
       store.has(path)
-        or result.from_release.has(path)
+        or result.from_incoming.has(path)
         or any above, kind in store { is_inside(path, above) and kind is not :folder }
     }
   }
 
   // Nothing else is in the next tree, so the old release's files don't linger.
   claim if succeeds {
-    every path in result.from_release { release.has(path) and not result.from_store.has(path) }
+    every path in result.from_incoming { incoming.has(path) and not result.from_store.has(path) }
   }
 
   claim if succeeds {
-    every path in result.from_store { is_occupied(path, store, installed, release, local_paths) }
+    every path in result.from_store { is_occupied(path, store, installed, incoming, local_paths) }
   }
 
-  // It's a clash just when the store has something to keep at a path that the release needs.
-  claim fails == any path, _ in release {
-    is_needed(path, store, release, local_paths)
-      and is_occupied(path, store, installed, release, local_paths)
+  // It's a clash just when the store has something to keep at a path that's needed.
+  claim fails == any path, _ in incoming {
+    is_needed(path, store, incoming, local_paths)
+      and is_occupied(path, store, installed, incoming, local_paths)
   }
 
-  from_store = paths_to_keep(store, installed, release, local_paths)
+  from_store = paths_to_keep(store, installed, incoming, local_paths)
   for path in from_store {
     invariant every done in from_store {
-      _rest.has(done) or not is_needed(done, store, release, local_paths)
+      _rest.has(done) or not is_needed(done, store, incoming, local_paths)
     }
 
-    if release.get(path) is some(kind) and not is_listed(path, local_paths) {
+    if incoming.get(path) is some(kind) and not is_listed(path, local_paths) {
       if kind is not :folder or store.get(path) != :folder { fail Clash { path } }
     }
   }
 
-  var from_release = Set<Text>()
-  for path, _ in release {
-    invariant every done, _ in release {
+  var from_incoming = Set<Text>()
+  for path, _ in incoming {
+    invariant every done, _ in incoming {
       _rest.has(done)
-        or from_release.has(done)
+        or from_incoming.has(done)
         or from_store.has(done)
         or any above in from_store { is_inside(done, above) and store.get(above) != :folder }
     }
@@ -212,26 +214,26 @@ pub fn merge(store: Listing, installed: Listing, release: Listing, local_paths: 
     // A store may have a link in place of a listed folder, and nothing is written through that.
     has_room =
       folders_above(path).all(above => not from_store.has(above) or store.get(above) == :folder)
-    if has_room and not from_store.has(path) { from_release.add(path) }
+    if has_room and not from_store.has(path) { from_incoming.add(path) }
   }
 
-  Recipe { from_store, from_release }
+  Recipe { from_store, from_incoming }
 }
 
 pub fn paths_to_keep(
   store: Listing,
   installed: Listing,
-  release: Listing,
+  incoming: Listing,
   local_paths: [Text],
 ) -> Set<Text> {
   claim every path: Text {
-    result.has(path) == is_occupied(path, store, installed, release, local_paths)
+    result.has(path) == is_occupied(path, store, installed, incoming, local_paths)
   }
 
   var kept = Set<Text>()
   for path, kind in store {
     // A folder that both have keeps the store's owner and permissions.
-    is_shared_folder = kind is :folder and release.get(path) == :folder
+    is_shared_folder = kind is :folder and incoming.get(path) == :folder
     if is_local(path, kind, installed, local_paths) or is_shared_folder {
       kept.extend(folders_above(path))
       kept.add(path)

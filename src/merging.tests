@@ -11,7 +11,7 @@ fn merged(store: Str, installed: Str, release: Str, local: Str = "") -> Text {
   }
 
   kept = recipe.from_store.keys().sorted().join(" ")
-  "keep {kept}; copy {recipe.from_release.keys().sorted().join(" ")}"
+  "keep {kept}; copy {recipe.from_incoming.keys().sorted().join(" ")}"
 }
 
 test "the old release's files are replaced or dropped, and the store's are kept" {
@@ -70,11 +70,11 @@ test "a recipe is a whole tree, with all of the release that isn't listed" (shap
 
   var next = Map<Text, FileKind>()
   for path in recipe.from_store { next[path] = store[path] }
-  for path in recipe.from_release { next[path] = release[path] }
-  expect next.size == recipe.from_store.size + recipe.from_release.size
+  for path in recipe.from_incoming { next[path] = release[path] }
+  expect next.size == recipe.from_store.size + recipe.from_incoming.size
   expect next.all((path, _) => not path.contains("/") or next.get(path[..1]) == :folder)
   for path, kind in release {
     if local.has(path) or local.has(path[..1]) { continue }
-    expect next.get(path) == kind and (kind is :folder or recipe.from_release.has(path))
+    expect next.get(path) == kind and (kind is :folder or recipe.from_incoming.has(path))
   }
 }

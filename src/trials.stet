@@ -288,7 +288,7 @@ pub data Plan {
 
 // Builds the planned tree from the other two, and puts it in place. Whether or not that succeeds,
 // the caller has to end the trial with `keep` or `put_back`.
-pub fn begin(slot: Slot, record: Record, plan: Plan, old_tree: Tree, from: Tree) {
+pub fn begin(slot: Slot, record: Record, plan: Plan, old_tree: Tree, incoming: Tree) {
   // Only a whole tree goes in, and only once a later run could find the old one.
   claim before io.swap(_, _) {
     copying.build returned _
@@ -299,10 +299,10 @@ pub fn begin(slot: Slot, record: Record, plan: Plan, old_tree: Tree, from: Tree)
 
   // Nor does a tree go in unless what it was copied from was found unchanged after the copy.
   claim before io.swap(_, _) {
-    after copying.build(_, _, store, release, _) returned _ {
+    after copying.build(_, _, store, other, _) returned _ {
       Tree.check_unchanged(store) returned _
         and Tree.check_top_untouched(store) returned _
-        and Tree.check_unchanged(release) returned _
+        and Tree.check_unchanged(other) returned _
     }
   }
 
@@ -316,7 +316,7 @@ pub fn begin(slot: Slot, record: Record, plan: Plan, old_tree: Tree, from: Tree)
       and after io.swap(_, _) returned _ { Tree.check_unchanged called }
   }
 
-  as_built = build_spare(slot, record, plan, old_tree, from)
+  as_built = build_spare(slot, record, plan, old_tree, incoming)
   trial = Trial {
     version: plan.version,
     old_inode: file_details.metadata_of(old_tree.folder).inode,
@@ -324,7 +324,7 @@ pub fn begin(slot: Slot, record: Record, plan: Plan, old_tree: Tree, from: Tree)
     local_paths: plan.local_paths,
     shared: special_files.access_in(old_tree),
     stamps: as_built,
-    restored: if plan.source is :earlier_tree { plan.recipe.from_release } else { Set() },
+    restored: if plan.source is :earlier_tree { plan.recipe.from_incoming } else { Set() },
   }
 
   // Saved first, so that a later run can find the old tree if this one is killed.
@@ -341,7 +341,7 @@ fn build_spare(
   record: Record,
   plan: Plan,
   old_tree: Tree,
-  from: Tree,
+  incoming: Tree,
 ) -> Map<Text, Stamp> {
   // An open trial's spare, or a marked one, may have the only copy of some of the store's files.
   require record.trial is none and not record.is_spare_original
@@ -357,9 +357,9 @@ fn build_spare(
   io.make_private_folders(slot.spare())
   spare = io.Folder.open_to_edit(slot.spare())
   {
-    copying.build(spare, plan.recipe, old_tree, from, plan.source)
+    copying.build(spare, plan.recipe, old_tree, incoming, plan.source)
     as_built = stamps.of(trees.scan(io.Folder.open_to_read(slot.spare())))
-    from.check_unchanged()  // Every store has to be given the same files.
+    incoming.check_unchanged()  // Every store has to be given the same files.
 
     // The store comes last, to leave as little time as possible before the exchange.
     old_tree.check_unchanged()

@@ -35,7 +35,7 @@ fn Step.brought(self) -> Listing {
   brought
 }
 
-// Plans the tree that takes `store` back. The recipe's release is the earlier tree, and
+// Plans the tree that takes `store` back. The incoming files are the earlier tree's, and
 // `local_paths` is what local.txt lists now.
 pub fn Step.undo(self, store: Listing, local_paths: [Text]) -> Recipe {
   // Every local file or folder stays, and nothing from the earlier tree takes its place.
@@ -45,21 +45,21 @@ pub fn Step.undo(self, store: Listing, local_paths: [Text]) -> Recipe {
           or merging.is_protected(path, @local_paths)
           or @release.get(path) != kind
           or (kind is :folder and @own_folders.has(path)) {
-        result.from_store.has(path) and not result.from_release.has(path)
+        result.from_store.has(path) and not result.from_incoming.has(path)
       }
     }
   }
 
   // No file or link comes back that was local then, so a deleted one stays deleted.
   claim if succeeds and merging.is_whole(@before) {
-    every path in result.from_release {
+    every path in result.from_incoming {
       @before.get(path) is some(kind) and (kind is :folder or @was_released(path, kind))
     }
   }
 
   // Nor does one of the release's that has been listed since, whether or not the store has it.
   claim if succeeds {
-    every path in result.from_release {
+    every path in result.from_incoming {
       not (@release.has(path) and merging.is_protected(path, local_paths))
     }
   }
@@ -70,7 +70,7 @@ pub fn Step.undo(self, store: Listing, local_paths: [Text]) -> Recipe {
       if kind is not :folder
           and @was_released(path, kind)
           and not merging.is_protected(path, local_paths) {
-        result.from_release.has(path)
+        result.from_incoming.has(path)
       }
     }
   }

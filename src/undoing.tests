@@ -15,7 +15,7 @@ fn undone(before: Str, release: Str, store: Str, listed_then: Str = "", listed: 
   }
 
   kept = recipe.from_store.keys().sorted().join(" ")
-  "keep {kept}; restore {recipe.from_release.keys().sorted().join(" ")}"
+  "keep {kept}; restore {recipe.from_incoming.keys().sorted().join(" ")}"
 }
 
 test "what was replaced or removed comes back, and what was brought goes" {
@@ -57,7 +57,7 @@ test "a local file in the way is a clash" {
 }
 
 test "a kept file that the earlier release has too is recorded as listed" {
-  recipe = Recipe { from_store: Set.of(paths("a a/x b conf")), from_release: Set.of(paths("app")) }
+  recipe = Recipe { from_store: Set.of(paths("a a/x b conf")), from_incoming: Set.of(paths("app")) }
   (store, earlier) = (listing("a/ a/x app b conf"), listing("a/ a/x app conf"))
   expect paths_to_protect(store, recipe, earlier, paths("conf conf")) == ["conf", "a/x"]
 }

@@ -10,51 +10,65 @@ import ./permissions
 import ./special_files
 import ./trees { Tree, is_special }
 
-// What a recipe's release is. An earlier tree's files are copied as faithfully as local ones.
+// What a recipe's incoming tree is.
 pub type Source = release | earlier_tree
+
+// Where an entry of the next tree comes from.
+type Origin =
+  | local     // the store
+  | restored  // the store's earlier tree, which is copied just as faithfully
+  | released  // the release, which only gives its permissions and its modification time
+
+table origin_of(is_from_store: Bool, source: Source) -> Origin {
+  true  | _             => :local
+  false | :earlier_tree => :restored
+  false | :release      => :released
+}
 
 // Fills the empty folder `to`, and syncs it. Only the store's special files aren't copies, so
 // nothing else that's done to the new tree can reach the old one.
-pub fn build(to: io.Folder, recipe: Recipe, store: Tree, release: Tree, source: Source) {
+pub fn build(to: io.Folder, recipe: Recipe, store: Tree, incoming: Tree, source: Source) {
   permissions.stop_inheritance(to, store.top)
 
   // A folder sorts before what's in it.
-  paths = recipe.from_store.union(recipe.from_release).keys().sorted()
+  paths = recipe.from_store.union(recipe.from_incoming).keys().sorted()
+  origins = paths.map(path => origin_of(recipe.from_store.has(path), source))
 
-  var first_names = Map<(Int, Int), Text>()
-  for path in paths {
-    from = if recipe.from_store.has(path) { store } else { release }
-    if recipe.from_release.has(path) and source is :release {
-      copy_entry(from, path, to)
-      continue
-    }
-
-    // The store's files that are hard links to each other stay so.
-    entry = from.entries[path]
-    first = first_names.get_or_insert((entry.device, entry.inode), path)
-    if first == path {
-      copy_entry(from, path, to)
-    } else {
-      file_details.make_hard_link_in(to, first, path)
+  var first_names: FirstNames = Map()
+  for at, path in paths {
+    match origins[at] {
+      :local => copy_or_link(store, path, to, edit first_names)
+      :restored => copy_or_link(incoming, path, to, edit first_names)
+      :released => copy_entry(incoming, path, to)
     }
   }
 
   // Folders come after their contents, which would change their times, inherit their ACLs or be
   // denied by their modes.
-  for path in reverse paths {
-    if recipe.from_store.has(path) {
-      keep_metadata(store, path, store.entries[path], to)
-    } else if source is :earlier_tree {
-      keep_metadata(release, path, release.entries[path], to)
-    } else {
-      entry = release.entries[path]
-      mode = if entry.kind is :link { none } else { some(permissions.plain_mode_of(release, path)) }
-      file_details.set_metadata(to, path, mode: mode, modified: entry.modified)
+  for at, path in reverse paths {
+    match origins[at] {
+      :local => keep_metadata(store, path, store.entries[path], to)
+      :restored => keep_metadata(incoming, path, incoming.entries[path], to)
+      :released => keep_mode_and_time(incoming, path, to)
     }
   }
 
   keep_metadata(store, "", store.top, to)
   to.sync_tree()
+}
+
+// The path at which each file was first copied, by its device and inode.
+type FirstNames = Map<(Int, Int), Text>
+
+// Files that are hard links to each other stay so.
+fn copy_or_link(from: Tree, path: Str, to: io.Folder, edit first_names: FirstNames) {
+  entry = from.entries[path]
+  first = first_names.get_or_insert((entry.device, entry.inode), path)
+  if first == path {
+    copy_entry(from, path, to)
+  } else {
+    file_details.make_hard_link_in(to, first, path)
+  }
 }
 
 fn copy_entry(from: Tree, path: Str, to: io.Folder) {
@@ -96,6 +110,12 @@ fn copy_contents(from: io.File, to: io.File) {
     to.write_at(copied, chunk)
     copied += chunk.size
   })
+}
+
+fn keep_mode_and_time(release: Tree, path: Str, to: io.Folder) {
+  entry = release.entries[path]
+  mode = if entry.kind is :link { none } else { some(permissions.plain_mode_of(release, path)) }
+  file_details.set_metadata(to, path, mode: mode, modified: entry.modified)
 }
 
 fn keep_metadata(from: Tree, path: Str, entry: Metadata, to: io.Folder) {

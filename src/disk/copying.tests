@@ -4,7 +4,9 @@ import ./removal
 
 fn disk() -> FakeDisk {
   var fake = FakeDisk.new()
-  for path in ["store/app", "store/data/sales", "release/app", "release/lib/x"] {
+  for path in [
+    "store/app", "store/data/sales", "release/app", "release/lib/x", "earlier/app", "earlier/lib/x",
+  ] {
     fake.files[path] = path.bytes
   }
 
@@ -19,15 +21,16 @@ fn metadata(path: Path) -> Metadata {
   file_details.metadata(path, false) else panic("the test expects it to exist")
 }
 
-// Builds "next" from all of the store but its app, and all of the release.
+// Builds "next" from all of the store but its app, and all of the release or the earlier tree.
 fn build_next(source: Source = :release) {
-  (store, release) = (tree("store"), tree("release"))
+  store = tree("store")
+  incoming = if source is :release { tree("release") } else { tree("earlier") }
   recipe = Recipe {
     from_store: Set.of(store.listing().keys().filter(path => path != "app")),
-    from_release: Set.of(release.listing().keys()),
+    from_incoming: Set.of(incoming.listing().keys()),
   }
 
-  build(io.Folder.open_or_create("next"), recipe, store, release, source)
+  build(io.Folder.open_or_create("next"), recipe, store, incoming, source)
   store.check_unchanged()
 }
 
@@ -64,16 +67,16 @@ test "a release's file keeps its permissions, without set-ID bits" {
 }
 
 test "an earlier tree's file keeps its owner, mode, time, attributes and hard links" {
-  earlier = io.Folder.open_to_edit("release")
+  earlier = io.Folder.open_to_edit("earlier")
   expect FileControl.set_attribute(earlier.open("app").handle, "user.till", "7") is :done
   file_details.set_metadata(earlier, "app", 0o4750, system.FileTime.from_seconds(9), user: 5)
-  file_details.make_hard_link("release/app", "release/twin")
+  file_details.make_hard_link("earlier/app", "earlier/twin")
   build_next(:earlier_tree)
 
   app = metadata("next/app")
   expect (app.mode, app.user, app.modified.seconds) == (0o4750, 5, 9)
   expect FileInfo.get_attribute(io.open("next/app").handle, "user.till") == :ok("7".bytes)
-  expect io.is_same_file("next/app", "next/twin") and not io.is_same_file("next/app", "release/app")
+  expect io.is_same_file("next/app", "next/twin") and not io.is_same_file("next/app", "earlier/app")
 }
 
 test "links and pipes are carried over" {
@@ -100,7 +103,7 @@ test "a key that takes another file's name after the scan isn't copied with that
   (store, release) = (tree("store"), tree("release"))
   expect folder.swap("key", "user.txt")
 
-  recipe = Recipe { from_store: Set.of(store.listing().keys()), from_release: Set() }
+  recipe = Recipe { from_store: Set.of(store.listing().keys()), from_incoming: Set() }
   expect build(io.Folder.open_or_create("next"), recipe, store, release, :release) fails io.Error {
     reason: :changed,
     ..,
@@ -128,9 +131,15 @@ test "whichever two entries of any tree are swapped after its scan, no copy is a
   source: Source? = each(none, :release, :earlier_tree)
   {
     if source is some(kind) {
-      build(next, Recipe { from_store: Set(), from_release: Set.of(paths) }, other, mixed, kind)
+      build(next, Recipe { from_store: Set(), from_incoming: Set.of(paths) }, other, mixed, kind)
     } else {
-      build(next, Recipe { from_store: Set.of(paths), from_release: Set() }, mixed, other, :release)
+      build(
+        next,
+        Recipe { from_store: Set.of(paths), from_incoming: Set() },
+        mixed,
+        other,
+        :release,
+      )
     }
   } catch _ {
     expect can_swap
