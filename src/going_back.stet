@@ -5,6 +5,7 @@ import ./checks { Check }
 import ./disk/trees
 import ./fleet { Fleet, Installed, Record, Slot, unknown_version }
 import ./merging { Clash }
+import ./ownership
 import ./previous
 import ./problems { Problem }
 import ./releases
@@ -163,7 +164,7 @@ fn Recall.swap_in(self, slot: Slot, record: Record) -> Plan {
   local_paths = undoing.paths_to_protect(listing, recipe, step.installed, listed)
 
   // The store may have made a folder of its own where the earlier release had brought one.
-  var own_folders = merging.own_folders(listing, step.charge(), step.installed, listed)
+  var own_folders = ownership.own_folders(listing, step.charge(), step.installed, listed)
   if earlier.installed is some(then) { own_folders.add_all(then.own_folders) }
 
   plan = Plan { version, local_paths, own_folders, recipe, source: :earlier_tree }

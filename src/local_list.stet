@@ -5,7 +5,8 @@
 import file_details
 import io
 import ./fleet { Fleet }
-import ./merging { Listing }
+import ./listings { Listing }
+import ./merging
 import ./problems { Problem }
 import ./releases
 import ./stores { Store }

@@ -1,3 +1,4 @@
+import ./listings { Listing }
 import ./samples { listing, paths }
 
 fn merged(store: Str, installed: Str, release: Str, local: Str = "") -> Text {

@@ -6,7 +6,8 @@ import json { Json }
 import sha256
 import ./disk/trees { Tree }
 import ./fleet { Fleet, read_saved }
-import ./merging { Listing }
+import ./listings { Listing }
+import ./merging
 import ./problems { Problem }
 
 pub type Release { pub readonly version: Text, pub readonly tree: Tree }

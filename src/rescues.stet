@@ -7,6 +7,7 @@ import ./disk/trees { Tree }
 import ./fleet { Earlier, Fleet, Slot, Trial }
 import ./local_list
 import ./merging
+import ./ownership
 import ./previous
 import ./releases { Manifest }
 
@@ -89,7 +90,7 @@ fn has_local_writes(fleet: Fleet, slot: Slot, trial: Trial, earlier: Earlier?) -
   listed_now = local_list.paths_of(local_list.load(fleet)) catch _ { released.keys() }
   listed = trial.local_paths + listed_now
   rejected.any((path, kind) => {
-    merging.is_local(path, kind, released, listed) and evidence.was_written(path)
+    ownership.is_local(path, kind, released, listed) and evidence.was_written(path)
   })
 }
 

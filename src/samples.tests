@@ -1,6 +1,6 @@
 // Generated chains, with so few models that stores often share them, and listings of trees.
 import system { FileKind }
-import ./merging { Listing }
+import ./listings { Listing }
 import ./stores { Store }
 
 pub type Model = Int where 0 <= it <= 3

@@ -13,8 +13,10 @@ import ./disk/special_files
 import ./disk/stamps { Stamp }
 import ./disk/trees { Tree }
 import ./fleet { Earlier, Failure, Fleet, Installed, Place, Record, Slot, Trial, unknown_version }
-import ./merging { Clash, Listing, Recipe }
+import ./listings { Listing }
+import ./merging { Clash, Recipe }
 import ./originals
+import ./ownership
 import ./previous
 import ./problems { Problem }
 import ./releases { Release }
@@ -210,7 +212,8 @@ fn Delivery.swap_in(self, slot: Slot, record: Record) -> Swap {
   claim if succeeds and result is :swapped(plan, _) {
     last merging.merge(store, installed, release, listed) returned _ and every path: Text {
       plan.own_folders.has(path)
-        == (merging.is_own_folder(path, store, installed, listed) and release.get(path) == :folder)
+        == (ownership.is_own_folder(path, store, installed, listed)
+          and release.get(path) == :folder)
     }
   }
 
@@ -218,7 +221,7 @@ fn Delivery.swap_in(self, slot: Slot, record: Record) -> Swap {
   // folder that was the store's own then. Before a first release, every folder is.
   claim before merging.merge(_, from_release, _, _) {
     if record.installed is some(earlier) {
-      merging.charge_of(_, earlier.local_paths, earlier.own_folders) returned from_release
+      ownership.charge_of(_, earlier.local_paths, earlier.own_folders) returned from_release
     } else {
       every _, kind in from_release { kind is not :folder }
     }
@@ -241,7 +244,7 @@ fn Delivery.swap_in(self, slot: Slot, record: Record) -> Swap {
     plan = Plan {
       version: @release.version,
       local_paths: @local_paths,
-      own_folders: merging.own_folders(listing, installed, released, @local_paths),
+      own_folders: ownership.own_folders(listing, installed, released, @local_paths),
       recipe,
       source: :release,
     }
@@ -274,7 +277,7 @@ pub fn released_part(fleet: Fleet, installed: Installed?, next: Listing) -> List
 
   // What was listed then is still the store's own, whatever local.txt says now.
   released = releases.manifest_for(fleet, earlier.version).listing()
-  merging.charge_of(released, earlier.local_paths, earlier.own_folders)
+  ownership.charge_of(released, earlier.local_paths, earlier.own_folders)
 }
 
 // The tree that a store is to try, and what will be the store's own in it.

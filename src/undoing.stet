@@ -1,6 +1,8 @@
 // Decides what a store gets back when a release is withdrawn, and what stays as it is.
 import system { FileKind }
-import ./merging { Listing, Recipe }
+import ./listings { Listing, is_whole }
+import ./merging { Recipe }
+import ./ownership { is_protected }
 
 // How a release went into a store.
 pub data Step {
@@ -14,7 +16,7 @@ pub data Step {
 // The entries of the earlier tree that the release replaced or removed.
 pub fn Step.replaced(self) -> Listing {
   claim every path, kind in result { @before.get(path) == kind and @was_released(path, kind) }
-  claim if merging.is_whole(@before) {
+  claim if is_whole(@before) {
     every path, kind in @before {
       if kind is not :folder and @was_released(path, kind) { result.has(path) }
     }
@@ -26,7 +28,7 @@ pub fn Step.replaced(self) -> Listing {
   replaced
 }
 
-pub fn Step.charge(self) -> Listing { merging.charge_of(@release, @local_paths, @own_folders) }
+pub fn Step.charge(self) -> Listing { ownership.charge_of(@release, @local_paths, @own_folders) }
 
 // The release didn't bring what was listed, or a folder that the store already had.
 fn Step.brought(self) -> Listing {
@@ -41,8 +43,8 @@ pub fn Step.undo(self, store: Listing, local_paths: [Text]) -> Recipe {
   // Every local file or folder stays, and nothing from the earlier tree takes its place.
   claim if succeeds {
     every path, kind in store {
-      if merging.is_protected(path, local_paths)
-          or merging.is_protected(path, @local_paths)
+      if is_protected(path, local_paths)
+          or is_protected(path, @local_paths)
           or @release.get(path) != kind
           or (kind is :folder and @own_folders.has(path)) {
         result.from_store.has(path) and not result.from_incoming.has(path)
@@ -51,7 +53,7 @@ pub fn Step.undo(self, store: Listing, local_paths: [Text]) -> Recipe {
   }
 
   // No file or link comes back that was local then, so a deleted one stays deleted.
-  claim if succeeds and merging.is_whole(@before) {
+  claim if succeeds and is_whole(@before) {
     every path in result.from_incoming {
       @before.get(path) is some(kind) and (kind is :folder or @was_released(path, kind))
     }
@@ -60,27 +62,25 @@ pub fn Step.undo(self, store: Listing, local_paths: [Text]) -> Recipe {
   // Nor does one of the release's that has been listed since, whether or not the store has it.
   claim if succeeds {
     every path in result.from_incoming {
-      not (@release.has(path) and merging.is_protected(path, local_paths))
+      not (@release.has(path) and is_protected(path, local_paths))
     }
   }
 
   // Each file or link that was replaced or removed comes back, unless it's listed now.
-  claim if succeeds and merging.is_whole(@before) {
+  claim if succeeds and is_whole(@before) {
     every path, kind in @before {
-      if kind is not :folder
-          and @was_released(path, kind)
-          and not merging.is_protected(path, local_paths) {
+      if kind is not :folder and @was_released(path, kind) and not is_protected(path, local_paths) {
         result.from_incoming.has(path)
       }
     }
   }
 
   // No file or link stays that the release brought.
-  claim if succeeds and merging.is_whole(store) {
+  claim if succeeds and is_whole(store) {
     every path, kind in store {
       if kind is not :folder and result.from_store.has(path) {
-        merging.is_protected(path, local_paths)
-          or merging.is_protected(path, @local_paths)
+        is_protected(path, local_paths)
+          or is_protected(path, @local_paths)
           or @release.get(path) != kind
       }
     }
@@ -93,16 +93,14 @@ pub fn Step.undo(self, store: Listing, local_paths: [Text]) -> Recipe {
 fn Step.wanted(self, store: Listing, local_paths: [Text]) -> Listing {
   claim every path, kind in result {
     @before.get(path) == kind
-      and (not merging.is_whole(@before) or kind is :folder or @was_released(path, kind))
+      and (not is_whole(@before) or kind is :folder or @was_released(path, kind))
       and not @is_deleted_local(path, store, local_paths)
   }
 
-  claim if merging.is_whole(@before) { merging.is_whole(result) }
-  claim if merging.is_whole(@before) {
+  claim if is_whole(@before) { is_whole(result) }
+  claim if is_whole(@before) {
     every path, kind in @before {
-      if kind is not :folder
-          and @was_released(path, kind)
-          and not merging.is_protected(path, local_paths) {
+      if kind is not :folder and @was_released(path, kind) and not is_protected(path, local_paths) {
         result.has(path)
       }
     }
@@ -110,39 +108,39 @@ fn Step.wanted(self, store: Listing, local_paths: [Text]) -> Listing {
 
   var due = @replaced()
   due.retain((path, _) => not @is_in_deleted_local(path, store, local_paths))
-  merging.with_folders(due, @before)
+  listings.with_folders(due, @before)
 }
 
 // Whether a folder that the store has now is its own, and not one that the release brought.
 pub spec fn Step.is_local_folder(self, path: Str, local_paths: [Text]) -> Bool {
-  merging.is_protected(path, local_paths)
-    or merging.is_protected(path, @local_paths)
+  is_protected(path, local_paths)
+    or is_protected(path, @local_paths)
     or @release.get(path) != :folder
     or @own_folders.has(path)
 }
 
 // Whether this entry of the earlier tree was its release's, and not the store's own.
 spec fn Step.was_released(self, path: Str, kind: FileKind) -> Bool {
-  @installed.get(path) == kind and not merging.is_protected(path, @local_paths)
+  @installed.get(path) == kind and not is_protected(path, @local_paths)
 }
 
 fn Step.is_in_deleted_local(self, path: Str, store: Listing, local_paths: [Text]) -> Bool {
-  claim if result { merging.is_protected(path, local_paths) }
+  claim if result { is_protected(path, local_paths) }
   claim if not result {
     every place: Text {
-      if place == path or merging.is_inside(path, place) {
+      if place == path or listings.is_inside(path, place) {
         not @is_deleted_local(place, store, local_paths)
       }
     }
   }
 
   @is_deleted_local(path, store, local_paths)
-    or merging.folders_above(path).any(folder => @is_deleted_local(folder, store, local_paths))
+    or listings.folders_above(path).any(folder => @is_deleted_local(folder, store, local_paths))
 }
 
 // Whether the store has deleted something of the release's that has been listed since.
 fn Step.is_deleted_local(self, path: Str, store: Listing, local_paths: [Text]) -> Bool {
-  @release.has(path) and not store.has(path) and merging.is_listed(path, local_paths)
+  @release.has(path) and not store.has(path) and ownership.is_listed(path, local_paths)
 }
 
 // The paths to record as listed once the store is back on the release `earlier`. Without the added
@@ -155,7 +153,7 @@ pub fn paths_to_protect(
 ) -> List<Text> {
   claim every path, kind in store {
     if recipe.from_store.has(path) and kind is not :folder {
-      merging.is_protected(path, result) or earlier.get(path) != kind
+      is_protected(path, result) or earlier.get(path) != kind
     }
   }
 
@@ -167,12 +165,12 @@ pub fn paths_to_protect(
         or its_kind is :folder
         or not recipe.from_store.has(done)
         or paths.has(done)
-        or merging.is_protected(done, local_paths)
+        or is_protected(done, local_paths)
         or earlier.get(done) != its_kind
     }
 
     if kind is :folder or not recipe.from_store.has(path) { continue }
-    if not merging.is_local(path, kind, earlier, local_paths) { paths.add(path) }
+    if not ownership.is_local(path, kind, earlier, local_paths) { paths.add(path) }
   }
 
   paths.keys()

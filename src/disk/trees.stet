@@ -3,7 +3,8 @@ import file_details
 import io
 import system { FileKind }
 import unix { Metadata }
-import ../merging { Listing }
+import ../listings { Listing }
+import ../merging
 
 // An open folder, and what was in it when it was scanned.
 pub type Tree {
