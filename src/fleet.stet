@@ -28,10 +28,13 @@ pub data Slot { live: Path, home: Path }
 pub data Installed {
   version: Text,
   equipment: List<Trait>,
-  // Older records lack these two.
-  local_paths: List<Text> = [],    // what local.txt listed
-  own_folders: Set<Text> = Set(),  // the release's folders that the store already had as its own
+  // What stays the store's own even if the release has it too. The paths are those that local.txt
+  // listed as the release went in, and any that a withdrawal added. Older records lack both.
+  own_paths: List<Text> = [],
+  own_folders: Set<Text> = Set(),
 }
+
+pub Installed is Json { own_paths as "local_paths" }
 
 // A withdrawal is the only failure that a store can have of the version that's installed.
 pub data Failure { equipment: List<Trait>, reason: Text, is_withdrawal: Bool = false }
@@ -41,11 +44,13 @@ pub data Trial {
   version: Text?,  // is none on the way back from a first release
   old_inode: Int,
   new_inode: Int,
-  local_paths: List<Text> = [],  // what local.txt listed
+  own_paths: List<Text> = [],  // what a pass would record in Installed
   stamps: Map<Text, Stamp>? = none,  // the new tree as it went in, which older records lack
   shared: Map<Text, Access> = Map(),  // the entries that both trees have, as they were before
   restored: Set<Text> = Set(),  // on the way back, the entries that came from the earlier tree
 }
+
+pub Trial is Json { own_paths as "local_paths" }
 
 // What's shown for a store that has no release from this program.
 pub const unknown_version = "unknown"

@@ -12,6 +12,18 @@ test "a store starts with an empty record, and a saved one reads back" (record: 
   expect slot().load() == record
 }
 
+test "a record keeps the names that earlier versions of the program saved" {
+  io.make_folders(slot().home)
+  installed = `"installed":{"version":"1","equipment":[],"local_paths":["conf"]}`
+  trial = `"trial":{"version":"2","old_inode":1,"new_inode":2,"local_paths":["etc"]}`
+  io.save("{slot().home}/record.json", "\{{installed},{trial}}")
+  record = slot().load()
+  expect record.installed?.own_paths == ["conf"] and record.trial?.own_paths == ["etc"]
+
+  slot().save(record)
+  expect io.read_text("{slot().home}/record.json").count(`"local_paths":`) == 2
+}
+
 test "a damaged record isn't taken for an empty one" {
   Fs.files["f/.waves/stores/a/record.json"] = "\{".bytes
   expect slot().load() fails Problem { .. }

@@ -13,7 +13,7 @@ import ./stores { Store }
 import ./trials { Outcome, Plan }
 import ./undoing { Step }
 
-pub data Recall { fleet: Fleet, version: Text, local_paths: List<Text>, check: Check }
+pub data Recall { fleet: Fleet, version: Text, listed: List<Text>, check: Check }
 
 // The store has gone back if it passed, and otherwise keeps the version.
 pub fn Recall.take_from(self, store: Store) -> Outcome {
@@ -84,7 +84,7 @@ fn Recall.try_out(self, slot: Slot, store: Store) -> Outcome {
     record.installed = Installed {
       version,
       equipment: store.equipment,
-      local_paths: plan.local_paths,
+      own_paths: plan.own_paths,
       own_folders: plan.own_folders,
     }
 
@@ -110,10 +110,10 @@ fn Recall.swap_in(self, slot: Slot, record: Record) -> Plan {
 
   // What goes in is what `undo` planned, for what's listed now and was when the release went in.
   claim before trials.begin(_, _, plan, _, _) {
-    last Step.undo(step, _, listed) returned planned
+    last Step.undo(step, _, given) returned planned
       and identical(plan.recipe, planned)
-      and listed == @local_paths
-      and record.installed?.local_paths == step.local_paths
+      and given == @listed
+      and record.installed?.own_paths == step.own_paths
       and record.installed?.own_folders == step.own_folders
   }
 
@@ -122,7 +122,7 @@ fn Recall.swap_in(self, slot: Slot, record: Record) -> Plan {
     last Step.undo(step, store, listed) returned _ and every path, kind in store {
       kind is not :folder
         or not step.is_local_folder(path, listed)
-        or step.installed.get(path) != :folder
+        or step.charge_before.get(path) != :folder
         or plan.own_folders.has(path)
     }
   }
@@ -141,9 +141,9 @@ fn Recall.swap_in(self, slot: Slot, record: Record) -> Plan {
   release = releases.manifest_for(@fleet, installed.version).listing()
   step = Step {
     before: earlier_tree.listing(),
-    installed: trials.released_part(@fleet, earlier.installed, release),
+    charge_before: trials.released_part(@fleet, earlier.installed, release),
     release,
-    local_paths: installed.local_paths,
+    own_paths: installed.own_paths,
     own_folders: installed.own_folders,
   }
 
@@ -159,15 +159,15 @@ fn Recall.swap_in(self, slot: Slot, record: Record) -> Plan {
 
   old_tree = trials.scan_store(slot)
   listing = old_tree.listing()
-  recipe = step.undo(listing, @local_paths)
-  listed = @local_paths + installed.local_paths + (earlier.installed?.local_paths else [])
-  local_paths = undoing.paths_to_protect(listing, recipe, step.installed, listed)
+  recipe = step.undo(listing, @listed)
+  protected = @listed + installed.own_paths + (earlier.installed?.own_paths else [])
+  own_paths = undoing.paths_to_protect(listing, recipe, step.charge_before, protected)
 
   // The store may have made a folder of its own where the earlier release had brought one.
-  var own_folders = ownership.own_folders(listing, step.charge(), step.installed, listed)
+  var own_folders = ownership.own_folders(listing, step.charge(), step.charge_before, protected)
   if earlier.installed is some(then) { own_folders.add_all(then.own_folders) }
 
-  plan = Plan { version, local_paths, own_folders, recipe, source: :earlier_tree }
+  plan = Plan { version, own_paths, own_folders, recipe, source: :earlier_tree }
   trials.begin(slot, current, plan, old_tree, earlier_tree)
   plan
 }

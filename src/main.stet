@@ -145,8 +145,8 @@ fn roll_out(fleet: Fleet, release_path: Path, options: Roll) -> u8 {
       and every name: Text { pilots.has(name) == options.first.has(name) }
       and latest.blocked.is_empty()
       and pace == Pace { small: options.small, jobs: options.jobs }
-      and last Fleet.stores(fleet) returned listed
-      and listed == chain
+      and last Fleet.stores(fleet) returned loaded
+      and loaded == chain
   }
 
   // Nothing is recorded or forgotten until local.txt is accepted, and it's those lines that are
@@ -155,7 +155,7 @@ fn roll_out(fleet: Fleet, release_path: Path, options: Roll) -> u8 {
   claim before rollout.forget_failures(_, _, _) { local_list.check_for_rollout returned _ }
   claim before rollout.run(delivery, _, _, _, _) {
     last local_list.check_for_rollout(_, lines, _, _) returned _
-      and delivery.local_paths == local_list.paths_of(lines)
+      and delivery.listed == local_list.paths_of(lines)
   }
 
   claim if succeeds { (result == 0) == rollout.run returned true }
@@ -172,7 +172,7 @@ fn roll_out(fleet: Fleet, release_path: Path, options: Roll) -> u8 {
   releases.register(fleet, release)
   delivery = Delivery {
     fleet,
-    local_paths: local_list.paths_of(local_lines),
+    listed: local_list.paths_of(local_lines),
     release,
     check: Check { program: options.check, time_limit: options.timeout },
   }
@@ -193,14 +193,14 @@ fn withdraw(fleet: Fleet, version: Str, options: Withdraw) -> u8 {
       and Fleet.stores(fleet) returned chain
       and recall.version == version
       and jobs == options.jobs
-      and any local_list.load(_) returned lines { recall.local_paths == local_list.paths_of(lines) }
+      and any local_list.load(_) returned lines { recall.listed == local_list.paths_of(lines) }
   }
 
   // Nothing is recorded or changed until each of those paths has been found somewhere.
   claim before withdrawal.run(recall, _, _) {
-    last local_list.check_for_withdrawal(_, lines, listed) returned _
-      and recall.local_paths == local_list.paths_of(lines)
-      and Fleet.stores(fleet) returned listed
+    last local_list.check_for_withdrawal(_, lines, loaded) returned _
+      and recall.listed == local_list.paths_of(lines)
+      and Fleet.stores(fleet) returned loaded
   }
 
   claim if succeeds { (result == 0) == withdrawal.run returned true }
@@ -219,7 +219,7 @@ fn withdraw(fleet: Fleet, version: Str, options: Withdraw) -> u8 {
   recall = Recall {
     fleet,
     version,
-    local_paths: local_list.paths_of(local_lines),
+    listed: local_list.paths_of(local_lines),
     check: Check { program: options.check, time_limit: options.timeout },
   }
 

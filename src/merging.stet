@@ -15,12 +15,12 @@ pub fn Clash.obstacle(self) -> Text { "its local {@path} is in the release's way
 spec fn stays(
   path: Str,
   kind: FileKind,
-  installed: Listing,
+  charge: Listing,
   incoming: Listing,
-  local_paths: [Text],
+  listed: [Text],
 ) -> Bool {
-  is_protected(path, local_paths)
-    or installed.get(path) != kind
+  is_protected(path, listed)
+    or charge.get(path) != kind
     or (kind is :folder and incoming.get(path) == :folder)
 }
 
@@ -28,29 +28,28 @@ spec fn stays(
 spec fn is_occupied(
   place: Str,
   store: Listing,
-  installed: Listing,
+  charge: Listing,
   incoming: Listing,
-  local_paths: [Text],
+  listed: [Text],
 ) -> Bool {
   any path, kind in store {
-    (path == place or is_inside(path, place))
-      and stays(path, kind, installed, incoming, local_paths)
+    (path == place or is_inside(path, place)) and stays(path, kind, charge, incoming, listed)
   }
 }
 
 // Whether the incoming tree has to have this path to itself.
-spec fn is_needed(path: Str, store: Listing, incoming: Listing, local_paths: [Text]) -> Bool {
+spec fn is_needed(path: Str, store: Listing, incoming: Listing, listed: [Text]) -> Bool {
   incoming.has(path)
-    and not is_protected(path, local_paths)
+    and not is_protected(path, listed)
     and not (incoming.get(path) == :folder and store.get(path) == :folder)
 }
 
-// `installed` is what the store has from its current release.
-pub fn merge(store: Listing, installed: Listing, incoming: Listing, local_paths: [Text]) -> Recipe {
-  // Whatever is listed, or didn't come from the installed release, is kept and isn't overwritten.
+// `charge` is what belongs to the store's current release.
+pub fn merge(store: Listing, charge: Listing, incoming: Listing, listed: [Text]) -> Recipe {
+  // Whatever is listed, or doesn't belong to that release, is kept and isn't overwritten.
   claim if succeeds {
     every path, kind in store {
-      if is_protected(path, local_paths) or installed.get(path) != kind {
+      if is_protected(path, listed) or charge.get(path) != kind {
         result.from_store.has(path) and not result.from_incoming.has(path)
       }
     }
@@ -60,8 +59,8 @@ pub fn merge(store: Listing, installed: Listing, incoming: Listing, local_paths:
   claim if succeeds and is_whole(incoming) {
     every path, _ in incoming {
       result.from_incoming.has(path)
-        or is_protected(path, local_paths)
-        or (result.from_store.has(path) and not is_needed(path, store, incoming, local_paths))
+        or is_protected(path, listed)
+        or (result.from_store.has(path) and not is_needed(path, store, incoming, listed))
     }
   }
 
@@ -80,22 +79,21 @@ pub fn merge(store: Listing, installed: Listing, incoming: Listing, local_paths:
   }
 
   claim if succeeds {
-    every path in result.from_store { is_occupied(path, store, installed, incoming, local_paths) }
+    every path in result.from_store { is_occupied(path, store, charge, incoming, listed) }
   }
 
   // It's a clash just when the store has something to keep at a path that's needed.
   claim fails == any path, _ in incoming {
-    is_needed(path, store, incoming, local_paths)
-      and is_occupied(path, store, installed, incoming, local_paths)
+    is_needed(path, store, incoming, listed) and is_occupied(path, store, charge, incoming, listed)
   }
 
-  from_store = paths_to_keep(store, installed, incoming, local_paths)
+  from_store = paths_to_keep(store, charge, incoming, listed)
   for path in from_store {
     invariant every done in from_store {
-      _rest.has(done) or not is_needed(done, store, incoming, local_paths)
+      _rest.has(done) or not is_needed(done, store, incoming, listed)
     }
 
-    if incoming.get(path) is some(kind) and not is_listed(path, local_paths) {
+    if incoming.get(path) is some(kind) and not is_listed(path, listed) {
       if kind is not :folder or store.get(path) != :folder { fail Clash { path } }
     }
   }
@@ -120,19 +118,19 @@ pub fn merge(store: Listing, installed: Listing, incoming: Listing, local_paths:
 
 pub fn paths_to_keep(
   store: Listing,
-  installed: Listing,
+  charge: Listing,
   incoming: Listing,
-  local_paths: [Text],
+  listed: [Text],
 ) -> Set<Text> {
   claim every path: Text {
-    result.has(path) == is_occupied(path, store, installed, incoming, local_paths)
+    result.has(path) == is_occupied(path, store, charge, incoming, listed)
   }
 
   var kept = Set<Text>()
   for path, kind in store {
     // A folder that both have keeps the store's owner and permissions.
     is_shared_folder = kind is :folder and incoming.get(path) == :folder
-    if is_local(path, kind, installed, local_paths) or is_shared_folder {
+    if is_local(path, kind, charge, listed) or is_shared_folder {
       kept.extend(folders_above(path))
       kept.add(path)
     }

@@ -1,12 +1,12 @@
 import ./listings { Listing }
 import ./samples { listing, paths }
 
-fn merged(store: Str, installed: Str, release: Str, local: Str = "") -> Text {
+fn merged(store: Str, charge: Str, release: Str, listed: Str = "") -> Text {
   recipe = merge(
     listing(store),
-    listing(installed),
+    listing(charge),
     listing(release),
-    paths(local),
+    paths(listed),
   ) catch Clash(clash) {
     return "clash at {clash.path}"
   }
@@ -62,9 +62,9 @@ fn tree(a: Shape, b: Shape) -> Listing {
 }
 
 test "a recipe is a whole tree, with all of the release that isn't listed" (shapes: [Shape; 6]) {
-  local = paths(each("", "a", "a/x"))
+  listed = paths(each("", "a", "a/x"))
   (store, release) = (tree(shapes[0], shapes[1]), tree(shapes[2], shapes[3]))
-  recipe = merge(store, tree(shapes[4], shapes[5]), release, local) catch Clash(clash) {
+  recipe = merge(store, tree(shapes[4], shapes[5]), release, listed) catch Clash(clash) {
     expect store.has(clash.path) and release.has(clash.path)
     return
   }
@@ -75,7 +75,7 @@ test "a recipe is a whole tree, with all of the release that isn't listed" (shap
   expect next.size == recipe.from_store.size + recipe.from_incoming.size
   expect next.all((path, _) => not path.contains("/") or next.get(path[..1]) == :folder)
   for path, kind in release {
-    if local.has(path) or local.has(path[..1]) { continue }
+    if listed.has(path) or listed.has(path[..1]) { continue }
     expect next.get(path) == kind and (kind is :folder or recipe.from_incoming.has(path))
   }
 }

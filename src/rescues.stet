@@ -88,7 +88,7 @@ fn has_local_writes(fleet: Fleet, slot: Slot, trial: Trial, earlier: Earlier?) -
 
   // local.txt may have been edited since the trial began. If it's broken, it could mean any file.
   listed_now = local_list.paths_of(local_list.load(fleet)) catch _ { released.keys() }
-  listed = trial.local_paths + listed_now
+  listed = trial.own_paths + listed_now
   rejected.any((path, kind) => {
     ownership.is_local(path, kind, released, listed) and evidence.was_written(path)
   })

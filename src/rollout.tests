@@ -22,7 +22,7 @@ fn compare_after_each_wave(options: Options) {
   releases.register(top, release)
   delivery = Delivery {
     fleet: top,
-    local_paths: [],
+    listed: [],
     release,
     check: Check { program: options.check, time_limit: 1m },
   }

@@ -23,7 +23,7 @@ import ./releases { Release }
 import ./rescues
 import ./stores { Store }
 
-pub data Delivery { fleet: Fleet, release: Release, local_paths: List<Text>, check: Check }
+pub data Delivery { fleet: Fleet, release: Release, listed: List<Text>, check: Check }
 
 // A store is blocked if it couldn't be given the release, which says nothing about its equipment.
 pub type Outcome = passed | failed(reason: Text) | blocked(reason: Text)
@@ -63,7 +63,7 @@ pub fn Delivery.give_to(self, store: Store) -> Outcome {
           and saved.installed is some(installed)
           and installed.version == @release.version
           and installed.equipment == store.equipment
-          and installed.local_paths == @local_paths
+          and installed.own_paths == @listed
       }
       :failed(reason) => any Slot.save(place, saved) returned _ {
         identical(place, @fleet.slot(store.name))
@@ -168,7 +168,7 @@ fn Delivery.try_out(self, slot: Slot, store: Store) -> Outcome {
   installed = Installed {
     version: @release.version,
     equipment: store.equipment,
-    local_paths: @local_paths,
+    own_paths: @listed,
     own_folders: plan.own_folders,
   }
 
@@ -205,25 +205,24 @@ fn Delivery.swap_in(self, slot: Slot, record: Record) -> Swap {
   claim before begin(_, _, plan, _, _) {
     last merging.merge(_, _, _, listed) returned planned
       and identical(plan.recipe, planned)
-      and listed == @local_paths
+      and listed == @listed
   }
 
   // Each of the store's own folders that the release has too is found, and no other.
   claim if succeeds and result is :swapped(plan, _) {
-    last merging.merge(store, installed, release, listed) returned _ and every path: Text {
+    last merging.merge(store, charge, release, listed) returned _ and every path: Text {
       plan.own_folders.has(path)
-        == (ownership.is_own_folder(path, store, installed, listed)
-          and release.get(path) == :folder)
+        == (ownership.is_own_folder(path, store, charge, listed) and release.get(path) == :folder)
     }
   }
 
   // The planner never takes for the release's what was listed when that release went in, or a
   // folder that was the store's own then. Before a first release, every folder is.
-  claim before merging.merge(_, from_release, _, _) {
+  claim before merging.merge(_, charge, _, _) {
     if record.installed is some(earlier) {
-      ownership.charge_of(_, earlier.local_paths, earlier.own_folders) returned from_release
+      ownership.charge_of(_, earlier.own_paths, earlier.own_folders) returned charge
     } else {
-      every _, kind in from_release { kind is not :folder }
+      every _, kind in charge { kind is not :folder }
     }
   }
 
@@ -231,8 +230,8 @@ fn Delivery.swap_in(self, slot: Slot, record: Record) -> Swap {
     current = previous.move_out_of_spare(slot, record)
     old_tree = scan_store(slot)
     (listing, released) = (old_tree.listing(), @release.tree.listing())
-    installed = released_part(@fleet, record.installed, released)
-    recipe = merging.merge(listing, installed, released, @local_paths)
+    charge = released_part(@fleet, record.installed, released)
+    recipe = merging.merge(listing, charge, released, @listed)
     replaced = Replaced {
       inode: file_details.metadata_of(old_tree.folder).inode,
       is_any_left_out: listing.any((path, _) => not recipe.from_store.has(path)),
@@ -243,8 +242,8 @@ fn Delivery.swap_in(self, slot: Slot, record: Record) -> Swap {
 
     plan = Plan {
       version: @release.version,
-      local_paths: @local_paths,
-      own_folders: ownership.own_folders(listing, installed, released, @local_paths),
+      own_paths: @listed,
+      own_folders: ownership.own_folders(listing, charge, released, @listed),
       recipe,
       source: :release,
     }
@@ -277,13 +276,13 @@ pub fn released_part(fleet: Fleet, installed: Installed?, next: Listing) -> List
 
   // What was listed then is still the store's own, whatever local.txt says now.
   released = releases.manifest_for(fleet, earlier.version).listing()
-  ownership.charge_of(released, earlier.local_paths, earlier.own_folders)
+  ownership.charge_of(released, earlier.own_paths, earlier.own_folders)
 }
 
 // The tree that a store is to try, and what will be the store's own in it.
 pub data Plan {
   version: Text?,
-  local_paths: List<Text>,
+  own_paths: List<Text>,
   own_folders: Set<Text>,
   recipe: Recipe,
   source: Source,
@@ -324,7 +323,7 @@ pub fn begin(slot: Slot, record: Record, plan: Plan, old_tree: Tree, incoming: T
     version: plan.version,
     old_inode: file_details.metadata_of(old_tree.folder).inode,
     new_inode: inode_of(slot.spare()) else fail io.error(slot.spare(), :missing),
-    local_paths: plan.local_paths,
+    own_paths: plan.own_paths,
     shared: special_files.access_in(old_tree),
     stamps: as_built,
     restored: if plan.source is :earlier_tree { plan.recipe.from_incoming } else { Set() },

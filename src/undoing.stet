@@ -6,11 +6,11 @@ import ./ownership { is_protected }
 
 // How a release went into a store.
 pub data Step {
-  before: Listing,     // the tree that the store had
-  installed: Listing,  // what that tree had from its own release, as `merge` was told
+  before: Listing,         // the tree that the store had
+  charge_before: Listing,  // what that tree had from its own release, as `merge` was told
   release: Listing,
-  local_paths: List<Text>,  // what local.txt listed
-  own_folders: Set<Text>,   // the release's folders that were the store's own
+  own_paths: List<Text>,  // as in Installed
+  own_folders: Set<Text>,
 }
 
 // The entries of the earlier tree that the release replaced or removed.
@@ -22,13 +22,13 @@ pub fn Step.replaced(self) -> Listing {
     }
   }
 
-  kept = merging.paths_to_keep(@before, @installed, @release, @local_paths)
+  kept = merging.paths_to_keep(@before, @charge_before, @release, @own_paths)
   var replaced = copy @before
   replaced.retain((path, _) => not kept.has(path))
   replaced
 }
 
-pub fn Step.charge(self) -> Listing { ownership.charge_of(@release, @local_paths, @own_folders) }
+pub fn Step.charge(self) -> Listing { ownership.charge_of(@release, @own_paths, @own_folders) }
 
 // The release didn't bring what was listed, or a folder that the store already had.
 fn Step.brought(self) -> Listing {
@@ -38,13 +38,13 @@ fn Step.brought(self) -> Listing {
 }
 
 // Plans the tree that takes `store` back. The incoming files are the earlier tree's, and
-// `local_paths` is what local.txt lists now.
-pub fn Step.undo(self, store: Listing, local_paths: [Text]) -> Recipe {
+// `listed` is what local.txt lists now.
+pub fn Step.undo(self, store: Listing, listed: [Text]) -> Recipe {
   // Every local file or folder stays, and nothing from the earlier tree takes its place.
   claim if succeeds {
     every path, kind in store {
-      if is_protected(path, local_paths)
-          or is_protected(path, @local_paths)
+      if is_protected(path, listed)
+          or is_protected(path, @own_paths)
           or @release.get(path) != kind
           or (kind is :folder and @own_folders.has(path)) {
         result.from_store.has(path) and not result.from_incoming.has(path)
@@ -61,15 +61,13 @@ pub fn Step.undo(self, store: Listing, local_paths: [Text]) -> Recipe {
 
   // Nor does one of the release's that has been listed since, whether or not the store has it.
   claim if succeeds {
-    every path in result.from_incoming {
-      not (@release.has(path) and is_protected(path, local_paths))
-    }
+    every path in result.from_incoming { not (@release.has(path) and is_protected(path, listed)) }
   }
 
   // Each file or link that was replaced or removed comes back, unless it's listed now.
   claim if succeeds and is_whole(@before) {
     every path, kind in @before {
-      if kind is not :folder and @was_released(path, kind) and not is_protected(path, local_paths) {
+      if kind is not :folder and @was_released(path, kind) and not is_protected(path, listed) {
         result.from_incoming.has(path)
       }
     }
@@ -79,68 +77,66 @@ pub fn Step.undo(self, store: Listing, local_paths: [Text]) -> Recipe {
   claim if succeeds and is_whole(store) {
     every path, kind in store {
       if kind is not :folder and result.from_store.has(path) {
-        is_protected(path, local_paths)
-          or is_protected(path, @local_paths)
-          or @release.get(path) != kind
+        is_protected(path, listed) or is_protected(path, @own_paths) or @release.get(path) != kind
       }
     }
   }
 
-  merging.merge(store, @brought(), @wanted(store, local_paths), local_paths)
+  merging.merge(store, @brought(), @wanted(store, listed), listed)
 }
 
 // What's to come back from the earlier tree, with the folders that it needs.
-fn Step.wanted(self, store: Listing, local_paths: [Text]) -> Listing {
+fn Step.wanted(self, store: Listing, listed: [Text]) -> Listing {
   claim every path, kind in result {
     @before.get(path) == kind
       and (not is_whole(@before) or kind is :folder or @was_released(path, kind))
-      and not @is_deleted_local(path, store, local_paths)
+      and not @is_deleted_local(path, store, listed)
   }
 
   claim if is_whole(@before) { is_whole(result) }
   claim if is_whole(@before) {
     every path, kind in @before {
-      if kind is not :folder and @was_released(path, kind) and not is_protected(path, local_paths) {
+      if kind is not :folder and @was_released(path, kind) and not is_protected(path, listed) {
         result.has(path)
       }
     }
   }
 
   var due = @replaced()
-  due.retain((path, _) => not @is_in_deleted_local(path, store, local_paths))
+  due.retain((path, _) => not @is_in_deleted_local(path, store, listed))
   listings.with_folders(due, @before)
 }
 
 // Whether a folder that the store has now is its own, and not one that the release brought.
-pub spec fn Step.is_local_folder(self, path: Str, local_paths: [Text]) -> Bool {
-  is_protected(path, local_paths)
-    or is_protected(path, @local_paths)
+pub spec fn Step.is_local_folder(self, path: Str, listed: [Text]) -> Bool {
+  is_protected(path, listed)
+    or is_protected(path, @own_paths)
     or @release.get(path) != :folder
     or @own_folders.has(path)
 }
 
 // Whether this entry of the earlier tree was its release's, and not the store's own.
 spec fn Step.was_released(self, path: Str, kind: FileKind) -> Bool {
-  @installed.get(path) == kind and not is_protected(path, @local_paths)
+  @charge_before.get(path) == kind and not is_protected(path, @own_paths)
 }
 
-fn Step.is_in_deleted_local(self, path: Str, store: Listing, local_paths: [Text]) -> Bool {
-  claim if result { is_protected(path, local_paths) }
+fn Step.is_in_deleted_local(self, path: Str, store: Listing, listed: [Text]) -> Bool {
+  claim if result { is_protected(path, listed) }
   claim if not result {
     every place: Text {
       if place == path or listings.is_inside(path, place) {
-        not @is_deleted_local(place, store, local_paths)
+        not @is_deleted_local(place, store, listed)
       }
     }
   }
 
-  @is_deleted_local(path, store, local_paths)
-    or listings.folders_above(path).any(folder => @is_deleted_local(folder, store, local_paths))
+  @is_deleted_local(path, store, listed)
+    or listings.folders_above(path).any(folder => @is_deleted_local(folder, store, listed))
 }
 
 // Whether the store has deleted something of the release's that has been listed since.
-fn Step.is_deleted_local(self, path: Str, store: Listing, local_paths: [Text]) -> Bool {
-  @release.has(path) and not store.has(path) and ownership.is_listed(path, local_paths)
+fn Step.is_deleted_local(self, path: Str, store: Listing, listed: [Text]) -> Bool {
+  @release.has(path) and not store.has(path) and ownership.is_listed(path, listed)
 }
 
 // The paths to record as listed once the store is back on the release `earlier`. Without the added
@@ -149,7 +145,7 @@ pub fn paths_to_protect(
   store: Listing,
   recipe: Recipe,
   earlier: Listing,
-  local_paths: [Text],
+  listed: [Text],
 ) -> List<Text> {
   claim every path, kind in store {
     if recipe.from_store.has(path) and kind is not :folder {
@@ -157,20 +153,20 @@ pub fn paths_to_protect(
     }
   }
 
-  var paths = Set.of(local_paths)
+  var paths = Set.of(listed)
   for path, kind in store {
-    invariant every listed in local_paths { paths.has(listed) }
+    invariant every given in listed { paths.has(given) }
     invariant every done, its_kind in store {
       _rest.has(done)
         or its_kind is :folder
         or not recipe.from_store.has(done)
         or paths.has(done)
-        or is_protected(done, local_paths)
+        or is_protected(done, listed)
         or earlier.get(done) != its_kind
     }
 
     if kind is :folder or not recipe.from_store.has(path) { continue }
-    if not ownership.is_local(path, kind, earlier, local_paths) { paths.add(path) }
+    if not ownership.is_local(path, kind, earlier, listed) { paths.add(path) }
   }
 
   paths.keys()

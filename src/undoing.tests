@@ -4,9 +4,9 @@ import ./samples { listing, paths }
 fn undone(before: Str, release: Str, store: Str, listed_then: Str = "", listed: Str = "") -> Text {
   step = Step {
     before: listing(before.replace("*", "")),
-    installed: listing(before.words().filter(word => not word.starts_with("*")).join(" ")),
+    charge_before: listing(before.words().filter(word => not word.starts_with("*")).join(" ")),
     release: listing(release),
-    local_paths: paths(listed_then),
+    own_paths: paths(listed_then),
     own_folders: Set(),
   }
 
