@@ -4,6 +4,7 @@ import tasks
 import ./checks { Check }
 import ./disk/trees
 import ./fleet { Fleet, Installed, Record, Slot, unknown_version }
+import ./listings { Listing }
 import ./merging { Clash }
 import ./ownership
 import ./previous
@@ -113,24 +114,14 @@ fn Recall.swap_in(self, slot: Slot, record: Record) -> Plan {
     last Step.undo(step, _, given) returned planned
       and identical(plan.recipe, planned)
       and given == @listed
-      and record.installed?.own_paths == step.own_paths
-      and record.installed?.own_folders == step.own_folders
+      and record.installed == step.installed
+      and record.earlier?.installed == step.installed_before
   }
 
   // The earlier release gets charge of no folder that's the store's own now, or was under it.
   claim before trials.begin(_, _, plan, _, _) {
-    last Step.undo(step, store, listed) returned _ and every path, kind in store {
-      kind is not :folder
-        or not step.is_local_folder(path, listed)
-        or step.charge_before.get(path) != :folder
-        or plan.own_folders.has(path)
-    }
-  }
-
-  claim before trials.begin(_, _, plan, _, _) {
-    if record.earlier?.installed is some(then) {
-      every path in then.own_folders { plan.own_folders.has(path) }
-    }
+    last Step.undo(step, store, listed) returned _
+      and step.keeps_own_folders(store, listed, plan.own_folders)
   }
 
   claim trials.begin.calls.size <= 1
@@ -138,14 +129,7 @@ fn Recall.swap_in(self, slot: Slot, record: Record) -> Plan {
   current = previous.move_out_of_spare(slot, record)
   (some(installed), some(earlier)) = (current.installed, current.earlier) else fail no_tree()
   earlier_tree = trees.scan(previous.open(slot, earlier) else fail no_tree())
-  release = releases.manifest_for(@fleet, installed.version).listing()
-  step = Step {
-    before: earlier_tree.listing(),
-    charge_before: trials.released_part(@fleet, earlier.installed, release),
-    release,
-    own_paths: installed.own_paths,
-    own_folders: installed.own_folders,
-  }
+  step = step_of(@fleet, earlier_tree.listing(), earlier.installed, installed)
 
   // The operator may have moved files out of an original, and they'd be taken for the release's.
   if step.replaced().count((_, kind) => kind is not :folder) < earlier.replaced_count {
@@ -160,16 +144,29 @@ fn Recall.swap_in(self, slot: Slot, record: Record) -> Plan {
   old_tree = trials.scan_store(slot)
   listing = old_tree.listing()
   recipe = step.undo(listing, @listed)
-  protected = @listed + installed.own_paths + (earlier.installed?.own_paths else [])
-  own_paths = undoing.paths_to_protect(listing, recipe, step.charge_before, protected)
+  plan = Plan {
+    version,
+    own_paths: step.own_paths_after(listing, recipe, @listed),
+    own_folders: step.own_folders_after(listing, @listed),
+    recipe,
+    source: :earlier_tree,
+  }
 
-  // The store may have made a folder of its own where the earlier release had brought one.
-  var own_folders = ownership.own_folders(listing, step.charge(), step.charge_before, protected)
-  if earlier.installed is some(then) { own_folders.add_all(then.own_folders) }
-
-  plan = Plan { version, own_paths, own_folders, recipe, source: :earlier_tree }
   trials.begin(slot, current, plan, old_tree, earlier_tree)
   plan
+}
+
+// Reads what each of the store's last two releases had in it.
+fn step_of(
+  fleet: Fleet,
+  take before: Listing,
+  installed_before: Installed?,
+  installed: Installed,
+) -> Step {
+  release = releases.manifest_for(fleet, installed.version).listing()
+  had = releases.listing_in_store(fleet, installed_before, release)
+  charge_before = ownership.charge_of(had, installed_before)
+  Step { before, installed_before, charge_before, release, installed }
 }
 
 fn no_tree() -> Problem { Problem { message: "no earlier tree is kept" } }

@@ -1,9 +1,13 @@
 // Says which entries of a store are its own, and which belong to its release.
-import system
-import ./listings { Listing }
+//
+// What belongs to a release is called its charge, and `charge_of` is the one place that defines it.
+// An entry is local, or the store's own, if it isn't in the charge or if local.txt lists it now.
+import system { FileKind }
+import ./fleet { Installed }
+import ./listings { Listing, is_inside }
 
 pub spec fn is_protected(path: Str, listed: [Text]) -> Bool {
-  any entry in listed { path == entry or listings.is_inside(path, entry) }
+  any entry in listed { path == entry or is_inside(path, entry) }
 }
 
 // Whether the list has this path, or a folder above it.
@@ -15,29 +19,43 @@ pub fn is_listed(path: Str, listed: [Text]) -> Bool {
   })
 }
 
-// Whether this entry is the store's own, given what's in its release's charge.
-pub fn is_local(path: Str, kind: system.FileKind, charge: Listing, listed: [Text]) -> Bool {
+pub fn is_local(path: Str, kind: FileKind, charge: Listing, listed: [Text]) -> Bool {
   is_listed(path, listed) or charge.get(path) != kind
 }
 
-// What a release has charge of, in a store that was given it while these paths were listed and
-// these folders were its own.
-pub fn charge_of(release: Listing, listed: [Text], own: Set<Text>) -> Listing {
-  claim every path: Text {
-    result.get(path)
-      == if is_protected(path, listed) or (own.has(path) and release.get(path) == :folder) {
-        none
-      } else {
-        release.get(path)
-      }
+// The entries of a release that are in its charge, in a store whose record says `installed`. That's
+// all of them but those that were the store's own as it went in, whatever local.txt says now.
+// Before a first release, every folder is the store's own.
+pub fn charge_of(take release: Listing, installed: read Installed?) -> Listing {
+  claim if installed is some(recorded) {
+    every path: Text {
+      result.get(path)
+        == if is_protected(path, recorded.own_paths)
+            or (recorded.own_folders.has(path) and release.get(path) == :folder) {
+              none
+            } else {
+              release.get(path)
+            }
+    }
   }
 
-  var part = copy release
-  part.retain((path, kind) => {
-    not is_listed(path, listed) and not (kind is :folder and own.has(path))
-  })
+  claim if installed is none {
+    every path: Text {
+      result.get(path) == if release.get(path) == :folder { none } else { release.get(path) }
+    }
+  }
 
-  part
+  var charge = release
+  if installed is some(recorded) {
+    charge.retain((path, kind) => {
+      not is_listed(path, recorded.own_paths)
+        and not (kind is :folder and recorded.own_folders.has(path))
+    })
+  } else {
+    charge.retain((_, kind) => kind is not :folder)
+  }
+
+  charge
 }
 
 // The store's own folders that the release has too, and that could later be taken for the
@@ -68,14 +86,11 @@ pub proof fn an_own_folder_stays_own(
   store: Listing,
   charge: Listing,
   release: Listing,
+  installed: Installed,
   listed: [Text],
   listed_later: [Text],
 ) {
   require is_own_folder(path, store, charge, listed)
-  claim is_own_folder(
-    path,
-    store,
-    charge_of(release, listed, own_folders(store, charge, release, listed)),
-    listed_later,
-  )
+  require installed.own_folders == own_folders(store, charge, release, listed)
+  claim is_own_folder(path, store, charge_of(release, installed), listed_later)
 }

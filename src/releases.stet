@@ -5,7 +5,7 @@ import io
 import json { Json }
 import sha256
 import ./disk/trees { Tree }
-import ./fleet { Fleet, read_saved }
+import ./fleet { Fleet, Installed, read_saved }
 import ./listings { Listing }
 import ./merging
 import ./problems { Problem }
@@ -54,6 +54,12 @@ pub fn versions(fleet: Fleet) -> List<Text> {
 pub fn manifest_for(fleet: Fleet, version: Str) -> Manifest {
   place = manifest_path(fleet, version)
   read_saved<Manifest>(place) else fail io.error(place, :missing)
+}
+
+// The listing of the release that a store has. One that has none from this program is taken to have
+// an earlier version of the same files as `next`.
+pub fn listing_in_store(fleet: Fleet, installed: read Installed?, next: Listing) -> Listing {
+  if installed is some(recorded) { manifest_for(fleet, recorded.version).listing() } else { next }
 }
 
 pub fn Manifest.empty() -> Manifest { Manifest { entries: Map() } }

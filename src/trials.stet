@@ -13,7 +13,6 @@ import ./disk/special_files
 import ./disk/stamps { Stamp }
 import ./disk/trees { Tree }
 import ./fleet { Earlier, Failure, Fleet, Installed, Place, Record, Slot, Trial, unknown_version }
-import ./listings { Listing }
 import ./merging { Clash, Recipe }
 import ./originals
 import ./ownership
@@ -219,18 +218,15 @@ fn Delivery.swap_in(self, slot: Slot, record: Record) -> Swap {
   // The planner never takes for the release's what was listed when that release went in, or a
   // folder that was the store's own then. Before a first release, every folder is.
   claim before merging.merge(_, charge, _, _) {
-    if record.installed is some(earlier) {
-      ownership.charge_of(_, earlier.own_paths, earlier.own_folders) returned charge
-    } else {
-      every _, kind in charge { kind is not :folder }
-    }
+    ownership.charge_of(_, record.installed) returned charge
   }
 
   {
     current = previous.move_out_of_spare(slot, record)
     old_tree = scan_store(slot)
     (listing, released) = (old_tree.listing(), @release.tree.listing())
-    charge = released_part(@fleet, record.installed, released)
+    had = releases.listing_in_store(@fleet, record.installed, released)
+    charge = ownership.charge_of(had, record.installed)
     recipe = merging.merge(listing, charge, released, @listed)
     replaced = Replaced {
       inode: file_details.metadata_of(old_tree.folder).inode,
@@ -262,21 +258,6 @@ fn Delivery.swap_in(self, slot: Slot, record: Record) -> Swap {
 pub fn scan_store(slot: Slot) -> Tree {
   if io.stat_no_follow(slot.live)?.kind == :link { fail io.error(slot.live, :link) }
   trees.scan(io.Folder.open_to_edit(slot.live))
-}
-
-// What a store that's given the release `next` has from the one that's installed.
-pub fn released_part(fleet: Fleet, installed: Installed?, next: Listing) -> Listing {
-  // A store with no history is taken to have an earlier version of the same files, in folders of
-  // its own.
-  earlier = installed else {
-    var files = copy next
-    files.retain((_, kind) => kind is not :folder)
-    return files
-  }
-
-  // What was listed then is still the store's own, whatever local.txt says now.
-  released = releases.manifest_for(fleet, earlier.version).listing()
-  ownership.charge_of(released, earlier.own_paths, earlier.own_folders)
 }
 
 // The tree that a store is to try, and what will be the store's own in it.

@@ -1,16 +1,19 @@
 // Decides what a store gets back when a release is withdrawn, and what stays as it is.
 import system { FileKind }
+import ./fleet { Installed }
 import ./listings { Listing, is_whole }
 import ./merging { Recipe }
 import ./ownership { is_protected }
 
 // How a release went into a store.
 pub data Step {
-  before: Listing,         // the tree that the store had
-  charge_before: Listing,  // what that tree had from its own release, as `merge` was told
+  // The tree that the store had, what its record said, and what was in that release's charge.
+  before: Listing,
+  installed_before: Installed?,
+  charge_before: Listing,
+  // The release that went in, and what was recorded when it passed.
   release: Listing,
-  own_paths: List<Text>,  // as in Installed
-  own_folders: Set<Text>,
+  installed: Installed,
 }
 
 // The entries of the earlier tree that the release replaced or removed.
@@ -22,19 +25,10 @@ pub fn Step.replaced(self) -> Listing {
     }
   }
 
-  kept = merging.paths_to_keep(@before, @charge_before, @release, @own_paths)
+  kept = merging.paths_to_keep(@before, @charge_before, @release, @installed.own_paths)
   var replaced = copy @before
   replaced.retain((path, _) => not kept.has(path))
   replaced
-}
-
-pub fn Step.charge(self) -> Listing { ownership.charge_of(@release, @own_paths, @own_folders) }
-
-// The release didn't bring what was listed, or a folder that the store already had.
-fn Step.brought(self) -> Listing {
-  var brought = @charge()
-  brought.retain((path, kind) => kind is not :folder or @before.get(path) != :folder)
-  brought
 }
 
 // Plans the tree that takes `store` back. The incoming files are the earlier tree's, and
@@ -44,9 +38,9 @@ pub fn Step.undo(self, store: Listing, listed: [Text]) -> Recipe {
   claim if succeeds {
     every path, kind in store {
       if is_protected(path, listed)
-          or is_protected(path, @own_paths)
+          or is_protected(path, @installed.own_paths)
           or @release.get(path) != kind
-          or (kind is :folder and @own_folders.has(path)) {
+          or (kind is :folder and @installed.own_folders.has(path)) {
         result.from_store.has(path) and not result.from_incoming.has(path)
       }
     }
@@ -77,12 +71,21 @@ pub fn Step.undo(self, store: Listing, listed: [Text]) -> Recipe {
   claim if succeeds and is_whole(store) {
     every path, kind in store {
       if kind is not :folder and result.from_store.has(path) {
-        is_protected(path, listed) or is_protected(path, @own_paths) or @release.get(path) != kind
+        is_protected(path, listed)
+          or is_protected(path, @installed.own_paths)
+          or @release.get(path) != kind
       }
     }
   }
 
-  merging.merge(store, @brought(), @wanted(store, listed), listed)
+  merging.merge(store, @unwanted(), @wanted(store, listed), listed)
+}
+
+// What's to go, which is the release's charge, apart from the folders that were there before it.
+fn Step.unwanted(self) -> Listing {
+  var unwanted = ownership.charge_of(@release, @installed)
+  unwanted.retain((path, kind) => kind is not :folder or @before.get(path) != :folder)
+  unwanted
 }
 
 // What's to come back from the earlier tree, with the folders that it needs.
@@ -107,17 +110,9 @@ fn Step.wanted(self, store: Listing, listed: [Text]) -> Listing {
   listings.with_folders(due, @before)
 }
 
-// Whether a folder that the store has now is its own, and not one that the release brought.
-pub spec fn Step.is_local_folder(self, path: Str, listed: [Text]) -> Bool {
-  is_protected(path, listed)
-    or is_protected(path, @own_paths)
-    or @release.get(path) != :folder
-    or @own_folders.has(path)
-}
-
 // Whether this entry of the earlier tree was its release's, and not the store's own.
 spec fn Step.was_released(self, path: Str, kind: FileKind) -> Bool {
-  @charge_before.get(path) == kind and not is_protected(path, @own_paths)
+  @charge_before.get(path) == kind and not is_protected(path, @installed.own_paths)
 }
 
 fn Step.is_in_deleted_local(self, path: Str, store: Listing, listed: [Text]) -> Bool {
@@ -139,35 +134,69 @@ fn Step.is_deleted_local(self, path: Str, store: Listing, listed: [Text]) -> Boo
   @release.has(path) and not store.has(path) and ownership.is_listed(path, listed)
 }
 
-// The paths to record as listed once the store is back on the release `earlier`. Without the added
-// ones, a local file at one of that release's paths would be taken for the release's.
-pub fn paths_to_protect(
-  store: Listing,
-  recipe: Recipe,
-  earlier: Listing,
-  listed: [Text],
-) -> List<Text> {
+// The paths to record as the store's own once it has gone back by this recipe. A local file at one
+// of the earlier release's paths is added, or it would be taken for that release's.
+pub fn Step.own_paths_after(self, store: Listing, recipe: Recipe, listed: [Text]) -> List<Text> {
   claim every path, kind in store {
     if recipe.from_store.has(path) and kind is not :folder {
-      is_protected(path, result) or earlier.get(path) != kind
+      is_protected(path, result) or @charge_before.get(path) != kind
     }
   }
 
-  var paths = Set.of(listed)
+  protected = @protected_so_far(listed)
+  var paths = Set.of(protected)
   for path, kind in store {
-    invariant every given in listed { paths.has(given) }
+    invariant every given in protected { paths.has(given) }
     invariant every done, its_kind in store {
       _rest.has(done)
         or its_kind is :folder
         or not recipe.from_store.has(done)
         or paths.has(done)
-        or is_protected(done, listed)
-        or earlier.get(done) != its_kind
+        or is_protected(done, protected)
+        or @charge_before.get(done) != its_kind
     }
 
     if kind is :folder or not recipe.from_store.has(path) { continue }
-    if not ownership.is_local(path, kind, earlier, listed) { paths.add(path) }
+    if not ownership.is_local(path, kind, @charge_before, protected) { paths.add(path) }
   }
 
   paths.keys()
+}
+
+// The folders to record as the store's own once it has gone back. It may have made one of its own
+// where the earlier release had brought one.
+pub fn Step.own_folders_after(self, store: Listing, listed: [Text]) -> Set<Text> {
+  claim @keeps_own_folders(store, listed, result)
+
+  charge = ownership.charge_of(@release, @installed)
+  var folders = ownership.own_folders(store, charge, @charge_before, @protected_so_far(listed))
+  if @installed_before is some(earlier) { folders.add_all(earlier.own_folders) }
+  folders
+}
+
+// What's listed now, and what was protected under either release.
+fn Step.protected_so_far(self, listed: [Text]) -> List<Text> {
+  listed + @installed.own_paths + (@installed_before?.own_paths else [])
+}
+
+// Whether, with these folders recorded, the earlier release gets charge of no folder that's the
+// store's own now, or was under that release.
+pub spec fn Step.keeps_own_folders(self, store: Listing, listed: [Text], own: Set<Text>) -> Bool {
+  every path, kind in store {
+    kind is not :folder
+      or not @is_local_folder(path, listed)
+      or @charge_before.get(path) != :folder
+      or own.has(path)
+  }
+    and if @installed_before is some(earlier) {
+      every path in earlier.own_folders { own.has(path) }
+    }
+}
+
+// Whether a folder that the store has now is its own, and not one that the release brought.
+spec fn Step.is_local_folder(self, path: Str, listed: [Text]) -> Bool {
+  is_protected(path, listed)
+    or is_protected(path, @installed.own_paths)
+    or @release.get(path) != :folder
+    or @installed.own_folders.has(path)
 }

@@ -1,15 +1,18 @@
 import ./samples { listing, paths }
 
 // The store went from `before` to `release`, and the names with a * were its own.
-fn undone(before: Str, release: Str, store: Str, listed_then: Str = "", listed: Str = "") -> Text {
-  step = Step {
+fn step_of(before: Str, release: Str, listed_then: Str = "") -> Step {
+  Step {
     before: listing(before.replace("*", "")),
+    installed_before: none,
     charge_before: listing(before.words().filter(word => not word.starts_with("*")).join(" ")),
     release: listing(release),
-    own_paths: paths(listed_then),
-    own_folders: Set(),
+    installed: Installed { version: "v2", equipment: [], own_paths: paths(listed_then) },
   }
+}
 
+fn undone(before: Str, release: Str, store: Str, listed_then: Str = "", listed: Str = "") -> Text {
+  step = step_of(before, release, listed_then)
   recipe = step.undo(listing(store), paths(listed)) catch merging.Clash(clash) {
     return "clash at {clash.path}"
   }
@@ -58,6 +61,6 @@ test "a local file in the way is a clash" {
 
 test "a kept file that the earlier release has too is recorded as listed" {
   recipe = Recipe { from_store: Set.of(paths("a a/x b conf")), from_incoming: Set.of(paths("app")) }
-  (store, earlier) = (listing("a/ a/x app b conf"), listing("a/ a/x app conf"))
-  expect paths_to_protect(store, recipe, earlier, paths("conf conf")) == ["conf", "a/x"]
+  (store, step) = (listing("a/ a/x app b conf"), step_of("a/ a/x app conf", "app"))
+  expect step.own_paths_after(store, recipe, paths("conf conf")) == ["conf", "a/x"]
 }
