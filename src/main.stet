@@ -5,19 +5,21 @@ import sockets
 import ./checks { Check }
 import ./disk/removal
 import ./fleet { Fleet, Rollout }
-import ./going_back { Recall }
 import ./local_list
 import ./originals
 import ./planning { SmallSize }
 import ./previous
 import ./problems { Problem }
+import ./recovery
 import ./releases
 import ./report
 import ./rollout { Jobs, Pace }
+import ./rollout_trial { Delivery }
 import ./steering { Purpose, Wave }
 import ./stores { Store }
-import ./trials { Delivery }
+import ./trial_steps
 import ./withdrawal
+import ./withdrawal_trial { Recall }
 
 // Rolls a release out to store folders in waves.
 data Options { command: Command }
@@ -72,11 +74,11 @@ Withdraw is cli.Cli {
 }
 
 // These have the claims about a store's tree and its record, so nothing may go around them.
-claim never uses io.swap except [trials.begin, trials.put_back]
+claim never uses io.swap except [trial_steps.begin, trial_steps.put_back]
 claim never uses io.remove_tree except [removal.remove_tree]
 
 claim never uses removal.remove_tree except [
-  trials.build_spare,
+  trial_steps.build_spare,
   previous.move_out_of_spare,
   previous.discard,
 ]
@@ -90,20 +92,20 @@ claim never uses fleet.Slot.original except [
   previous.open,
 ]
 
-claim never uses originals.set_aside except [Delivery.try_out, trials.recover]
+claim never uses originals.set_aside except [Delivery.try_out, recovery.recover]
 
 claim never uses fleet.Slot.save except [
-  trials.begin,
-  trials.keep,
-  trials.save_failure,
-  trials.put_back,
+  trial_steps.begin,
+  trial_steps.keep,
+  trial_steps.save_failure,
+  trial_steps.put_back,
   originals.set_aside,
   previous.move_out_of_spare,
   rollout.forget_failures,
 ]
 
 // A store only gets a release in a wave that `rollout.run` chose.
-claim never uses trials.begin except [Delivery.swap_in, Recall.swap_in]
+claim never uses trial_steps.begin except [Delivery.swap_in, Recall.swap_in]
 claim never uses Delivery.swap_in except [Delivery.give_to]
 claim never uses Delivery.give_to except [rollout.give_to_each]
 claim never uses rollout.give_to_each except [rollout.Run.send]
@@ -119,10 +121,10 @@ claim never uses withdrawal.send except [withdrawal.run]
 claim never uses rollout.forget_failures except [roll_out]
 
 // Stores are only changed under the lock, and only after the trials that were left open have ended.
-claim before trials.recover(_) { Fleet.lock returned _ }
-claim before rollout.run(_, _, _, _, _) { trials.recover returned _ }
-claim before withdrawal.choose(_, _, _, _) { trials.recover returned _ }
-claim before withdrawal.run(_, _, _) { trials.recover returned _ }
+claim before recovery.recover(_) { Fleet.lock returned _ }
+claim before rollout.run(_, _, _, _, _) { recovery.recover returned _ }
+claim before withdrawal.choose(_, _, _, _) { recovery.recover returned _ }
+claim before withdrawal.run(_, _, _) { recovery.recover returned _ }
 
 fn plan(fleet: Fleet, options: Plan) -> u8 {
   chain = fleet.stores()
@@ -165,7 +167,7 @@ fn roll_out(fleet: Fleet, release_path: Path, options: Roll) -> u8 {
   check_names("--first", options.first, chain)
 
   _lock = fleet.lock()
-  trials.recover(fleet)
+  recovery.recover(fleet)
   local_lines = local_list.load(fleet)
   release = releases.open(fleet, release_path)
   local_list.check_for_rollout(fleet, local_lines, chain, release.tree.listing())
@@ -213,7 +215,7 @@ fn withdraw(fleet: Fleet, version: Str, options: Withdraw) -> u8 {
   check_names("--store", options.store, chain)
 
   _lock = fleet.lock()
-  trials.recover(fleet)
+  recovery.recover(fleet)
   local_lines = local_list.load(fleet)
   local_list.check_for_withdrawal(fleet, local_lines, chain)
   recall = Recall {
@@ -237,7 +239,7 @@ fn check_names(option: Str, names: [Text], chain: [Store]) {
 
 fn recover(fleet: Fleet) -> u8 {
   _lock = fleet.lock()
-  trials.recover(fleet) catch e {
+  recovery.recover(fleet) catch e {
     // One store's trouble mustn't hide what was rescued from the others, or be hidden itself.
     io.write_stdout(report.rescued_text(fleet)) catch _ {}
     fail e

@@ -9,7 +9,7 @@ import ./rescues
 import ./rollout
 import ./steering { Halt }
 import ./stores { Store }
-import ./trials
+import ./trial_steps
 
 table State | label: Str {
   passed    | "passed"
@@ -57,7 +57,7 @@ fn rollout_text(fleet: Fleet, chain: [Store]) -> Text {
     slot = fleet.slot(store.name)
     record = slot.load()
     Standing { state, detail } = standing_of(store, record, latest, diagnosis)
-    version = trials.version_in_place(slot, record) else unknown_version
+    version = trial_steps.version_in_place(slot, record) else unknown_version
     rows.push([store.name, version, state.label + (detail.map(text => ": {text}") else "")])
     states.push(state)
   }

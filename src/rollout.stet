@@ -2,12 +2,13 @@
 import printf
 import tasks
 import unicode
-import ./fleet { Fleet, Installed, Record, Rollout, Slot }
+import ./fleet { Fleet, Record, Rollout, Slot }
 import ./planning { Pilots, SmallSize, keeps_partners_apart }
 import ./problems { Problem }
+import ./rollout_trial { Delivery }
 import ./steering { Progress, Wave, differs_from_all, may_stop }
 import ./stores { Store, Trait, has_each_store_once }
-import ./trials { Delivery, Outcome }
+import ./trials { Outcome }
 
 pub data Pace { small: SmallSize, jobs: Jobs }
 pub type Jobs = Int where it >= 1

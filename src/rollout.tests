@@ -4,6 +4,7 @@ import server/scenarios { CommandResult, run_command }
 import ./checks { Check }
 import ./drawn
 import ./releases
+import ./rollout_trial
 import ./stage
 
 data Options { seed: Int, check: cli.Setting }
@@ -20,7 +21,7 @@ fn compare_after_each_wave(options: Options) {
   _lock = top.lock()
   release = releases.open(top, "v1")
   releases.register(top, release)
-  delivery = Delivery {
+  delivery = rollout_trial.Delivery {
     fleet: top,
     listed: [],
     release,

@@ -1,12 +1,12 @@
 // Takes a release back from the stores that have it.
 import tasks
 import ./fleet { Failure, Fleet, Rollout, Slot }
-import ./going_back { Recall }
 import ./planning { keeps_partners_apart }
 import ./problems { Problem }
 import ./rollout { Ending, Jobs }
 import ./stores { Store }
-import ./trials
+import ./trial_steps
+import ./withdrawal_trial { Recall }
 
 // The stores that have this version, or just those of them that are named, if any are.
 pub fn choose(fleet: Fleet, chain: [Store], version: Str, names: [Text]) -> List<Store> {
@@ -150,7 +150,7 @@ fn record_failures(fleet: Fleet, chosen: [Store], version: Str) {
 
   for store in chosen {
     failure = Failure { equipment: store.equipment, reason: "withdrawn", is_withdrawal: true }
-    trials.save_failure(fleet.slot(store.name), version, failure)
+    trial_steps.save_failure(fleet.slot(store.name), version, failure)
   }
 
   fleet.save_rollout(Rollout { version })

@@ -11,42 +11,43 @@ import ./previous
 import ./problems { Problem }
 import ./releases
 import ./stores { Store }
-import ./trials { Outcome, Plan }
-import ./undoing { Step }
+import ./trial_steps { Plan }
+import ./trials { Outcome }
+import ./withdrawal_recipe { Step }
 
 pub data Recall { fleet: Fleet, version: Text, listed: List<Text>, check: Check }
 
 // The store has gone back if it passed, and otherwise keeps the version.
 pub fn Recall.take_from(self, store: Store) -> Outcome {
   // However the trial ends, its old tree is put back unless the new one has been kept.
-  claim after Recall.try_out(_, tried, _) returned _ { trials.put_back(_, tried) called }
-  claim after Recall.try_out(_, tried, _) failed _ { trials.put_back(_, tried) called }
-  claim if succeeds { trials.put_back never failed }
+  claim after Recall.try_out(_, tried, _) returned _ { trial_steps.put_back(_, tried) called }
+  claim after Recall.try_out(_, tried, _) failed _ { trial_steps.put_back(_, tried) called }
+  claim if succeeds { trial_steps.put_back never failed }
   claim if succeeds {
     Recall.try_out(_, @fleet.slot(store.name), store) returned result
   }
 
   // A failure counts against no earlier version.
-  claim trials.save_failure never called
+  claim trial_steps.save_failure never called
 
   slot = @fleet.slot(store.name)
   outcome = @try_out(slot, store) catch e {
-    trials.put_back(@fleet, slot)
+    trial_steps.put_back(@fleet, slot)
     fail e
   }
 
-  trials.put_back(@fleet, slot)
+  trial_steps.put_back(@fleet, slot)
   outcome
 }
 
 fn Recall.try_out(self, slot: Slot, store: Store) -> Outcome {
   // A store only stays on the earlier tree if its check has passed there.
-  claim before trials.keep(kept, _) { Check.run(_, kept, _, _) returned :passed }
-  claim if succeeds { (result is :passed) == trials.keep returned _ }
-  claim before Check.run(_, checked, _, _) { trials.begin(checked, _, _, _, _) returned _ }
+  claim before trial_steps.keep(kept, _) { Check.run(_, kept, _, _) returned :passed }
+  claim if succeeds { (result is :passed) == trial_steps.keep returned _ }
+  claim before Check.run(_, checked, _, _) { trial_steps.begin(checked, _, _, _, _) returned _ }
 
   // It's then recorded as having the version that it had before, and can go back no further.
-  claim before trials.keep(_, saved) {
+  claim before trial_steps.keep(_, saved) {
     Slot.load(slot) returned _
       and last Recall.swap_in(_, _, record) returned _
       and record.earlier is some(earlier)
@@ -55,13 +56,13 @@ fn Recall.try_out(self, slot: Slot, store: Store) -> Outcome {
   }
 
   // Under that version, the store's own folders are recorded as planned.
-  claim before trials.keep(_, saved) {
+  claim before trial_steps.keep(_, saved) {
     last Recall.swap_in(_, _, _) returned plan
       and (saved.installed is none or saved.installed?.own_folders == plan.own_folders)
   }
 
   // No withdrawal is forgotten.
-  claim before trials.keep(_, saved) {
+  claim before trial_steps.keep(_, saved) {
     last Recall.swap_in(_, _, record) returned _ and every version, failure in record.failures {
       not failure.is_withdrawal or saved.failures.get(version) == failure
     }
@@ -94,14 +95,14 @@ fn Recall.try_out(self, slot: Slot, store: Store) -> Outcome {
     record.has_gone_back = true
   }
 
-  trials.keep(slot, record)
+  trial_steps.keep(slot, record)
   :passed
 }
 
 // Fails with whatever blocks the store.
 fn Recall.swap_in(self, slot: Slot, record: Record) -> Plan {
   // No store is given a version that was withdrawn from it.
-  claim before trials.begin(_, _, plan, _, _) {
+  claim before trial_steps.begin(_, _, plan, _, _) {
     record.earlier is some(earlier)
       and plan.version == earlier.installed?.version
       and every version, failure in record.failures {
@@ -110,7 +111,7 @@ fn Recall.swap_in(self, slot: Slot, record: Record) -> Plan {
   }
 
   // What goes in is what `undo` planned, for what's listed now and was when the release went in.
-  claim before trials.begin(_, _, plan, _, _) {
+  claim before trial_steps.begin(_, _, plan, _, _) {
     last Step.undo(step, _, given) returned planned
       and identical(plan.recipe, planned)
       and given == @listed
@@ -119,12 +120,12 @@ fn Recall.swap_in(self, slot: Slot, record: Record) -> Plan {
   }
 
   // The earlier release gets charge of no folder that's the store's own now, or was under it.
-  claim before trials.begin(_, _, plan, _, _) {
+  claim before trial_steps.begin(_, _, plan, _, _) {
     last Step.undo(step, store, listed) returned _
       and step.keeps_own_folders(store, listed, plan.own_folders)
   }
 
-  claim trials.begin.calls.size <= 1
+  claim trial_steps.begin.calls.size <= 1
 
   current = previous.move_out_of_spare(slot, record)
   (some(installed), some(earlier)) = (current.installed, current.earlier) else fail no_tree()
@@ -141,7 +142,7 @@ fn Recall.swap_in(self, slot: Slot, record: Record) -> Plan {
     fail Problem { message: "{name} was withdrawn here" }
   }
 
-  old_tree = trials.scan_store(slot)
+  old_tree = trial_steps.scan_store(slot)
   listing = old_tree.listing()
   recipe = step.undo(listing, @listed)
   plan = Plan {
@@ -152,7 +153,7 @@ fn Recall.swap_in(self, slot: Slot, record: Record) -> Plan {
     source: :earlier_tree,
   }
 
-  trials.begin(slot, current, plan, old_tree, earlier_tree)
+  trial_steps.begin(slot, current, plan, old_tree, earlier_tree)
   plan
 }
 
