@@ -14,12 +14,13 @@ import ./recovery
 import ./releases
 import ./report
 import ./rollout { Jobs, Pace }
-import ./rollout_trial { Delivery }
+import ./rollout_trial
 import ./steering { Purpose, Wave }
 import ./stores { Store }
 import ./trial_steps
+import ./trials { Setup }
 import ./withdrawal
-import ./withdrawal_trial { Recall }
+import ./withdrawal_trial
 
 // Rolls a release out to store folders in waves.
 data Options { command: Command }
@@ -83,7 +84,7 @@ claim never uses removal.remove_tree except [
   previous.discard,
 ]
 
-claim never uses previous.discard except [Delivery.try_out]
+claim never uses previous.discard except [rollout_trial.record_pass]
 
 claim never uses fleet.Slot.original except [
   originals.set_aside,
@@ -92,7 +93,7 @@ claim never uses fleet.Slot.original except [
   previous.open,
 ]
 
-claim never uses originals.set_aside except [Delivery.try_out, recovery.recover]
+claim never uses originals.set_aside except [rollout_trial.record_pass, recovery.recover]
 
 claim never uses fleet.Slot.save except [
   trial_steps.begin,
@@ -104,18 +105,25 @@ claim never uses fleet.Slot.save except [
   rollout.forget_failures,
 ]
 
-// A store only gets a release in a wave that `rollout.run` chose.
-claim never uses trial_steps.begin except [Delivery.swap_in, Recall.swap_in]
-claim never uses Delivery.swap_in except [Delivery.give_to]
-claim never uses Delivery.give_to except [rollout.give_to_each]
+// A store's tree is only changed by a trial.
+claim never uses trial_steps.begin except [rollout_trial.swap_in, withdrawal_trial.swap_in]
+claim never uses trial_steps.keep except [rollout_trial.record_pass, withdrawal_trial.record_pass]
+claim never uses rollout_trial.swap_in except [trials.try_out]
+claim never uses rollout_trial.record_pass except [trials.try_out]
+claim never uses withdrawal_trial.swap_in except [trials.try_out]
+claim never uses withdrawal_trial.record_pass except [trials.try_out]
+claim never uses trials.try_out except [trials.run]
+
+// A store is only tried in a wave that `rollout.run` or `withdrawal.run` chose.
+claim never uses trials.run except [rollout.give_to_each, withdrawal.take_from_each]
 claim never uses rollout.give_to_each except [rollout.Run.send]
 claim never uses rollout.Run.send except [rollout.run]
-
-// A store only goes back in a wave that `withdrawal.run` chose.
-claim never uses Recall.swap_in except [Recall.take_from]
-claim never uses Recall.take_from except [withdrawal.take_from_each]
 claim never uses withdrawal.take_from_each except [withdrawal.send]
 claim never uses withdrawal.send except [withdrawal.run]
+
+// It only gets a release in a rollout's wave, and only goes back in a withdrawal's.
+claim before rollout.run(setup, _, _, _, _) { setup.direction is :forward(_) }
+claim before withdrawal.run(setup, _, _, _) { setup.direction is :back }
 
 // Only `roll --retry` forgets a withdrawal.
 claim never uses rollout.forget_failures except [roll_out]
@@ -124,7 +132,7 @@ claim never uses rollout.forget_failures except [roll_out]
 claim before recovery.recover(_) { Fleet.lock returned _ }
 claim before rollout.run(_, _, _, _, _) { recovery.recover returned _ }
 claim before withdrawal.choose(_, _, _, _) { recovery.recover returned _ }
-claim before withdrawal.run(_, _, _) { recovery.recover returned _ }
+claim before withdrawal.run(_, _, _, _) { recovery.recover returned _ }
 
 fn plan(fleet: Fleet, options: Plan) -> u8 {
   chain = fleet.stores()
@@ -155,9 +163,9 @@ fn roll_out(fleet: Fleet, release_path: Path, options: Roll) -> u8 {
   // used.
   claim before releases.register(_, _) { local_list.check_for_rollout returned _ }
   claim before rollout.forget_failures(_, _, _) { local_list.check_for_rollout returned _ }
-  claim before rollout.run(delivery, _, _, _, _) {
+  claim before rollout.run(setup, _, _, _, _) {
     last local_list.check_for_rollout(_, lines, _, _) returned _
-      and delivery.listed == local_list.paths_of(lines)
+      and setup.listed == local_list.paths_of(lines)
   }
 
   claim if succeeds { (result == 0) == rollout.run returned true }
@@ -172,36 +180,36 @@ fn roll_out(fleet: Fleet, release_path: Path, options: Roll) -> u8 {
   release = releases.open(fleet, release_path)
   local_list.check_for_rollout(fleet, local_lines, chain, release.tree.listing())
   releases.register(fleet, release)
-  delivery = Delivery {
+  latest = Rollout { version: release.version, skipped: options.skip }
+  setup = Setup {
     fleet,
+    direction: :forward(release),
     listed: local_list.paths_of(local_lines),
-    release,
     check: Check { program: options.check, time_limit: options.timeout },
   }
 
-  latest = Rollout { version: delivery.release.version, skipped: options.skip }
   if options.retry { rollout.forget_failures(fleet, chain, latest) }
   pace = Pace { small: options.small, jobs: options.jobs }
-  is_complete = rollout.run(delivery, chain, latest, pace, Set.of(options.first))
+  is_complete = rollout.run(setup, chain, latest, pace, Set.of(options.first))
   io.write_stdout("\n" + report.text_of(fleet, chain))
   if is_complete { 0 } else { 1 }
 }
 
 fn withdraw(fleet: Fleet, version: Str, options: Withdraw) -> u8 {
   // It's the chosen stores that go back, around the files that local.txt lists.
-  claim before withdrawal.run(recall, stores_to_try, jobs) {
+  claim before withdrawal.run(setup, withdrawn, stores_to_try, jobs) {
     last withdrawal.choose(_, chain, wanted, names) returned chosen
       and (chosen, wanted, names) == (stores_to_try, version, options.store)
       and Fleet.stores(fleet) returned chain
-      and recall.version == version
+      and withdrawn == version
       and jobs == options.jobs
-      and any local_list.load(_) returned lines { recall.listed == local_list.paths_of(lines) }
+      and any local_list.load(_) returned lines { setup.listed == local_list.paths_of(lines) }
   }
 
   // Nothing is recorded or changed until each of those paths has been found somewhere.
-  claim before withdrawal.run(recall, _, _) {
+  claim before withdrawal.run(setup, _, _, _) {
     last local_list.check_for_withdrawal(_, lines, loaded) returned _
-      and recall.listed == local_list.paths_of(lines)
+      and setup.listed == local_list.paths_of(lines)
       and Fleet.stores(fleet) returned loaded
   }
 
@@ -218,15 +226,15 @@ fn withdraw(fleet: Fleet, version: Str, options: Withdraw) -> u8 {
   recovery.recover(fleet)
   local_lines = local_list.load(fleet)
   local_list.check_for_withdrawal(fleet, local_lines, chain)
-  recall = Recall {
+  setup = Setup {
     fleet,
-    version,
+    direction: :back,
     listed: local_list.paths_of(local_lines),
     check: Check { program: options.check, time_limit: options.timeout },
   }
 
   chosen = withdrawal.choose(fleet, chain, version, options.store)
-  is_complete = withdrawal.run(recall, chosen, options.jobs)
+  is_complete = withdrawal.run(setup, version, chosen, options.jobs)
   io.write_stdout("\n" + report.text_of(fleet, chain))
   if is_complete { 0 } else { 1 }
 }

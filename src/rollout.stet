@@ -5,10 +5,9 @@ import unicode
 import ./fleet { Fleet, Record, Rollout, Slot }
 import ./planning { Pilots, SmallSize, keeps_partners_apart }
 import ./problems { Problem }
-import ./rollout_trial { Delivery }
 import ./steering { Progress, Wave, differs_from_all, may_stop }
 import ./stores { Store, Trait, has_each_store_once }
-import ./trials { Outcome }
+import ./trials { Outcome, Setup }
 
 pub data Pace { small: SmallSize, jobs: Jobs }
 pub type Jobs = Int where it >= 1
@@ -90,22 +89,13 @@ pub fn forget_failures(fleet: Fleet, chain: [Store], rollout: Rollout) {
   }
 }
 
-type Run {
-  delivery: read Delivery,
-  chain: [Store],
-  pace: Pace,
-  progress: Progress,
-  rollout: Rollout,
-}
+type Run { setup: read Setup, chain: [Store], pace: Pace, progress: Progress, rollout: Rollout }
 
 // Returns whether every store that isn't skipped has the release.
-pub fn run(
-  delivery: Delivery,
-  chain: [Store],
-  rollout: Rollout,
-  pace: Pace,
-  pilots: Pilots,
-) -> Bool {
+pub fn run(setup: Setup, chain: [Store], rollout: Rollout, pace: Pace, pilots: Pilots) -> Bool {
+  // Each of its trials has this setup, so none of them takes a store back.
+  claim before trials.run(given, _) { identical(given, setup) }
+
   // No wave has a store twice, or two that cover for each other.
   claim before Run.send(_, wave) {
     has_each_store_once(wave.stores) and keeps_partners_apart(wave.stores)
@@ -182,7 +172,7 @@ pub fn run(
   }
 
   // An error in a trial, such as a store that couldn't be put back, ends the run.
-  claim if succeeds { Delivery.give_to never failed }
+  claim if succeeds { trials.run never failed }
 
   // It says that it's complete just when there was no failure before, and every store has passed.
   claim if succeeds and rollout.blocked.is_empty() {
@@ -190,14 +180,14 @@ pub fn run(
       and result
         == (saved.failed.is_empty()
           and every store in saved.waiting { was_tried(store.name) }
-          and every Delivery.give_to(_, _) returned outcome { outcome is :passed })
+          and every trials.run(_, _) returned outcome { outcome is :passed })
   }
 
-  var this = Run.new(delivery, chain, rollout, pace), number = 0
+  var this = Run.new(setup, chain, rollout, pace), number = 0
   var is_pilots_turn = not pilots.is_empty()
   spec start = this
   loop {
-    invariant Delivery.give_to never failed
+    invariant trials.run never failed
     invariant this.is_up_to_date(start)
       and has_the_rest_waiting(this.progress, start.progress)
       and this.pace == pace
@@ -222,7 +212,7 @@ pub fn run(
     }
 
     if wave.stores.is_empty() {
-      prove every Delivery.give_to(_, store) returned outcome {
+      prove every trials.run(_, store) returned outcome {
         match outcome {
           :passed => true
           :failed(_) => this.progress.failed.has(store)
@@ -247,11 +237,11 @@ pub fn run(
   }
 }
 
-fn Run.new(delivery: Delivery, chain: [Store], rollout: Rollout, pace: Pace) -> Run {
-  progress = progress_of(delivery.fleet, chain, rollout)
+fn Run.new(setup: Setup, chain: [Store], rollout: Rollout, pace: Pace) -> Run {
+  progress = progress_of(setup.fleet, chain, rollout)
   check_failed_equipment(progress.failed, chain, rollout.version)
-  delivery.fleet.save_rollout(rollout)
-  Run { delivery, chain, pace, progress, rollout }
+  setup.fleet.save_rollout(rollout)
+  Run { setup, chain, pace, progress, rollout }
 }
 
 // Stores are held back by the names that were saved with a failure, so those have to be in use
@@ -283,11 +273,11 @@ fn Run.is_complete(self) -> Bool {
 
 // The claims judge a run by what its trials returned, and not by what it has noted.
 spec fn was_tried(name: Str) -> Bool {
-  any Delivery.give_to(_, store) returned _ { store.name == name }
+  any trials.run(_, store) returned _ { store.name == name }
 }
 
 spec fn has_only_tried(names: Set<Text>) -> Bool {
-  every Delivery.give_to(_, store) returned _ { names.has(store.name) }
+  every trials.run(_, store) returned _ { names.has(store.name) }
 }
 
 spec fn has_run_out_of(pilots: Pilots) -> Bool {
@@ -295,20 +285,20 @@ spec fn has_run_out_of(pilots: Pilots) -> Bool {
 }
 
 spec fn has_passed(store: Store) -> Bool {
-  any Delivery.give_to(_, tried) returned :passed { tried == store }
+  any trials.run(_, tried) returned :passed { tried == store }
 }
 
 spec fn has_failed(store: Store) -> Bool {
-  any Delivery.give_to(_, tried) returned :failed(_) { tried == store }
+  any trials.run(_, tried) returned :failed(_) { tried == store }
 }
 
 spec fn was_blocked(name: Str) -> Bool {
-  any Delivery.give_to(_, store) returned :blocked(_) { store.name == name }
+  any trials.run(_, store) returned :blocked(_) { store.name == name }
 }
 
 spec fn is_proven(item: Trait) -> Bool {
   (last progress_of returned saved and any store in saved.passed { store.equipment.has(item) })
-    or any Delivery.give_to(_, store) returned :passed { store.equipment.has(item) }
+    or any trials.run(_, store) returned :passed { store.equipment.has(item) }
 }
 
 spec fn is_unlike_every_failure(store: Store, earlier: Progress) -> Bool {
@@ -343,7 +333,7 @@ spec fn Run.is_up_to_date(self, earlier: Run) -> Bool {
 fn Run.send(edit self, wave: Wave) {
   proved require has_each_store_once(wave.stores)
   claim @pace == old @pace
-  claim if succeeds { Delivery.give_to never failed }
+  claim if succeeds { trials.run never failed }
 
   // Only the wave's stores are tried, and none of them twice.
   claim before give_to_each(_, batch) {
@@ -353,7 +343,7 @@ fn Run.send(edit self, wave: Wave) {
   }
 
   claim if succeeds {
-    every Delivery.give_to(_, store) returned _ { wave.stores.has(store) }
+    every trials.run(_, store) returned _ { wave.stores.has(store) }
   }
 
   claim before give_to_each(_, batch) {
@@ -367,9 +357,9 @@ fn Run.send(edit self, wave: Wave) {
   (failed_before, blocked_before) = (@progress.failed.size, @rollout.blocked.size)
   var tried = Set<Text>(), done: Size = 0
   while done < wave.stores.size {
-    invariant Delivery.give_to never failed
+    invariant trials.run never failed
     invariant @is_up_to_date(old self) and @progress.waiting == old @progress.waiting
-    invariant every Delivery.give_to(_, store) returned _ { wave.stores.has(store) }
+    invariant every trials.run(_, store) returned _ { wave.stores.has(store) }
     invariant every name: Text { tried.has(name) == was_tried(name) }
     invariant every at in done..wave.stores.size { not tried.has(wave.stores[at].name) }
 
@@ -398,35 +388,35 @@ fn Run.send(edit self, wave: Wave) {
     @progress.failed.sort_by_int(store => places[store.name])
   }
 
-  if @rollout.blocked.size > blocked_before { @delivery.fleet.save_rollout(@rollout) }
+  if @rollout.blocked.size > blocked_before { @setup.fleet.save_rollout(@rollout) }
 }
 
 pub type Ending = finished(Outcome) | broke_off(message: Text)
 
 // An error in one store lets the others finish, so that no error can hide another.
-fn give_to_each(delivery: Delivery, batch: [Store]) -> List<Ending> {
+fn give_to_each(setup: Setup, batch: [Store]) -> List<Ending> {
   // Each store gets one trial, and its ending is that trial's.
-  claim before Delivery.give_to(_, store) { batch.has(store) }
-  claim Delivery.give_to.calls.size <= batch.size
+  claim before trials.run(_, store) { batch.has(store) }
+  claim trials.run.calls.size <= batch.size
   claim result.size == batch.size
   claim every at in 0..batch.size {
     if result[at] is :finished(outcome) {
-      any Delivery.give_to(_, store) returned given { store == batch[at] and given == outcome }
+      any trials.run(_, store) returned given { store == batch[at] and given == outcome }
     }
   }
 
-  claim Delivery.give_to never failed or any ending in result { ending is :broke_off(_) }
-  claim every Delivery.give_to(_, store) returned outcome {
+  claim trials.run never failed or any ending in result { ending is :broke_off(_) }
+  claim every trials.run(_, store) returned outcome {
     any at in 0..batch.size { store == batch[at] and result[at] == :finished(outcome) }
   }
 
   tasks.map(batch, store => {
-    Ending.finished(delivery.give_to(store)) catch e { Ending.broke_off("{e}") }
+    Ending.finished(trials.run(setup, store)) catch e { Ending.broke_off("{e}") }
   })
 }
 
 fn Run.send_together(edit self, batch: [Store]) {
-  claim if succeeds { Delivery.give_to never failed }
+  claim if succeeds { trials.run never failed }
   claim if succeeds {
     @is_up_to_date(old self) and @progress.waiting == old @progress.waiting
   }
@@ -437,9 +427,9 @@ fn Run.send_together(edit self, batch: [Store]) {
     }
   }
 
-  claim every Delivery.give_to(_, store) returned _ { batch.has(store) }
+  claim every trials.run(_, store) returned _ { batch.has(store) }
 
-  endings = give_to_each(@delivery, batch)
+  endings = give_to_each(@setup, batch)
   var messages = List<Text>()
   for at, ending in endings {
     invariant @progress.waiting == old @progress.waiting

@@ -4,7 +4,6 @@ import server/scenarios { CommandResult, run_command }
 import ./checks { Check }
 import ./drawn
 import ./releases
-import ./rollout_trial
 import ./stage
 
 data Options { seed: Int, check: cli.Setting }
@@ -21,15 +20,15 @@ fn compare_after_each_wave(options: Options) {
   _lock = top.lock()
   release = releases.open(top, "v1")
   releases.register(top, release)
-  delivery = rollout_trial.Delivery {
+  setup = Setup {
     fleet: top,
+    direction: :forward(release),
     listed: [],
-    release,
     check: Check { program: options.check, time_limit: 1m },
   }
 
   rollout = Rollout { version: "v1", skipped: draw.skipped }
-  var this = Run.new(delivery, draw.chain, rollout, Pace { small: draw.small, jobs: draw.jobs })
+  var this = Run.new(setup, draw.chain, rollout, Pace { small: draw.small, jobs: draw.jobs })
   loop {
     wave = this.progress.next_wave(draw.small)
     if wave.stores.is_empty() { return }

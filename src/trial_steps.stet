@@ -11,11 +11,12 @@ import ./disk/removal
 import ./disk/special_files
 import ./disk/stamps { Stamp }
 import ./disk/trees { Tree }
-import ./fleet { Failure, Fleet, Record, Slot, Trial }
+import ./fleet { Failure, Fleet, Installed, Record, Slot, Trial }
 import ./merging { Recipe }
 import ./previous
 import ./problems { Problem }
 import ./rescues
+import ./stores { Store }
 
 pub fn scan_store(slot: Slot) -> Tree {
   if io.stat_no_follow(slot.live)?.kind == :link { fail io.error(slot.live, :link) }
@@ -24,11 +25,22 @@ pub fn scan_store(slot: Slot) -> Tree {
 
 // The tree that a store is to try, and what will be the store's own in it.
 pub data Plan {
-  version: Text?,
+  version: Text?,  // is none on the way back from a first release
   own_paths: List<Text>,
   own_folders: Set<Text>,
   recipe: Recipe,
   source: Source,
+}
+
+// What the store's record says once this tree has passed.
+pub fn Plan.installed_in(self, store: Store) -> Installed? {
+  version = try @version
+  Installed {
+    version,
+    equipment: store.equipment,
+    own_paths: @own_paths,
+    own_folders: @own_folders,
+  }
 }
 
 // Builds the planned tree from the other two, and puts it in place. Whether or not that succeeds,

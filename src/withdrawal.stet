@@ -6,7 +6,7 @@ import ./problems { Problem }
 import ./rollout { Ending, Jobs }
 import ./stores { Store }
 import ./trial_steps
-import ./withdrawal_trial { Recall }
+import ./trials { Setup }
 
 // The stores that have this version, or just those of them that are named, if any are.
 pub fn choose(fleet: Fleet, chain: [Store], version: Str, names: [Text]) -> List<Store> {
@@ -40,13 +40,16 @@ pub fn choose(fleet: Fleet, chain: [Store], version: Str, names: [Text]) -> List
 }
 
 // Returns whether every chosen store has gone back.
-pub fn run(recall: Recall, chosen: [Store], jobs: Jobs) -> Bool {
+pub fn run(setup: Setup, version: Str, chosen: [Store], jobs: Jobs) -> Bool {
+  // Each of its trials has this setup, so none of them gives a store a release.
+  claim before trials.run(given, _) { identical(given, setup) }
+
   // No tree changes until every chosen store is recorded as having failed.
-  claim before send(_, _, _) {
-    every store in chosen { is_recorded(recall.fleet, store, recall.version) }
+  claim before send(_, _, _, _) {
+    every store in chosen { is_recorded(setup.fleet, store, version) }
   }
 
-  claim before send(_, wave, limit) {
+  claim before send(_, _, wave, limit) {
     keeps_partners_apart(wave) and limit == jobs and every store in wave { chosen.has(store) }
   }
 
@@ -57,7 +60,7 @@ pub fn run(recall: Recall, chosen: [Store], jobs: Jobs) -> Bool {
 
   claim if succeeds { result == has_each_gone_back() }
 
-  record_failures(recall.fleet, chosen, recall.version)
+  record_failures(setup.fleet, chosen, version)
   var waiting = copy chosen, number = 0, is_complete = true
   while not waiting.is_empty() {
     invariant every store in chosen { waiting.has(store) or was_tried(store.name) }
@@ -65,7 +68,7 @@ pub fn run(recall: Recall, chosen: [Store], jobs: Jobs) -> Bool {
     wave = planning.widest_wave(waiting)
     number += 1
     Console.print("wave {number}: {stores.names_of(wave)}")
-    if not send(recall, wave, jobs) { is_complete = false }
+    if not send(setup, version, wave, jobs) { is_complete = false }
 
     names = Set.of(wave.map(store => store.name))
     waiting.retain(store => not names.has(store.name))
@@ -75,15 +78,15 @@ pub fn run(recall: Recall, chosen: [Store], jobs: Jobs) -> Bool {
 }
 
 spec fn was_tried(name: Str) -> Bool {
-  any Recall.take_from(_, store) returned _ { store.name == name }
+  any trials.run(_, store) returned _ { store.name == name }
 }
 
 spec fn has_each_gone_back() -> Bool {
-  every Recall.take_from(_, _) returned outcome { outcome is :passed }
+  every trials.run(_, _) returned outcome { outcome is :passed }
 }
 
 // Returns whether every store of the wave has gone back.
-fn send(recall: Recall, wave: [Store], jobs: Jobs) -> Bool {
+fn send(setup: Setup, version: Str, wave: [Store], jobs: Jobs) -> Bool {
   claim before take_from_each(_, batch) {
     batch.size <= jobs and every store in batch { wave.has(store) }
   }
@@ -96,18 +99,18 @@ fn send(recall: Recall, wave: [Store], jobs: Jobs) -> Bool {
   while done < wave.size {
     batch = wave[done..].first_items(jobs)
     done += batch.size
-    if not send_together(recall, batch) { is_complete = false }
+    if not send_together(setup, version, batch) { is_complete = false }
   }
 
   is_complete
 }
 
-fn send_together(recall: Recall, batch: [Store]) -> Bool {
+fn send_together(setup: Setup, version: Str, batch: [Store]) -> Bool {
   claim if succeeds {
     result == has_each_gone_back() and every store in batch { was_tried(store.name) }
   }
 
-  endings = take_from_each(recall, batch)
+  endings = take_from_each(setup, batch)
   var messages = List<Text>()
   for at, ending in endings {
     invariant messages.is_empty() == every i in 0..at { endings[i] is :finished(_) }
@@ -115,7 +118,7 @@ fn send_together(recall: Recall, batch: [Store]) -> Bool {
     match ending {
       :finished(:passed) => {}
       :finished(:failed(reason) | :blocked(reason)) =>
-        rollout.tell("{batch[at].name} kept {recall.version}: {reason}")
+        rollout.tell("{batch[at].name} kept {version}: {reason}")
       :broke_off(message) => messages.push_unique(message)
     }
   }
@@ -125,20 +128,20 @@ fn send_together(recall: Recall, batch: [Store]) -> Bool {
 }
 
 // An error in one store lets the others finish, so that no error can hide another.
-fn take_from_each(recall: Recall, batch: [Store]) -> List<Ending> {
+fn take_from_each(setup: Setup, batch: [Store]) -> List<Ending> {
   // Each store gets one trial, and its ending is that trial's.
-  claim before Recall.take_from(_, store) { batch.has(store) }
+  claim before trials.run(_, store) { batch.has(store) }
   claim result.size == batch.size
   claim every at in 0..batch.size {
     if result[at] is :finished(outcome) {
-      any Recall.take_from(_, store) returned given { store == batch[at] and given == outcome }
+      any trials.run(_, store) returned given { store == batch[at] and given == outcome }
     }
   }
 
-  claim every Recall.take_from(_, _) returned outcome { result.has(:finished(outcome)) }
+  claim every trials.run(_, _) returned outcome { result.has(:finished(outcome)) }
 
   tasks.map(batch, store => {
-    Ending.finished(recall.take_from(store)) catch e { Ending.broke_off("{e}") }
+    Ending.finished(trials.run(setup, store)) catch e { Ending.broke_off("{e}") }
   })
 }
 
