@@ -2,6 +2,7 @@
 import cli
 import io
 import sockets
+import ./batches { Jobs }
 import ./checks { Check }
 import ./disk/removal
 import ./fleet { Fleet, Rollout }
@@ -13,7 +14,7 @@ import ./problems { Problem }
 import ./recovery
 import ./releases
 import ./report
-import ./rollout { Jobs, Pace }
+import ./rollout { Pace }
 import ./rollout_trial
 import ./steering { Purpose, Wave }
 import ./stores { Store }
@@ -115,10 +116,9 @@ claim never uses withdrawal_trial.record_pass except [trials.try_out]
 claim never uses trials.try_out except [trials.run]
 
 // A store is only tried in a wave that `rollout.run` or `withdrawal.run` chose.
-claim never uses trials.run except [rollout.give_to_each, withdrawal.take_from_each]
-claim never uses rollout.give_to_each except [rollout.Run.send]
+claim never uses trials.run except [batches.try_each]
+claim never uses batches.try_each except [rollout.Run.send, withdrawal.send]
 claim never uses rollout.Run.send except [rollout.run]
-claim never uses withdrawal.take_from_each except [withdrawal.send]
 claim never uses withdrawal.send except [withdrawal.run]
 
 // It only gets a release in a rollout's wave, and only goes back in a withdrawal's.

@@ -1,7 +1,6 @@
 // Takes a release through its waves.
-import printf
-import tasks
 import unicode
+import ./batches { Jobs }
 import ./fleet { Fleet, Record, Rollout, Slot }
 import ./planning { Pilots, SmallSize, keeps_partners_apart }
 import ./problems { Problem }
@@ -10,7 +9,6 @@ import ./stores { Store, Trait, has_each_store_once }
 import ./trials { Outcome, Setup }
 
 pub data Pace { small: SmallSize, jobs: Jobs }
-pub type Jobs = Int where it >= 1
 
 // Whether the store is in the list that its record calls for.
 spec fn is_filed(store: Store, record: Record, version: Str, progress: Progress) -> Bool {
@@ -109,7 +107,7 @@ pub fn run(setup: Setup, chain: [Store], rollout: Rollout, pace: Pace, pilots: P
   }
 
   // A store is only tried if it's listed, isn't skipped, and has no result yet.
-  claim before give_to_each(_, batch) {
+  claim before batches.try_each(_, batch) {
     last progress_of returned saved and every store in batch {
       chain.has(store)
         and not rollout.skipped.has(store.name)
@@ -119,14 +117,14 @@ pub fn run(setup: Setup, chain: [Store], rollout: Rollout, pace: Pace, pilots: P
   }
 
   // No store is started that has all the equipment of one that failed, even in the same wave.
-  claim before give_to_each(_, batch) {
+  claim before batches.try_each(_, batch) {
     last progress_of returned saved
       and every store in batch { is_unlike_every_failure(store, saved) }
   }
 
   // Whatever stores.csv now calls the equipment, no store is started whose row has all that's in
   // the row of one that failed in an earlier run.
-  claim before give_to_each(_, batch) {
+  claim before batches.try_each(_, batch) {
     last progress_of returned saved and every casualty in saved.failed {
       every row in chain {
         row.name != casualty.name or every store in batch {
@@ -137,10 +135,10 @@ pub fn run(setup: Setup, chain: [Store], rollout: Rollout, pace: Pace, pilots: P
   }
 
   // Only stores that start together miss each other's results, and the operator says how many.
-  claim before give_to_each(_, batch) { batch.size <= pace.jobs }
+  claim before batches.try_each(_, batch) { batch.size <= pace.jobs }
 
   // No pilot is started with another store, or after one.
-  claim before give_to_each(_, batch) {
+  claim before batches.try_each(_, batch) {
     every store in batch { not pilots.has(store.name) }
       or (every store in batch { pilots.has(store.name) } and has_only_tried(pilots))
   }
@@ -336,7 +334,7 @@ fn Run.send(edit self, wave: Wave) {
   claim if succeeds { trials.run never failed }
 
   // Only the wave's stores are tried, and none of them twice.
-  claim before give_to_each(_, batch) {
+  claim before batches.try_each(_, batch) {
     has_each_store_once(batch)
       and batch.size <= (old @pace).jobs
       and every store in batch { wave.stores.has(store) and not was_tried(store.name) }
@@ -346,7 +344,7 @@ fn Run.send(edit self, wave: Wave) {
     every trials.run(_, store) returned _ { wave.stores.has(store) }
   }
 
-  claim before give_to_each(_, batch) {
+  claim before batches.try_each(_, batch) {
     every store in batch { is_unlike_every_failure(store, old @progress) }
   }
 
@@ -391,30 +389,6 @@ fn Run.send(edit self, wave: Wave) {
   if @rollout.blocked.size > blocked_before { @setup.fleet.save_rollout(@rollout) }
 }
 
-pub type Ending = finished(Outcome) | broke_off(message: Text)
-
-// An error in one store lets the others finish, so that no error can hide another.
-fn give_to_each(setup: Setup, batch: [Store]) -> List<Ending> {
-  // Each store gets one trial, and its ending is that trial's.
-  claim before trials.run(_, store) { batch.has(store) }
-  claim trials.run.calls.size <= batch.size
-  claim result.size == batch.size
-  claim every at in 0..batch.size {
-    if result[at] is :finished(outcome) {
-      any trials.run(_, store) returned given { store == batch[at] and given == outcome }
-    }
-  }
-
-  claim trials.run never failed or any ending in result { ending is :broke_off(_) }
-  claim every trials.run(_, store) returned outcome {
-    any at in 0..batch.size { store == batch[at] and result[at] == :finished(outcome) }
-  }
-
-  tasks.map(batch, store => {
-    Ending.finished(trials.run(setup, store)) catch e { Ending.broke_off("{e}") }
-  })
-}
-
 fn Run.send_together(edit self, batch: [Store]) {
   claim if succeeds { trials.run never failed }
   claim if succeeds {
@@ -429,52 +403,39 @@ fn Run.send_together(edit self, batch: [Store]) {
 
   claim every trials.run(_, store) returned _ { batch.has(store) }
 
-  endings = give_to_each(@setup, batch)
-  var messages = List<Text>()
-  for at, ending in endings {
+  outcomes = batches.try_together(@setup, batch, remark_on)
+  for at, outcome in outcomes {
     invariant @progress.waiting == old @progress.waiting
-    invariant messages.is_empty() == every i in 0..at { endings[i] is :finished(_) }
     invariant every store: Store {
       @progress.passed.has(store)
         == ((old @progress.passed).has(store)
-          or any i in 0..at { batch[i] == store and endings[i] is :finished(:passed) })
+          or any i in 0..at { batch[i] == store and outcomes[i] is :passed })
     }
 
     invariant every store: Store {
       @progress.failed.has(store)
         == ((old @progress.failed).has(store)
-          or any i in 0..at { batch[i] == store and endings[i] is :finished(:failed(_)) })
+          or any i in 0..at { batch[i] == store and outcomes[i] is :failed(_) })
     }
 
     invariant every name: Text {
       @rollout.blocked.has(name)
-        == ((old @rollout.blocked).has(name) or any i in 0..at {
-          batch[i].name == name and endings[i] is :finished(:blocked(_))
-        })
+        == ((old @rollout.blocked).has(name)
+          or any i in 0..at { batch[i].name == name and outcomes[i] is :blocked(_) })
     }
 
-    match ending {
-      :finished(outcome) => @note(batch[at], outcome)
-      :broke_off(message) => messages.push_unique(message)
+    match outcome {
+      :passed => @progress.passed.push(batch[at])
+      :failed(_) => @progress.failed.push(batch[at])
+      :blocked(reason) => @rollout.blocked[batch[at].name] = reason
     }
   }
-
-  if not messages.is_empty() { fail Problem { message: messages.join("; ") } }
 }
 
-fn Run.note(edit self, store: Store, outcome: Outcome) {
+fn remark_on(outcome: Outcome) -> Text? {
   match outcome {
-    :passed => @progress.passed.push(store)
-    :failed(reason) => {
-      tell("{store.name} failed, and has its old tree back: {reason}")
-      @progress.failed.push(store)
-    }
-    :blocked(reason) => {
-      tell("{store.name} was left as it was: {reason}")
-      @rollout.blocked[store.name] = reason
-    }
+    :passed => none
+    :failed(reason) => "failed, and has its old tree back: {reason}"
+    :blocked(reason) => "was left as it was: {reason}"
   }
 }
-
-// The line may quote a check's output or a file's name.
-pub fn tell(line: Str) { Console.print("  {printf.replace_control_chars(line)}") }

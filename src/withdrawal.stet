@@ -1,12 +1,10 @@
 // Takes a release back from the stores that have it.
-import tasks
+import ./batches { Jobs }
 import ./fleet { Failure, Fleet, Rollout, Slot }
 import ./planning { keeps_partners_apart }
-import ./problems { Problem }
-import ./rollout { Ending, Jobs }
 import ./stores { Store }
 import ./trial_steps
-import ./trials { Setup }
+import ./trials { Outcome, Setup }
 
 // The stores that have this version, or just those of them that are named, if any are.
 pub fn choose(fleet: Fleet, chain: [Store], version: Str, names: [Text]) -> List<Store> {
@@ -87,7 +85,7 @@ spec fn has_each_gone_back() -> Bool {
 
 // Returns whether every store of the wave has gone back.
 fn send(setup: Setup, version: Str, wave: [Store], jobs: Jobs) -> Bool {
-  claim before take_from_each(_, batch) {
+  claim before batches.try_each(_, batch) {
     batch.size <= jobs and every store in batch { wave.has(store) }
   }
 
@@ -99,50 +97,18 @@ fn send(setup: Setup, version: Str, wave: [Store], jobs: Jobs) -> Bool {
   while done < wave.size {
     batch = wave[done..].first_items(jobs)
     done += batch.size
-    if not send_together(setup, version, batch) { is_complete = false }
+    outcomes = batches.try_together(setup, batch, outcome => remark_on(outcome, version))
+    if outcomes.any(outcome => outcome is not :passed) { is_complete = false }
   }
 
   is_complete
 }
 
-fn send_together(setup: Setup, version: Str, batch: [Store]) -> Bool {
-  claim if succeeds {
-    result == has_each_gone_back() and every store in batch { was_tried(store.name) }
+fn remark_on(outcome: Outcome, version: Str) -> Text? {
+  match outcome {
+    :passed => none
+    :failed(reason) | :blocked(reason) => "kept {version}: {reason}"
   }
-
-  endings = take_from_each(setup, batch)
-  var messages = List<Text>()
-  for at, ending in endings {
-    invariant messages.is_empty() == every i in 0..at { endings[i] is :finished(_) }
-
-    match ending {
-      :finished(:passed) => {}
-      :finished(:failed(reason) | :blocked(reason)) =>
-        rollout.tell("{batch[at].name} kept {version}: {reason}")
-      :broke_off(message) => messages.push_unique(message)
-    }
-  }
-
-  if not messages.is_empty() { fail Problem { message: messages.join("; ") } }
-  endings.all(ending => ending is :finished(:passed))
-}
-
-// An error in one store lets the others finish, so that no error can hide another.
-fn take_from_each(setup: Setup, batch: [Store]) -> List<Ending> {
-  // Each store gets one trial, and its ending is that trial's.
-  claim before trials.run(_, store) { batch.has(store) }
-  claim result.size == batch.size
-  claim every at in 0..batch.size {
-    if result[at] is :finished(outcome) {
-      any trials.run(_, store) returned given { store == batch[at] and given == outcome }
-    }
-  }
-
-  claim every trials.run(_, _) returned outcome { result.has(:finished(outcome)) }
-
-  tasks.map(batch, store => {
-    Ending.finished(trials.run(setup, store)) catch e { Ending.broke_off("{e}") }
-  })
 }
 
 // Records each store as having failed the version, which becomes the one that's reported.
