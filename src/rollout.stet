@@ -178,7 +178,7 @@ pub fn run(setup: Setup, chain: [Store], rollout: Rollout, pace: Pace, pilots: P
       and result
         == (saved.failed.is_empty()
           and every store in saved.waiting { was_tried(store.name) }
-          and every trials.run(_, _) returned outcome { outcome is :passed })
+          and has_each_passed())
   }
 
   var this = Run.new(setup, chain, rollout, pace), number = 0
@@ -218,6 +218,14 @@ pub fn run(setup: Setup, chain: [Store], rollout: Rollout, pace: Pace, pilots: P
         }
       }
 
+      // And the other way round, no store is noted as failed or blocked without a reason.
+      prove if has_each_passed() and start.progress.failed.is_empty() {
+        this.progress.failed.is_empty()
+      } by {
+        prove this.progress.failed.is_empty() or this.progress.failed.has(this.progress.failed[0])
+      }
+
+      prove if has_each_passed() and rollout.blocked.is_empty() { this.rollout.blocked.is_empty() }
       return this.is_complete()
     }
 
@@ -284,6 +292,10 @@ spec fn has_run_out_of(pilots: Pilots) -> Bool {
 
 spec fn has_passed(store: Store) -> Bool {
   any trials.run(_, tried) returned :passed { tried == store }
+}
+
+spec fn has_each_passed() -> Bool {
+  every trials.run(_, _) returned outcome { outcome is :passed }
 }
 
 spec fn has_failed(store: Store) -> Bool {
