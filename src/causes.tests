@@ -1,4 +1,4 @@
-import ./samples { Model, Sketch, chain_of, stores_with }
+import ./testing/samples { Model, Sketch, chain_of, stores_with }
 
 fn blamed(failed: Str, passed: Str) -> Text {
   diagnosis = diagnose(stores_with(failed), stores_with(passed))

@@ -3,16 +3,7 @@ import file_details
 import io
 import random
 import server/scenarios { remove_file, run_command, write_file }
-import ./main
-import ./stage { by_hand, roll }
-
-fn with_store(scene: fn()) {
-  scenarios.run(main.main, autostart: false, other_programs: name => stage.check(name), () => {
-    stage.list_stores("a,T,S,")
-    write_file("f/stores/a/sales", "")
-    scene()
-  })
-}
+import ./testing/stage { by_hand, roll, with_bare_store }
 
 // Makes a folder that only this user may use.
 fn make_own(path: Str, user: u8) {
@@ -39,7 +30,7 @@ fn folder_at(path: Str) -> (Int, Int)? {
 }
 
 test "a store's empty folder outlasts a release that had it too, and blocks a file" with scenarios {
-  with_store(() => {
+  with_bare_store(() => {
     make_own("spool", 12)
     for path in ["r1/spool/README", "r1/fonts/small", "r2/till", "r3/spool"] {
       write_file(path, "")
@@ -58,7 +49,7 @@ test "a store's empty folder outlasts a release that had it too, and blocks a fi
 }
 
 test "a folder that was listed for one release is the store's own from then on" with scenarios {
-  with_store(() => {
+  with_bare_store(() => {
     for version in ["r1", "r2", "r3"] { write_file("{version}/spool/README", "") }
     write_file("r4/till", "")
     expect roll("r1").exit_code == 0
@@ -73,7 +64,7 @@ test "a folder that was listed for one release is the store's own from then on" 
 }
 
 test "a withdrawal keeps a store's folder that's gone from its original" with scenarios {
-  with_store(() => {
+  with_bare_store(() => {
     make_own("spool", 12)
     for path in ["f/stores/a/till", "r1/till", "r1/spool/README"] { write_file(path, "") }
     expect roll("r1").exit_code == 0
@@ -84,7 +75,7 @@ test "a withdrawal keeps a store's folder that's gone from its original" with sc
 }
 
 test "if the old program put a release in, its folders count as brought" with scenarios {
-  with_store(() => {
+  with_bare_store(() => {
     for path in ["spool", "logs"] { make_own(path, 12) }
     for path in ["r1/spool/README", "r2/logs/README", "r3/till"] { write_file(path, "") }
     expect roll("r1").exit_code == 0
@@ -167,7 +158,7 @@ test "through any releases and withdrawals, a store keeps its own folders and no
     with scenarios {
   set_time_limit(120s)
   var rng = random.new(seed)
-  with_store(() => {
+  with_bare_store(() => {
     var model = Model { now: Stage { version: none, release: Map(), store: Map() } }
     for step in 1..=10 {
       edit_store(edit model.now, u8(step), edit rng)

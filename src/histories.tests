@@ -1,8 +1,7 @@
 // Takes one store through drawn releases, withdrawals and edits, beside a plain model of the rules.
 import random
 import server/scenarios { read_file, remove_file, run_command, write_file }
-import ./main
-import ./stage
+import ./testing/stage { kept_in, with_bare_store }
 
 const paths: List<Text> = ["app", "conf", "etc/scale", "etc/till", "lib/x"]
 
@@ -89,9 +88,7 @@ test "after any releases, withdrawals and edits, a store has just the model's fi
     with scenarios {
   set_time_limit(120s)
   var rng = random.new(seed)
-  scenarios.run(main.main, autostart: false, other_programs: name => stage.check(name), () => {
-    stage.list_stores("a,T,S,")
-    write_file("f/stores/a/sales", "")
+  with_bare_store(() => {
     releases = List.filled_by(3, _ => paths.filter(_ => rng.below(2) == 0))
     for at, released in releases {
       for path in released + ["version"] { write_file("r{at}/{path}", "r{at}") }
@@ -142,7 +139,7 @@ test "after any releases, withdrawals and edits, a store has just the model's fi
 
       expect read_file("f/stores/a/version") == model.held?.version
       expect run_command("status f").stdout.starts_with("a  {model.held?.version else "unknown"}  ")
-      expect stage.files_under("f/.waves/stores/a/rescued/") == ""
+      expect kept_in("rescued") == ""
     }
   })
 }

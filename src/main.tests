@@ -1,26 +1,23 @@
 // These tests run the real main on a simulated machine.
 import exec { Script }
 import file_details
+import io
 import random
 import sim
 import tasks
 import unix { FileControl }
 import server/scenarios {
-  CommandResult, main_host, read_file, remove_file, run_command, start_command, write_file,
-  power_loss, wait, HostProcess,
+  CommandResult, HostProcess, main_host, power_loss, read_file, remove_file, run_command,
+  start_command, wait, write_file,
 }
 import ./disk/stamps
 import ./disk/trees
-import ./drawn
-import ./stage {
-  break_stores, by_hand, checked_stores, files_under, old_tree, roll, tree_of, v1_tree,
-}
-
-fn with_fleet(rows: Str, scene: fn()) {
-  scenarios.run(main, autostart: false, other_programs: name => stage.check(name), () => {
-    stage.set_up(rows)
-    scene()
-  })
+import ./fleet { Fleet }
+import ./problems { Problem }
+import ./testing/drawn
+import ./testing/stage {
+  break_stores, by_hand, checked_stores, files_under, kept_in, old_tree, on_machine, originals_line,
+  roll, tree_of, v1_tree, with_fleet,
 }
 
 test "the stores are listed, and a missing list is reported" with scenarios {
@@ -206,16 +203,10 @@ test "a store's own files outlast any releases, and any edits to local.txt" (see
   })
 }
 
-fn original_of(name: Str) -> Text { files_under("f/.waves/stores/{name}/original/") }
-
-fn originals_line(count: Int, top: Str = "f") -> Text {
-  "original trees kept: {count}, in {top}/.waves/stores/*/original\n"
-}
-
 test "the tree that a first release replaced outlasts the second" with scenarios {
   with_fleet("a,T,S,", () => {
     expect roll("v1").exit_code == 0 and roll("v2").exit_code == 0
-    expect original_of("a") == old_tree("a")
+    expect kept_in("original") == old_tree("a")
   })
 }
 
@@ -255,7 +246,7 @@ test "no releases destroy the only copy of a file that a store began with" (seed
           or read_file("f/.waves/stores/a/original/{path}") == had
       }
 
-      expect original_of("a") == if is_kept { first_tree } else { "" }
+      expect kept_in("original") == if is_kept { first_tree } else { "" }
     }
   })
 }
@@ -270,7 +261,7 @@ test "a replaced link makes an original, and a folder that both have doesn't" wi
     })
 
     expect roll("r").exit_code == 0
-    expect original_of("a") == if has_link { old_tree("a") } else { "" }
+    expect kept_in("original") == if has_link { old_tree("a") } else { "" }
   })
 }
 
@@ -286,9 +277,9 @@ test "an original that the operator deleted isn't made again" with scenarios {
     )
 
     if operation == most_file_operations / 4 { expect paused is none }
-    if original_of("a").is_empty() { return }
+    if kept_in("original").is_empty() { return }
     by_hand(() => io.remove_tree("f/.waves/stores/a/original"))
-    expect roll("v2").exit_code == 0 and roll("v1").exit_code == 0 and original_of("a") == ""
+    expect roll("v2").exit_code == 0 and roll("v1").exit_code == 0 and kept_in("original") == ""
   })
 }
 
@@ -296,10 +287,10 @@ test "no rollout goes ahead while something else has the original's name" with s
   with_fleet("a,T,S,", () => {
     write_file("f/.waves/stores/a/original/notes", "mine")
     expect roll("v1").stderr.contains("can't finish keeping the original of f/stores/a")
-    expect roll("v2").exit_code == 2 and original_of("a") == "notes=mine"
+    expect roll("v2").exit_code == 2 and kept_in("original") == "notes=mine"
 
     by_hand(() => io.rename("f/.waves/stores/a/original", "moved"))
-    expect roll("v2").exit_code == 0 and original_of("a") == old_tree("a")
+    expect roll("v2").exit_code == 0 and kept_in("original") == old_tree("a")
   })
 }
 
@@ -308,7 +299,7 @@ test "a store that had its first release before originals were kept gets none" w
     expect roll("v1").exit_code == 0
     by_hand(() => io.rename("f/.waves/stores/a/original", "f/.waves/stores/a/spare"))
     write_file("f/.waves/stores/a/record.json", `{"installed":{"version":"v1","equipment":[]}}`)
-    expect roll("v2").exit_code == 0 and original_of("a") == ""
+    expect roll("v2").exit_code == 0 and kept_in("original") == ""
   })
 }
 
@@ -337,7 +328,7 @@ test "whatever cuts a first release short, the store's first tree isn't lost" wi
     expect is_whole_and_reported("a")
     expect roll("v2").exit_code == 0 and roll("v1").exit_code == 0
     power_loss()
-    expect original_of("a") == old_tree("a")
+    expect kept_in("original") == old_tree("a")
   })
 }
 
@@ -350,11 +341,9 @@ test "whatever fails, a store has an original just if it kept its first release"
 
     expect run_command("recover f").exit_code == 0
     power_loss()
-    expect original_of("a") == if tree_of("a") == old_tree("a") { "" } else { old_tree("a") }
+    expect kept_in("original") == if tree_of("a") == old_tree("a") { "" } else { old_tree("a") }
   })
 }
-
-fn kept_in(folder: Str) -> Text { files_under("f/.waves/stores/a/{folder}/") }
 
 test "the tree that a release replaced is kept until the next one passes" with scenarios {
   with_fleet("a,T,S,", () => {
@@ -590,7 +579,7 @@ test "when two causes tie, the run and its report settle on the same one" with s
 test "a drawn fleet's rollout keeps the rules, and leaves the next run nothing to try" (seed: Int)
     with scenarios {
   draw = drawn.from_seed(seed)
-  scenarios.run(main, autostart: false, other_programs: name => stage.check(name), () => {
+  on_machine(() => {
     draw.set_up()
     first = roll("v1", draw.options())
     checked = checked_stores(Exec.calls)
@@ -806,7 +795,7 @@ fn sell_during_rollout(check: Str, signal: unix.SignalKind?) {
 
     // These delete whatever was left in the spare.
     expect roll("v1", "--retry").exit_code == 0 and roll("v2").exit_code == 0
-    rescued = files_under("f/.waves/stores/a/rescued/")
+    rescued = kept_in("rescued")
     if is_put_back and app_at_sale == "one" {
       expect rescued == "1/app=one; 1/data/sales=one more sale; 1/lib/helper=helper"
       expect tree_of("a") == "app=two; data/sales=sales of a"
@@ -1006,7 +995,7 @@ test "however a trial ends, just the ones that wrote local files leave a folder,
       expect read_file("f/.waves/stores/a/rescued/1/{path}") == contents
     }
 
-    expect files_under("f/.waves/stores/a/rescued/").is_empty() == written.is_empty()
+    expect kept_in("rescued").is_empty() == written.is_empty()
   })
 }
 
@@ -1092,7 +1081,7 @@ fn is_rescued_after(work: fn() fails io.Error | Problem) -> Bool {
   end_trial(start_trial(:kill), :kill)
   by_hand(work)
   expect run_command("recover f").exit_code == 0
-  not files_under("f/.waves/stores/a/rescued/").is_empty()
+  not kept_in("rescued").is_empty()
 }
 
 test "a new folder, link or mode is a write, and so may be what can't be read" with scenarios {

@@ -4,8 +4,7 @@ import io
 import sim
 import server/scenarios { HostProcess, main_host, read_file, start_command, wait, write_file }
 import ./disk/trees
-import ./main
-import ./stage { by_hand, files_under, roll, tree_of }
+import ./testing/stage { by_hand, kept_in, roll, tree_of, with_fleet }
 
 // The runs that copy a store, with its app beforehand and the line for a store that's blocked.
 table Run    | command: Str                  | app: Str | blocked: Str {
@@ -16,14 +15,11 @@ table Run    | command: Str                  | app: Str | blocked: Str {
 
 // Sets up store a as the run needs it.
 fn with_store_for(run: Run, scene: fn()) {
-  scenarios.run(main.main, autostart: false, other_programs: name => stage.check(name), () => {
-    stage.set_up("a,T,S,")
+  with_fleet("a,T,S,", () => {
     expect run is :first_roll or roll("v2").exit_code == 0
     scene()
   })
 }
-
-fn rescued() -> Text { files_under("f/.waves/stores/a/rescued/") }
 
 test "a store that's trading never sees the new tree, and keeps every sale" with scenarios {
   run = each(Run.all)
@@ -39,7 +35,7 @@ test "a store that's trading never sees the new tree, and keeps every sale" with
     expect process.exit_code() == 1
     expect process.stdout()
       .contains("  {run.blocked}: f/stores/a/data/sales: it has changed since it was read\n")
-    expect read_file("f/stores/a/data/sales") == "{count} sales" and rescued() == ""
+    expect read_file("f/stores/a/data/sales") == "{count} sales" and kept_in("rescued") == ""
   })
 }
 
@@ -96,8 +92,8 @@ test "whatever changes at any point of the copy, the store is blocked with no ex
     some(some(changed_tree)) = paused else return
     expect operation < most_operations_to_copy
     expect code == 1 and process.stdout().contains("  {run.blocked}: f/stores/a")
-    expect tree_of("a") == changed_tree and rescued() == ""
-    expect files_under("f/.waves/stores/a/spare/") == ""
+    expect tree_of("a") == changed_tree and kept_in("rescued") == ""
+    expect kept_in("spare") == ""
   })
 }
 

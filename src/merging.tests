@@ -1,5 +1,5 @@
 import ./listings { Listing }
-import ./samples { listing, paths }
+import ./testing/samples { listing, paths }
 
 fn merged(store: Str, charge: Str, release: Str, listed: Str = "") -> Text {
   recipe = merge(

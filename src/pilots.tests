@@ -1,25 +1,13 @@
 // These tests run `roll --first` on a simulated machine.
 import server/scenarios { CommandResult, remove_file, run_command, write_file }
-import ./drawn
-import ./main
-import ./stage { break_stores, checked_stores, files_under, roll }
-
-fn on_machine(scene: fn()) {
-  scenarios.run(main.main, autostart: false, other_programs: name => stage.check(name), scene)
-}
-
-fn with_fleet(rows: Str, scene: fn()) {
-  on_machine(() => {
-    stage.set_up(rows)
-    scene()
-  })
-}
+import ./testing/drawn
+import ./testing/stage { break_stores, checked_stores, files_under, on_machine, roll, with_fleet }
 
 fn waves_in(result: CommandResult) -> Text {
   result.stdout.lines().filter(line => line.starts_with("wave ")).join(" | ")
 }
 
-fn waves_of(options: Str) -> Text { waves_in(roll("v1", options)) }
+fn waves_of_rollout(options: Str) -> Text { waves_in(roll("v1", options)) }
 
 test "the pilots go first, each once, and the later waves build on their results" with scenarios {
   with_fleet("a,T1,, b,T2,, c,T1,, d,T3,, e,T1,,", () => {
@@ -52,48 +40,48 @@ test "withdraw takes no pilots" with scenarios {
 test "a pilot that's skipped or has a result is left out, unless it's retried" with scenarios {
   with_fleet("a,T1,, b,T2,, c,T1,, d,T1,, e,T1,,", () => {
     break_stores("b")
-    expect waves_of("--first b --first c --first a --skip c --skip d --skip e")
+    expect waves_of_rollout("--first b --first c --first a --skip c --skip d --skip e")
       == "wave 1, pilots: b, a"
-    expect waves_of("--first b --first a --first c --skip c --skip e") == "wave 1: d"
+    expect waves_of_rollout("--first b --first a --first c --skip c --skip e") == "wave 1: d"
 
     remove_file("broken/b")
-    expect waves_of("--first a --first b --retry") == "wave 1, pilots: b | wave 2: c, e"
+    expect waves_of_rollout("--first a --first b --retry") == "wave 1, pilots: b | wave 2: c, e"
   })
 }
 
 test "the next run doesn't remember the pilots" with scenarios {
   with_fleet("a,T,, b,T,,", () => {
-    expect waves_of("--first b") == "wave 1, pilots: b | wave 2: a"
+    expect waves_of_rollout("--first b") == "wave 1, pilots: b | wave 2: a"
     expect waves_in(roll("v2")) == "wave 1: a | wave 2: b"
   })
 }
 
 test "pilots that can't share a wave all go before the other stores" with scenarios {
   with_fleet("a,T1,, b,T2,,c c,T3,, d,T4,, e,T5,,", () => {
-    expect waves_of("--small 2 --first b --first c --first d --first e")
+    expect waves_of_rollout("--small 2 --first b --first c --first d --first e")
       == "wave 1, pilots: b, d | wave 2, pilots: c, e | wave 3: a"
   })
 }
 
 test "any number of pilots share a wave once their equipment has passed" with scenarios {
   with_fleet("a,T,, b,T,, c,T,, d,T,,", () => {
-    expect waves_of("--skip b --skip c --skip d") == "wave 1: a"
-    expect waves_of("--small 1 --first d --first c --first b") == "wave 1, pilots: d, c, b"
+    expect waves_of_rollout("--skip b --skip c --skip d") == "wave 1: a"
+    expect waves_of_rollout("--small 1 --first d --first c --first b") == "wave 1, pilots: d, c, b"
   })
 }
 
 test "a pilot that's blocked doesn't keep the other stores waiting" with scenarios {
   with_fleet("a,T,, b,T,,", () => {
     write_file("f/stores/b/lib", "mine")
-    expect waves_of("--first b") == "wave 1, pilots: b | wave 2: a"
-    expect waves_of("--first b") == "wave 1, pilots: b"
+    expect waves_of_rollout("--first b") == "wave 1, pilots: b | wave 2: a"
+    expect waves_of_rollout("--first b") == "wave 1, pilots: b"
   })
 }
 
 test "a pilot like one that failed is held back, in this run and the next" with scenarios {
   with_fleet("a,T1,S1,b b,T2,S1, c,T1,S2, d,T1,S2,", () => {
     break_stores("a")
-    expect waves_of("--first a --first b --first c") == "wave 1, pilots: a, c | wave 2: d"
+    expect waves_of_rollout("--first a --first b --first c") == "wave 1, pilots: a, c | wave 2: d"
 
     result = roll("v1", "--first b")
     expect result.exit_code == 1 and result.stdout.contains("b  unknown  held back: scale=S1\n")
@@ -104,15 +92,15 @@ test "a pilot like one that failed is held back, in this run and the next" with 
 test "a pilot that's only suspected goes with the others" with scenarios {
   with_fleet("a,T1,S1, b,T2,S2, c,T1,S2, d,T2,S2, e,T2,S2,", () => {
     break_stores("a")
-    expect waves_of("--skip c --skip d --skip e") == "wave 1: a, b"
-    expect waves_of("--first c --first e") == "wave 1, pilots: c, e | wave 2: d"
+    expect waves_of_rollout("--skip c --skip d --skip e") == "wave 1: a, b"
+    expect waves_of_rollout("--first c --first e") == "wave 1, pilots: c, e | wave 2: d"
   })
 }
 
 test "a halt stops the pilots too" with scenarios {
   with_fleet("a,T1,,b b,T2,, c,T3,,", () => {
     break_stores("a")
-    expect waves_of("--first a --first b") == "wave 1, pilots: a"
+    expect waves_of_rollout("--first a --first b") == "wave 1, pilots: a"
     expect roll("v1", "--first b").stdout.contains("\nhalted: ")
     expect checked_stores(Exec.calls) == ["a"]
   })
@@ -121,8 +109,8 @@ test "a halt stops the pilots too" with scenarios {
 test "pilots that a failure calls off still go before the other stores" with scenarios {
   with_fleet("a,T1,S1, b,T2,S2, c,T1,S1, d,T1,S2, e,T2,S2,", () => {
     break_stores("d")
-    expect waves_of("--skip c --skip d --skip e") == "wave 1: a, b"
-    expect waves_of("--small 1 --jobs 1 --first d --first e")
+    expect waves_of_rollout("--skip c --skip d --skip e") == "wave 1: a, b"
+    expect waves_of_rollout("--small 1 --jobs 1 --first d --first e")
       == "wave 1, pilots: d, e | wave 2, pilots: e | wave 3: c"
   })
 }
@@ -136,7 +124,7 @@ test "a pilot whose hold lifts after other stores have started waits for the nex
     result = roll("v1", "--first b --first c --first x --first y --first p --small 4")
     expect waves_in(result) == "wave 1, pilots: b, c, x, y | wave 2: a"
     expect result.exit_code == 1 and result.stdout.contains("p  unknown  waiting\n")
-    expect waves_of("--first p") == "wave 1, pilots: p"
+    expect waves_of_rollout("--first p") == "wave 1, pilots: p"
   })
 }
 

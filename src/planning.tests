@@ -1,5 +1,5 @@
-import ./samples { Position, Sketch, chain_of }
 import ./stores
+import ./testing/samples { Position, Sketch, chain_of }
 
 type Small = Int where 1 <= it <= 4
 

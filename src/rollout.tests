@@ -1,10 +1,10 @@
 // These tests step through a rollout, to see what it holds in memory between waves.
 import cli
-import server/scenarios { CommandResult, run_command }
+import server/scenarios { run_command }
 import ./checks { Check }
-import ./drawn
 import ./releases
-import ./stage
+import ./testing/drawn
+import ./testing/stage
 
 data Options { seed: Int, check: cli.Setting }
 Options is cli.Cli
@@ -52,7 +52,7 @@ fn stepping_main() -> u8 {
 
 test "the saved results give the run's own causes, and hold back the same stores" (seed: Int)
     with scenarios {
-  scenarios.run(stepping_main, autostart: false, other_programs: name => stage.check(name), () => {
+  stage.on_machine_with(stepping_main, () => {
     drawn.from_seed(seed).set_up()
     expect run_command("--seed={seed} --check check").exit_code == 0
   })

@@ -1,4 +1,4 @@
-import ./samples { Model, Sketch, chain_of, stores_with }
+import ./testing/samples { Model, Sketch, chain_of, stores_with }
 
 // Plays a rollout to its end, in which the stores that have all of `bad` fail.
 fn play(chain: [Store], bad: [Text], edit waves: List<Wave>) -> Progress {

@@ -11,30 +11,13 @@ import server/scenarios {
   CommandResult, HostProcess, power_loss, read_file, remove_file, run_command, start_command, wait,
   write_file,
 }
-import ./main
-import ./stage { by_hand, files_under, old_tree, roll, tree_of, v1_tree }
-
-fn with_new_fleet(rows: Str, scene: fn()) {
-  scenarios.run(main.main, autostart: false, other_programs: name => stage.check(name), () => {
-    stage.set_up(rows)
-    scene()
-  })
-}
-
-// Each store has had v1, and then v2.
-fn with_fleet(rows: Str, scene: fn()) {
-  with_new_fleet(rows, () => {
-    expect roll("v1").exit_code == 0 and roll("v2").exit_code == 0
-    scene()
-  })
-}
-
-fn withdraw(version: Str, options: Str = "", check: Str = "check") -> CommandResult {
-  run_command("withdraw f {version} --check {check} {options}")
+import ./testing/stage {
+  by_hand, files_under, kept_in, lines_before_report, old_tree, roll, tree_of, v1_tree, v2_tree,
+  with_fleet, with_fleet_on_v2, withdraw,
 }
 
 test "a withdrawal counts as a failure, until the operator retries" with scenarios {
-  with_fleet("a,T,S1, b,T,S2, c,T,S2,", () => {
+  with_fleet_on_v2("a,T,S1, b,T,S2, c,T,S2,", () => {
     stage.list_stores("a,T,S1, b,T,S3, c,T,S2, d,T,S3,")
     report = """
       a  v2       passed
@@ -60,7 +43,7 @@ test "a withdrawal counts as a failure, until the operator retries" with scenari
 }
 
 test "with no store chosen, the report is still that version's, and skips none" with scenarios {
-  with_fleet("a,T,S,", () => {
+  with_fleet_on_v2("a,T,S,", () => {
     expect roll("v1", "--skip a").exit_code == 0
       and roll(each("v1", "v2"), "--skip a").exit_code == 0
     report =
@@ -71,7 +54,7 @@ test "with no store chosen, the report is still that version's, and skips none" 
 }
 
 test "an unknown version or store, or a bad local.txt, withdraws nothing" with scenarios {
-  with_fleet("a,T,S,", () => {
+  with_fleet_on_v2("a,T,S,", () => {
     (version, options, listed, message) = each(
       ("v20", "", "", "v20 was never rolled out"),
       ("v2/", "", "", "v2/ was never rolled out"),
@@ -95,13 +78,8 @@ test "an unknown version or store, or a bad local.txt, withdraws nothing" with s
   })
 }
 
-fn v2_tree(name: Str) -> Text { "app=two; data/sales=sales of {name}" }
-
-// The lines that come before the report.
-fn waves_of(result: CommandResult) -> Text { result.stdout.cut_text("\n\n").0 }
-
 test "a store gets back what was replaced or removed, around its local files" with scenarios {
-  with_fleet("a,T,S,", () => {
+  with_fleet_on_v2("a,T,S,", () => {
     write_file("f/stores/a/app", "two, patched")
     write_file("f/stores/a/notes", "mine")
     write_file("v3/lib/extra", "three")
@@ -120,11 +98,11 @@ test "a store gets back what was replaced or removed, around its local files" wi
 }
 
 test "each wave takes every store that has no partner in it, whatever fails" with scenarios {
-  with_fleet("a,T,S,b b,T,S,c c,T,S, d,T,S,a e,T,S, f,T,S, g,T,S,", () => {
+  with_fleet_on_v2("a,T,S,b b,T,S,c c,T,S, d,T,S,a e,T,S, f,T,S, g,T,S,", () => {
     stage.break_stores("a")
     write_file("f/stores/e/lib/helper", "mine")
     result = withdraw("v2", "--jobs {each(1, 2, 8)}")
-    expect result.exit_code == 1 and waves_of(result) == """
+    expect result.exit_code == 1 and lines_before_report(result) == """
       wave 1: a, c, e, f, g
         a kept v2: exit code 1
         e kept v2: its local lib/helper is in the release's way
@@ -135,13 +113,13 @@ test "each wave takes every store that has no partner in it, whatever fails" wit
 
     remove_file("broken/a")
     remove_file("f/stores/e/lib/helper")
-    expect waves_of(withdraw("v2")) == "wave 1: a, e"
+    expect lines_before_report(withdraw("v2")) == "wave 1: a, e"
     expect roll("v1").stdout.contains("v1: 7 passed\n")
   })
 }
 
 test "a store goes back one step only, and only to a tree that's kept" with scenarios {
-  with_fleet("a,T,S,", () => {
+  with_fleet_on_v2("a,T,S,", () => {
     var version = "v2"
     match each(0..4) {
       0 => {
@@ -160,19 +138,18 @@ test "a store goes back one step only, and only to a tree that's kept" with scen
       }
     }
 
-    before = (tree_of("a"), files_under("f/.waves/stores/a/spare/"))
+    before = (tree_of("a"), kept_in("spare"))
     result = withdraw(version)
-    expect waves_of(result) == "wave 1: a\n  a kept {version}: no earlier tree is kept"
-    expect result.exit_code == 1
-      and (tree_of("a"), files_under("f/.waves/stores/a/spare/")) == before
+    expect lines_before_report(result) == "wave 1: a\n  a kept {version}: no earlier tree is kept"
+    expect result.exit_code == 1 and (tree_of("a"), kept_in("spare")) == before
   })
 }
 
 test "a store doesn't go back to a version that was withdrawn from it, until a retry"
     with scenarios {
-  with_fleet("a,T,S,", () => {
+  with_fleet_on_v2("a,T,S,", () => {
     expect withdraw("v2", check: "refuse").exit_code == 1 and roll("v1").exit_code == 0
-    expect waves_of(withdraw("v1")) == "wave 1: a\n  a kept v1: v2 was withdrawn here"
+    expect lines_before_report(withdraw("v1")) == "wave 1: a\n  a kept v1: v2 was withdrawn here"
     expect roll("v2").exit_code == 1 and tree_of("a") == v1_tree("a")
 
     Exec.register("missing", Script { runnable: false })
@@ -182,14 +159,14 @@ test "a store doesn't go back to a version that was withdrawn from it, until a r
 }
 
 test "a version that failed on being rolled out again has passed once it's back" with scenarios {
-  with_fleet("a,T,S,", () => {
+  with_fleet_on_v2("a,T,S,", () => {
     expect run_command("roll f v1 --check refuse").exit_code == 1
     expect withdraw("v2").exit_code == 0 and roll("v1").stdout.starts_with("\na  v1  passed\n")
   })
 }
 
 test "renamed equipment doesn't stop a withdrawal" with scenarios {
-  with_fleet("a,T,S, b,T,S,", () => {
+  with_fleet_on_v2("a,T,S, b,T,S,", () => {
     expect withdraw("v2", "--store a").exit_code == 0
     stage.list_stores("a,T,X, b,T,X,")
     expect withdraw("v2").exit_code == 0 and tree_of("b") == v1_tree("b")
@@ -201,7 +178,7 @@ fn refusal_of(number: Int, line: Str) -> Text {
 }
 
 test "a misspelled line in local.txt doesn't cost a store its edit" with scenarios {
-  with_new_fleet("a,T,S,", () => {
+  with_fleet("a,T,S,", () => {
     for version in ["v1", "v2"] {
       write_file("{version}/prices.conf", version)
       expect roll(version).exit_code == 0
@@ -225,7 +202,7 @@ test "a withdrawal goes ahead just if each line names something in a store or an
   seed: Int,
 ) with scenarios {
   var rng = random.new(seed)
-  with_new_fleet("a,T,S, b,T,S, z,T,S,", () => {
+  with_fleet("a,T,S, b,T,S, z,T,S,", () => {
     for place in ["v1", "v2", "failed", "refused"] { write_file("{place}/in-{place}/conf", "") }
     expect roll("v1").exit_code == 0 and roll("v2").exit_code == 0
     expect run_command("roll f failed --check refuse").exit_code == 1
@@ -270,7 +247,7 @@ test "a withdrawal goes ahead just if each line names something in a store or an
 
 test "an unknown version or store is reported before a line, and recovery comes before it too"
     with scenarios {
-  with_fleet("a,T,S,", () => {
+  with_fleet_on_v2("a,T,S,", () => {
     process = start_command("roll f v1 --check slow")
     wait(10s)
     process.signal(:kill)
@@ -296,11 +273,9 @@ fn start_withdrawal(version: Str, check: Str, options: Str = "") -> HostProcess 
   process
 }
 
-fn rescued() -> Text { files_under("f/.waves/stores/a/rescued/") }
-
 test "going back is put back after a failure, a signal or a kill, and writes are rescued"
     with scenarios {
-  with_new_fleet("a,T,S,", () => {
+  with_fleet("a,T,S,", () => {
     is_first = each(false, true)
     expect (is_first or roll("v1").exit_code == 0) and roll("v2").exit_code == 0
     earlier = if is_first { "unknown" } else { "v1" }
@@ -323,14 +298,19 @@ test "going back is put back after a failure, a signal or a kill, and writes are
 
     // No release has charge of any file in a store whose version is unknown.
     is_local = written != "" and (written != "app" or is_first)
-    expect if is_local { rescued().contains("1/{written}=written") } else { rescued() == "" }
+    expect if is_local {
+      kept_in("rescued").contains("1/{written}=written")
+    } else {
+      kept_in("rescued") == ""
+    }
+
     expect withdraw("v2").exit_code == 0
     expect tree_of("a") == if is_first { old_tree("a") } else { v1_tree("a") }
   })
 }
 
 test "a file that comes back isn't taken for one that was written during the trial" with scenarios {
-  with_new_fleet("a,T,S,", () => {
+  with_fleet("a,T,S,", () => {
     had_v1 = each(false, true)
     if had_v1 {
       expect roll("v1").exit_code == 0
@@ -347,19 +327,19 @@ test "a file that comes back isn't taken for one that was written during the tri
 
     expect roll("v2").exit_code == 0
     if had_v1 { write_file("f/local.txt", "lib\n") }
-    expect withdraw("v2", check: "refuse").exit_code == 1 and rescued() == ""
+    expect withdraw("v2", check: "refuse").exit_code == 1 and kept_in("rescued") == ""
   })
 }
 
 test "a withdrawal puts back what a killed rollout left unchecked, before it chooses"
     with scenarios {
-  with_fleet("a,T,S,", () => {
+  with_fleet_on_v2("a,T,S,", () => {
     write_file("v3/app", "three")
     process = start_command("roll f v3 --check slow")
     wait(10s)
     process.signal(:kill)
     _ = process.wait_for_exit(1s)
-    expect waves_of(withdraw("v2"))
+    expect lines_before_report(withdraw("v2"))
       == "a has its old tree back: its trial of v3 didn't finish\nwave 1: a"
     expect tree_of("a") == v1_tree("a")
   })
@@ -367,7 +347,7 @@ test "a withdrawal puts back what a killed rollout left unchecked, before it cho
 
 test "every chosen store has failed before any tree changes, and --jobs start together"
     with scenarios {
-  with_fleet("a,T,S,d b,T,S, c,T,S, d,T,S,", () => {
+  with_fleet_on_v2("a,T,S,d b,T,S, c,T,S, d,T,S,", () => {
     process = start_withdrawal("v2", "slow", "--jobs 2")
     expect run_command("status f").stdout.starts_with("""
       a  v1  unchecked
@@ -380,7 +360,7 @@ test "every chosen store has failed before any tree changes, and --jobs start to
 }
 
 test "a check that can't be run ends a withdrawal with an error" with scenarios {
-  with_fleet("a,T,S,", () => {
+  with_fleet_on_v2("a,T,S,", () => {
     Exec.register("check", Script { runnable: false })
     result = withdraw("v2")
     expect result.stderr == "waves: can't run the check check: it isn't a program\n"
@@ -388,10 +368,8 @@ test "a check that can't be run ends a withdrawal with an error" with scenarios 
   })
 }
 
-fn kept_in(folder: Str) -> Text { files_under("f/.waves/stores/a/{folder}/") }
-
 test "each first release after a withdrawal keeps an original of its own" with scenarios {
-  with_new_fleet("a,T,S,", () => {
+  with_fleet("a,T,S,", () => {
     folders = ["original", "original-2", "original-3"]
     for folder in folders {
       write_file("f/stores/a/app", "for {folder}")
@@ -413,14 +391,14 @@ test "each first release after a withdrawal keeps an original of its own" with s
 
 test "a store is blocked if what its first release replaced is gone from its original"
     with scenarios {
-  with_new_fleet("a,T,S,", () => {
+  with_fleet("a,T,S,", () => {
     expect roll("v1").exit_code == 0 and withdraw("v1").exit_code == 0 and roll("v2").exit_code == 0
     deleted = each("original", "original-2", "original-2/app", "original-2/data")
     by_hand(() => io.Folder.open_to_edit("f/.waves/stores/a").remove_tree(deleted))
 
     result = withdraw("v2")
     if deleted is "original-2" | "original-2/app" {
-      expect waves_of(result) == "wave 1: a\n  a kept v2: no earlier tree is kept"
+      expect lines_before_report(result) == "wave 1: a\n  a kept v2: no earlier tree is kept"
       expect tree_of("a") == v2_tree("a")
     } else {
       expect result.exit_code == 0 and tree_of("a") == old_tree("a")
@@ -429,7 +407,7 @@ test "a store is blocked if what its first release replaced is gone from its ori
 }
 
 test "a first release that replaced nothing is withdrawn without an original" with scenarios {
-  with_new_fleet("a,T,S,", () => {
+  with_fleet("a,T,S,", () => {
     remove_file("f/stores/a/app")
     by_hand(() => io.make_folders("f/stores/a/lib"))
     expect roll("v1").exit_code == 0
@@ -442,12 +420,12 @@ test "a first release that replaced nothing is withdrawn without an original" wi
 
 test "an original that the old program left in the spare is set aside, with no way back"
     with scenarios {
-  with_new_fleet("a,T,S,", () => {
+  with_fleet("a,T,S,", () => {
     expect roll("v1").exit_code == 0
     by_hand(() => io.rename("f/.waves/stores/a/original", "f/.waves/stores/a/spare"))
     record = `{"installed":{"version":"v1","equipment":[]},"is_spare_original":true}`
     write_file("f/.waves/stores/a/record.json", record)
-    expect waves_of(withdraw("v1")) == "wave 1: a\n  a kept v1: no earlier tree is kept"
+    expect lines_before_report(withdraw("v1")) == "wave 1: a\n  a kept v1: no earlier tree is kept"
     expect kept_in("original") == old_tree("a")
   })
 }
@@ -459,7 +437,7 @@ type Mishap = nothing | signal | kill | power_cut
 
 // Saves a sale just before one of the withdrawal's file operations, and then has the mishap.
 fn sell_during_withdrawal(is_first: Bool, check: Str, mishap: Mishap) {
-  with_new_fleet("a,T,S,", () => {
+  with_fleet("a,T,S,", () => {
     expect (is_first or roll("v1").exit_code == 0) and roll("v2").exit_code == 0
     write_file("f/stores/a/data/sales", "since v2")
     operation = each(1..=most_file_operations)
@@ -516,7 +494,7 @@ test "nor is it on the way back from a first release" with scenarios {
 
 test "whatever fails, a store has a whole tree with today's sales, and can still go back"
     with scenarios {
-  with_fleet("a,T,S,", () => {
+  with_fleet_on_v2("a,T,S,", () => {
     write_file("f/stores/a/data/sales", "today")
     result = simulate(() => withdraw("v2"))
     expect run_command("recover f").exit_code == 0
@@ -532,7 +510,7 @@ test "whatever fails, a store has a whole tree with today's sales, and can still
 }
 
 test "a store is blocked if its record is edited to say that its spare is in use" with scenarios {
-  with_fleet("a,T,S,b b,T,S,", () => {
+  with_fleet_on_v2("a,T,S,b b,T,S,", () => {
     process = start_withdrawal("v2", "slow")
     path = "f/.waves/stores/b/record.json"
     record = read_file(path) else panic("it has had a release")
@@ -544,7 +522,7 @@ test "a store is blocked if its record is edited to say that its spare is in use
 }
 
 test "a withdrawal and a rollout that start together leave the stores alike" with scenarios {
-  with_fleet("a,T1,S, b,T2,S,", () => {
+  with_fleet_on_v2("a,T1,S, b,T2,S,", () => {
     write_file("v3/app", "three")
     commands = ["withdraw f v2 --check check", "roll f v3 --check check"]
     results = simulate(only: [], () => tasks.map(commands, command => run_command(command)))

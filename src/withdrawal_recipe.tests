@@ -1,4 +1,4 @@
-import ./samples { listing, paths }
+import ./testing/samples { listing, paths }
 
 // The store went from `before` to `release`, and the names with a * were its own.
 fn step_of(before: Str, release: Str, listed_then: Str = "") -> Step {

@@ -2,7 +2,40 @@
 import io
 import tasks
 import server/scenarios { CommandResult, main_host, read_file, run_command, write_file }
-import ./problems { Problem }
+import ../main
+import ../problems { Problem }
+
+// Runs the scene on a simulated machine, where `run_command` starts this program.
+pub fn on_machine_with(program: concurrent fn() -> u8, scene: fn()) {
+  scenarios.run(program, autostart: false, other_programs: name => check(name), scene)
+}
+
+pub fn on_machine(scene: fn()) { on_machine_with(main.main, scene) }
+
+// The rows are as for `set_up`, and no store has had a release.
+pub fn with_fleet(rows: Str, scene: fn()) {
+  on_machine(() => {
+    set_up(rows)
+    scene()
+  })
+}
+
+// Each store has had v1, and then v2.
+pub fn with_fleet_on_v2(rows: Str, scene: fn()) {
+  with_fleet(rows, () => {
+    expect roll("v1").exit_code == 0 and roll("v2").exit_code == 0
+    scene()
+  })
+}
+
+// There's just store a, with an empty file of sales, and no release has been written.
+pub fn with_bare_store(scene: fn()) {
+  on_machine(() => {
+    list_stores("a,T,S,")
+    write_file("f/stores/a/sales", "")
+    scene()
+  })
+}
 
 // Each row is a store's name, till, scale and partners. Each store starts with an app and its
 // sales.
@@ -29,7 +62,7 @@ pub fn break_stores(names: Str) {
 }
 
 // Stands in for the operator's check. When it fails, it first damages the store.
-pub fn check(program: Str) -> u8 {
+fn check(program: Str) -> u8 {
   if program is "slow" | "slow-to-fail" { _ = tasks.sleep(1m) }
   if program is "refuse" | "slow-to-fail" { return 1 }  // These touch nothing.
   name = Env.get("WAVES_STORE") else return 9
@@ -48,6 +81,16 @@ pub fn roll(version: Str, options: Str = "") -> CommandResult {
   run_command("roll f {version} --check check {options}")
 }
 
+pub fn withdraw(version: Str, options: Str = "", check: Str = "check") -> CommandResult {
+  run_command("withdraw f {version} --check {check} {options}")
+}
+
+pub fn lines_before_report(result: CommandResult) -> Text { result.stdout.cut_text("\n\n").0 }
+
+pub fn originals_line(count: Int, top: Str = "f") -> Text {
+  "original trees kept: {count}, in {top}/.waves/stores/*/original\n"
+}
+
 // The stores whose checks have been started, in order.
 pub fn checked_stores(calls: [List<Text>]) -> List<Text> {
   calls.filter(call => call[0] == "check").map(call => Text(call[1].cut_last('/').1 else ""))
@@ -56,6 +99,9 @@ pub fn checked_stores(calls: [List<Text>]) -> List<Text> {
 // Each of the store's files, with its contents.
 pub fn tree_of(name: Str) -> Text { files_under("f/stores/{name}/") }
 
+// The same, for one of the folders that the program keeps for store a, such as "spare".
+pub fn kept_in(folder: Str) -> Text { files_under("f/.waves/stores/a/{folder}/") }
+
 pub fn files_under(prefix: Str) -> Text {
   paths = main_host().edit_disk(disk => disk.files.keys()).filter(path => path.starts_with(prefix))
   paths.sorted().map(path => "{path.trim_prefix(prefix)}={read_file(path) else "?"}").join("; ")
@@ -63,6 +109,7 @@ pub fn files_under(prefix: Str) -> Text {
 
 pub fn old_tree(name: Str) -> Text { "app=old; data/sales=sales of {name}" }
 pub fn v1_tree(name: Str) -> Text { "app=one; data/sales=sales of {name}; lib/helper=helper" }
+pub fn v2_tree(name: Str) -> Text { "app=two; data/sales=sales of {name}" }
 
 // Does something to the files as another program would.
 pub fn by_hand(work: fn() fails io.Error | Problem) {

@@ -1,7 +1,7 @@
 // Generated chains, with so few models that stores often share them, and listings of trees.
 import system { FileKind }
-import ./listings { Listing }
-import ./stores { Store }
+import ../listings { Listing }
+import ../stores { Store }
 
 pub type Model = Int where 0 <= it <= 3
 pub type Position = Int where 0 <= it <= 15

@@ -1,9 +1,9 @@
 // Drawn fleets on the simulated machine, with several faults at once.
 import random
 import server/scenarios { write_file }
+import ../stores { Store }
 import ./samples { Model, Position, Sketch, chain_of }
 import ./stage
-import ./stores { Store }
 
 pub data Draw {
   chain: List<Store>,
