@@ -3,21 +3,23 @@ import exec { Script }
 import file_details
 import io
 import random
-import sim
 import tasks
 import unix { FileControl }
 import server/scenarios {
-  CommandResult, HostProcess, main_host, power_loss, read_file, remove_file, run_command,
-  start_command, wait, write_file,
+  CommandResult, main_host, power_loss, read_file, remove_file, run_command, write_file,
 }
 import ./disk/stamps
 import ./disk/trees
 import ./fleet { Fleet }
 import ./problems { Problem }
 import ./testing/drawn
+import ./testing/mishaps {
+  Ending, Mishap, act_before_each_operation, end_trial, kill_and_wait, most_file_operations,
+  start_slow_rollout, start_trial,
+}
 import ./testing/stage {
-  break_stores, by_hand, checked_stores, files_under, kept_in, old_tree, on_machine, originals_line,
-  roll, tree_of, v1_tree, with_fleet,
+  break_stores, by_hand, checked_stores, files_under, is_whole_and_reported, kept_in, old_tree,
+  on_machine, originals_line, roll, tree_of, v1_tree, with_fleet,
 }
 
 test "the stores are listed, and a missing list is reported" with scenarios {
@@ -268,15 +270,7 @@ test "a replaced link makes an original, and a folder that both have doesn't" wi
 test "an original that the operator deleted isn't made again" with scenarios {
   with_fleet("a,T,S,", () => {
     process = start_slow_rollout()
-    operation = each(1..=most_file_operations / 4)
-    (_, paused) = sim.pause_at_file_operation(
-      operation,
-      1m,
-      () => process.wait_for_exit(2m),
-      _ => process.signal(:kill),
-    )
-
-    if operation == most_file_operations / 4 { expect paused is none }
+    _ = act_before_each_operation(process, most_file_operations / 4, () => process.signal(:kill))
     if kept_in("original").is_empty() { return }
     by_hand(() => io.remove_tree("f/.waves/stores/a/original"))
     expect roll("v2").exit_code == 0 and roll("v1").exit_code == 0 and kept_in("original") == ""
@@ -303,27 +297,12 @@ test "a store that had its first release before originals were kept gets none" w
   })
 }
 
-type Mishap = signal | kill | power_cut | full_disk
-
 test "whatever cuts a first release short, the store's first tree isn't lost" with scenarios {
   set_time_limit(120s)
   with_fleet("a,T,S,", () => {
     process = start_slow_rollout()
-    (operation, mishap) = (each(1..=most_file_operations / 4), each(Mishap.all))
-    (_, paused) = sim.pause_at_file_operation(
-      operation,
-      1m,
-      () => process.wait_for_exit(2m),
-      _ => match mishap {
-        :signal => process.signal(:term)
-        :kill => process.signal(:kill)
-        :power_cut => power_loss()
-        // The last operations only read.
-        :full_disk => scenarios.set_disk_fault(:full, optional: true)
-      },
-    )
-
-    if operation == most_file_operations / 4 { expect paused is none }
+    mishap: Mishap = each(:signal, :kill, :power_cut, :full_disk)
+    _ = act_before_each_operation(process, most_file_operations / 4, () => mishap.strike(process))
     scenarios.set_disk_fault(:ok)
     expect is_whole_and_reported("a")
     expect roll("v2").exit_code == 0 and roll("v1").exit_code == 0
@@ -625,14 +604,6 @@ test "the report says why a rollout halted" with scenarios {
   })
 }
 
-// Starts a rollout of v1, and returns while its first wave's checks are running.
-fn start_slow_rollout() -> HostProcess {
-  process = start_command("roll f v1 --check slow")
-  wait(10s)
-  expect tree_of("a") == v1_tree("a")
-  process
-}
-
 test "a signal puts back the stores that are being checked, and blames none" with scenarios {
   with_fleet("a,T1,S, b,T2,S,", () => {
     process = start_slow_rollout()
@@ -645,9 +616,7 @@ test "a signal puts back the stores that are being checked, and blames none" wit
 
 test "after a kill, a store is reported as unchecked until it's put back" with scenarios {
   with_fleet("a,T,S,", () => {
-    process = start_slow_rollout()
-    process.signal(:kill)
-    _ = process.wait_for_exit(1s)
+    kill_and_wait(start_slow_rollout())
     expect run_command("status f").stdout == "a  v1  unchecked\n\nv1: 1 unchecked\n"
 
     remove_file("f/stores.csv")
@@ -691,17 +660,6 @@ test "a check that can't be run blames no store" with scenarios {
     expect tree_of("a") == old_tree("a")
     expect run_command("status f").stdout.ends_with("v1: 1 waiting\n")
   })
-}
-
-// Whether the store has a whole tree, and is reported with that tree's version.
-fn is_whole_and_reported(name: Str) -> Bool {
-  tree = tree_of(name)  // This is read first, since a simulation may cut the power after a command.
-  line = run_command("status f").stdout.lines().first_where(each => each.starts_with("{name} "))
-  match line?.words().get(1) else "" {
-    "unknown" => tree == old_tree(name)
-    "v1" => tree == v1_tree(name)
-    else => false
-  }
 }
 
 test "whatever fails, a store that passes has one whole tree" with scenarios {
@@ -757,76 +715,10 @@ test "a skipped store is left alone, and its failure holds nobody back" with sce
   })
 }
 
-test "a sale that's saved at any moment of a rollout isn't lost" with scenarios {
-  with_fleet("a,T,S,", () => {
-    process = start_command("roll f v1 --check check")
-    wait(5ms * each(0..60))
-    write_file("f/stores/a/data/sales", "one more sale")
-    code = process.wait_for_exit(1m)
-    expect read_file("f/stores/a/data/sales") == "one more sale"
-    expect code == 0 or process.stdout().contains("a was left as it was: f/stores/a/data")
-  })
-}
-
-// More than a rollout to one store makes.
-const most_file_operations = 400
-
-// Saves a sale just before one of the rollout's file operations, and then sends any signal.
-fn sell_during_rollout(check: Str, signal: unix.SignalKind?) {
-  with_fleet("a,T,S,", () => {
-    operation = each(1..=most_file_operations)
-    process = start_command("roll f v1 --check {check}")
-    (_, sold_in) = sim.pause_at_file_operation(
-      operation,
-      1m,
-      () => process.wait_for_exit(2m),
-      _ => {
-        write_file("f/stores/a/data/sales", "one more sale")
-        if signal is some(sent) { process.signal(sent) }
-        read_file("f/stores/a/app") else panic("a store always has a tree")
-      },
-    )
-
-    if operation == most_file_operations { expect sold_in is none }
-    app_at_sale = sold_in else return
-    expect run_command("recover f").exit_code == 0
-    is_put_back = read_file("f/stores/a/app") == "old"
-    expect is_put_back or check == "check"
-
-    // These delete whatever was left in the spare.
-    expect roll("v1", "--retry").exit_code == 0 and roll("v2").exit_code == 0
-    rescued = kept_in("rescued")
-    if is_put_back and app_at_sale == "one" {
-      expect rescued == "1/app=one; 1/data/sales=one more sale; 1/lib/helper=helper"
-      expect tree_of("a") == "app=two; data/sales=sales of a"
-    } else {
-      expect rescued == "" and tree_of("a") == "app=two; data/sales=one more sale"
-    }
-  })
-}
-
-test "a sale at any file operation isn't lost, whether the check passes or fails" with scenarios {
-  set_time_limit(120s)
-  sell_during_rollout(each("check", "refuse"), none)
-}
-
-test "a sale at any file operation isn't lost if the run is stopped just then" with scenarios {
-  set_time_limit(120s)
-  sell_during_rollout(each("check", "refuse"), each(:term, :kill))
-}
-
 test "a signal while a failed store is being put back doesn't lose its failure" with scenarios {
   with_fleet("a,T,S, b,T,S,", () => {
     process = start_trial(:check_fails)
-    operation = each(1..=most_file_operations / 2)
-    (_, paused) = sim.pause_at_file_operation(
-      operation,
-      1m,
-      () => process.wait_for_exit(2m),
-      _ => process.signal(:term),
-    )
-
-    if operation == most_file_operations / 2 { expect paused is none }
+    _ = act_before_each_operation(process, most_file_operations / 2, () => process.signal(:term))
     expect roll("v1").stdout.contains("v1: 1 failed, 1 held back\n")
     expect tree_of("a") == old_tree("a") and tree_of("b") == old_tree("b")
   })
@@ -836,18 +728,12 @@ test "once a failed store has its old tree, no kill or power cut loses its failu
   set_time_limit(120s)
   with_fleet("a,T,S, b,T,S,", () => {
     process = start_trial(:check_fails)
-    (operation, is_power_cut) = (each(1..=most_file_operations / 2), each(false, true))
-    (_, was_put_back) = sim.pause_at_file_operation(
-      operation,
-      1m,
-      () => process.wait_for_exit(2m),
-      _ => {
-        if is_power_cut { power_loss() } else { process.signal(:kill) }
-        tree_of("a") == old_tree("a")
-      },
-    )
+    mishap: Mishap = each(:kill, :power_cut)
+    was_put_back = act_before_each_operation(process, most_file_operations / 2, () => {
+      mishap.strike(process)
+      tree_of("a") == old_tree("a")
+    })
 
-    if operation == most_file_operations / 2 { expect was_put_back is none }
     if was_put_back == false { return }
     expect roll("v1").stdout.contains("v1: 1 failed, 1 held back\n")
   })
@@ -885,9 +771,7 @@ test "an error in putting a failed store back doesn't lose its failure" with sce
 
 test "recovery moves nothing if it can't find the old tree" with scenarios {
   with_fleet("a,T,S,", () => {
-    process = start_slow_rollout()
-    process.signal(:kill)
-    _ = process.wait_for_exit(1s)
+    kill_and_wait(start_slow_rollout())
     by_hand(() => io.rename("f/.waves/stores/a/spare", "moved"))
 
     result = run_command("recover f")
@@ -955,28 +839,6 @@ fn trade(steps: [(Target, Action)]) -> Map<Text, Text> {
 
   kept = written.keys().filter(target => target.is_local and store.exists(target.path))
   Map.of(kept, target => (Text(target.path), store.read_text(target.path)))
-}
-
-type Ending = check_fails | check_hangs | signal | kill | power_cut
-
-fn start_trial(ending: Ending) -> HostProcess {
-  write_file("f/local.txt", "conf\n")
-  for version in ["v1", "v2"] { write_file("{version}/conf", "default") }
-  timeout = if ending is :check_hangs { 30s } else { 10m }
-  process = start_command("roll f v1 --check slow-to-fail --timeout {timeout}")
-  wait(10s)
-  process
-}
-
-fn end_trial(process: HostProcess, ending: Ending) {
-  match ending {
-    :check_fails | :check_hangs => {}
-    :signal => process.signal(:term)
-    :kill => process.signal(:kill)
-    :power_cut => power_loss()
-  }
-
-  expect process.wait_for_exit(2m) != 0
 }
 
 test "however a trial ends, just the ones that wrote local files leave a folder, which has them" (

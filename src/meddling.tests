@@ -1,9 +1,9 @@
 // These tests run the real main on a simulated machine, while others work in the store.
 import file_details
 import io
-import sim
-import server/scenarios { HostProcess, main_host, read_file, start_command, wait, write_file }
+import server/scenarios { HostProcess, main_host, read_file, start_command, write_file }
 import ./disk/trees
+import ./testing/mishaps { act_before_each_operation, act_before_operation, start_until_checking }
 import ./testing/stage { by_hand, kept_in, roll, tree_of, with_fleet }
 
 // The runs that copy a store, with its app beforehand and the line for a store that's blocked.
@@ -78,20 +78,15 @@ test "whatever changes at any point of the copy, the store is blocked with no ex
     main_host().edit_disk(disk => disk.supports_swaps = false)
     operation = each(1..=most_operations_to_copy)
     process = start_command(run.command)
-    (code, paused) = sim.pause_at_file_operation(
-      operation,
-      1m,
-      () => process.wait_for_exit(2m),
-      _ => {
-        if not is_being_copied() { return none }
-        change_store(each(Change.all))
-        some(tree_of("a"))
-      },
-    )
+    paused = act_before_operation(process, operation, () => {
+      if not is_being_copied() { return none }
+      change_store(each(Change.all))
+      some(tree_of("a"))
+    })
 
     some(some(changed_tree)) = paused else return
     expect operation < most_operations_to_copy
-    expect code == 1 and process.stdout().contains("  {run.blocked}: f/stores/a")
+    expect process.exit_code() == 1 and process.stdout().contains("  {run.blocked}: f/stores/a")
     expect tree_of("a") == changed_tree and kept_in("rescued") == ""
     expect kept_in("spare") == ""
   })
@@ -111,17 +106,12 @@ fn add_key() {
 // Swaps the key's name with another just before one of the run's next file operations. Any tree
 // that was ever in place is still somewhere in the fleet afterward, so they're all examined.
 fn expect_key_stays_private(process: HostProcess, other_name: Str, most_operations: Int) {
-  operation = each(1..=most_operations)
-  (_, paused) = sim.pause_at_file_operation(
-    operation,
-    1m,
-    () => process.wait_for_exit(2m),
-    _ => by_hand(() => {
+  _ = act_before_each_operation(process, most_operations, () => {
+    by_hand(() => {
       expect io.Folder.open_to_edit("f/stores/a").swap("key", other_name)
-    }),
-  )
+    })
+  })
 
-  if operation == most_operations { expect paused is none }
   by_hand(() => {
     fleet = trees.scan(io.Folder.open_to_read("f"))
     for path, kind in fleet.listing() {
@@ -147,8 +137,7 @@ test "whenever names are swapped in a run, each file's contents keep their owner
 test "so they do if names are swapped while a put-back restores a pipe's owner" with scenarios {
   with_store_for(:first_roll, () => {
     add_key()
-    process = start_command("roll f v1 --check slow-to-fail")
-    wait(10s)
+    process = start_until_checking("roll f v1 --check slow-to-fail")
     by_hand(() => file_details.set_metadata(io.Folder.open_to_edit("f/stores/a"), "pipe", user: 5))
     expect_key_stays_private(process, "pipe", 250)
   })

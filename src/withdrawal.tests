@@ -3,14 +3,13 @@ import exec { Script }
 import file_details
 import io
 import random
-import sim
 import system { FileTime }
 import tasks
 import unix
 import server/scenarios {
-  CommandResult, HostProcess, power_loss, read_file, remove_file, run_command, start_command, wait,
-  write_file,
+  CommandResult, power_loss, read_file, remove_file, run_command, write_file,
 }
+import ./testing/mishaps { kill_and_wait, start_until_checking }
 import ./testing/stage {
   by_hand, files_under, kept_in, lines_before_report, old_tree, roll, tree_of, v1_tree, v2_tree,
   with_fleet, with_fleet_on_v2, withdraw,
@@ -248,10 +247,7 @@ test "a withdrawal goes ahead just if each line names something in a store or an
 test "an unknown version or store is reported before a line, and recovery comes before it too"
     with scenarios {
   with_fleet_on_v2("a,T,S,", () => {
-    process = start_command("roll f v1 --check slow")
-    wait(10s)
-    process.signal(:kill)
-    _ = process.wait_for_exit(1s)
+    kill_and_wait(start_until_checking("roll f v1 --check slow"))
     write_file("f/local.txt", "cnof\n")
 
     expect withdraw("v9").stderr == "waves: v9 was never rolled out\n"
@@ -266,20 +262,13 @@ test "an unknown version or store is reported before a line, and recovery comes 
   })
 }
 
-// Returns while the first wave's checks are running.
-fn start_withdrawal(version: Str, check: Str, options: Str = "") -> HostProcess {
-  process = start_command("withdraw f {version} --check {check} {options}")
-  wait(10s)
-  process
-}
-
 test "going back is put back after a failure, a signal or a kill, and writes are rescued"
     with scenarios {
   with_fleet("a,T,S,", () => {
     is_first = each(false, true)
     expect (is_first or roll("v1").exit_code == 0) and roll("v2").exit_code == 0
     earlier = if is_first { "unknown" } else { "v1" }
-    process = start_withdrawal("v2", "slow-to-fail", "--timeout {each(30s, 10m)}")
+    process = start_until_checking("withdraw f v2 --check slow-to-fail --timeout {each(30s, 10m)}")
     expect run_command("status f").stdout.starts_with("a  {earlier}  unchecked\n")
     refused = CommandResult { exit_code: 2, stderr: "waves: another run is changing this fleet\n" }
     expect withdraw("v2") == refused and roll("v1") == refused
@@ -335,10 +324,7 @@ test "a withdrawal puts back what a killed rollout left unchecked, before it cho
     with scenarios {
   with_fleet_on_v2("a,T,S,", () => {
     write_file("v3/app", "three")
-    process = start_command("roll f v3 --check slow")
-    wait(10s)
-    process.signal(:kill)
-    _ = process.wait_for_exit(1s)
+    kill_and_wait(start_until_checking("roll f v3 --check slow"))
     expect lines_before_report(withdraw("v2"))
       == "a has its old tree back: its trial of v3 didn't finish\nwave 1: a"
     expect tree_of("a") == v1_tree("a")
@@ -348,7 +334,7 @@ test "a withdrawal puts back what a killed rollout left unchecked, before it cho
 test "every chosen store has failed before any tree changes, and --jobs start together"
     with scenarios {
   with_fleet_on_v2("a,T,S,d b,T,S, c,T,S, d,T,S,", () => {
-    process = start_withdrawal("v2", "slow", "--jobs 2")
+    process = start_until_checking("withdraw f v2 --check slow --jobs 2")
     expect run_command("status f").stdout.starts_with("""
       a  v1  unchecked
       b  v1  unchecked
@@ -430,68 +416,6 @@ test "an original that the old program left in the spare is set aside, with no w
   })
 }
 
-// More than a withdrawal from one store makes.
-const most_file_operations = 400
-
-type Mishap = nothing | signal | kill | power_cut
-
-// Saves a sale just before one of the withdrawal's file operations, and then has the mishap.
-fn sell_during_withdrawal(is_first: Bool, check: Str, mishap: Mishap) {
-  with_fleet("a,T,S,", () => {
-    expect (is_first or roll("v1").exit_code == 0) and roll("v2").exit_code == 0
-    write_file("f/stores/a/data/sales", "since v2")
-    operation = each(1..=most_file_operations)
-    process = start_command("withdraw f v2 --check {check}")
-    (_, sold_in) = sim.pause_at_file_operation(
-      operation,
-      1m,
-      () => process.wait_for_exit(2m),
-      _ => {
-        write_file("f/stores/a/data/sales", "one more sale")
-        app = read_file("f/stores/a/app") else panic("a store always has a tree")
-        match mishap {
-          :nothing => {}
-          :signal => process.signal(:term)
-          :kill => process.signal(:kill)
-          :power_cut => power_loss()
-        }
-
-        app
-      },
-    )
-
-    if operation == most_file_operations { expect sold_in is none }
-    app_at_sale = sold_in else return
-    expect run_command("recover f").exit_code == 0
-    is_rescued = app_at_sale != "two" and read_file("f/stores/a/app") == "two"
-
-    // Once the tree has changed, the version stands withdrawn.
-    if app_at_sale != "two" { expect roll("v2").exit_code == 1 }
-
-    expect withdraw("v2").exit_code == 0
-    tree = if is_first { old_tree("a") } else { v1_tree("a") }
-    expect tree_of("a")
-      == tree.replace("sales of a", if is_rescued { "since v2" } else { "one more sale" })
-    expect read_file("f/.waves/stores/a/rescued/1/data/sales")
-      == if is_rescued { "one more sale" } else { none }
-  })
-}
-
-test "a sale at any file operation of a withdrawal isn't lost" with scenarios {
-  set_time_limit(120s)
-  sell_during_withdrawal(false, each("check", "refuse"), :nothing)
-}
-
-test "nor is it if a signal, a kill or a power cut comes just then" with scenarios {
-  set_time_limit(120s)
-  sell_during_withdrawal(false, "check", each(:signal, :kill, :power_cut))
-}
-
-test "nor is it on the way back from a first release" with scenarios {
-  set_time_limit(120s)
-  sell_during_withdrawal(true, "check", :power_cut)
-}
-
 test "whatever fails, a store has a whole tree with today's sales, and can still go back"
     with scenarios {
   with_fleet_on_v2("a,T,S,", () => {
@@ -511,7 +435,7 @@ test "whatever fails, a store has a whole tree with today's sales, and can still
 
 test "a store is blocked if its record is edited to say that its spare is in use" with scenarios {
   with_fleet_on_v2("a,T,S,b b,T,S,", () => {
-    process = start_withdrawal("v2", "slow")
+    process = start_until_checking("withdraw f v2 --check slow")
     path = "f/.waves/stores/b/record.json"
     record = read_file(path) else panic("it has had a release")
     write_file(path, record.replace(`"is_spare_original":false`, `"is_spare_original":true`))

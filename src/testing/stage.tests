@@ -115,3 +115,14 @@ pub fn v2_tree(name: Str) -> Text { "app=two; data/sales=sales of {name}" }
 pub fn by_hand(work: fn() fails io.Error | Problem) {
   main_host().run_function(() => work() catch e { panic("the test's own file call failed: {e}") })
 }
+
+// Whether the store has a whole tree, and is reported with that tree's version.
+pub fn is_whole_and_reported(name: Str) -> Bool {
+  tree = tree_of(name)  // This is read first, since a simulation may cut the power after a command.
+  line = run_command("status f").stdout.lines().first_where(each => each.starts_with("{name} "))
+  match line?.words().get(1) else "" {
+    "unknown" => tree == old_tree(name)
+    "v1" => tree == v1_tree(name)
+    else => false
+  }
+}
