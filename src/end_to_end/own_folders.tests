@@ -1,9 +1,9 @@
-// These tests run the real main on a simulated machine, and watch a store's own folders.
+// A store's own folders outlast releases and withdrawals, even if they're empty.
 import file_details
 import io
 import random
 import server/scenarios { remove_file, run_command, write_file }
-import ./testing/stage { by_hand, roll, with_bare_store }
+import ../testing/stage { by_hand, roll, with_bare_store }
 
 // Makes a folder that only this user may use.
 fn make_own(path: Str, user: u8) {

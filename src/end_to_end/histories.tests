@@ -1,7 +1,7 @@
 // Takes one store through drawn releases, withdrawals and edits, beside a plain model of the rules.
 import random
 import server/scenarios { read_file, remove_file, run_command, write_file }
-import ./testing/stage { kept_in, with_bare_store }
+import ../testing/stage { kept_in, with_bare_store }
 
 const paths: List<Text> = ["app", "conf", "etc/scale", "etc/till", "lib/x"]
 

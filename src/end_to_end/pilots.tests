@@ -1,7 +1,7 @@
-// These tests run `roll --first` on a simulated machine.
+// The stores that `--first` names go before any other.
 import server/scenarios { CommandResult, remove_file, run_command, write_file }
-import ./testing/drawn
-import ./testing/stage { break_stores, checked_stores, files_under, on_machine, roll, with_fleet }
+import ../testing/drawn
+import ../testing/stage { break_stores, checked_stores, files_under, on_machine, roll, with_fleet }
 
 fn waves_in(result: CommandResult) -> Text {
   result.stdout.lines().filter(line => line.starts_with("wave ")).join(" | ")
@@ -155,5 +155,14 @@ test "plan shows the waves that roll takes with the same pilots" (seed: Int) wit
     planned = run_command("plan f --small {draw.small}" + draw.pilot_options())
     rolled = roll("v1", draw.options() + draw.pilot_options())
     expect rolled.exit_code == 0 and waves_in(rolled) == waves_in(planned)
+  })
+}
+
+test "plan marks the pilots' waves, and refuses a pilot that isn't listed" with scenarios {
+  with_fleet("a,T1,,b b,T2,, c,T1,,", () => {
+    expect run_command("plan f --first b --first a")
+      == CommandResult { stdout: "wave 1, pilots: b\nwave 2, pilots: a\nwave 3: c\n" }
+    expect run_command("plan f --first a --first x")
+      == CommandResult { exit_code: 2, stderr: "waves: --first: there's no store named x\n" }
   })
 }

@@ -1,10 +1,11 @@
-// These tests run the real main on a simulated machine, while others work in the store.
+// Others work in a store while it's being copied or put back.
 import file_details
 import io
 import server/scenarios { HostProcess, main_host, read_file, start_command, write_file }
-import ./disk/trees
-import ./testing/mishaps { act_before_each_operation, act_before_operation, start_until_checking }
-import ./testing/stage { by_hand, kept_in, roll, tree_of, with_fleet }
+import ../disk/trees
+import ../fleet
+import ../testing/mishaps { act_before_each_operation, act_before_operation, start_until_checking }
+import ../testing/stage { by_hand, kept_in, roll, tree_of, with_fleet }
 
 // The runs that copy a store, with its app beforehand and the line for a store that's blocked.
 table Run    | command: Str                  | app: Str | blocked: Str {
