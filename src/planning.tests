@@ -27,7 +27,7 @@ test "stores that all cover for each other go one by one" {
   expect plan("a,T1,,b;c\nb,T2,,c\nc,T3,,\n", 3) == "a | b | c"
 }
 
-test "no stores, and stores with no equipment" {
+test "waves are planned for an empty chain, and for stores with no equipment" {
   expect plan("", 3) == ""
   expect plan("a,,,\nb,,,\nc,,,\n", 2) == "a b | c"
 }

@@ -54,7 +54,7 @@ test "unsuspected stores go before any probe" {
   expect story("T1,S1 T2,S2 T1,S2 S2,T2", ["S1"]) == "T2,S2 T1,S1 | S2,T2 | probe T1,S2"
 }
 
-test "it halts if the release looks bad, or if equipment can't explain a failure" {
+test "a rollout halts if the release looks bad, or if equipment can't explain a failure" {
   expect halt_after("T1,S1", "") == :bad_release
   expect halt_after("T1,S1 T2,S2", "T3,S3") == :bad_release
   expect halt_after("T1,S1", "T1,S1 T2,S2") == :unexplained

@@ -44,7 +44,7 @@ test "a store's name can't lead to another folder" {
   expect refusal("store,covers\n{name},\n") == "stores.csv: \"{name}\" can't name a folder"
 }
 
-test "any text is read or refused" (text: Text) {
+test "any stores.csv is read or refused, and none causes a panic" (text: Text) {
   _ = refusal(text)
   _ = refusal("store,till,covers\n{text}")
 }

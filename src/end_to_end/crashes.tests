@@ -128,7 +128,8 @@ test "recovery moves nothing if it can't find the old tree" with scenarios {
   })
 }
 
-test "unchecked stores are put back before a refusal, and local.txt's comes first" with scenarios {
+test "roll puts back unchecked stores, then checks local.txt, and then failed equipment"
+    with scenarios {
   with_fleet("a,T,S,", () => {
     write_file("v2/conf", "default")
     expect run_command("roll f v2 --check refuse").exit_code == 1

@@ -29,7 +29,8 @@ test "a local.txt that's a broken link isn't taken for an empty list" with scena
   })
 }
 
-test "a misspelled line in local.txt doesn't cost a store its settings" with scenarios {
+test "a misspelled line in local.txt doesn't cost a store its settings in a rollout"
+    with scenarios {
   with_fleet("a,T,S,", () => {
     write_file("f/stores/a/store.conf", "mine")
     write_file("v1/store.conf", "default")
@@ -158,7 +159,7 @@ fn refusal_of(number: Int, line: Str) -> Text {
   "waves: local.txt, line {number}: \"{line}\" is in neither the release nor any store\n"
 }
 
-test "a misspelled line in local.txt doesn't cost a store its edit" with scenarios {
+test "a misspelled line in local.txt doesn't cost a store its edit in a withdrawal" with scenarios {
   with_fleet("a,T,S,", () => {
     for version in ["v1", "v2"] {
       write_file("{version}/prices.conf", version)
@@ -226,7 +227,7 @@ test "a withdrawal goes ahead just if each line names something in a store or an
   })
 }
 
-test "an unknown version or store is reported before a line, and recovery comes before it too"
+test "withdraw reports an unknown version or store, and recovers, before it checks local.txt"
     with scenarios {
   with_fleet_on_v2("a,T,S,", () => {
     kill_and_wait(start_until_checking("roll f v1 --check slow"))

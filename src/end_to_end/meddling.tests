@@ -135,7 +135,8 @@ test "whenever names are swapped in a run, each file's contents keep their owner
   })
 }
 
-test "so they do if names are swapped while a put-back restores a pipe's owner" with scenarios {
+test "a put-back that restores a pipe's owner gives it to no file that takes its name"
+    with scenarios {
   with_store_for(:first_roll, () => {
     add_key()
     process = start_until_checking("roll f v1 --check slow-to-fail")

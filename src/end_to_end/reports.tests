@@ -4,7 +4,7 @@ import server/scenarios { CommandResult, remove_file, run_command, write_file }
 import ../testing/mishaps { end_trial, start_trial }
 import ../testing/stage { break_stores, by_hand, originals_line, roll, with_fleet }
 
-test "the stores are listed, and a missing list is reported" with scenarios {
+test "status lists the stores, and reports a missing stores.csv" with scenarios {
   with_fleet("a,T,,", () => {
     expect run_command("status f") == CommandResult { stdout: "a  unknown\n\nno release yet\n" }
     expect run_command("status x")

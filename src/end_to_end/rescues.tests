@@ -136,7 +136,7 @@ fn is_rescued_after(work: fn() fails io.Error | Problem) -> Bool {
   not kept_in("rescued").is_empty()
 }
 
-test "a new folder, link or mode is a write, and so may be what can't be read" with scenarios {
+test "a tree is rescued for a new folder, link or mode, or if it can't be read" with scenarios {
   with_fleet("a,T,S,", () => {
     choice = each(0..4)
     expect is_rescued_after(() => match choice {

@@ -45,12 +45,13 @@ fn sell_during_rollout(check: Str, mishap: Mishap) {
   })
 }
 
-test "a sale at any file operation isn't lost, whether the check passes or fails" with scenarios {
+test "a sale at any file operation of a rollout isn't lost, whatever the check says"
+    with scenarios {
   set_time_limit(120s)
   sell_during_rollout(each("check", "refuse"), :nothing)
 }
 
-test "a sale at any file operation isn't lost if the run is stopped just then" with scenarios {
+test "a sale in a rollout isn't lost to a signal or a kill just after it" with scenarios {
   set_time_limit(120s)
   sell_during_rollout(each("check", "refuse"), each(:signal, :kill))
 }
@@ -81,12 +82,13 @@ test "a sale at any file operation of a withdrawal isn't lost" with scenarios {
   sell_during_withdrawal(false, each("check", "refuse"), :nothing)
 }
 
-test "nor is it if a signal, a kill or a power cut comes just then" with scenarios {
+test "a sale in a withdrawal isn't lost to a signal, a kill or a power cut just after it"
+    with scenarios {
   set_time_limit(120s)
   sell_during_withdrawal(false, "check", each(:signal, :kill, :power_cut))
 }
 
-test "nor is it on the way back from a first release" with scenarios {
+test "a sale isn't lost to a power cut on the way back from a first release" with scenarios {
   set_time_limit(120s)
   sell_during_withdrawal(true, "check", :power_cut)
 }

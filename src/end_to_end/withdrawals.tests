@@ -35,7 +35,8 @@ test "a withdrawal counts as a failure, until the operator retries" with scenari
   })
 }
 
-test "with no store chosen, the report is still that version's, and skips none" with scenarios {
+test "a withdrawal that chooses no store still reports that version, and skips none"
+    with scenarios {
   with_fleet_on_v2("a,T,S,", () => {
     expect roll("v1", "--skip a").exit_code == 0
       and roll(each("v1", "v2"), "--skip a").exit_code == 0
@@ -90,7 +91,8 @@ test "a store gets back what was replaced or removed, around its local files" wi
   })
 }
 
-test "each wave takes every store that has no partner in it, whatever fails" with scenarios {
+test "each wave of a withdrawal takes every store with no partner in it, whatever fails"
+    with scenarios {
   with_fleet_on_v2("a,T,S,b b,T,S,c c,T,S, d,T,S,a e,T,S, f,T,S, g,T,S,", () => {
     stage.break_stores("a")
     write_file("f/stores/e/lib/helper", "mine")
@@ -166,7 +168,7 @@ test "renamed equipment doesn't stop a withdrawal" with scenarios {
   })
 }
 
-test "every chosen store has failed before any tree changes, and --jobs start together"
+test "a withdrawal records every failure before any tree changes, and starts --jobs at once"
     with scenarios {
   with_fleet_on_v2("a,T,S,d b,T,S, c,T,S, d,T,S,", () => {
     process = start_until_checking("withdraw f v2 --check slow --jobs 2")
