@@ -58,6 +58,9 @@ pub fn run(setup: Setup, version: Str, chosen: [Store], jobs: Jobs) -> Bool {
 
   claim if succeeds { result == has_each_gone_back() }
 
+  // An error in a trial, such as a store that couldn't be put back, ends the run.
+  claim if succeeds { trials.run never failed }
+
   record_failures(setup.fleet, chosen, version)
   var waiting = copy chosen, number = 0, is_complete = true
   while not waiting.is_empty() {
@@ -89,6 +92,7 @@ fn send(setup: Setup, version: Str, wave: [Store], jobs: Jobs) -> Bool {
     batch.size <= jobs and every store in batch { wave.has(store) }
   }
 
+  claim if succeeds { trials.run never failed }
   claim if succeeds {
     result == has_each_gone_back() and every store in wave { was_tried(store.name) }
   }
