@@ -1,5 +1,5 @@
-// The parts of a trial that are a withdrawal's own: putting back in what a store had before its
-// release, and recording that it has passed.
+// The parts of a trial that are a withdrawal's own: giving a store what it had before its release,
+// and recording its pass.
 import ./disk/trees
 import ./fleet { Fleet, Installed, Record, Slot }
 import ./listings { Listing }
@@ -97,7 +97,7 @@ pub fn record_pass(slot: Slot, record: Record, store: Store, plan: Plan) {
     saved.installed is none or saved.installed?.own_folders == plan.own_folders
   }
 
-  // No withdrawal is forgotten, unless it's of the planned version, which `swap_in` rules out.
+  // Only a failure of the planned version is forgotten, and `swap_in` refuses a withdrawn one.
   claim before keep(_, saved) {
     every version, failure in record.failures {
       plan.version == version or saved.failures.get(version) == failure
